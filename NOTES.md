@@ -1,0 +1,58 @@
+# Notes
+
+## Open questions
+The brief leaves these open. Each has the answer that the app gives today.
+
+- **What if a part breaks, so that a code can't get a reading?** The set can't be locked. Its
+  researcher can cancel it and order again, and a canceled set is never revealed to them.
+- **Is a part tested in several rounds?** No. Each round has parts of its own, so 3 variants in 4
+  rounds are 12 parts with 12 codes. A part that came back would show which readings go together.
+- **May the person in charge see the key?** Not before the readings are locked. The manager gives
+  out the roles, though, so could make a second account of their own a technician.
+- **May researchers see each other's sets?** No, not even once they're revealed.
+
+## Rules that must always hold
+A *set* is one order of parts. Its *key* says which variant has which code.
+
+1. Until every reading of a set is locked, only technicians can see its key. The person who ordered
+   the set can't, even if they have since become a technician.
+2. A set can't be locked until every code has a reading.
+3. Once a set is locked or canceled, nothing about it changes.
+4. Each round of the testing order has every ordered variant exactly once.
+5. No code is ever used twice, even if its set was canceled.
+6. What was ordered, its codes, their order and its key never change, and no set is ever deleted.
+7. A set is ordered, then delivered, then locked. It can be canceled until it's locked.
+8. Only a researcher orders a set, and only in their own name.
+9. Only a technician marks a set delivered, and never a set that they ordered.
+10. Only the person who ordered a set enters its readings and locks them, and only once it has been
+    delivered.
+
+### Who may see and do what
+| | Researcher | Technician | Manager |
+|-|-|-|-|
+| The workshop's list | Reads it | Keeps it | Keeps it |
+| Sets, with their codes and progress | Their own | All | All |
+| Order a set | Yes | No | No |
+| The key, before the lock | No | Yes | No |
+| Label and deliver | No | Yes | No |
+| The readings, before the lock | Enters their own | No | No |
+| The results, after the lock | Their own | All | All |
+| Cancel a set | Their own | Until it's delivered | Any |
+| Invite people and give roles | No | No | Yes |
+
+Someone whose role changes stays the researcher of the sets that they ordered.
+
+## Other rules
+- Nobody joins without an invitation from a manager.
+- A set has 2 to 12 different variants, all springs or all dampers, and 1 to 20 rounds.
+- The date that a set is needed by is optional, and can't have passed everywhere on Earth.
+- A code looks like K7M-4X2, and leaves out characters that are easy to misread on a small label.
+- No two variants of one kind have the same name, whatever its capitals.
+- A variant is retired and never deleted. A retired one can't be ordered.
+- A set keeps its variants as they were described when it was ordered.
+- A set can't be delivered until every part is ticked as labeled. Only technicians see the ticks,
+  since they label one variant at a time, and the ticks would give that away.
+- Labels print in the testing order and without variants, for the same reason.
+- A reading is a number with up to 6 decimal places, between -1,000,000,000 and 1,000,000,000. It
+  may have a note. Readings can be entered in any order, and corrected or cleared until the lock.
+- Canceling takes a reason, which everyone who can see the set can read.
