@@ -1,0 +1,36 @@
+// The workshop's list of the springs and dampers that can be ordered.
+import calls
+import server/backend { Tx, User }
+import ../share/variants { Description, Kind }
+import ./access
+import ./state { State, Variant }
+
+pub data ListedVariant { key id: Text, kind: Kind, description: Description, is_retired: Bool }
+
+pub fn listed(id: Text, saved: Variant) -> ListedVariant {
+  ListedVariant {
+    id,
+    kind: saved.kind,
+    description: saved.description,
+    is_retired: saved.is_retired,
+  }
+}
+
+// Everyone may read the whole list. It's in the order that the variants were added.
+export query list(_user: User, db: State) -> List<ListedVariant> {
+  db.variants.all().map(row => listed(row.key(), row.value()))
+}
+
+export mutation add(user: User, edit db: State, edit tx: Tx, kind: Kind, description: Description) {
+  access.permit(user, :keep_list)
+  save(edit db, tx.new_id(), Variant { kind, description })
+}
+
+fn save(edit db: State, id: Str, variant: Variant) {
+  name = state.unique_name(variant.kind, variant.description.name)
+  if db.variants.find(it => it.name, name) is some((other_id, _)) and other_id != id {
+    fail calls.invalid("The list already has a {variant.kind.name} with that name.", field: "name")
+  }
+
+  db.variants.put(id, variant)
+}
