@@ -41,7 +41,10 @@ fn set_up_users(name: Str) -> Customer {
   Customer {
     people: [user],
     staff: [copy admin, copy technician],  // They may see every user's data.
-    staff_only: ["/_calls/people/*", "/_calls/catalog/add"],
+    staff_only: [
+      "/_calls/people/*", "/_calls/catalog/add", "/_calls/catalog/describe",
+      "/_calls/catalog/set_retired",
+    ],
     refused: [(signed_out, "/_calls/account/me"), (technician, "/_calls/people/*")],
     leavers: [(leaver, admin.new_call(Server.people.set_disabled(leaver_id, true)))],
   }

@@ -1,5 +1,5 @@
 // The workshop's list of the springs and dampers that can be ordered.
-import calls
+import calls { Edit }
 import server/backend { Tx, User }
 import ../share/variants { Description, Kind }
 import ./access
@@ -24,6 +24,28 @@ export query list(_user: User, db: State) -> List<ListedVariant> {
 export mutation add(user: User, edit db: State, edit tx: Tx, kind: Kind, description: Description) {
   access.permit(user, :keep_list)
   save(edit db, tx.new_id(), Variant { kind, description })
+}
+
+export mutation describe(
+  user: User,
+  edit db: State,
+  id: Text,
+  change: Edit<Description>,
+) -> Description {
+  access.permit(user, :keep_list)
+  saved = find(db, id)
+  description = change.over(saved.description)
+  save(edit db, id, Variant { ..saved, description })
+  description
+}
+
+export mutation set_retired(user: User, edit db: State, id: Text, is_retired: Bool) {
+  access.permit(user, :keep_list)
+  db.variants.put(id, Variant { ..find(db, id), is_retired })
+}
+
+pub fn find(db: State, id: Str) -> Variant {
+  db.variants.get(id) else fail calls.not_found("That variant isn't on the workshop's list.")
 }
 
 fn save(edit db: State, id: Str, variant: Variant) {

@@ -1,5 +1,5 @@
 import test_tabs { css }
-import server/scenarios
+import server/scenarios { TestClient }
 import ./main { play }
 import ./people { invited }
 
@@ -7,6 +7,13 @@ with scenarios
 
 pub fn described(name: Str, specification: Str = "") -> Description {
   Description { name, specification }
+}
+
+// Adds variants to the list, and returns them as it shows them.
+pub fn stock(keeper: TestClient, kind: Kind, names: [Str]) -> List<ListedVariant> {
+  for name in names { keeper.send(Server.catalog.add(kind, described(name))) }
+  keeper.send(Server.catalog.list())
+    .filter(it => it.kind == kind and names.has(it.description.name))
 }
 
 test "a technician adds a variant, and a researcher can only read it" with test_tabs {
@@ -21,7 +28,7 @@ test "a technician adds a variant, and a researcher can only read it" with test_
     workshop.click("Add to the list")
 
     office.reload()
-    expect office.texts(css("tbody td")) == ["Light oil", "Damper", "100 cSt"]
+    expect office.texts(css("tbody td")) == ["Light oil", "Damper", "100 cSt", "Available"]
     expect not office.is_visible("Add a variant")
     expect ann.send(Server.catalog.add(:spring, described("Soft"))) fails e and e.kind is :forbidden
   })
@@ -34,5 +41,36 @@ test "two variants of one kind can't share a name" {
     tom.send(Server.catalog.add(:damper, described("Soft")))
     expect tom.send(Server.catalog.add(:spring, described(" SOFT "))) fails e
       and e.message == "The list already has a spring with that name."
+  })
+}
+
+test "a technician renames a variant, retires it and restores it" with test_tabs {
+  play(() => {
+    (tom, _) = invited("tom", :technician)
+    _ = stock(tom, :spring, ["Sofft", "Firm"])
+    tab = tom.open_tab("/")
+    tab.click("Edit Sofft")
+    tab.type("Name", "firm")
+    tab.click("Save")
+    expect tab.has_text(css("dialog"), "The list already has a spring with that name.")
+    tab.type("Name", "Soft")
+    tab.click("Save")
+    tab.click("Retire Soft")
+    expect tab.texts(css("tbody .status")) == ["Retired", "Available"]
+    tab.click("Restore Soft")
+    expect tab.texts(css("tbody .status")) == ["Available", "Available"]
+  })
+}
+
+test "a researcher can't edit or retire a variant, and a late edit doesn't undo another" {
+  play(() => {
+    (tom, ann) = (invited("tom", :technician).0, invited("ann").0)
+    soft = stock(tom, :spring, ["Soft"])[0]
+    renaming = Server.catalog.describe(soft.id, Edit.of(soft.description, described("Softer")))
+    expect ann.send(renaming) fails e and e.kind is :forbidden
+    expect ann.send(Server.catalog.set_retired(soft.id, true)) fails e and e.kind is :forbidden
+
+    _ = tom.send(Server.catalog.describe(soft.id, Edit.of(soft.description, described("Softest"))))
+    expect tom.send(renaming) fails e and e.code == "changed_elsewhere"
   })
 }

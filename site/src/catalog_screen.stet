@@ -1,13 +1,13 @@
 // The workshop's list. Everyone reads it, and technicians and managers keep it.
 import fields
 import icons { Icon }
-import extra/data_table { DataTable }
+import extra/data_table { Column, DataTable }
 import ../../src/account
 import ../../src/catalog { ListedVariant }
 import ./layout { Shell }
-import ./variant_dialogs { NewVariantDialog }
+import ./variant_dialogs { EditVariantDialog, NewVariantDialog }
 
-data Row { id: Text, name: Text, kind: Text, specification: Text }
+data Row { id: Text, name: Text, kind: Text, specification: Text, status: Text, is_retired: Bool }
 
 Row is fields.Fields
 
@@ -17,20 +17,34 @@ fn row_for(variant: ListedVariant) -> Row {
     name: variant.description.name,
     kind: variant.kind.singular,
     specification: variant.description.specification,
+    status: if variant.is_retired { "Retired" } else { "Available" },
+    is_retired: variant.is_retired,
   }
+}
+
+fn columns_for(may_keep: Bool) -> List<Column> {
+  var columns: List<Column> = [
+    data_table.column("name", "Variant"),
+    data_table.column("kind", "Kind", filter: true),
+    data_table.column("specification", "Specification", cell_class: "wrap"),
+    data_table.column("status", "Status", filter: true),
+  ]
+
+  if may_keep {
+    columns.push(data_table.actions_column("Changes", width: 170))
+  }
+
+  columns
 }
 
 view CatalogScreen() at "/" in Shell {
   live me = await Server.account.me()
   live variants = await Server.catalog.list()
   live may_keep = @me.duties.has(:keep_list)
-  live columns = [
-    data_table.column("name", "Variant"),
-    data_table.column("kind", "Kind", filter: true),
-    data_table.column("specification", "Specification", cell_class: "wrap"),
-  ]
+  live columns = columns_for(@may_keep)
   live table = data_table.table(@variants.map(row_for), row => row.id, @columns)
   var is_adding = false
+  var edited_id: Text? = none
 
   <title>"Workshop list"</title>
   <header>
@@ -45,6 +59,30 @@ view CatalogScreen() at "/" in Shell {
       </button>
     }
   </header>
-  <DataTable table={@table} label="Variants" empty="The workshop hasn't listed any parts yet."/>
+  <DataTable table={@table} label="Variants" empty="The workshop hasn't listed any parts yet.">
+    view cell(row, field) {
+      match field {
+        "status" => <span class="status" class.success={not row.is_retired}>{row.status}</span>
+        "actions" => <RowButtons row={row} on.edit={@edited_id = row.id}/>
+        else => "{@table.cell_text(row, field)}"
+      }
+    }
+  </DataTable>
+  if @variants.first_where(it => it.id == @edited_id) is some(variant) {
+    <EditVariantDialog variant={variant} key={variant.id} on.close={@edited_id = none}/>
+  }
   if @is_adding { <NewVariantDialog on.close={@is_adding = false}/> }
+}
+
+view RowButtons(row: Row, on.edit) {
+  live verb = if row.is_retired { "Restore" } else { "Retire" }
+
+  <button class="ghost small" aria-label="Edit {row.name}" on.click={on.edit()}>"Edit"</button>
+  <button
+    class="ghost small"
+    aria-label="{@verb} {row.name}"
+    on.click={await Server.catalog.set_retired(row.id, not row.is_retired)}
+  >
+    {@verb}
+  </button>
 }
