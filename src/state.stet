@@ -2,10 +2,14 @@
 // synced to a log on disk before the reply is sent.
 import unicode
 import server/members
+import server/private_rows { Private }
 import server/saved_state
 import server/store
 import ../share/variants { Description, Kind }
+import ./draw
+import ./part_set { Key, PartSet }
 import ./roles { Role }
+import ./set_rules
 
 pub type UserName = Text
   where not it.is_blank() and it.char_count() <= 100, "Enter a name of up to 100 characters."
@@ -24,10 +28,23 @@ pub VariantIndexes is store.Indexes<Text, Variant> {
   }
 }
 
+pub data SetIndexes { researcher: store.Index<Text> }
+
+pub SetIndexes is store.Indexes<Text, PartSet> {
+  fn add_keys(edit self, _id: Text, saved: PartSet) { @researcher.add(saved.order.researcher_id) }
+}
+
 pub type State {
   // By user id. Show these to others, and not email addresses.
   pub names: store.Table<Text, UserName> = store.Table(),
   pub variants: store.Table<Text, Variant, store.InMemory, VariantIndexes> = store.Table(),
+  pub sets: store.Table<Text, PartSet, store.InMemory, SetIndexes> = store.Table(),
+
+  // Every code that has ever been given out, with the id of its set.
+  pub codes: store.Table<Text, Text> = store.Table(),
+
+  // By set id, which is also each row's owner. Only access.stet can look inside one.
+  pub keys: store.Table<Text, Private<Key>> = store.Table(),
 }
 
 pub State is store.Tables
@@ -52,7 +69,7 @@ pub State is saved_state.Stored {
   // nothing is saved. Each `proved require` shows that no mutation can break the rule above it.
   fn rules(before: State, after: State, edit tx: saved_state.Tx) {
     // A new table won't compile until it's listed here.
-    State { names, variants } = after
+    State { names, variants, sets, codes, keys } = after
     role = roles.with_rank(tx.role)
 
     only_own_name = names.all_changes(before.names, (member_id, _, _) => member_id == tx.user_id)
@@ -63,5 +80,85 @@ pub State is saved_state.Stored {
     })
 
     tx.guard_rule("researchers can't change the list, and nobody deletes from it", kept_by_workshop)
+
+    // ## Placing an order
+
+    proper_start = all_added_sets(before, after, (_, added) => {
+      set_rules.starts_properly(added, tx.user_id, role)
+    })
+
+    kept_start = tx.keeps_rule("only a researcher orders a set, in their own name", proper_start)
+    proved require kept_start
+
+    full_rounds = all_added_sets(before, after, (id, added) => {
+      keys.get(id) is some(stored)
+        and stored.read(private_rows.read_as(id)) is some(key)
+        and key.fits(added.order)
+    })
+
+    kept_rounds = tx.keeps_rule("each round has every ordered variant exactly once", full_rounds)
+    proved require kept_rounds
+
+    fresh_codes = codes.all_old_rows(before.codes, _ => false)
+      and all_added_sets(before, after, (id, added) => {
+        not draw.has_repeats(added.order.codes)
+          and added.order.codes.all(code => not before.codes.has(code) and codes.get(code) == id)
+      })
+
+    kept_codes = tx.keeps_rule("no code is ever used twice", fresh_codes)
+    proved require kept_codes
+
+    fixed_orders = keys.all_old_rows(before.keys, _ => false)
+      and sets.all_changes(before.sets, (_, was, now) => was is none or now?.order == was?.order)
+    kept_orders = tx.keeps_rule("an order and its key never change", fixed_orders)
+    proved require kept_orders
+
+    // ## Working on a set
+
+    only_open_sets = sets.all_old_rows(before.sets, was => was.stage.is_open())
+    kept_final = tx.keeps_rule("a locked or canceled set never changes", only_open_sets)
+    proved require kept_final
+
+    in_order = all_edited_sets(before, after, (was, now) => {
+      now.stage == was.stage or set_rules.is_next_stage(was.stage, now.stage)
+    })
+
+    kept_stages = tx.keeps_rule("a set goes through its stages in order", in_order)
+    proved require kept_stages
+
+    right_people = all_edited_sets(before, after, (was, now) => {
+      now.stage == was.stage or set_rules.may_move(was, now.stage, tx.user_id, role)
+    })
+
+    kept_people = tx.keeps_rule("only the right person delivers, locks or cancels", right_people)
+    proved require kept_people
+
+    own_readings = all_edited_sets(before, after, (was, now) => {
+      now.readings == was.readings or set_rules.may_enter_readings(was, tx.user_id)
+    })
+
+    kept_readings = tx.keeps_rule("only its researcher enters a set's readings", own_readings)
+    proved require kept_readings
+
+    complete = all_edited_sets(before, after, (_, now) => {
+      now.stage is not :locked or now.has_every_reading()
+    })
+
+    kept_complete = tx.keeps_rule("a locked set has a reading for every code", complete)
+    proved require kept_complete
   }
+}
+
+fn all_added_sets(before: State, after: State, rule: fn(Text, PartSet) -> Bool) -> Bool {
+  after.sets.all_changes(before.sets, (id, was, now) => match (was, now) {
+    (none, some(added)) => rule(id, added)
+    else => true
+  })
+}
+
+fn all_edited_sets(before: State, after: State, rule: fn(PartSet, PartSet) -> Bool) -> Bool {
+  after.sets.all_changes(before.sets, (_, was, now) => match (was, now) {
+    (some(old_set), some(new_set)) => rule(old_set, new_set)
+    else => true
+  })
 }

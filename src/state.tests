@@ -1,5 +1,7 @@
 // These tests break each rule in `State.rules` on purpose. The mutations never do, so nothing else
 // would notice if a rule were weakened or removed.
+import ../share/sets { Plan, Reading, Stage }
+import ./part_set { Order, OrderedVariant }
 
 // Returns the name of the rule that stops `user_id` from making this edit, or "" if none does.
 fn broken_rule(before: State, user_id: Str, role: Role, make_edit: fn(edit State)) -> Text {
@@ -25,4 +27,124 @@ test "researchers can't change the list, and nobody deletes from it" {
   var listed = State {}
   listed.variants.put("soft", soft)
   expect broken_rule(listed, "max", :manager, db => db.variants.remove("soft")) == rule
+}
+
+// ## Sets
+
+const first_codes: List<Text> = ["A1", "A2", "A3", "A4"]
+const next_codes: List<Text> = ["B1", "B2", "B3", "B4"]
+const full_key = Key { rounds: [["soft", "firm"], ["firm", "soft"]] }
+
+// Saves Ann's order for two rounds of two springs, without any of a mutation's checks.
+fn force_order(edit db: State, id: Str, codes: List<Text>, key: Key = full_key) {
+  variants = ["soft", "firm"].map(name => {
+    OrderedVariant { id: name, description: Description { name: "A spring", specification: "" } }
+  })
+
+  plan = Plan { title: "Springs", measurement: "Force", unit: "N", rounds: 2 }
+  order = Order { researcher_id: "ann", plan, kind: :spring, variants, codes }
+  db.sets.put(id, PartSet { order, history: [] })
+  db.keys.put(id, Private(id, key))
+  for code in codes { db.codes.put(code, id) }
+}
+
+fn with_set(stage: Stage, readings: Int = 4) -> State {
+  var db = State {}
+  force_order(edit db, "first", first_codes)
+  move(edit db, stage)
+  for code in first_codes[..readings] { enter(edit db, code, Reading { value: 1 }) }
+  db
+}
+
+fn move(edit db: State, stage: Stage) {
+  _ = db.sets.update("first", it => { it.stage = stage })
+}
+
+fn enter(edit db: State, code: Str, reading: Reading) {
+  _ = db.sets.update("first", it => { it.readings[code] = reading })
+}
+
+// The rule that stops Ann from making this edit.
+fn stops_ann(before: State, make_edit: fn(edit State)) -> Text {
+  broken_rule(before, "ann", :researcher, make_edit)
+}
+
+test "only a researcher orders a set, in their own name" {
+  rule = "only a researcher orders a set, in their own name"
+  expect stops_ann(State {}, db => force_order(edit db, "first", first_codes)) == ""
+  (user_id, role) = each(("bo", Role.researcher), ("ann", Role.technician), ("ann", Role.manager))
+  expect broken_rule(State {}, user_id, role, db => force_order(edit db, "1", first_codes)) == rule
+  expect stops_ann(State {}, db => {
+    force_order(edit db, "first", first_codes)
+    move(edit db, :locked)
+  }) == rule
+}
+
+test "each round has every ordered variant exactly once" {
+  rule = "each round has every ordered variant exactly once"
+  key = each(
+    Key { rounds: [["soft", "soft"], ["firm", "firm"]] },
+    Key { rounds: [["soft", "firm"], ["soft", "other"]] },
+    Key { rounds: [["soft", "firm"]] },
+  )
+
+  expect stops_ann(State {}, db => force_order(edit db, "first", first_codes, key: key)) == rule
+  expect stops_ann(State {}, db => force_order(edit db, "first", ["A1", "A2", "A3"])) == rule
+}
+
+test "no code is ever used twice" {
+  (rule, before) = ("no code is ever used twice", with_set(:canceled))
+  expect stops_ann(before, db => force_order(edit db, "next", next_codes)) == ""
+  expect stops_ann(before, db => force_order(edit db, "next", ["B1", "B2", "B3", "A4"])) == rule
+  expect stops_ann(before, db => force_order(edit db, "next", ["B1", "B2", "B3", "B1"])) == rule
+  expect stops_ann(before, db => db.codes.remove("A1")) == rule
+}
+
+test "an order and its key never change" {
+  (rule, before) = ("an order and its key never change", with_set(:delivered))
+  swapped = Key { rounds: full_key.rounds.reversed() }
+  expect stops_ann(before, db => db.keys.put("first", Private("first", swapped))) == rule
+  expect stops_ann(before, db => db.sets.remove("first")) == rule
+  expect stops_ann(before, db => { _ = db.sets.update("first", it => it.order.codes.reverse()) })
+    == rule
+}
+
+test "a locked or canceled set never changes" {
+  (rule, before) = ("a locked or canceled set never changes", with_set(each(:locked, :canceled)))
+  expect stops_ann(before, db => enter(edit db, "A1", Reading { value: 2 })) == rule
+  expect stops_ann(before, db => move(edit db, :delivered)) == rule
+}
+
+test "a set goes through its stages in order" {
+  rule = "a set goes through its stages in order"
+  expect stops_ann(with_set(:ordered), db => move(edit db, :locked)) == rule
+  expect stops_ann(with_set(:delivered), db => move(edit db, :ordered)) == rule
+}
+
+test "only the right person delivers, locks or cancels" {
+  (user_id, role, from, to, is_allowed) = each(
+    ("tom", Role.technician, Stage.ordered, Stage.delivered, true),
+    ("ann", Role.technician, Stage.ordered, Stage.delivered, false),
+    ("max", Role.manager, Stage.ordered, Stage.delivered, false),
+    ("ann", Role.researcher, Stage.delivered, Stage.locked, true),
+    ("max", Role.manager, Stage.delivered, Stage.locked, false),
+    ("tom", Role.technician, Stage.ordered, Stage.canceled, true),
+    ("tom", Role.technician, Stage.delivered, Stage.canceled, false),
+    ("bo", Role.researcher, Stage.ordered, Stage.canceled, false),
+  )
+
+  expect broken_rule(with_set(from), user_id, role, db => move(edit db, to))
+    == if is_allowed { "" } else { "only the right person delivers, locks or cancels" }
+}
+
+test "only its researcher enters a set's readings, once it's delivered" {
+  (rule, two) = ("only its researcher enters a set's readings", Reading { value: 2 })
+  expect stops_ann(with_set(:delivered), db => enter(edit db, "A1", two)) == ""
+  expect stops_ann(with_set(:ordered), db => enter(edit db, "A1", two)) == rule
+  expect broken_rule(with_set(:delivered), "max", :manager, db => enter(edit db, "A1", two)) == rule
+}
+
+test "a locked set has a reading for every code" {
+  expect stops_ann(with_set(:delivered, readings: 3), db => move(edit db, :locked))
+    == "a locked set has a reading for every code"
 }

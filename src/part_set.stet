@@ -1,0 +1,42 @@
+// A set of parts as it's saved, and its key.
+import ../share/sets { Note, Plan, Reading, Stage }
+import ../share/variants { Description, Kind }
+import ./draw
+
+// A variant as the list described it at the time of the order.
+pub data OrderedVariant { key id: Text, description: Description }
+
+// The part of a set that never changes.
+pub data Order {
+  researcher_id: Text,
+  plan: Plan,
+  kind: Kind,
+  variants: List<OrderedVariant>,
+  codes: List<Text>,  // in the testing order, one round after another
+}
+
+pub fn Order.variant_ids(self) -> List<Text> { @variants.map(variant => variant.id) }
+
+// Who brought a set to a stage, and when.
+pub data Event { stage: Stage, user_id: Text, at: Moment, note: Note = "" }
+
+// Nothing in here depends on the key, which has a table of its own.
+pub data PartSet {
+  order: Order,
+  history: List<Event>,
+  stage: Stage = :ordered,
+  readings: Map<Text, Reading> = Map(),  // by code
+}
+
+pub fn PartSet.has_every_reading(self) -> Bool { @order.codes.all(code => @readings.has(code)) }
+
+// The variant of each part, by round. Read in order, these line up with the set's codes.
+pub data Key { rounds: List<List<Text>> }
+
+// Whether there's a code for each part, and each round has every ordered variant exactly once.
+pub fn Key.fits(self, order: Order) -> Bool {
+  ids = order.variant_ids()
+  @rounds.size == order.plan.rounds
+    and order.codes.size == order.plan.rounds * ids.size
+    and @rounds.all(round => draw.is_full_round(round, ids))
+}

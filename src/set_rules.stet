@@ -1,0 +1,34 @@
+// How a saved set may change. `State.rules` holds every change to these. They're written apart from
+// access.stet on purpose, so that one slip can't get past both.
+import ../share/sets { Stage }
+import ./part_set { PartSet }
+import ./roles { Role }
+
+pub fn starts_properly(added: PartSet, user_id: Str, role: Role) -> Bool {
+  role is :researcher
+    and added.order.researcher_id == user_id
+    and added.stage is :ordered
+    and added.readings.is_empty()
+}
+
+pub table is_next_stage(from: Stage, to: Stage) -> Bool {
+  :ordered               | :delivered => true
+  :delivered             | :locked    => true
+  :ordered or :delivered | :canceled  => true
+  _                      | _          => false
+}
+
+// Whether this person may bring the set to `stage`.
+pub fn may_move(saved: PartSet, stage: Stage, user_id: Str, role: Role) -> Bool {
+  is_own = saved.order.researcher_id == user_id
+  match stage {
+    :ordered => false
+    :delivered => role is :technician and not is_own
+    :locked => is_own
+    :canceled => is_own or role is :manager or (role is :technician and saved.stage is :ordered)
+  }
+}
+
+pub fn may_enter_readings(saved: PartSet, user_id: Str) -> Bool {
+  saved.order.researcher_id == user_id and saved.stage is :delivered
+}
