@@ -1,8 +1,11 @@
+import calls { Seen }
 import server/access_test { Customer }
 import server/scenarios { anonymous }
 import server/two_worlds
 import ./account { joined, signed_in }
+import ./catalog { stock }
 import ./main { play }
+import ./orders { plan_for }
 import ./people { invited }
 
 // This fails if a user can see or change what's another's, or use what isn't for their role. It
@@ -38,6 +41,8 @@ fn set_up_users(name: Str) -> Customer {
   expect signed_out.post("/_calls/sign_out", "").status() == 204
   ((technician, _), (leaver, leaver_id)) =
     (invited("tech-{name}", :technician), invited("left-{name}", :technician))
+  springs = stock(technician, :spring, ["Soft {name.size}", "Firm {name.size}"])
+  _ = user.send(Server.orders.place(Seen.of(springs), plan_for(1, title: "{name}'s trial")))
   Customer {
     people: [user],
     staff: [copy admin, copy technician],  // They may see every user's data.

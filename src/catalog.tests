@@ -10,7 +10,7 @@ pub fn described(name: Str, specification: Str = "") -> Description {
 }
 
 // Adds variants to the list, and returns them as it shows them.
-pub fn stock(keeper: TestClient, kind: Kind, names: [Str]) -> List<ListedVariant> {
+pub fn stock(keeper: TestClient, kind: Kind, names: [Text]) -> List<ListedVariant> {
   for name in names { keeper.send(Server.catalog.add(kind, described(name))) }
   keeper.send(Server.catalog.list())
     .filter(it => it.kind == kind and names.has(it.description.name))

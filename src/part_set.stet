@@ -1,5 +1,5 @@
 // A set of parts as it's saved, and its key.
-import ../share/sets { Note, Plan, Reading, Stage }
+import ../share/set_details { Note, Plan, Reading, Stage }
 import ../share/variants { Description, Kind }
 import ./draw
 

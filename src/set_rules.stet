@@ -1,6 +1,6 @@
 // How a saved set may change. `State.rules` holds every change to these. They're written apart from
 // access.stet on purpose, so that one slip can't get past both.
-import ../share/sets { Stage }
+import ../share/set_details { Stage }
 import ./part_set { PartSet }
 import ./roles { Role }
 

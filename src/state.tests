@@ -1,6 +1,6 @@
 // These tests break each rule in `State.rules` on purpose. The mutations never do, so nothing else
 // would notice if a rule were weakened or removed.
-import ../share/sets { Plan, Reading, Stage }
+import ../share/set_details { Plan, Reading, Stage }
 import ./part_set { Order, OrderedVariant }
 
 // Returns the name of the rule that stops `user_id` from making this edit, or "" if none does.

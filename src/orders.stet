@@ -1,0 +1,83 @@
+// Ordering a set.
+import calls { Seen }
+import time
+import server/backend { After, Tx, User }
+import server/private_rows { Private }
+import ../share/set_details { max_variants, min_variants, Plan }
+import ./access
+import ./catalog
+import ./catalog { ListedVariant }
+import ./draw
+import ./draw { Dice }
+import ./part_set { Event, Key, Order, OrderedVariant, PartSet }
+import ./state { State }
+
+// Returns the new set's id. `chosen` has the variants as the researcher saw them, so that nobody
+// orders one that has been rewritten since.
+export mutation place(
+  _user: User,
+  chosen: Seen<List<ListedVariant>>,
+  plan: Plan,
+) -> After<NewOrder, Text> {
+  After(NewOrder { chosen, plan, seed: Random.bytes(32) })
+}
+
+data NewOrder { chosen: Seen<List<ListedVariant>>, plan: Plan, seed: List<u8> }
+
+NewOrder is backend.Change {
+  fn save(self, user: User, edit db: State, edit tx: Tx) -> Text {
+    access.permit(user, :order_sets)
+    check_choice(db, @chosen)
+    check_date(@plan.needed_by, tx.now)
+    var dice = Dice(@seed)
+    add_set(edit db, edit tx, edit dice, @chosen.value, @plan)
+  }
+}
+
+fn check_choice(db: State, chosen: Seen<List<ListedVariant>>) {
+  variants = chosen.value
+  if not (min_variants <= variants.size <= max_variants) {
+    fail calls.invalid("Choose from {min_variants} to {max_variants} variants to compare.")
+  }
+
+  current = variants.map(it => catalog.listed(it.id, catalog.find(db, it.id)))
+  if current.first_where(it => it.is_retired) is some(retired) {
+    fail calls.invalid("The workshop has retired {retired.description.name}. Choose another.")
+  }
+
+  chosen.check_unchanged(current)
+  if current.any(it => it.kind != current[0].kind) {
+    fail calls.invalid("A set has to be all springs or all dampers, so that its parts look alike.")
+  }
+}
+
+// The server doesn't know the lab's time zone, so it goes by the one where each day ends last.
+fn check_date(needed_by: time.Date?, now: Moment) {
+  if needed_by is some(day) and day < time.date(now - 12h) {
+    fail calls.invalid("That date has passed.", field: "needed_by")
+  }
+}
+
+fn add_set(
+  edit db: State,
+  edit tx: Tx,
+  edit dice: Dice,
+  chosen: [ListedVariant],
+  plan: Plan,
+) -> Text {
+  variants = chosen.map(it => OrderedVariant { id: it.id, description: it.description })
+  ids = variants.map(variant => variant.id)
+  if draw.has_repeats(ids) { fail calls.invalid("Choose each variant only once.") }
+
+  codes = draw.fresh_codes(edit dice, plan.rounds * ids.size, code => db.codes.has(code))
+    else fail calls.invalid("There aren't enough unused codes left for this set.")
+  key = Key { rounds: draw.rounds(edit dice, ids, plan.rounds) }
+  order = Order { researcher_id: tx.user_id, plan, kind: chosen[0].kind, variants, codes }
+  placed = Event { stage: :ordered, user_id: tx.user_id, at: tx.now }
+
+  id = tx.new_id()
+  for code in codes { db.codes.insert(code, id) }
+  db.keys.insert(id, Private(id, key))
+  db.sets.insert(id, PartSet { order, history: [placed] })
+  id
+}

@@ -1,0 +1,61 @@
+// What anyone who may see a set is told about it. Nothing here looks at a key.
+import server/backend { User }
+import ../share/set_details { Plan, Stage }
+import ../share/variants { Description, Kind }
+import ./access
+import ./account
+import ./part_set { PartSet }
+import ./state { State }
+
+pub data Summary {
+  key id: Text,
+  plan: Plan,
+  kind: Kind,
+  researcher: Text,
+  is_own: Bool,
+  stage: Stage,
+  ordered_at: Moment,
+  part_count: Int,
+  reading_count: Int,
+}
+
+pub data Step { key stage: Stage, person: Text, at: Moment, note: Text }
+pub data ComparedVariant { key id: Text, description: Description }
+
+pub data Overview { summary: Summary, variants: List<ComparedVariant>, history: List<Step> }
+
+fn summarize(db: State, user: User, id: Str, saved: PartSet) -> Summary {
+  Summary {
+    id,
+    plan: saved.order.plan,
+    kind: saved.order.kind,
+    researcher: account.name_of(db, saved.order.researcher_id),
+    is_own: access.is_own(user, saved),
+    stage: saved.stage,
+    ordered_at: saved.history[0].at,
+    part_count: saved.order.codes.size,
+    reading_count: saved.readings.size,
+  }
+}
+
+// Gives the newest first.
+export query list(user: User, db: State) -> List<Summary> {
+  access.visible_sets(db, user).reversed().map(((id, saved)) => summarize(db, user, id, saved))
+}
+
+export query overview(user: User, db: State, id: Text) -> Overview {
+  saved = access.visible_set(db, user, id)
+  Overview {
+    summary: summarize(db, user, id, saved),
+    variants: saved.order.variants.map(it => ComparedVariant {
+      id: it.id,
+      description: it.description,
+    }),
+    history: saved.history.map(event => Step {
+      stage: event.stage,
+      person: account.name_of(db, event.user_id),
+      at: event.at,
+      note: event.note,
+    }),
+  }
+}
