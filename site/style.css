@@ -14,3 +14,13 @@ fieldset[name=code] { display: contents }
 
 .me { display: flex; align-items: center; gap: 0.5rem; color: inherit; text-decoration: none; line-height: 1.2 }
 .me small { display: block; color: var(--muted-foreground); text-transform: capitalize }
+
+/* ## What several screens share */
+
+h1, h2, h3, .card, .tiles li, .note { overflow-wrap: anywhere }
+.note { white-space: pre-line }
+.tiles { display: grid; grid-template-columns: repeat(auto-fill, minmax(min(15rem, 100%), 1fr)); gap: 1rem; padding: 0; list-style: none }
+.tiles > li { margin: 0 }
+.progress { display: flex; align-items: center; gap: 0.75rem; font-size: 0.875rem; color: var(--muted-foreground); white-space: nowrap }
+.progress progress { flex: 1; min-width: 4rem }
+.needed-by { font-size: 0.875rem; font-weight: 500 }

@@ -19,7 +19,7 @@ pub fn stock(keeper: TestClient, kind: Kind, names: [Text]) -> List<ListedVarian
 test "a technician adds a variant, and a researcher can only read it" with test_tabs {
   play(() => {
     (tom, ann) = (invited("tom", :technician).0, invited("ann").0)
-    (workshop, office) = (tom.open_tab("/"), ann.open_tab("/"))
+    (workshop, office) = (tom.open_tab("/workshop-list"), ann.open_tab("/workshop-list"))
     expect office.is_visible("The workshop hasn't listed any parts yet.")
     workshop.click("Add a variant")
     workshop.type("Name", "Light oil")
@@ -48,7 +48,7 @@ test "a technician renames a variant, retires it and restores it" with test_tabs
   play(() => {
     (tom, _) = invited("tom", :technician)
     _ = stock(tom, :spring, ["Sofft", "Firm"])
-    tab = tom.open_tab("/")
+    tab = tom.open_tab("/workshop-list")
     tab.click("Edit Sofft")
     tab.type("Name", "firm")
     tab.click("Save")

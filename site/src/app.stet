@@ -7,6 +7,8 @@ import ./account_screen
 import ./catalog_screen
 import ./people_screen
 import ./reset_screens
+import ./set_screen
+import ./sets_screen
 import ./sign_in { SignInForm }
 
 // The page's settings, which an ordinary app leaves as they are.
@@ -20,6 +22,6 @@ view ErrorPage(error: CallError) at else in Entrance {
     <SignInForm/>
   } else {
     <h1>{error.message}</h1>
-    <a href="/">"Go to the first screen"</a>
+    <a href="/">"Go to the sets"</a>
   }
 }

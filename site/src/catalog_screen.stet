@@ -37,7 +37,7 @@ fn columns_for(may_keep: Bool) -> List<Column> {
   columns
 }
 
-view CatalogScreen() at "/" in Shell {
+view CatalogScreen() at "/workshop-list" in Shell {
   live me = await Server.account.me()
   live variants = await Server.catalog.list()
   live may_keep = @me.duties.has(:keep_list)

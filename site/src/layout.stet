@@ -36,7 +36,11 @@ pub view Shell(children: view()) in Layout {
     <header>
       <a class="brand" href="/"><Icon name={icons.tags}/>"Blind Bench"</a>
       <nav>
-        <a href="/" aria-current={if @section == "" { "page" }}>
+        <a href="/" aria-current={if @section is "" | "sets" { "page" }}>
+          <Icon name={icons.boxes}/>
+          "Sets"
+        </a>
+        <a href="/workshop-list" aria-current={if @section == "workshop-list" { "page" }}>
           <Icon name={icons.list}/>
           "Workshop list"
         </a>

@@ -1,0 +1,7 @@
+.timeline { display: grid; grid-auto-flow: column; grid-auto-columns: 1fr; gap: 0.5rem; padding: 0; list-style: none }
+.timeline li { margin: 0; padding-top: 0.5rem; border-top: 4px solid var(--border); color: var(--muted-foreground); font-size: 0.875rem }
+.timeline .done { border-color: var(--primary); color: var(--foreground) }
+.timeline .stopped { border-color: var(--destructive) }
+
+strong { font-weight: 600 }
+small { display: block; color: var(--muted-foreground) }

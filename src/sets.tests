@@ -1,0 +1,51 @@
+import calls { Seen }
+import test_tabs { css }
+import time
+import server/scenarios
+import server/scenarios { wait }
+import ./main { play }
+import ./orders { open_lab, plan_for }
+import ./people { invited }
+
+with scenarios
+
+test "the workshop's queue has the soonest date first, and says what's overdue" with test_tabs {
+  play(() => {
+    lab = open_lab()
+    for (title, day) in [
+      ("Old", ""), ("April", "2027-04-02"), ("New", ""), ("Soon", "2027-03-02"),
+    ] {
+      plan = Plan { ..plan_for(4, title: title), needed_by: time.Date.parse(day) }
+      _ = lab.ann.send(Server.orders.place(Seen.of(lab.springs[..2]), plan))
+      wait(1m)
+    }
+
+    wait(24h)
+    tab = lab.tom.open_tab("/")
+    expect tab.texts(css(".sets-ordered h3")) == ["Soon", "April", "Old", "New"]
+    expect tab.texts(css(".needed-by")) == ["Needed by Mar 2, 2027", "Needed by Apr 2, 2027"]
+    expect tab.count(css("p", text: "2 springs × 4 rounds")) == 4
+    expect tab.is_visible("Nothing is waiting to be tested.")
+
+    wait(24h)
+    tab.reload()
+    expect tab.texts(css(".needed-by"))[0] == "Overdue, needed by Mar 2, 2027"
+  })
+}
+
+test "a set's screen says what was ordered, and is closed to other researchers" with test_tabs {
+  play(() => {
+    (lab, (bo, _)) = (open_lab(), invited("bo"))
+    id = lab.order(rounds: 1)
+    tab = lab.ann.open_tab("/")
+    tab.click("Swing trial")
+    expect tab.is_visible("3 springs × 1 round · Peak flexion (deg)")
+    expect tab.texts(css(".order-details strong")) == ["Soft", "Medium", "Firm"]
+    expect tab.texts(css(".timeline .done strong")) == ["Ordered"]
+
+    other = bo.open_tab("/")
+    expect other.is_visible("There are no sets yet. This is how one goes.")
+    other.visit("/sets/{id}")
+    expect other.is_visible("There's no such set, or it isn't yours.")
+  })
+}
