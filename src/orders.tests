@@ -1,5 +1,6 @@
+import test_tabs { BrowserTab, css }
 import server/scenarios
-import server/scenarios { TestClient, anonymous, kill, start }
+import server/scenarios { TestClient, anonymous, becomes_true, kill, start, wait }
 import ./account { signed_in }
 import ./catalog { described, stock }
 import ./main { play }
@@ -120,5 +121,89 @@ test "an order is placed once, even if it's sent again after the server is kille
     kill()
     start([])
     expect same_call.send(ordering) == id and lab.ann.send(Server.sets.list()).size == 1
+  })
+}
+
+// ## Through the page
+
+fn fill_in_order(tab: BrowserTab, variants: [Str]) {
+  for name in variants { tab.click(name) }
+  tab.type("Title", "Stair descent")
+  tab.type("What you'll measure", "Peak moment")
+  tab.type("Unit", "N·m")
+  tab.type("Rounds", "5")
+}
+
+test "a researcher orders a set, and only the kind that's in sight" with test_tabs {
+  play(() => {
+    lab = open_lab()
+    _ = stock(lab.tom, :damper, ["Light", "Middling", "Heavy"])
+    tab = lab.ann.open_tab("/")
+    tab.click("Order a set")
+    tab.click("Soft")
+    tab.click("Dampers")
+    fill_in_order(tab, ["Heavy"])
+    tab.click("Place the order")
+    expect tab.is_visible("Choose from 2 to 12 variants to compare.")
+
+    tab.click("Light")
+    expect tab.is_visible("2 dampers × 5 rounds = 10 coded parts")
+    tab.click("Place the order")
+    expect tab.is_visible("2 dampers × 5 rounds · Peak moment (N·m)")
+    expect tab.texts(css(".order-details strong")) == ["Light", "Heavy"]
+  })
+}
+
+test "a mistake in an order is explained, and what was typed stays" with test_tabs {
+  play(() => {
+    tab = open_lab().ann.open_tab("/order")
+    fill_in_order(tab, ["Soft", "Firm"])
+    tab.type("Rounds", "21")
+    tab.click("Place the order")
+    expect tab.is_visible("Choose from 1 to 20 rounds.")
+    tab.type("Rounds", "20")
+    tab.type("Needed by (optional)", "2027-01-31")
+    tab.click("Place the order")
+    expect tab.is_visible("That date has passed.") and tab.value("Title") == "Stair descent"
+  })
+}
+
+test "a variant that's retired while it's ticked isn't dropped from the order" with test_tabs {
+  play(() => {
+    lab = open_lab()
+    tab = lab.ann.open_tab("/order")
+    fill_in_order(tab, ["Soft", "Medium", "Firm"])
+    lab.tom.send(Server.catalog.set_retired(lab.springs[1].id, true))
+    expect becomes_true(15s, () => tab.is_visible("Retired"))
+    for _ in 0..2 { tab.click("Place the order") }
+    expect tab.is_visible("The workshop has retired Medium. Choose another.")
+    tab.click("Medium")
+    expect tab.texts(css(".choice strong")) == ["Soft", "Firm"]
+    tab.click("Place the order")
+    expect tab.texts(css(".order-details strong")) == ["Soft", "Firm"]
+  })
+}
+
+test "an order is placed once, whatever the network does" with test_tabs {
+  play(() => {
+    lab = open_lab()
+    tab = lab.ann.open_tab("/order")
+    fill_in_order(tab, ["Soft", "Firm"])
+    tab.set_network(each(:lost_request(1), :lost_reply(1), :repeat(5s)))
+    tab.click("Place the order")
+    wait(45s)
+    [only] = lab.ann.send(Server.sets.list()) else panic("there isn't exactly one set")
+    expect tab.address() == "/sets/{only.id}"
+  })
+}
+
+test "ordering again starts from the earlier order" with test_tabs {
+  play(() => {
+    lab = open_lab()
+    tab = lab.ann.open_tab("/sets/{lab.order(rounds: 4)}")
+    tab.click("Order again")
+    expect tab.is_visible("3 springs × 4 rounds = 12 coded parts")
+    tab.click("Place the order")
+    expect lab.ann.send(Server.sets.list()).map(it => it.plan) == [plan_for(4), plan_for(4)]
   })
 }

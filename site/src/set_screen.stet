@@ -1,11 +1,14 @@
 // One set: how far it has got, what there is to do, and what was ordered.
+import icons { Icon }
 import locale
 import ../../share/set_details { Stage }
+import ../../src/account
 import ../../src/sets { Overview, Step }
 import ./layout { Shell }
 import ./set_parts { measurement_text, NeededBy, size_text, StageBadge }
 
 view SetScreen(id: Text) at "/sets/{id}" in Shell {
+  live me = await Server.account.me()
   live overview = await Server.sets.overview(id)
   live summary = @overview.summary
 
@@ -19,6 +22,9 @@ view SetScreen(id: Text) at "/sets/{id}" in Shell {
         <NeededBy summary={@summary}/>
       </p>
     </hgroup>
+    if @me.duties.has(:order_sets) {
+      <a class="button ghost" href="/sets/{id}/again"><Icon name={icons.repeat}/>"Order again"</a>
+    }
   </header>
   <Timeline history={@overview.history} stage={@summary.stage}/>
   <OrderDetails overview={@overview}/>

@@ -26,6 +26,9 @@ view SetsScreen() at "/" in Shell {
   <title>{@title}</title>
   <header>
     <h1>{@title}</h1>
+    if @me.duties.has(:order_sets) {
+      <a class="button primary" href="/order"><Icon name={icons.plus}/>"Order a set"</a>
+    }
   </header>
   if @sets.is_empty() {
     <HowItWorks/>
