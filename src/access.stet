@@ -2,7 +2,9 @@
 // themselves.
 import calls
 import server/backend { User }
-import ./part_set { PartSet }
+import server/private_rows
+import ../share/set_details { Stage }
+import ./part_set { Key, PartSet }
 import ./roles
 import ./roles { Role }
 import ./state { State }
@@ -10,10 +12,11 @@ import ./state { State }
 // ## Roles
 
 // What a role lets someone do, whichever set it's about.
-pub type Duty = order_sets | see_all_sets | keep_list | manage_people
+pub type Duty = order_sets | label_parts | see_all_sets | keep_list | manage_people
 
 table has_duty(role: Role, duty: Duty) -> Bool {
   :researcher             | :order_sets                 => true
+  :technician             | :label_parts                => true
   :technician or :manager | :see_all_sets or :keep_list => true
   :manager                | :manage_people              => true
   _                       | _                           => false
@@ -21,6 +24,7 @@ table has_duty(role: Role, duty: Duty) -> Bool {
 
 table Duty.refusal(self) -> Str {
   :order_sets    => "Only researchers can order a set."
+  :label_parts   => "Only technicians can label and deliver a set."
   :see_all_sets  => "Only technicians and managers can see everyone's sets."
   :keep_list     => "Only technicians and managers can change the workshop's list."
   :manage_people => "Only managers can change people's accounts."
@@ -38,6 +42,10 @@ pub fn permit(user: User, duty: Duty) {
 
 pub fn is_own(user: User, saved: PartSet) -> Bool { saved.order.researcher_id == user.id }
 
+fn may_see(user: User, saved: PartSet) -> Bool {
+  is_own(user, saved) or has_duty(role_of(user), :see_all_sets)
+}
+
 // Gives each set with its id, oldest first.
 pub fn visible_sets(db: State, user: User) -> List<(Text, PartSet)> {
   if has_duty(role_of(user), :see_all_sets) { return db.sets.all().to_list() }
@@ -48,10 +56,78 @@ pub fn visible_sets(db: State, user: User) -> List<(Text, PartSet)> {
 pub fn visible_set(db: State, user: User, id: Str) -> PartSet {
   claim if succeeds and role_of(user) is :researcher { result.order.researcher_id == user.id }
 
-  if db.sets.get(id) is some(saved)
-      and (is_own(user, saved) or has_duty(role_of(user), :see_all_sets)) {
-    return saved
+  if db.sets.get(id) is some(saved) and may_see(user, saved) { return saved }
+  fail calls.not_found("There's no such set, or it isn't yours.")
+}
+
+// A code from another researcher's set gets the same answer as one that was never given out.
+pub fn set_id_of(db: State, user: User, code: Str) -> Text {
+  if db.codes.get(code) is some(id) and db.sets.get(id) is some(saved) and may_see(user, saved) {
+    return id
   }
 
-  fail calls.not_found("There's no such set, or it isn't yours.")
+  fail calls.not_found("No set that you can see has that code.")
+}
+
+// ## Changing a set
+
+pub type Action = label
+
+// Returns why `user` may not do `action` to this set, or none if they may. Screens ask this too, so
+// the page offers only what the server would allow.
+pub fn refusal(user: User, saved: PartSet, action: Action) -> Str? {
+  set_refusal(action, saved.stage, role_of(user), is_own: is_own(user, saved))
+}
+
+// The first row that matches wins.
+table set_refusal(action: Action, stage: Stage, role: Role, is_own: Bool) -> Str? {
+  _      | :locked    | _                       | _    => "This set is locked, so nothing about it can change."
+  _      | :canceled  | _                       | _    => "This set has been canceled."
+  :label | _          | :researcher or :manager | _    => "Only technicians can label and deliver a set."
+  :label | _          | _                       | true => "You ordered this set, so another technician has to label it."
+  :label | :delivered | _                       | _    => "This set has already been delivered."
+  :label | _          | _                       | _    => none
+}
+
+// Returns the set if `user` may do `action` to it. Otherwise the page shows why they may not.
+pub fn set_for(db: State, user: User, id: Str, action: Action) -> PartSet {
+  saved = visible_set(db, user, id)
+  if refusal(user, saved, action) is some(reason) { fail calls.forbidden(reason) }
+  saved
+}
+
+// ## Keys
+
+// A technician who ordered a set, back when they were a researcher, stays blind to it.
+fn is_in_workshop_for(user: User, saved: PartSet) -> Bool {
+  has_duty(role_of(user), :label_parts) and not is_own(user, saved)
+}
+
+// Returns none while `user` mustn't know which variant has which code.
+pub fn key(db: State, user: User, id: Str) -> Key? {
+  claim if result is not none {
+    db.sets.row(id) is some(row)
+      and (row.stage is :locked
+        or (user.role == Role.technician.rank() and row.order.researcher_id != user.id))
+  }
+
+  saved = try db.sets.get(id)
+  is_revealed = saved.stage is :locked and may_see(user, saved)
+  if not (is_revealed or is_in_workshop_for(user, saved)) { return none }
+  stored = try db.keys.get(id)
+  stored.read(private_rows.read_as(id))
+}
+
+// The codes that have been ticked as labeled. It's empty for anyone outside the workshop.
+pub fn labeled_codes(db: State, user: User, id: Str) -> List<Text> {
+  claim if not result.is_empty() {
+    db.sets.row(id) is some(row)
+      and user.role == Role.technician.rank()
+      and row.order.researcher_id != user.id
+  }
+
+  saved = db.sets.get(id) else return []
+  if not is_in_workshop_for(user, saved) { return [] }
+  stored = db.labeled.get(id) else return []
+  stored.read(private_rows.read_as(id)) else []
 }

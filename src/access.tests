@@ -1,12 +1,15 @@
 import calls { Seen }
+import time
 import server/access_test { Customer }
 import server/scenarios { anonymous }
 import server/two_worlds
+import ../share/set_details { Plan }
 import ./account { joined, signed_in }
 import ./catalog { stock }
 import ./main { play }
 import ./orders { plan_for }
 import ./people { invited }
+import ./workshop { label_all }
 
 // This fails if a user can see or change what's another's, or use what isn't for their role. It
 // finds each export by itself. What the app is meant to share is listed here.
@@ -42,15 +45,23 @@ fn set_up_users(name: Str) -> Customer {
   ((technician, _), (leaver, leaver_id)) =
     (invited("tech-{name}", :technician), invited("left-{name}", :technician))
   springs = stock(technician, :spring, ["Soft {name.size}", "Firm {name.size}"])
-  _ = user.send(Server.orders.place(Seen.of(springs), plan_for(1, title: "{name}'s trial")))
+  plan = Plan { ..plan_for(1, title: "{name}'s trial"), needed_by: time.Date.parse("2027-06-01") }
+  [labeled, delivered] =
+    List.filled_by(2, _ => user.send(Server.orders.place(Seen.of(springs), plan))) else never
+  for id in [labeled, delivered] { label_all(technician, id) }
+  technician.send(Server.workshop.deliver(delivered))
   Customer {
     people: [user],
     staff: [copy admin, copy technician],  // They may see every user's data.
     staff_only: [
-      "/_calls/people/*", "/_calls/catalog/add", "/_calls/catalog/describe",
+      "/_calls/people/*", "/_calls/workshop/*", "/_calls/catalog/add", "/_calls/catalog/describe",
       "/_calls/catalog/set_retired",
     ],
-    refused: [(signed_out, "/_calls/account/me"), (technician, "/_calls/people/*")],
+    refused: [
+      (signed_out, "/_calls/account/me"),
+      (technician, "/_calls/people/* /_calls/orders/place"),
+      (copy admin, "/_calls/workshop/*"),
+    ],
     leavers: [(leaver, admin.new_call(Server.people.set_disabled(leaver_id, true)))],
   }
 }

@@ -12,12 +12,14 @@ import server/earlier_pages
 import server/http
 import server/private_rows
 import server/saved_state
+import ./access
 import ./people
 import ./routes
 import ./state { database }
 
-// Only the rules can look inside a key.
-claim never uses private_rows.read_as except [state.State.rules]
+// Apart from the rules, only access.key and access.labeled_codes can look inside a key or the
+// workshop's ticks. Each has a claim about whom it does that for.
+claim never uses private_rows.read_as except [access.key, access.labeled_codes, state.State.rules]
 
 fn main() {
   system.private_file_modes()  // so that this machine's other users can't read what it saves

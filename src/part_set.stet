@@ -30,6 +30,11 @@ pub data PartSet {
 
 pub fn PartSet.has_every_reading(self) -> Bool { @order.codes.all(code => @readings.has(code)) }
 
+pub fn PartSet.move_to(edit self, stage: Stage, user_id: Str, at: Moment, note: Note = "") {
+  @stage = stage
+  @history.push(Event { stage, user_id, at, note })
+}
+
 // The variant of each part, by round. Read in order, these line up with the set's codes.
 pub data Key { rounds: List<List<Text>> }
 
@@ -39,4 +44,14 @@ pub fn Key.fits(self, order: Order) -> Bool {
   @rounds.size == order.plan.rounds
     and order.codes.size == order.plan.rounds * ids.size
     and @rounds.all(round => draw.is_full_round(round, ids))
+}
+
+// Returns a variant's code in each round. The workshop labels by this, and the results go by it.
+pub fn Key.codes_of(self, order: Order, variant_id: Str) -> List<Text> {
+  var codes = List<Text>()
+  for i, round in @rounds {
+    if round.find(variant_id) is some(place) { codes.push(order.codes[i * round.size + place]) }
+  }
+
+  codes
 }

@@ -1,4 +1,4 @@
-// What anyone who may see a set is told about it. Nothing here looks at a key.
+// What anyone who may see a set is told about it.
 import server/backend { User }
 import ../share/set_details { Plan, Stage }
 import ../share/variants { Description, Kind }
@@ -6,6 +6,8 @@ import ./access
 import ./account
 import ./part_set { PartSet }
 import ./state { State }
+import ./workshop
+import ./workshop { Batch }
 
 pub data Summary {
   key id: Text,
@@ -22,7 +24,15 @@ pub data Summary {
 pub data Step { key stage: Stage, person: Text, at: Moment, note: Text }
 pub data ComparedVariant { key id: Text, description: Description }
 
-pub data Overview { summary: Summary, variants: List<ComparedVariant>, history: List<Step> }
+// What a set holds for the person who is looking at it.
+pub type Work = nothing | labeling(List<Batch>)
+
+pub data Overview {
+  summary: Summary,
+  variants: List<ComparedVariant>,
+  history: List<Step>,
+  work: Work,
+}
 
 fn summarize(db: State, user: User, id: Str, saved: PartSet) -> Summary {
   Summary {
@@ -57,5 +67,11 @@ export query overview(user: User, db: State, id: Text) -> Overview {
       at: event.at,
       note: event.note,
     }),
+    work: work_for(db, user, id, saved),
   }
+}
+
+fn work_for(db: State, user: User, id: Str, saved: PartSet) -> Work {
+  key = access.key(db, user, id) else return :nothing
+  :labeling(workshop.batches(saved.order, key, access.labeled_codes(db, user, id)))
 }

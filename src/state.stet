@@ -45,6 +45,10 @@ pub type State {
 
   // By set id, which is also each row's owner. Only access.stet can look inside one.
   pub keys: store.Table<Text, Private<Key>> = store.Table(),
+
+  // The codes that are on their parts, kept as the keys are. Technicians label one variant at a
+  // time, so these would give a key away.
+  pub labeled: store.Table<Text, Private<List<Text>>> = store.Table(),
 }
 
 pub State is store.Tables
@@ -69,7 +73,7 @@ pub State is saved_state.Stored {
   // nothing is saved. Each `proved require` shows that no mutation can break the rule above it.
   fn rules(before: State, after: State, edit tx: saved_state.Tx) {
     // A new table won't compile until it's listed here.
-    State { names, variants, sets, codes, keys } = after
+    State { names, variants, sets, codes, keys, labeled } = after
     role = roles.with_rank(tx.role)
 
     only_own_name = names.all_changes(before.names, (member_id, _, _) => member_id == tx.user_id)
@@ -114,6 +118,10 @@ pub State is saved_state.Stored {
     proved require kept_orders
 
     // ## Working on a set
+
+    by_technician = labeled.all_changes(before.labeled, (_, _, _) => role is :technician)
+    kept_labels = tx.keeps_rule("only a technician labels parts", by_technician)
+    proved require kept_labels
 
     only_open_sets = sets.all_old_rows(before.sets, was => was.stage.is_open())
     kept_final = tx.keeps_rule("a locked or canceled set never changes", only_open_sets)

@@ -148,3 +148,10 @@ test "a locked set has a reading for every code" {
   expect stops_ann(with_set(:delivered, readings: 3), db => move(edit db, :locked))
     == "a locked set has a reading for every code"
 }
+
+test "only a technician labels parts" {
+  (role, rule) = each((Role.technician, ""), (Role.manager, "only a technician labels parts"))
+  expect broken_rule(with_set(:ordered), "tom", role, db => {
+    db.labeled.put("first", Private("first", first_codes))
+  }) == rule
+}

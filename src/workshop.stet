@@ -1,0 +1,55 @@
+// A technician's work on a set: labeling its parts by the key, and delivering them.
+import calls
+import server/backend { Tx, User }
+import server/private_rows { Private }
+import ../share/variants { Description }
+import ./access
+import ./part_set { Key, Order }
+import ./state { State }
+
+pub data Label { key code: Text, is_on_part: Bool }
+
+// The parts of one variant, which a technician takes from one bin.
+pub data Batch { key variant_id: Text, description: Description, labels: List<Label> }
+
+pub fn batches(order: Order, key: Key, labeled: [Text]) -> List<Batch> {
+  order.variants.map(variant => Batch {
+    variant_id: variant.id,
+    description: variant.description,
+    labels: key.codes_of(order, variant.id)
+      .map(code => Label { code, is_on_part: labeled.has(code) }),
+  })
+}
+
+export mutation tick(user: User, edit db: State, code: Text, is_on_part: Bool) {
+  access.permit(user, :label_parts)
+  id = access.set_id_of(db, user, code)
+  _ = access.set_for(db, user, id, :label)
+  set_ticks(edit db, user, id, [code], is_on_part)
+}
+
+export mutation tick_batch(user: User, edit db: State, id: Text, variant_id: Text) {
+  access.permit(user, :label_parts)
+  saved = access.set_for(db, user, id, :label)
+  key = access.key(db, user, id) else panic("whoever may label a set may see its key")
+  set_ticks(edit db, user, id, key.codes_of(saved.order, variant_id), true)
+}
+
+fn set_ticks(edit db: State, user: User, id: Str, codes: [Text], is_on_part: Bool) {
+  var labeled = access.labeled_codes(db, user, id).filter(code => not codes.has(code))
+  if is_on_part { labeled.extend(codes) }
+  db.labeled.put(id, Private(id, labeled))
+}
+
+export mutation deliver(user: User, edit db: State, edit tx: Tx, id: Text) {
+  access.permit(user, :label_parts)
+  var saved = access.set_for(db, user, id, :label)
+  labeled = access.labeled_codes(db, user, id)
+  left = saved.order.codes.count(code => not labeled.has(code))
+  if left > 0 {
+    fail calls.invalid("{left.with_noun("part isn't", "parts aren't")} ticked as labeled yet.")
+  }
+
+  saved.move_to(:delivered, tx.user_id, tx.now)
+  db.sets.put(id, saved)
+}
