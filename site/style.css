@@ -24,3 +24,5 @@ h1, h2, h3, .card, .tiles li, .note { overflow-wrap: anywhere }
 .progress { display: flex; align-items: center; gap: 0.75rem; font-size: 0.875rem; color: var(--muted-foreground); white-space: nowrap }
 .progress progress { flex: 1; min-width: 4rem }
 .needed-by { font-size: 0.875rem; font-weight: 500 }
+.code { font-family: ui-monospace, "SF Mono", Menlo, Consolas, "DejaVu Sans Mono", monospace; font-weight: 600; letter-spacing: 0.04em; white-space: nowrap }
+@media print { .screen-only { display: none } }

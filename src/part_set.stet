@@ -17,6 +17,12 @@ pub data Order {
 
 pub fn Order.variant_ids(self) -> List<Text> { @variants.map(variant => variant.id) }
 
+pub fn Order.codes_by_round(self) -> List<List<Text>> {
+  var rounds = List<List<Text>>()
+  for round in @codes.chunks(@variants.size) { rounds.push(round) }
+  rounds
+}
+
 // Who brought a set to a stage, and when.
 pub data Event { stage: Stage, user_id: Text, at: Moment, note: Note = "" }
 

@@ -30,6 +30,7 @@ pub type Work = nothing | labeling(List<Batch>)
 pub data Overview {
   summary: Summary,
   variants: List<ComparedVariant>,
+  rounds: List<List<Text>>,  // the codes, in the testing order
   history: List<Step>,
   work: Work,
 }
@@ -61,6 +62,7 @@ export query overview(user: User, db: State, id: Text) -> Overview {
       id: it.id,
       description: it.description,
     }),
+    rounds: saved.order.codes_by_round(),
     history: saved.history.map(event => Step {
       stage: event.stage,
       person: account.name_of(db, event.user_id),

@@ -27,9 +27,9 @@ test "the workshop's queue has the soonest date first, and says what's overdue" 
     expect tab.count(css("p", text: "2 springs × 4 rounds")) == 4
     expect tab.is_visible("Nothing is waiting to be tested.")
 
+    tab.close()
     wait(24h)
-    tab.reload()
-    expect tab.texts(css(".needed-by"))[0] == "Overdue, needed by Mar 2, 2027"
+    expect lab.tom.open_tab("/").texts(css(".needed-by"))[0] == "Overdue, needed by Mar 2, 2027"
   })
 }
 

@@ -1,6 +1,7 @@
 import tasks
+import test_tabs { css }
 import server/scenarios
-import server/scenarios { TestClient }
+import server/scenarios { TestClient, becomes_true, wait }
 import ./main { play }
 import ./orders { Lab, open_lab }
 import ./people { invited }
@@ -107,5 +108,63 @@ test "two technicians tick at once and lose nothing, and only one of them delive
       expect replies.count(reply => reply.status() == 200) == 1
       expect lab.ann.send(Server.sets.overview(id)).history.size == 2
     })
+  })
+}
+
+// ## Through the page
+
+test "a technician labels a set by the key and delivers it, while its researcher waits"
+    with test_tabs {
+  play(() => {
+    lab = open_lab()
+    id = lab.order()
+    batches = batches_for(lab.tom, id)
+    (workshop, office) = (lab.tom.open_tab("/sets/{id}"), lab.ann.open_tab("/sets/{id}"))
+    expect office.is_visible("The workshop has the order") and office.count(css(".batch")) == 0
+    expect workshop.texts(css(".batch h3")) == ["Soft", "Medium", "Firm"]
+    for i, batch in batches {
+      expect workshop.texts(css(".batch:nth-child({i + 1}) .code"))
+        == batch.labels.map(it => it.code)
+    }
+
+    workshop.click("Tick all of Soft")
+    workshop.click("Tick all of Firm")
+    workshop.click(batches[1].labels[0].code)
+    expect workshop.is_visible("5 of 6 parts labeled") and workshop.is_disabled("Mark delivered")
+    workshop.click(batches[1].labels[1].code)
+    workshop.click("Mark delivered")
+    workshop.click("Yes, delivered")
+    expect becomes_true(15s, () => office.is_visible("On the bench"))
+
+    workshop.reload()
+    expect workshop.count(css(".code")) == 0
+    workshop.click("Show the key")
+    expect workshop.count(css(".code")) == 6 and workshop.count(css("input[type=checkbox]")) == 0
+  })
+}
+
+test "a tick shows at once, and goes back if it can't be saved" with test_tabs {
+  play(() => {
+    lab = open_lab()
+    id = lab.order()
+    (tab, code) = (lab.tom.open_tab("/sets/{id}"), batches_for(lab.tom, id)[0].labels[0].code)
+    tab.set_network(:offline)
+    tab.click(code)
+    expect tab.is_checked(code)
+    wait(1m)
+    expect not tab.is_checked(code)
+  })
+}
+
+test "labels print in the testing order, and name no variant" with test_tabs {
+  play(() => {
+    lab = open_lab()
+    id = lab.order()
+    tab = lab.tom.open_tab("/sets/{id}")
+    tab.click("Labels to print")
+    rounds = lab.ann.send(Server.sets.overview(id)).rounds
+    expect rounds.size == 2 and tab.texts(css(".labels .code")) == rounds[0] + rounds[1]
+    expect tab.texts(css(".labels small"))[3] == "Round 2, part 1"
+    expect not tab.screen().contains("Soft")
   })
 }

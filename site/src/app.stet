@@ -5,6 +5,7 @@ import site
 import ./layout { Entrance }
 import ./account_screen
 import ./catalog_screen
+import ./labels_screen
 import ./order_screen
 import ./people_screen
 import ./reset_screens

@@ -5,3 +5,7 @@
 
 strong { font-weight: 600 }
 small { display: block; color: var(--muted-foreground) }
+
+.waiting { display: grid; justify-items: center; gap: 0.5rem; padding-block: 2.5rem; text-align: center }
+.waiting > :global(svg) { width: 2rem; height: 2rem; color: var(--primary-text) }
+.waiting p { color: var(--muted-foreground) }

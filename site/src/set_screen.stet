@@ -4,6 +4,7 @@ import locale
 import ../../share/set_details { Stage }
 import ../../src/account
 import ../../src/sets { Overview, Step }
+import ./labeling { Labeling }
 import ./layout { Shell }
 import ./set_parts { measurement_text, NeededBy, size_text, StageBadge }
 
@@ -27,7 +28,13 @@ view SetScreen(id: Text) at "/sets/{id}" in Shell {
     }
   </header>
   <Timeline history={@overview.history} stage={@summary.stage}/>
-  <OrderDetails overview={@overview}/>
+  if not @summary.plan.instructions.is_blank() {
+    <p class="note"><strong>"Note for the workshop: "</strong>{@summary.plan.instructions}</p>
+  }
+  match @overview.work {
+    :nothing => <Waiting overview={@overview}/>
+    :labeling(batches) => <Labeling key={id} summary={@summary} batches={batches}/>
+  }
 }
 
 table step_label(stage: Stage) -> Str {
@@ -57,6 +64,27 @@ view Timeline(history: [Step], stage: Stage) {
   </ol>
 }
 
+// For someone who has nothing to do on this set, and mustn't see its key.
+view Waiting(overview: Overview) {
+  live summary = overview.summary
+
+  if @summary.stage.is_open() {
+    <div class="card waiting">
+      <Icon name={icons.eye_off}/>
+      if @summary.stage is :ordered {
+        <h2>"The workshop has the order"</h2>
+        <p>
+          "A technician will label the {@summary.part_count} parts with their codes, and deliver them."
+        </p>
+      } else {
+        <h2>"{@summary.researcher} is testing the parts"</h2>
+        <p>"The readings and the variants will be shown here once they're locked."</p>
+      }
+    </div>
+  }
+  <OrderDetails overview={overview}/>
+}
+
 view OrderDetails(overview: Overview) {
   <section class="order-details">
     <h2>"{overview.summary.kind.plural} in this set"</h2>
@@ -68,9 +96,5 @@ view OrderDetails(overview: Overview) {
         </li>
       }
     </ul>
-    if not overview.summary.plan.instructions.is_blank() {
-      <h3>"Note for the workshop"</h3>
-      <p class="note">{overview.summary.plan.instructions}</p>
-    }
   </section>
 }
