@@ -71,7 +71,7 @@ pub fn set_id_of(db: State, user: User, code: Str) -> Text {
 
 // ## Changing a set
 
-pub type Action = label
+pub type Action = label | test
 
 // Returns why `user` may not do `action` to this set, or none if they may. Screens ask this too, so
 // the page offers only what the server would allow.
@@ -81,12 +81,14 @@ pub fn refusal(user: User, saved: PartSet, action: Action) -> Str? {
 
 // The first row that matches wins.
 table set_refusal(action: Action, stage: Stage, role: Role, is_own: Bool) -> Str? {
-  _      | :locked    | _                       | _    => "This set is locked, so nothing about it can change."
-  _      | :canceled  | _                       | _    => "This set has been canceled."
-  :label | _          | :researcher or :manager | _    => "Only technicians can label and deliver a set."
-  :label | _          | _                       | true => "You ordered this set, so another technician has to label it."
-  :label | :delivered | _                       | _    => "This set has already been delivered."
-  :label | _          | _                       | _    => none
+  _      | :locked    | _                       | _     => "This set is locked, so nothing about it can change."
+  _      | :canceled  | _                       | _     => "This set has been canceled."
+  :label | _          | :researcher or :manager | _     => "Only technicians can label and deliver a set."
+  :label | _          | _                       | true  => "You ordered this set, so another technician has to label it."
+  :label | :delivered | _                       | _     => "This set has already been delivered."
+  :test  | _          | _                       | false => "Only the researcher who ordered this set can enter and lock its readings."
+  :test  | :ordered   | _                       | _     => "The workshop hasn't delivered this set yet."
+  _      | _          | _                       | _     => none
 }
 
 // Returns the set if `user` may do `action` to it. Otherwise the page shows why they may not.

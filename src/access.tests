@@ -1,10 +1,11 @@
 import calls { Seen }
 import time
 import server/access_test { Customer }
-import server/scenarios { anonymous }
+import server/scenarios { TestClient, anonymous }
 import server/two_worlds
 import ../share/set_details { Plan }
 import ./account { joined, signed_in }
+import ./bench { parts_for, recording }
 import ./catalog { stock }
 import ./main { play }
 import ./orders { plan_for }
@@ -44,12 +45,7 @@ fn set_up_users(name: Str) -> Customer {
   expect signed_out.post("/_calls/sign_out", "").status() == 204
   ((technician, _), (leaver, leaver_id)) =
     (invited("tech-{name}", :technician), invited("left-{name}", :technician))
-  springs = stock(technician, :spring, ["Soft {name.size}", "Firm {name.size}"])
-  plan = Plan { ..plan_for(1, title: "{name}'s trial"), needed_by: time.Date.parse("2027-06-01") }
-  [labeled, delivered] =
-    List.filled_by(2, _ => user.send(Server.orders.place(Seen.of(springs), plan))) else never
-  for id in [labeled, delivered] { label_all(technician, id) }
-  technician.send(Server.workshop.deliver(delivered))
+  add_sets(name, user, technician)
   Customer {
     people: [user],
     staff: [copy admin, copy technician],  // They may see every user's data.
@@ -59,9 +55,23 @@ fn set_up_users(name: Str) -> Customer {
     ],
     refused: [
       (signed_out, "/_calls/account/me"),
-      (technician, "/_calls/people/* /_calls/orders/place"),
-      (copy admin, "/_calls/workshop/*"),
+      (technician, "/_calls/people/* /_calls/orders/place /_calls/bench/*"),
+      (copy admin, "/_calls/workshop/* /_calls/orders/place /_calls/bench/*"),
     ],
     leavers: [(leaver, admin.new_call(Server.people.set_disabled(leaver_id, true)))],
   }
+}
+
+// Gives the researcher a set that's ready to deliver, one that's ready to lock, and a locked one.
+fn add_sets(name: Str, researcher: TestClient, technician: TestClient) {
+  springs = stock(technician, :spring, ["Soft {name.size}", "Firm {name.size}"])
+  plan = Plan { ..plan_for(1, title: "{name}'s trial"), needed_by: time.Date.parse("2027-06-01") }
+  ids = List.filled_by(3, _ => researcher.send(Server.orders.place(Seen.of(springs), plan)))
+  for id in ids { label_all(technician, id) }
+  for id in ids[1..] {
+    technician.send(Server.workshop.deliver(id))
+    for part in parts_for(researcher, id) { _ = researcher.send(recording(part.code, none, 7)) }
+  }
+
+  researcher.send(Server.bench.lock(ids[2], Seen.of(parts_for(researcher, ids[2]))))
 }

@@ -4,6 +4,8 @@ import ../share/set_details { Plan, Stage }
 import ../share/variants { Description, Kind }
 import ./access
 import ./account
+import ./bench
+import ./bench { BenchPart }
 import ./part_set { PartSet }
 import ./state { State }
 import ./workshop
@@ -25,7 +27,7 @@ pub data Step { key stage: Stage, person: Text, at: Moment, note: Text }
 pub data ComparedVariant { key id: Text, description: Description }
 
 // What a set holds for the person who is looking at it.
-pub type Work = nothing | labeling(List<Batch>)
+pub type Work = nothing | labeling(List<Batch>) | testing(List<BenchPart>)
 
 pub data Overview {
   summary: Summary,
@@ -74,6 +76,7 @@ export query overview(user: User, db: State, id: Text) -> Overview {
 }
 
 fn work_for(db: State, user: User, id: Str, saved: PartSet) -> Work {
+  if access.refusal(user, saved, :test) is none { return :testing(bench.parts(saved)) }
   key = access.key(db, user, id) else return :nothing
   :labeling(workshop.batches(saved.order, key, access.labeled_codes(db, user, id)))
 }

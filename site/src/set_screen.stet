@@ -32,7 +32,7 @@ view SetScreen(id: Text) at "/sets/{id}" in Shell {
     <p class="note"><strong>"Note for the workshop: "</strong>{@summary.plan.instructions}</p>
   }
   match @overview.work {
-    :nothing => <Waiting overview={@overview}/>
+    :nothing | :testing(_) => <Waiting overview={@overview}/>
     :labeling(batches) => <Labeling key={id} summary={@summary} batches={batches}/>
   }
 }

@@ -1,0 +1,49 @@
+// A researcher's work on a set: entering a reading for each code, and locking them. Nothing here
+// looks at the key, so no answer or refusal can give it away.
+import calls { Edit, Seen }
+import server/backend { Tx, User }
+import ../share/set_details { Reading }
+import ./access
+import ./part_set { PartSet }
+import ./state { State }
+
+pub data BenchPart { key code: Text, reading: Reading? }
+
+// In the testing order.
+pub fn parts(saved: PartSet) -> List<BenchPart> {
+  saved.order.codes.map(code => BenchPart { code, reading: saved.readings.get(code) })
+}
+
+// Enters, corrects or clears a reading. An Edit can't overwrite one from another device.
+export mutation record(user: User, edit db: State, code: Text, change: Edit<Reading?>) -> Reading? {
+  id = access.set_id_of(db, user, code)
+  var saved = access.set_for(db, user, id, :test)
+  reading = change.over(saved.readings.get(code))
+  if reading is some(entered) {
+    saved.readings[code] = entered
+  } else {
+    _ = saved.readings.swap_remove(code)
+  }
+
+  db.sets.put(id, saved)
+  reading
+}
+
+// There's no way back from this, so it only locks the readings that the researcher was shown.
+export mutation lock(
+  user: User,
+  edit db: State,
+  edit tx: Tx,
+  id: Text,
+  seen: Seen<List<BenchPart>>,
+) {
+  var saved = access.set_for(db, user, id, :test)
+  if not saved.has_every_reading() {
+    missing = saved.order.codes.count(code => not saved.readings.has(code))
+    fail calls.invalid("{missing.with_noun("code still needs", "codes still need")} a reading.")
+  }
+
+  seen.check_unchanged(parts(saved), message: "A reading has changed. Check them, and lock again.")
+  saved.move_to(:locked, tx.user_id, tx.now)
+  db.sets.put(id, saved)
+}

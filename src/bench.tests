@@ -1,0 +1,140 @@
+import tasks
+import server/scenarios
+import server/scenarios { TestClient, kill, start }
+import ../share/set_details { Measured }
+import ./main { play }
+import ./orders { Lab, open_lab }
+import ./people { invited }
+import ./sets
+import ./workshop { delivered_set }
+
+with scenarios
+
+// The readings as this person is shown them at the bench, or nothing if they aren't.
+pub fn parts_for(person: TestClient, id: Str) -> List<BenchPart> {
+  if person.send(Server.sets.overview(id)).work is :testing(shown) { shown } else { [] }
+}
+
+pub fn codes_in(lab: Lab, id: Str) -> List<Text> {
+  lab.ann.send(Server.sets.overview(id)).rounds.flat_map(round => round)
+}
+
+// The call that changes a code's reading from one value to another.
+pub fn recording(code: Str, from: Measured?, to: Measured?) -> calls.ExportCall<Reading?> {
+  (was, now) = (from.map(value => Reading { value }), to.map(value => Reading { value }))
+  Server.bench.record(code, Edit.of(was, now))
+}
+
+// Has Ann enter 7 for each of these codes.
+pub fn record_sevens(lab: Lab, codes: [Text]) {
+  for code in codes { _ = lab.ann.send(recording(code, none, 7)) }
+}
+
+// The call that locks the readings as Ann sees them now.
+pub fn locking(lab: Lab, id: Str) -> calls.ExportCall<()> {
+  Server.bench.lock(id, Seen.of(parts_for(lab.ann, id)))
+}
+
+fn stage_of(lab: Lab, id: Str) -> set_details.Stage {
+  lab.ann.send(Server.sets.overview(id)).summary.stage
+}
+
+test "readings wait for the delivery" {
+  play(() => {
+    lab = open_lab()
+    id = lab.order()
+    refusal = "The workshop hasn't delivered this set yet."
+    expect lab.ann.send(recording(codes_in(lab, id)[0], none, 7)) fails e and e.message == refusal
+    expect lab.ann.send(locking(lab, id)) fails e and e.message == refusal
+  })
+}
+
+test "only its researcher sees, enters or locks a set's readings" {
+  play(() => {
+    (lab, (bo, _)) = (open_lab(), invited("bo"))
+    id = delivered_set(lab)
+    codes = codes_in(lab, id)
+    record_sevens(lab, codes)
+    for person in [copy lab.tom, copy lab.manager] {
+      expect parts_for(person, id).is_empty()
+      expect person.send(recording(codes[0], 7, 8)) fails e and e.kind is :forbidden
+      expect person.send(locking(lab, id)) fails e and e.kind is :forbidden
+    }
+
+    expect bo.send(recording(codes[0], 7, 8)) fails e and e.kind is :not_found
+    expect bo.send(locking(lab, id)) fails e and e.kind is :not_found
+    expect lab.ann.send(recording("AAA-AAA", none, 8)) fails e and e.kind is :not_found
+  })
+}
+
+test "a set isn't locked while a reading is missing, or has been cleared" {
+  play(() => {
+    lab = open_lab()
+    id = delivered_set(lab)
+    codes = codes_in(lab, id)
+    record_sevens(lab, codes[..4])
+    expect lab.ann.send(locking(lab, id)) fails e and e.message == "2 codes still need a reading."
+    record_sevens(lab, codes[4..])
+    _ = lab.ann.send(recording(codes[1], 7, none))
+    expect lab.ann.send(locking(lab, id)) fails e and e.message == "1 code still needs a reading."
+  })
+}
+
+test "a screen that's behind can't overwrite a reading, or lock one that it hasn't shown" {
+  play(() => {
+    lab = open_lab()
+    id = delivered_set(lab)
+    codes = codes_in(lab, id)
+    record_sevens(lab, codes)
+    late_lock = locking(lab, id)
+    _ = lab.ann.send(recording(codes[0], 7, 8))
+    expect lab.ann.send(recording(codes[0], 7, 9)) fails e and e.code == "changed_elsewhere"
+    expect lab.ann.send(late_lock) fails e and e.message.starts_with("A reading has changed.")
+  })
+}
+
+test "locked readings can't be changed or cleared, even after a restart" {
+  play(() => {
+    lab = open_lab()
+    id = delivered_set(lab)
+    codes = codes_in(lab, id)
+    record_sevens(lab, codes)
+    lab.ann.send(locking(lab, id))
+    kill()
+    start([])
+    for call in [recording(codes[0], 7, 8), recording(codes[0], 7, none)] {
+      expect lab.ann.send(call) fails e
+        and e.message == "This set is locked, so nothing about it can change."
+    }
+  })
+}
+
+test "of a correction and a lock that are sent at once, only one gets through" {
+  play(() => {
+    simulate(only: [], () => {
+      lab = open_lab()
+      id = delivered_set(lab, rounds: 1)
+      codes = codes_in(lab, id)
+      record_sevens(lab, codes)
+      (correction, lock) = (recording(codes[0], 7, 8), locking(lab, id))
+      replies = tasks.map_index(2, i => {
+        if i == 0 { lab.ann.post_call(correction) } else { lab.ann.post_call(lock) }
+      })
+
+      expect replies.count(reply => reply.status() == 200) == 1
+      expect (stage_of(lab, id) is :locked) == (replies[1].status() == 200)
+    })
+  })
+}
+
+test "a reading is saved once, even if the server crashes or its disk fails" {
+  play(() => {
+    lab = open_lab()
+    id = delivered_set(lab, rounds: 1)
+    call = recording(codes_in(lab, id)[1], none, 7)
+    same_call = lab.ann.with_header("idempotency-key", "first-reading")
+    _ = simulate(() => same_call.post_call(call))
+    _ = same_call.send(call)
+    expect parts_for(lab.ann, id).map(part => part.reading?.value) == [none, 7, none]
+  })
+}
