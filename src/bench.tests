@@ -1,6 +1,7 @@
 import tasks
+import test_tabs { BrowserTab, css }
 import server/scenarios
-import server/scenarios { TestClient, kill, start }
+import server/scenarios { TestClient, becomes_true, kill, start, wait }
 import ../share/set_details { Measured }
 import ./main { play }
 import ./orders { Lab, open_lab }
@@ -136,5 +137,126 @@ test "a reading is saved once, even if the server crashes or its disk fails" {
     _ = simulate(() => same_call.post_call(call))
     _ = same_call.send(call)
     expect parts_for(lab.ann, id).map(part => part.reading?.value) == [none, 7, none]
+  })
+}
+
+// ## Through the page
+
+const field = "Peak flexion (deg)"
+
+fn enter(tab: BrowserTab, typed: Str) {
+  tab.type(field, typed)
+  tab.press_in(field, "enter")
+}
+
+fn in_machine(tab: BrowserTab) -> Text { tab.texts(css(".in-machine .code")).join(" ") }
+
+fn choose(tab: BrowserTab, code: Str) { tab.click(css(".part .code", text: code)) }
+
+test "a researcher works through the order, skips a part, corrects one and locks" with test_tabs {
+  play(() => {
+    lab = open_lab()
+    id = delivered_set(lab)
+    (tab, codes) = (lab.ann.open_tab("/sets/{id}"), codes_in(lab, id))
+    expect tab.texts(css(".part .code")) == codes and in_machine(tab) == codes[0]
+    enter(tab, "61.5")
+    expect tab.is_focused(field) and tab.value(field) == ""
+    tab.click("Skip for now")
+    enter(tab, "-3")
+    expect in_machine(tab) == codes[3] and tab.is_visible("Round 2 of 2, part 1 of 3")
+    for typed in ["0", "1200.25", "58"] { enter(tab, typed) }
+    expect in_machine(tab) == codes[1] and tab.is_visible("5 of 6 readings")
+    expect not tab.is_visible("Lock and reveal")
+
+    tab.type("Note (optional)", "Clamp slipped")
+    enter(tab, "60")
+    choose(tab, codes[0])
+    expect tab.value(field) == "61.5"
+    enter(tab, "16.5")
+    expect tab.texts(css(".part .value"))
+      == ["16.50 deg", "60.00 deg", "-3.00 deg", "0.00 deg", "1,200.25 deg", "58.00 deg"]
+    expect tab.texts(css(".part small")) == ["Clamp slipped"]
+
+    tab.click("Lock and reveal")
+    tab.click("Keep checking")
+    expect stage_of(lab, id) is :delivered
+    tab.click("Lock and reveal")
+    tab.click("Lock them")
+    expect stage_of(lab, id) is :locked
+  })
+}
+
+test "a reading that isn't a number in range is refused, and never rounded" with test_tabs {
+  play(() => {
+    lab = open_lab()
+    id = delivered_set(lab, rounds: 1)
+    tab = lab.ann.open_tab("/sets/{id}")
+    for typed in ["", "about 60", "0.1234567", "2000000000"] {
+      enter(tab, typed)
+      expect tab.count(css(".field-error")) == 1 and tab.is_visible("0 of 3 readings")
+    }
+
+    enter(tab, "1.250")
+    expect parts_for(lab.ann, id)[0].reading?.value == 1.25
+  })
+}
+
+test "a cleared reading has to be entered again" with test_tabs {
+  play(() => {
+    lab = open_lab()
+    id = delivered_set(lab, rounds: 1)
+    codes = codes_in(lab, id)
+    record_sevens(lab, codes)
+    tab = lab.ann.open_tab("/sets/{id}")
+    choose(tab, codes[1])
+    tab.click("Clear")
+    expect tab.texts(css(".part .value")) == ["7 deg", "No reading", "7 deg"]
+    tab.click("Skip for now")
+    tab.click("Go to {codes[1]}")
+    enter(tab, "8")
+    expect tab.texts(css(".part .value")) == ["7 deg", "8 deg", "7 deg"]
+  })
+}
+
+test "a reading from another device doesn't move what's being typed to the next code"
+    with test_tabs {
+  play(() => {
+    lab = open_lab()
+    id = delivered_set(lab, rounds: 1)
+    (tab, codes) = (lab.ann.open_tab("/sets/{id}"), codes_in(lab, id))
+    tab.type(field, "61")
+    record_sevens(lab, codes[..1])
+    expect becomes_true(15s, () => tab.is_visible("1 of 3 readings"))
+    tab.click("Save reading")
+    expect in_machine(tab) == codes[0] and tab.has_text(css("form"), "while you were editing")
+    expect parts_for(lab.ann, id).map(part => part.reading?.value) == [7, none, none]
+  })
+}
+
+test "a reading that changes while the researcher is being asked isn't locked" with test_tabs {
+  play(() => {
+    lab = open_lab()
+    id = delivered_set(lab, rounds: 1)
+    codes = codes_in(lab, id)
+    record_sevens(lab, codes)
+    tab = lab.ann.open_tab("/sets/{id}")
+    tab.click("Lock and reveal")
+    _ = lab.ann.send(recording(codes[0], 7, 8))
+    wait(each(0s, 15s))
+    tab.click("Lock them")
+    expect stage_of(lab, id) is :delivered and tab.screen().contains("changed")
+  })
+}
+
+test "a reading whose reply is lost is saved once, and the bench moves on" with test_tabs {
+  play(() => {
+    lab = open_lab()
+    id = delivered_set(lab, rounds: 1)
+    tab = lab.ann.open_tab("/sets/{id}")
+    tab.set_network(:lost_reply(1))
+    enter(tab, "61")
+    wait(45s)
+    expect tab.texts(css(".part .value")) == ["61 deg", "No reading", "No reading"]
+    expect in_machine(tab) == codes_in(lab, id)[1]
   })
 }

@@ -7,6 +7,7 @@ import ../../src/sets { Overview, Step }
 import ./labeling { Labeling }
 import ./layout { Shell }
 import ./set_parts { measurement_text, NeededBy, size_text, StageBadge }
+import ./testing { Testing }
 
 view SetScreen(id: Text) at "/sets/{id}" in Shell {
   live me = await Server.account.me()
@@ -32,7 +33,11 @@ view SetScreen(id: Text) at "/sets/{id}" in Shell {
     <p class="note"><strong>"Note for the workshop: "</strong>{@summary.plan.instructions}</p>
   }
   match @overview.work {
-    :nothing | :testing(_) => <Waiting overview={@overview}/>
+    :nothing => <Waiting overview={@overview}/>
+    :testing(parts) => {
+      <Testing key={id} summary={@summary} parts={parts}/>
+      <OrderDetails overview={@overview}/>
+    }
     :labeling(batches) => <Labeling key={id} summary={@summary} batches={batches}/>
   }
 }

@@ -1,0 +1,112 @@
+// The researcher's screen at the bench: the part that's in the machine, beside the testing order.
+import calls { Edit }
+import editing { Draft }
+import icons { Icon }
+import widgets/dialog
+import ../../share/set_details { Plan }
+import ../../src/bench { BenchPart }
+import ../../src/sets { Summary }
+import ./layout { Field }
+import ./run_sheet { RunSheet }
+import ./set_parts { measurement_text, Progress }
+
+// Returns the next code that needs a reading, going round to any that were skipped.
+fn next_after(parts: [BenchPart], code: Str?) -> Text? {
+  at = parts.find_where(part => part.code == code) else 0
+  in_turn = parts[at..] + parts[..at]
+  in_turn.first_where(part => part.reading is none and part.code != code)?.code
+}
+
+pub view Testing(summary: Summary, parts: List<BenchPart>) {
+  // This moves only when the researcher does something here. If it followed a reading from another
+  // device, what they're typing could land on the wrong code.
+  var current = next_after(parts, none)
+  live round_size = summary.part_count / summary.plan.rounds
+  live decision = calls.deciding_on(parts)
+
+  action lock() {
+    skip if running
+
+    is_sure = await dialog.confirm(
+      "Lock all {summary.part_count} readings?",
+      detail: "You'll then see which variant is which. Nobody can change a reading afterward.",
+      accept: "Lock them",
+      decline: "Keep checking",
+    )
+
+    if is_sure { await Server.bench.lock(summary.id, @decision.seen) }
+  }
+
+  <div class="bench">
+    <div class="card stack panel">
+      if parts.find_where(part => part.code == @current) is some(at) {
+        <ReadingForm
+          key={parts[at].code}
+          part={parts[at]}
+          place="Round {at / @round_size + 1} of {summary.plan.rounds}, part {at % @round_size + 1} of {@round_size}"
+          plan={summary.plan}
+          on.done={if @current == value { @current = next_after(parts, value) }}
+        />
+      } else if next_after(parts, none) is some(code) {
+        <h2>"A reading is still missing"</h2>
+        <button class="primary" on.click={@current = code}>"Go to {code}"</button>
+      } else {
+        <h2>"Every reading is in"</h2>
+        <p class="muted">"Check them against your notes. To correct one, choose its code."</p>
+        <button class="primary" on.click={lock()}>
+          <Icon name={icons.lock}/>"Lock and reveal"
+        </button>
+      }
+      <Progress done={summary.reading_count} total={summary.part_count} noun="readings"/>
+    </div>
+    <RunSheet summary={summary} parts={parts} current={@current} on.choose={@current = value}/>
+  </div>
+}
+
+// `on.done` has the code, since the researcher may have chosen another while this one was saved.
+view ReadingForm(part: BenchPart, place: Str, plan: Plan, on.done: Text) {
+  // Left to itself, the field would show a saved 61.5 as 61.500000.
+  var draft = Draft.of(part.reading).preset((edit shown) => {
+    if part.reading is some(saved) {
+      editing.enter(edit shown.value, saved.value.text().without_trailing_zeros())
+    }
+  })
+
+  <form
+    edits={edit @draft}
+    key={part.code}
+    on.submit={
+      await Server.bench.record(part.code, form)
+      on.done(part.code)
+    }
+  >
+    <div class="in-machine">
+      <p class="muted">{place}</p>
+      <h2 class="code">{part.code}</h2>
+    </div>
+    <Field
+      label={measurement_text(plan)}
+      class="reading"
+      value={edit @draft.value}
+      autocomplete="off"
+      required
+      autofocus
+    />
+    <Field label="Note (optional)" value={edit @draft.note} autocomplete="off"/>
+    <div class="row">
+      <button class="primary">"Save reading"</button>
+      <button type="button" class="ghost" on.click={on.done(part.code)}>
+        if part.reading is none { "Skip for now" } else { "Leave as it is" }
+      </button>
+      if part.reading is not none {
+        <button
+          type="button"
+          class="ghost end"
+          on.click={_ = await Server.bench.record(part.code, Edit.of(part.reading, none))}
+        >
+          "Clear"
+        </button>
+      }
+    </div>
+  </form>
+}
