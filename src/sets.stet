@@ -7,6 +7,8 @@ import ./account
 import ./bench
 import ./bench { BenchPart }
 import ./part_set { PartSet }
+import ./results
+import ./results { Group }
 import ./state { State }
 import ./workshop
 import ./workshop { Batch }
@@ -27,7 +29,7 @@ pub data Step { key stage: Stage, person: Text, at: Moment, note: Text }
 pub data ComparedVariant { key id: Text, description: Description }
 
 // What a set holds for the person who is looking at it.
-pub type Work = nothing | labeling(List<Batch>) | testing(List<BenchPart>)
+pub type Work = nothing | labeling(List<Batch>) | testing(List<BenchPart>) | revealed(List<Group>)
 
 pub data Overview {
   summary: Summary,
@@ -78,5 +80,6 @@ export query overview(user: User, db: State, id: Text) -> Overview {
 fn work_for(db: State, user: User, id: Str, saved: PartSet) -> Work {
   if access.refusal(user, saved, :test) is none { return :testing(bench.parts(saved)) }
   key = access.key(db, user, id) else return :nothing
+  if saved.stage is :locked { return :revealed(results.groups(saved, key)) }
   :labeling(workshop.batches(saved.order, key, access.labeled_codes(db, user, id)))
 }

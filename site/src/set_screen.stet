@@ -6,6 +6,7 @@ import ../../src/account
 import ../../src/sets { Overview, Step }
 import ./labeling { Labeling }
 import ./layout { Shell }
+import ./revealed { Revealed }
 import ./set_parts { measurement_text, NeededBy, size_text, StageBadge }
 import ./testing { Testing }
 
@@ -38,6 +39,7 @@ view SetScreen(id: Text) at "/sets/{id}" in Shell {
       <Testing key={id} summary={@summary} parts={parts}/>
       <OrderDetails overview={@overview}/>
     }
+    :revealed(groups) => <Revealed plan={@summary.plan} groups={groups}/>
     :labeling(batches) => <Labeling key={id} summary={@summary} batches={batches}/>
   }
 }
