@@ -1,4 +1,6 @@
-import test_tabs { css }
+import calls
+import csv
+import test_tabs { BrowserTab, css }
 import server/scenarios
 import server/scenarios { TestClient, becomes_true }
 import ../share/set_details { Measured }
@@ -103,5 +105,52 @@ test "one round has no deviation" with test_tabs {
     lab = open_lab()
     tab = lab.manager.open_tab("/sets/{locked_set(lab, rounds: 1)}")
     expect tab.texts(css(".comparison tbody td"))[..6] == ["Soft", "", "61.50", "–", "61.5", "61.5"]
+  })
+}
+
+// How far along the scale a mark is drawn, as a percentage.
+fn position(tab: BrowserTab, selector: Str) -> Text {
+  style = tab.attribute(css(selector), "style") else panic("it has no style")
+  left = (style.cut_text("left:").1 else panic("it has no position")).cut('%').0
+  (left.trim().to_float() else panic("that isn't a number")).to_fixed(1)
+}
+
+test "the plot puts each reading and each mean where it belongs on the scale" with test_tabs {
+  play(() => {
+    lab = open_lab()
+    tab = lab.ann.open_tab("/sets/{locked_set(lab)}")
+    expect tab.texts(css(".plot .name")) == ["Soft", "Medium", "Firm"]
+    expect tab.texts(css(".ticks span")) == ["-20", "0", "20", "40", "60", "80"]
+
+    // On that scale, each mark is at its value plus 20. A track has its mean and then its dots.
+    marks = [2, 4, 6].map(track => {
+      [1, 2, 3, 4]
+        .map(mark => position(tab, ".track:nth-child({track}) > :nth-child({mark})"))
+        .join(" ")
+    })
+
+    expect marks == ["85.5 81.5 89.5 85.5", "73.0 70.0 70.0 79.0", "46.5 16.0 61.5 62.0"]
+  })
+}
+
+test "the download has every reading in the testing order, and no note that could run"
+    with test_tabs {
+  play(() => {
+    lab = open_lab()
+    id = tested_set(lab, rounds: 1)
+    (codes, firm) = (codes_in(lab, id), batches_for(lab.tom, id)[2].labels[0].code)
+    noted =
+      calls.Edit.of(some(Reading { value: -4 }), some(Reading { value: -4, note: "=1+1, twice" }))
+    _ = lab.ann.send(Server.bench.record(firm, noted))
+    lab.ann.send(locking(lab, id))
+    tab = lab.ann.open_tab("/sets/{id}")
+    tab.click("Download CSV")
+
+    file = tab.downloads()[0]
+    rows = csv.rows(file.text(), ',')
+    at = (codes.find(firm) else never) + 1
+    expect file.name == "Swing trial.csv" and rows[1..].map(row => row[2]) == codes
+    expect rows[0] == ["Order", "Round", "Code", "Variant", "Peak flexion (deg)", "Note"]
+    expect rows[at] == ["{at}", "1", firm, "Firm", "-4", "'=1+1, twice"]
   })
 }

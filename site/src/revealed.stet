@@ -1,12 +1,15 @@
 // A locked set's results: how the variants compare, and then every reading.
 import fields
+import icons { Icon }
 import locale
 import extra/data_table
 import ../../share/set_details { Plan }
 import ../../src/results { Group }
+import ./dot_plot { DotPlot }
 import ./figures
 import ./revealed_readings { Readings }
 import ./set_parts { measurement_text }
+import ./spreadsheet
 import ./statistics
 
 pub view Revealed(plan: Plan, groups: [Group]) {
@@ -14,7 +17,14 @@ pub view Revealed(plan: Plan, groups: [Group]) {
     figures.places_for(groups.flat_map(group => group.parts.map(it => it.reading.value)))
 
   <section class="comparison">
-    <h2>{measurement_text(plan)}</h2>
+    <header>
+      <h2>{measurement_text(plan)}</h2>
+      <button class="screen-only" on.click={spreadsheet.download(plan, groups)}>
+        <Icon name={icons.download}/>
+        "Download CSV"
+      </button>
+    </header>
+    <DotPlot groups={groups} unit={plan.unit} places={@places}/>
     <Comparison groups={groups} places={@places}/>
   </section>
   <section class="readings">

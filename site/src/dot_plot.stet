@@ -1,0 +1,53 @@
+// Draws each variant's readings as dots along one scale, with a line at their mean.
+import locale
+import ../../src/results { Group }
+import ./axis
+import ./axis { Axis }
+import ./figures
+import ./statistics
+
+pub view DotPlot(groups: [Group], unit: Str, places: Int) {
+  live overall = statistics.of(groups.flat_map(statistics.values_of))
+  live scale = axis.covering(@overall.lowest, @overall.highest)
+
+  <figure class="card plot">
+    <div
+      class="rows"
+      role="img"
+      aria-label="Each variant's readings on one scale. The figures follow."
+    >
+      for group in groups {
+        <span class="name">{group.description.name}</span>
+        <Track group={group} scale={@scale} unit={unit} places={places}/>
+      }
+      <div class="ticks">
+        for i, tick in @scale.ticks() key i {
+          <span style.left="{@scale.percent(tick)}%">
+            {locale.number(tick, decimals: @scale.decimals)}
+          </span>
+        }
+      </div>
+    </div>
+    <figcaption class="muted">
+      "Each dot is one part, with the first round at the top. The line is the mean."
+    </figcaption>
+  </figure>
+}
+
+// Each round's dot is a little lower than the last, so that equal readings don't hide each other.
+view Track(group: Group, scale: Axis, unit: Str, places: Int) {
+  live mean = statistics.of(statistics.values_of(group)).mean
+
+  <div class="track" style.background-size="{100.0 / F64(scale.steps)}% 100%">
+    <span class="mean" style.left="{scale.percent(@mean)}%"></span>
+    for part in group.parts {
+      reading = figures.with_unit(figures.written(part.reading.value, places), unit)
+      <span
+        class="dot"
+        style.left="{scale.percent(F64(part.reading.value))}%"
+        style.top="{10 + 80 * part.round / (group.parts.size + 1)}%"
+        data-tip="{part.code}, round {part.round}: {reading}"
+      ></span>
+    }
+  </div>
+}
