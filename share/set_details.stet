@@ -24,6 +24,8 @@ pub type Measurement = Text
 pub type Unit = Text where it.char_count() <= 16, "Keep the unit to 16 characters."
 pub type Note = Text where it.char_count() <= 500, "Keep the note to 500 characters."
 
+pub type Reason = Note where not unicode.trim(it).is_empty(), "Say why it's being canceled."
+
 // All that a researcher says in an order, apart from the variants.
 pub data Plan {
   title: Title,

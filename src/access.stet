@@ -69,9 +69,16 @@ pub fn set_id_of(db: State, user: User, code: Str) -> Text {
   fail calls.not_found("No set that you can see has that code.")
 }
 
+// Readings that haven't been locked are only shown to their researcher, who keeps them if the set
+// is canceled.
+pub fn is_at_bench(user: User, saved: PartSet) -> Bool {
+  is_own(user, saved)
+    and (saved.stage is :delivered or (saved.stage is :canceled and not saved.readings.is_empty()))
+}
+
 // ## Changing a set
 
-pub type Action = label | test
+pub type Action = label | test | cancel
 
 // Returns why `user` may not do `action` to this set, or none if they may. Screens ask this too, so
 // the page offers only what the server would allow.
@@ -81,14 +88,16 @@ pub fn refusal(user: User, saved: PartSet, action: Action) -> Str? {
 
 // The first row that matches wins.
 table set_refusal(action: Action, stage: Stage, role: Role, is_own: Bool) -> Str? {
-  _      | :locked    | _                       | _     => "This set is locked, so nothing about it can change."
-  _      | :canceled  | _                       | _     => "This set has been canceled."
-  :label | _          | :researcher or :manager | _     => "Only technicians can label and deliver a set."
-  :label | _          | _                       | true  => "You ordered this set, so another technician has to label it."
-  :label | :delivered | _                       | _     => "This set has already been delivered."
-  :test  | _          | _                       | false => "Only the researcher who ordered this set can enter and lock its readings."
-  :test  | :ordered   | _                       | _     => "The workshop hasn't delivered this set yet."
-  _      | _          | _                       | _     => none
+  _       | :locked    | _                       | _     => "This set is locked, so nothing about it can change."
+  _       | :canceled  | _                       | _     => "This set has been canceled."
+  :label  | _          | :researcher or :manager | _     => "Only technicians can label and deliver a set."
+  :label  | _          | _                       | true  => "You ordered this set, so another technician has to label it."
+  :label  | :delivered | _                       | _     => "This set has already been delivered."
+  :test   | _          | _                       | false => "Only the researcher who ordered this set can enter and lock its readings."
+  :test   | :ordered   | _                       | _     => "The workshop hasn't delivered this set yet."
+  :cancel | _          | :researcher             | false => "Only its own researcher can cancel a set."
+  :cancel | :delivered | :technician             | false => "Once a set is delivered, only its researcher or a manager can cancel it."
+  _       | _          | _                       | _     => none
 }
 
 // Returns the set if `user` may do `action` to it. Otherwise the page shows why they may not.

@@ -1,9 +1,9 @@
-// Ordering a set.
+// Ordering a set, and canceling it.
 import calls { Seen }
 import time
 import server/backend { After, Tx, User }
 import server/private_rows { Private }
-import ../share/set_details { max_variants, min_variants, Plan }
+import ../share/set_details { max_variants, min_variants, Plan, Reason, Stage }
 import ./access
 import ./catalog
 import ./catalog { ListedVariant }
@@ -80,4 +80,22 @@ fn add_set(
   db.keys.insert(id, Private(id, key))
   db.sets.insert(id, PartSet { order, history: [placed] })
   id
+}
+
+// This reveals nothing. If it did, a researcher could cancel a set to see how it was going.
+export mutation cancel(
+  user: User,
+  edit db: State,
+  edit tx: Tx,
+  id: Text,
+  seen: Seen<Stage>,
+  reason: Reason,
+) {
+  var saved = access.set_for(db, user, id, :cancel)
+  seen.check_unchanged(
+    saved.stage,
+    message: "This set has just been delivered. Check before you cancel it.",
+  )
+  saved.move_to(:canceled, tx.user_id, tx.now, note: reason)
+  db.sets.put(id, saved)
 }

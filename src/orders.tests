@@ -2,10 +2,12 @@ import test_tabs { BrowserTab, css }
 import server/scenarios
 import server/scenarios { TestClient, anonymous, becomes_true, kill, start, wait }
 import ./account { signed_in }
+import ./bench { codes_in, locking, parts_for, record_sevens, recording }
 import ./catalog { described, stock }
 import ./main { play }
 import ./people { invited }
 import ./sets
+import ./workshop { batches_for, delivered_set }
 
 with scenarios
 
@@ -124,6 +126,58 @@ test "an order is placed once, even if it's sent again after the server is kille
   })
 }
 
+// ## Canceling
+
+fn canceling(id: Str, seen: Stage) -> calls.ExportCall<()> {
+  Server.orders.cancel(id, Seen.of(seen), "A spring snapped.")
+}
+
+test "the page offers Cancel to just the people whom the server lets" {
+  play(() => {
+    lab = open_lab()
+    for (stage, person, is_allowed) in [
+      (Stage.ordered, copy lab.ann, true),
+      (Stage.ordered, copy lab.tom, true),
+      (Stage.ordered, copy lab.manager, true),
+      (Stage.delivered, copy lab.ann, true),
+      (Stage.delivered, copy lab.tom, false),
+      (Stage.delivered, copy lab.manager, true),
+    ] {
+      id = if stage is :ordered { lab.order() } else { delivered_set(lab) }
+      expect person.send(Server.sets.overview(id)).may_cancel == is_allowed
+      expect (person.post_call(canceling(id, stage)).status() == 200) == is_allowed
+    }
+
+    expect invited("bo").0.send(canceling(lab.order(), :ordered)) fails e and e.kind is :not_found
+  })
+}
+
+test "a canceled set is never revealed or locked, even with every reading in" {
+  play(() => {
+    lab = open_lab()
+    id = delivered_set(lab)
+    record_sevens(lab, codes_in(lab, id))
+    expect lab.ann.send(canceling(id, :ordered)) fails e and e.message.contains("been delivered")
+    lab.ann.send(canceling(id, :delivered))
+    expect lab.ann.send(Server.sets.overview(id)).work is :testing(_)
+    expect lab.ann.send(locking(lab, id)) fails e and e.message == "This set has been canceled."
+    expect lab.ann.send(recording(codes_in(lab, id)[0], 7, 8)) fails e and e.kind is :forbidden
+    expect batches_for(lab.tom, id).size == 3  // so that the parts can go back in their bins
+  })
+}
+
+test "a locked set can't be canceled" {
+  play(() => {
+    lab = open_lab()
+    id = delivered_set(lab)
+    record_sevens(lab, codes_in(lab, id))
+    lab.ann.send(locking(lab, id))
+    for person in [copy lab.ann, copy lab.manager] {
+      expect person.send(canceling(id, :locked)) fails e and e.message.contains("is locked")
+    }
+  })
+}
+
 // ## Through the page
 
 fn fill_in_order(tab: BrowserTab, variants: [Str]) {
@@ -205,5 +259,41 @@ test "ordering again starts from the earlier order" with test_tabs {
     expect tab.is_visible("3 springs × 4 rounds = 12 coded parts")
     tab.click("Place the order")
     expect lab.ann.send(Server.sets.list()).map(it => it.plan) == [plan_for(4), plan_for(4)]
+  })
+}
+
+test "a researcher cancels a set, keeps its readings, and finds it among the finished"
+    with test_tabs {
+  play(() => {
+    lab = open_lab()
+    id = delivered_set(lab, rounds: 1)
+    record_sevens(lab, codes_in(lab, id)[..1])
+    tab = lab.ann.open_tab("/sets/{id}")
+    tab.click("Cancel set")
+    tab.type("Reason", " ")
+    tab.click("Cancel it")
+    expect tab.is_visible("Say why it's being canceled.")
+    tab.type("Reason", "A spring snapped.")
+    tab.click("Cancel it")
+    expect tab.is_visible("ann canceled this set: A spring snapped.")
+    expect tab.texts(css(".part .value")) == ["7 deg", "No reading", "No reading"]
+    expect not tab.is_visible("Save reading") and not tab.is_visible("Cancel set")
+
+    tab.click("Sets")
+    expect tab.texts(css("tbody td"))
+      == ["Swing trial", "3 springs × 1 round", "Mar 1, 2027", "Canceled"]
+  })
+}
+
+test "a technician who is still labeling sees that the set has been canceled" with test_tabs {
+  play(() => {
+    lab = open_lab()
+    id = lab.order()
+    tab = lab.tom.open_tab("/sets/{id}")
+    tab.set_network(:late_request(2s))
+    tab.click("Tick all of Soft")
+    lab.ann.send(canceling(id, :ordered))
+    expect becomes_true(15s, () => tab.is_visible("This set has been canceled."))
+    expect becomes_true(15s, () => not tab.is_visible("Mark delivered"))
   })
 }

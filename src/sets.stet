@@ -37,6 +37,7 @@ pub data Overview {
   rounds: List<List<Text>>,  // the codes, in the testing order
   history: List<Step>,
   work: Work,
+  may_cancel: Bool,
 }
 
 fn summarize(db: State, user: User, id: Str, saved: PartSet) -> Summary {
@@ -74,11 +75,12 @@ export query overview(user: User, db: State, id: Text) -> Overview {
       note: event.note,
     }),
     work: work_for(db, user, id, saved),
+    may_cancel: access.refusal(user, saved, :cancel) is none,
   }
 }
 
 fn work_for(db: State, user: User, id: Str, saved: PartSet) -> Work {
-  if access.refusal(user, saved, :test) is none { return :testing(bench.parts(saved)) }
+  if access.is_at_bench(user, saved) { return :testing(bench.parts(saved)) }
   key = access.key(db, user, id) else return :nothing
   if saved.stage is :locked { return :revealed(results.groups(saved, key)) }
   :labeling(workshop.batches(saved.order, key, access.labeled_codes(db, user, id)))

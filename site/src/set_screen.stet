@@ -4,9 +4,11 @@ import locale
 import ../../share/set_details { Stage }
 import ../../src/account
 import ../../src/sets { Overview, Step }
+import ./cancel_set { CancelSet }
 import ./labeling { Labeling }
 import ./layout { Shell }
 import ./revealed { Revealed }
+import ./run_sheet { RunSheet }
 import ./set_parts { measurement_text, NeededBy, size_text, StageBadge }
 import ./testing { Testing }
 
@@ -28,15 +30,23 @@ view SetScreen(id: Text) at "/sets/{id}" in Shell {
     if @me.duties.has(:order_sets) {
       <a class="button ghost" href="/sets/{id}/again"><Icon name={icons.repeat}/>"Order again"</a>
     }
+    if @overview.may_cancel { <CancelSet summary={@summary}/> }
   </header>
   <Timeline history={@overview.history} stage={@summary.stage}/>
+  if @overview.history.last() is some(step) and step.stage is :canceled {
+    <p class="alert note">"{step.person} canceled this set: {step.note}"</p>
+  }
   if not @summary.plan.instructions.is_blank() {
     <p class="note"><strong>"Note for the workshop: "</strong>{@summary.plan.instructions}</p>
   }
   match @overview.work {
     :nothing => <Waiting overview={@overview}/>
     :testing(parts) => {
-      <Testing key={id} summary={@summary} parts={parts}/>
+      if @summary.stage is :delivered {
+        <Testing key={id} summary={@summary} parts={parts}/>
+      } else {
+        <fieldset disabled><RunSheet summary={@summary} parts={parts} current={none}/></fieldset>
+      }
       <OrderDetails overview={@overview}/>
     }
     :revealed(groups) => <Revealed plan={@summary.plan} groups={groups}/>
