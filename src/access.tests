@@ -10,6 +10,7 @@ import ./catalog { stock }
 import ./main { play }
 import ./orders { plan_for }
 import ./people { invited }
+import ./sets
 import ./workshop { label_all }
 
 // This fails if a user can see or change what's another's, or use what isn't for their role. It
@@ -73,5 +74,6 @@ fn add_sets(name: Str, researcher: TestClient, technician: TestClient) {
     for part in parts_for(researcher, id) { _ = researcher.send(recording(part.code, none, 7)) }
   }
 
+  _ = researcher.send(Server.sets.with_code(parts_for(researcher, ids[1])[0].code))
   researcher.send(Server.bench.lock(ids[2], Seen.of(parts_for(researcher, ids[2]))))
 }

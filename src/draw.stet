@@ -66,6 +66,13 @@ fn any_code(edit dice: Dice) -> Text {
   code
 }
 
+// Returns a code as it's printed, however someone typed it.
+pub fn as_printed(typed: Str) -> Text {
+  plain = typed.upper_ascii().replace("-", "").replace(" ", "")
+  start = plain.first_bytes(3)
+  "{start}-{plain[start.size..]}"
+}
+
 const tries_for_each_code = 100
 
 // Returns none if nearly every code has been used.

@@ -38,3 +38,6 @@ test "the draw gives up when no code is left" {
   var dice = dice_for(1)
   expect fresh_codes(edit dice, 4, _ => true) is none
 }
+
+expect as_printed(each("K7M-4X2", " k7m4x2 ", "k7m 4x2")) == "K7M-4X2"
+expect as_printed("") == "-" and as_printed("ééé") == "é-éé"

@@ -6,6 +6,7 @@ import ./access
 import ./account
 import ./bench
 import ./bench { BenchPart }
+import ./draw
 import ./part_set { PartSet }
 import ./results
 import ./results { Group }
@@ -57,6 +58,11 @@ fn summarize(db: State, user: User, id: Str, saved: PartSet) -> Summary {
 // Gives the newest first.
 export query list(user: User, db: State) -> List<Summary> {
   access.visible_sets(db, user).reversed().map(((id, saved)) => summarize(db, user, id, saved))
+}
+
+// Returns the id of the set that a stray part belongs to.
+export query with_code(user: User, db: State, code: Text) -> Text {
+  access.set_id_of(db, user, draw.as_printed(code))
 }
 
 export query overview(user: User, db: State, id: Text) -> Overview {

@@ -3,9 +3,11 @@ import test_tabs { css }
 import time
 import server/scenarios
 import server/scenarios { wait }
+import ./bench { codes_in, record_sevens }
 import ./main { play }
 import ./orders { open_lab, plan_for }
 import ./people { invited }
+import ./workshop { delivered_set }
 
 with scenarios
 
@@ -47,5 +49,23 @@ test "a set's screen says what was ordered, and is closed to other researchers" 
     expect other.is_visible("There are no sets yet. This is how one goes.")
     other.visit("/sets/{id}")
     expect other.is_visible("There's no such set, or it isn't yours.")
+  })
+}
+
+test "a stray part's code leads to its set, but not for another researcher" with test_tabs {
+  play(() => {
+    (lab, (bo, _)) = (open_lab(), invited("bo"))
+    (id, _) = (delivered_set(lab), lab.order())
+    codes = codes_in(lab, id)
+    record_sevens(lab, codes[..2])
+    tab = lab.tom.open_tab("/")
+    expect tab.texts(css(".sets-delivered .progress")) == ["2 of 6 readings"]
+    tab.type("A part's code", "AAA-AAA")
+    tab.click("Find its set")
+    expect tab.is_visible("No set that you can see has that code.")
+    tab.type("A part's code", codes[4].lower_ascii())
+    tab.click("Find its set")
+    expect tab.address() == "/sets/{id}"
+    expect bo.send(Server.sets.with_code(codes[4])) fails e and e.kind is :not_found
   })
 }

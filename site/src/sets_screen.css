@@ -11,3 +11,6 @@
 .how-it-works li { display: grid; gap: 0.5rem; align-content: start }
 .how-it-works :global(svg) { width: 1.75rem; height: 1.75rem; color: var(--primary-text) }
 .how-it-works p { color: var(--muted-foreground) }
+
+.find-code { display: grid; grid-template-columns: 9rem auto; gap: 0.5rem; width: min-content }
+.find-code :global(.form-error), .find-code :global(.field-error) { grid-column: 1 / -1; grid-row: 2 }

@@ -2,6 +2,7 @@
 import fields
 import icons { Icon }
 import locale
+import router
 import extra/data_table { DataTable }
 import widgets/relative_time { RelativeTime }
 import ../../share/set_details { Stage }
@@ -26,6 +27,7 @@ view SetsScreen() at "/" in Shell {
   <title>{@title}</title>
   <header>
     <h1>{@title}</h1>
+    if not @sets.is_empty() { <FindCode/> }
     if @me.duties.has(:order_sets) {
       <a class="button primary" href="/order"><Icon name={icons.plus}/>"Order a set"</a>
     }
@@ -36,6 +38,27 @@ view SetsScreen() at "/" in Shell {
     for stage in @stages key stage { <OpenSets stage={stage} sets={@sets}/> }
   }
   if not @finished.is_empty() { <FinishedSets sets={@finished}/> }
+}
+
+view FindCode() {
+  <form
+    class="find-code"
+    role="search"
+    on.submit={
+      id = await Server.sets.with_code(form)
+      form.reset()
+      router.push("/sets/{id}")
+    }
+  >
+    <input
+      name="code"
+      aria-label="A part's code"
+      placeholder="A part's code"
+      autocomplete="off"
+      required
+    />
+    <button>"Find its set"</button>
+  </form>
 }
 
 view HowItWorks() {
