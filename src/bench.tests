@@ -248,6 +248,20 @@ test "a reading that changes while the researcher is being asked isn't locked" w
   })
 }
 
+test "a slow save doesn't take the researcher away from a code that they've since chosen"
+    with test_tabs {
+  play(() => {
+    lab = open_lab()
+    id = delivered_set(lab)
+    (tab, codes) = (lab.ann.open_tab("/sets/{id}"), codes_in(lab, id))
+    tab.set_network(:late_request(3s))
+    enter(tab, "61")
+    choose(tab, codes[4])
+    wait(20s)
+    expect in_machine(tab) == codes[4] and tab.texts(css(".part .value"))[0] == "61 deg"
+  })
+}
+
 test "a reading whose reply is lost is saved once, and the bench moves on" with test_tabs {
   play(() => {
     lab = open_lab()

@@ -1,4 +1,4 @@
-.plot { margin: 0; padding-inline-end: 2.5rem; break-inside: avoid; print-color-adjust: exact }
+.plot { margin-block: 1rem; margin-inline: 0; padding-inline-end: 2.5rem; break-inside: avoid; print-color-adjust: exact }
 .rows { display: grid; grid-template-columns: fit-content(30%) 1fr; align-items: center; column-gap: 1.25rem }
 .name { font-weight: 500; line-height: 1.2 }
 

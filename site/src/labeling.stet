@@ -50,9 +50,10 @@ view BatchCard(set_id: Str, batch: Batch, is_open: Bool) {
       <p>{batch.description.specification}</p>
     </hgroup>
     <ul>
-      for label in batch.labels {
+      for round, label in batch.labels {
         <li>
           if is_open { <LabelTick label={label}/> } else { <span class="code">{label.code}</span> }
+          <small class="muted">"Round {round + 1}"</small>
         </li>
       }
     </ul>

@@ -24,7 +24,9 @@ pub view Layout(children: view()) {
 }
 
 // Goes around the screens that don't need an account.
-pub view Entrance(children: view()) in Layout { <main class="flow narrow">children()</main> }
+pub view Entrance(children: view()) in Layout {
+  <main class="flow narrow entrance">children()</main>
+}
 
 // Goes around the screens that do.
 pub view Shell(children: view()) in Layout {
@@ -38,7 +40,7 @@ pub view Shell(children: view()) in Layout {
     <header>
       <a class="brand" href="/"><Icon name={icons.tags}/>"Blind Bench"</a>
       <nav>
-        <a href="/" aria-current={if @section is "" | "sets" { "page" }}>
+        <a href="/" aria-current={if @section is "" | "sets" | "order" { "page" }}>
           <Icon name={icons.boxes}/>
           "Sets"
         </a>

@@ -1,6 +1,7 @@
 // The words and small views that describe a set, wherever it's shown.
 import locale
 import ../../share/set_details { Plan, Stage }
+import ../../share/variants { Kind }
 import ../../src/sets { Summary }
 
 pub table stage_label(stage: Stage) -> Str {
@@ -19,6 +20,25 @@ pub view StageBadge(stage: Stage) {
   >
     {stage_label(stage)}
   </span>
+}
+
+// The symbols that a schematic has for a spring and a damper.
+pub view KindSymbol(kind: Kind) {
+  <svg
+    class="kind-symbol"
+    viewBox="0 0 32 32"
+    fill="none"
+    stroke="currentColor"
+    stroke-width="1.75"
+    stroke-linecap="round"
+    stroke-linejoin="round"
+    aria-hidden="true"
+  >
+    match kind {
+      :spring => <path d="M1 16h4l2-6 3.6 12 3.6-12 3.6 12 3.6-12 3.6 12 2-6h4"/>
+      :damper => <path d="M1 16h8m14-7H9v14h14M17 12v8m0-4h14"/>
+    }
+  </svg>
 }
 
 // As in "3 springs × 4 rounds".

@@ -37,7 +37,9 @@ view SetScreen(id: Text) at "/sets/{id}" in Shell {
     <p class="alert note">"{step.person} canceled this set: {step.note}"</p>
   }
   if not @summary.plan.instructions.is_blank() {
-    <p class="note"><strong>"Note for the workshop: "</strong>{@summary.plan.instructions}</p>
+    <p class="alert note">
+      <span><strong>"Note for the workshop: "</strong>{@summary.plan.instructions}</span>
+    </p>
   }
   match @overview.work {
     :nothing => <Waiting overview={@overview}/>
@@ -56,7 +58,7 @@ view SetScreen(id: Text) at "/sets/{id}" in Shell {
 
 table step_label(stage: Stage) -> Str {
   :ordered   => "Ordered"
-  :delivered => "Labeled and delivered"
+  :delivered => "Delivered"
   :locked    => "Locked and revealed"
   :canceled  => "Canceled"
 }
@@ -102,10 +104,11 @@ view Waiting(overview: Overview) {
   <OrderDetails overview={overview}/>
 }
 
+// These go down the page. Side by side, they'd seem to name the run sheet's columns.
 view OrderDetails(overview: Overview) {
   <section class="order-details">
     <h2>"{overview.summary.kind.plural} in this set"</h2>
-    <ul class="tiles">
+    <ul>
       for variant in overview.variants {
         <li>
           <strong>{variant.description.name}</strong>

@@ -1,14 +1,18 @@
 .count { margin-inline-start: 0.5rem; color: var(--muted-foreground); font-weight: 400 }
 
-.set-card { position: relative; display: flex; flex-direction: column; gap: 0.25rem }
+.queue { display: grid; gap: 0.75rem; padding: 0; list-style: none }
+.set-card { position: relative; display: flex; gap: 1rem; margin: 0 }
 .set-card:hover { border-color: var(--primary) }
+.set-card > div { display: grid; flex: 1; gap: 0.125rem }
+.set-card h3 { font-size: 1rem }
+.set-card h3, .set-card p, .set-card > div { margin: 0 }
 .set-card a { color: inherit; text-decoration: none }
 .set-card a::after { content: ""; position: absolute; inset: 0 }
-.set-card .muted { font-size: 0.875rem }
-.set-card :global(.progress), .set-card :global(.needed-by) { margin-top: auto; padding-top: 0.5rem }
+.set-card :global(.progress), .set-card :global(.needed-by) { margin-top: 0.375rem }
 
 .how-it-works { grid-template-columns: repeat(auto-fit, minmax(13rem, 1fr)) }
 .how-it-works li { display: grid; gap: 0.5rem; align-content: start }
+.how-it-works li > * { margin: 0 }
 .how-it-works :global(svg) { width: 1.75rem; height: 1.75rem; color: var(--primary-text) }
 .how-it-works p { color: var(--muted-foreground) }
 

@@ -9,7 +9,7 @@ import ../../share/set_details { Stage }
 import ../../src/account
 import ../../src/sets { Summary }
 import ./layout { Shell }
-import ./set_parts { NeededBy, Progress, size_text, stage_label, StageBadge }
+import ./set_parts { KindSymbol, NeededBy, Progress, size_text, stage_label, StageBadge }
 
 view SetsScreen() at "/" in Shell {
   live me = await Server.account.me()
@@ -34,8 +34,19 @@ view SetsScreen() at "/" in Shell {
   </header>
   if @sets.is_empty() {
     <HowItWorks/>
+    if @me.duties.has(:manage_people) {
+      <p>
+        "To begin, "
+        <a href="/people">"invite a technician and a researcher"</a>
+        ", and "
+        <a href="/workshop-list">"list the workshop's parts"</a>
+        "."
+      </p>
+    }
   } else {
-    for stage in @stages key stage { <OpenSets stage={stage} sets={@sets}/> }
+    <div class="columns">
+      for stage in @stages key stage { <OpenSets stage={stage} sets={@sets}/> }
+    </div>
   }
   if not @finished.is_empty() { <FinishedSets sets={@finished}/> }
 }
@@ -67,9 +78,7 @@ view HowItWorks() {
     <li class="card">
       <Icon name={icons.shuffle}/>
       <h2>"Order"</h2>
-      <p>
-        "A researcher picks the variants. Each part gets a random code and a place in the order."
-      </p>
+      <p>"A researcher picks the variants. Each part gets a random code and a shuffled turn."</p>
     </li>
     <li class="card">
       <Icon name={icons.tags}/>
@@ -104,7 +113,7 @@ view OpenSets(stage: Stage, sets: [Summary]) {
   <section class="sets-{stage.name}">
     <h2>{stage_label(stage)} <span class="count">"{@shown.size}"</span></h2>
     if @shown.is_empty() {
-      <p class="muted">
+      <p class="empty">
         if stage is :ordered {
           "Nothing is waiting to be labeled."
         } else {
@@ -112,7 +121,7 @@ view OpenSets(stage: Stage, sets: [Summary]) {
         }
       </p>
     } else {
-      <ul class="tiles">
+      <ul class="queue">
         for summary in @shown { <SetCard summary={summary}/> }
       </ul>
     }
@@ -121,17 +130,20 @@ view OpenSets(stage: Stage, sets: [Summary]) {
 
 view SetCard(summary: Summary) {
   <li class="card set-card">
-    <h3><a href="/sets/{summary.id}">{summary.plan.title}</a></h3>
-    <p>{size_text(summary)}</p>
-    <p class="muted">
-      "Ordered "
-      if not summary.is_own { "by {summary.researcher} " }
-      <RelativeTime at={summary.ordered_at} is_past={true}/>
-    </p>
-    <NeededBy summary={summary}/>
-    if summary.stage is :delivered {
-      <Progress done={summary.reading_count} total={summary.part_count} noun="readings"/>
-    }
+    <KindSymbol kind={summary.kind}/>
+    <div>
+      <h3><a href="/sets/{summary.id}">{summary.plan.title}</a></h3>
+      <p>{size_text(summary)}</p>
+      <p class="muted">
+        if not summary.is_own { "{summary.researcher} · " }
+        "Ordered "
+        <RelativeTime at={summary.ordered_at} is_past={true}/>
+      </p>
+      <NeededBy summary={summary}/>
+      if summary.stage is :delivered {
+        <Progress done={summary.reading_count} total={summary.part_count} noun="readings"/>
+      }
+    </div>
   </li>
 }
 

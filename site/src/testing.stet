@@ -45,7 +45,7 @@ pub view Testing(summary: Summary, parts: List<BenchPart>) {
           part={parts[at]}
           place="Round {at / @round_size + 1} of {summary.plan.rounds}, part {at % @round_size + 1} of {@round_size}"
           plan={summary.plan}
-          on.done={if @current == value { @current = next_after(parts, value) }}
+          on.done={@current = next_after(parts, @current)}
         />
       } else if next_after(parts, none) is some(code) {
         <h2>"A reading is still missing"</h2>
@@ -63,8 +63,7 @@ pub view Testing(summary: Summary, parts: List<BenchPart>) {
   </div>
 }
 
-// `on.done` has the code, since the researcher may have chosen another while this one was saved.
-view ReadingForm(part: BenchPart, place: Str, plan: Plan, on.done: Text) {
+view ReadingForm(part: BenchPart, place: Str, plan: Plan, on.done) {
   // Left to itself, the field would show a saved 61.5 as 61.500000.
   var draft = Draft.of(part.reading).preset((edit shown) => {
     if part.reading is some(saved) {
@@ -77,11 +76,13 @@ view ReadingForm(part: BenchPart, place: Str, plan: Plan, on.done: Text) {
     key={part.code}
     on.submit={
       await Server.bench.record(part.code, form)
-      on.done(part.code)
+
+      // This does nothing if the researcher has chosen another code meanwhile.
+      on.done()
     }
   >
     <div class="in-machine">
-      <p class="muted">{place}</p>
+      <p>{place}</p>
       <h2 class="code">{part.code}</h2>
     </div>
     <Field
@@ -95,7 +96,7 @@ view ReadingForm(part: BenchPart, place: Str, plan: Plan, on.done: Text) {
     <Field label="Note (optional)" value={edit @draft.note} autocomplete="off"/>
     <div class="row">
       <button class="primary">"Save reading"</button>
-      <button type="button" class="ghost" on.click={on.done(part.code)}>
+      <button type="button" class="ghost" on.click={on.done()}>
         if part.reading is none { "Skip for now" } else { "Leave as it is" }
       </button>
       if part.reading is not none {
