@@ -1,6 +1,7 @@
 import calls { Seen }
 import time
 import server/access_test { Customer }
+import server/request_search
 import server/scenarios { TestClient, anonymous }
 import server/two_worlds
 import ../share/set_details { Plan }
@@ -24,18 +25,26 @@ test "each route keeps users apart" with scenarios {
   ])
 }
 
+// This sends generated requests as everyone, and fails on a broken rule, a panic or a 500.
+test "no request breaks a rule" (seed: request_search.Seed) with scenarios {
+  set_time_limit(5m)
+  request_search.run(play, seed, set_up_users)
+}
+
 // This plays a scene twice, changing only a secret, and fails if any route then sends an outsider
 // something different.
 test "only managers can tell what a member's email address is" with scenarios {
   set_time_limit(5m)
   two_worlds.run(play, worlds => {
     (admin, (bo, _)) = (signed_in("admin"), invited("bo"))
+    springs = stock(admin, :spring, ["Soft", "Firm"])
     _ = worlds.secretly_either(
       owner: admin,
       outsiders: [bo, anonymous()],
       () => admin.post_call(Server.people.invite("Ann", "ann@example.com", :researcher)),
       () => admin.post_call(Server.people.invite("Ann", "amy@example.com", :researcher)),
     )
+    _ = bo.send(Server.orders.place(Seen.of(springs), plan_for(1)))
   })
 }
 
