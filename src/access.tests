@@ -78,8 +78,8 @@ fn add_sets(name: Str, researcher: TestClient, technician: TestClient) {
   plan = Plan { ..plan_for(1, title: "{name}'s trial"), needed_by: time.Date.parse("2027-06-01") }
   ids = List.filled_by(3, _ => researcher.send(Server.orders.place(Seen.of(springs), plan)))
   for id in ids { label_all(technician, id) }
+  for id in ids[1..] { technician.send(Server.workshop.deliver(id)) }
   for id in ids[1..] {
-    technician.send(Server.workshop.deliver(id))
     for part in parts_for(researcher, id) { _ = researcher.send(recording(part.code, none, 7)) }
   }
 

@@ -159,6 +159,8 @@ test "a researcher works through the order, skips a part, corrects one and locks
     id = delivered_set(lab)
     (tab, codes) = (lab.ann.open_tab("/sets/{id}"), codes_in(lab, id))
     expect tab.texts(css(".part .code")) == codes and in_machine(tab) == codes[0]
+    expect tab.texts(css(".run-sheet h3")) == ["Round 1", "Round 2"]
+    expect tab.texts(css(".run-sheet > :last-child .code")) == codes[3..]
     enter(tab, "61.5")
     expect tab.is_focused(field) and tab.value(field) == ""
     tab.click("Skip for now")

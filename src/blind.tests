@@ -1,12 +1,14 @@
 // blind.stet proves that opening a set gives nothing away. These try every other call too. Each
 // plays a scene twice, changing only a secret, and fails if an outsider is sent anything different.
 import calls { Seen }
+import test_tabs { css }
 import server/scenarios
-import server/scenarios { anonymous }
+import server/scenarios { anonymous, becomes_true }
 import server/two_worlds
 import ./bench { codes_in, locking, record_sevens, recording }
 import ./main { play }
 import ./orders { open_lab, plan_for }
+import ./people { invited }
 import ./workshop { batches_for, delivered_set }
 
 with scenarios
@@ -65,5 +67,27 @@ test "a variant's turn differs from round to round, and from one set to the next
     })
 
     expect Set.of(turns[0] + turns[1]).size == 3 and turns[0] != turns[1]
+  })
+}
+
+test "the same first order gets other codes on another server" {
+  var drawn = List<List<Text>>()
+  for _ in 0..2 {
+    play(() => {
+      lab = open_lab()
+      drawn.push(codes_in(lab, lab.order()))
+    })
+  }
+
+  expect drawn[0] != drawn[1]
+}
+
+test "a key leaves the screen of someone who stops being a technician" with test_tabs {
+  play(() => {
+    (lab, (tia, tia_id)) = (open_lab(), invited("tia", :technician))
+    tab = tia.open_tab("/sets/{lab.order()}")
+    expect tab.count(css(".code")) == 6
+    lab.manager.send(Server.people.set_role(tia_id, :researcher))
+    expect becomes_true(1m, () => tab.count(css(".code")) == 0)
   })
 }

@@ -87,6 +87,7 @@ test "the results have each variant's figures, and its readings together" with t
       "Firm", "", "26.50", "26.41", "-4.0", "42.0",
     ]
     expect tab.texts(css(".group h3")) == ["Soft", "Medium", "Firm"]
+    expect tab.texts(css(".group:last-child .muted")) == ["Round 1", "Round 2", "Round 3"]
     expect tab.texts(css(".group .value")).map(text => text.replace(" deg", ""))
       == ["61.5", "69.5", "65.5", "50.0", "50.0", "59.0", "-4.0", "41.5", "42.0"]
     expect tab.texts(css(".group .code"))

@@ -127,6 +127,8 @@ test "a technician labels a set by the key and delivers it, while its researcher
         == batch.labels.map(it => it.code)
     }
 
+    expect workshop.texts(css(".batch:last-child small")) == ["Round 1", "Round 2"]
+    expect workshop.is_visible("Keep this screen away from ann.")
     workshop.click("Tick all of Soft")
     workshop.click("Tick all of Firm")
     workshop.click(batches[1].labels[0].code)
@@ -135,6 +137,8 @@ test "a technician labels a set by the key and delivers it, while its researcher
     workshop.click("Mark delivered")
     workshop.click("Yes, delivered")
     expect becomes_true(15s, () => office.is_visible("On the bench"))
+    expect office.texts(css(".timeline small"))
+      == ["ann, Mar 1, 2027, 9:00 AM", "tom, Mar 1, 2027, 9:00 AM", "Not yet"]
 
     workshop.reload()
     expect workshop.count(css(".code")) == 0
