@@ -4,7 +4,7 @@
 
 .short-form { max-width: 28rem }
 
-.entrance { padding-block: min(12vh, 6rem) }
+.entrance { max-width: 32rem; margin-inline: auto; padding: min(12vh, 6rem) 1rem }
 .sign-in { width: 100%; max-width: 24rem; margin-inline: auto }
 .sign-in h1 { display: flex; align-items: center; gap: 0.5rem }
 .sign-in h1 svg { color: var(--primary-text) }
