@@ -21,6 +21,9 @@ fn Dice.roll(edit self, sides: Size) -> Int {
 // ## The testing order
 
 pub fn has_repeats(items: [Text]) -> Bool {
+  // The draw and the rule that checks it both call this, so only this claim would notice a slip.
+  claim result == (any item in items { items.count_of(item) >= 2 })
+
   items.any(item => items.count(other => other == item) > 1)
 }
 

@@ -34,7 +34,12 @@ pub data PartSet {
   readings: Map<Text, Reading> = Map(),  // by code
 }
 
-pub fn PartSet.has_every_reading(self) -> Bool { @order.codes.all(code => @readings.has(code)) }
+pub fn PartSet.has_every_reading(self) -> Bool {
+  // The lock and the rule that checks it both call this, so only this claim would notice a slip.
+  claim result == (not any code in @order.codes { @readings.get(code) is none })
+
+  @order.codes.all(code => @readings.has(code))
+}
 
 pub fn PartSet.move_to(edit self, stage: Stage, user_id: Str, at: Moment, note: Note = "") {
   @stage = stage
