@@ -10,7 +10,7 @@ import ./bench { parts_for, recording }
 import ./catalog { stock }
 import ./main { play }
 import ./orders { plan_for }
-import ./people { invited }
+import ./people { invitation_for, invited }
 import ./sets
 import ./workshop { label_all }
 
@@ -55,6 +55,7 @@ fn set_up_users(name: Str) -> Customer {
   expect signed_out.post("/_calls/sign_out", "").status() == 204
   ((technician, _), (leaver, leaver_id)) =
     (invited("tech-{name}", :technician), invited("left-{name}", :technician))
+  change_accounts(name, admin)
   add_sets(name, user, technician)
   Customer {
     people: [user],
@@ -85,4 +86,12 @@ fn add_sets(name: Str, researcher: TestClient, technician: TestClient) {
 
   _ = researcher.send(Server.sets.with_code(parts_for(researcher, ids[1])[0].code))
   researcher.send(Server.bench.lock(ids[2], Seen.of(parts_for(researcher, ids[2]))))
+}
+
+// The search starts from calls that worked. The last invitation is left open, for it to withdraw.
+fn change_accounts(name: Str, admin: TestClient) {
+  admin.send(Server.people.withdraw(invitation_for("gone-{name}", :researcher).id))
+  id = invitation_for("new-{name}", :researcher).id
+  admin.send(Server.people.set_role(id, :technician))
+  for is_disabled in [true, false] { admin.send(Server.people.set_disabled(id, is_disabled)) }
 }

@@ -1,5 +1,7 @@
+import calls
+import tasks
 import test_tabs { css }
-import server/scenarios { TestClient, anonymous, checkpoint }
+import server/scenarios { TestClient, anonymous, checkpoint, stored_rows }
 import ./account { mailed_code, signed_in }
 import ./main { play }
 import ./people
@@ -8,10 +10,22 @@ import ./roles { Role }
 
 // Returns someone whom the first manager has invited, and their account's id.
 pub fn invited(name: Str, role: Role = :researcher) -> (TestClient, Text) {
+  invitation = invitation_for(name, role)
+  anonymous().send(invitation.accepting())
+  (signed_in(name), invitation.id)
+}
+
+pub data OpenInvitation { id: Text, mailed_code: Text }
+
+// Has the first manager invite someone, who hasn't accepted yet.
+pub fn invitation_for(name: Str, role: Role) -> OpenInvitation {
   (admin, since) = (signed_in("admin"), checkpoint())
   admin.send(Server.people.invite(name, "{name}@example.com", role))
-  anonymous().send(Server.reset.set_password(mailed_code(name, since), "a-password"))
-  (signed_in(name), id_of(admin, name))
+  OpenInvitation { id: id_of(admin, name), mailed_code: mailed_code(name, since) }
+}
+
+fn OpenInvitation.accepting(self) -> calls.ExportCall<()> {
+  Server.reset.set_password(@mailed_code, "a-password")
 }
 
 fn id_of(staff: TestClient, name: Str) -> Text {
@@ -65,5 +79,83 @@ test "a manager can disable another, even the first, but can't change their own 
     expect first.send(Server.people.list()) fails e and e.kind is :signed_out
     expect ann.send(Server.people.set_disabled(ann_id, true)) fails e and e.kind is :forbidden
     expect ann.send(Server.people.set_role(ann_id, :technician)) fails e and e.kind is :forbidden
+  })
+}
+
+// ## Withdrawing an invitation
+
+fn names_listed() -> List<Text> {
+  signed_in("admin").send(Server.people.list()).map(it => it.name).sorted()
+}
+
+fn can_sign_in(name: Str) -> Bool {
+  anonymous().post_call(Server.account.sign_in("{name}@example.com", "a-password")).status() < 300
+}
+
+test "a withdrawn invitation's link is dead, its name is gone, and nobody else's is touched"
+    with scenarios, test_tabs {
+  play(() => {
+    (anns, bos) = (invitation_for("ann", :technician), invitation_for("bo", :researcher))
+    office = signed_in("admin").open_tab("/people")
+    office.click("Change ann@example.com")
+    office.click("Withdraw the invitation")
+    expect not office.is_visible("ann@example.com") and office.is_visible("bo@example.com")
+    expect names_listed() == ["Lab manager", "bo"] and stored_rows("names").size == 2
+
+    expect anonymous().send(anns.accepting()) fails _
+    anonymous().send(bos.accepting())
+    expect not can_sign_in("ann") and can_sign_in("bo")
+  })
+}
+
+test "a withdrawn address can be invited again, without its old link or role" with scenarios {
+  play(() => {
+    first = invitation_for("ann", :technician)
+    signed_in("admin").send(Server.people.withdraw(first.id))
+    second = invitation_for("ann", :researcher)
+    expect anonymous().send(first.accepting()) fails _
+    anonymous().send(second.accepting())
+    expect signed_in("ann").send(Server.account.me()).role is :researcher
+  })
+}
+
+test "only a manager withdraws an invitation, and not once it's accepted" with scenarios {
+  play(() => {
+    ((ann, ann_id), bos) =
+      (invited("ann", each(:researcher, :technician)), invitation_for("bo", :researcher))
+    expect ann.send(Server.people.withdraw(bos.id)) fails e and e.kind is :forbidden
+    expect signed_in("admin").send(Server.people.withdraw(ann_id)) fails e and e.code == "in_use"
+    expect names_listed() == ["Lab manager", "ann", "bo"] and can_sign_in("ann")
+  })
+}
+
+test "of a withdrawal and an acceptance that are sent at once, only one gets through"
+    with scenarios {
+  play(() => {
+    simulate(only: [], () => {
+      (admin, anns) = (signed_in("admin"), invitation_for("ann", :technician))
+      replies = tasks.map_index(2, i => {
+        if i == 0 {
+          anonymous().post_call(anns.accepting())
+        } else {
+          admin.post_call(Server.people.withdraw(anns.id))
+        }
+      })
+
+      (has_joined, is_withdrawn) = (replies[0].status() < 300, replies[1].status() < 300)
+      expect has_joined != is_withdrawn
+      expect can_sign_in("ann") == has_joined and names_listed().has("ann") == has_joined
+    })
+  })
+}
+
+// Inviting also sets a name and a role, so it would be a way to change them unasked.
+test "inviting a member's address is refused, and changes nothing" with scenarios {
+  play(() => {
+    (ann, _) = invited("ann")
+    inviting = Server.people.invite("Amy", "ann@example.com", :technician)
+    expect signed_in("admin").send(inviting) fails e and e.code == "taken"
+    me = ann.send(Server.account.me())
+    expect me.name == "ann" and me.role is :researcher
   })
 }
