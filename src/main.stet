@@ -13,7 +13,8 @@ import server/http
 import server/private_rows
 import server/saved_state
 import ./access
-import ./blind  // so that a release proves it
+import ./blind    // so that a release proves it
+import ./pairing  // likewise
 import ./people
 import ./routes
 import ./state { database }

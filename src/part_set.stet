@@ -17,10 +17,41 @@ pub data Order {
 
 pub fn Order.variant_ids(self) -> List<Text> { @variants.map(variant => variant.id) }
 
+// The code that's tested at this turn of this round. Both count from 0.
+pub spec fn Order.code_at(self, round: Int, turn: Int) -> Text? {
+  @codes.get(round * @variants.size + turn)
+}
+
+// Whether `rounds` is the testing order, with a turn for each variant in each round.
+pub spec fn Order.is_split_into(self, rounds: [List<Text>]) -> Bool {
+  rounds.size == @plan.rounds and every round, codes in rounds {
+    codes.size == @variants.size and every turn, code in codes { @code_at(round, turn) == code }
+  }
+}
+
 pub fn Order.codes_by_round(self) -> List<List<Text>> {
+  claim if @codes.size == @plan.rounds * @variants.size { @is_split_into(result) }
+
   var rounds = List<List<Text>>()
-  for round in @codes.chunks(@variants.size) { rounds.push(round) }
+  for round in @codes.chunks(@variants.size) {
+    invariant rounds + _rest.remaining() == @codes.chunks(@variants.size).remaining()
+
+    rounds.push(round)
+  }
+
+  proof rounds_are_full(@codes, @variants.size, @plan.rounds)
   rounds
+}
+
+proof fn rounds_are_full(codes: [Text], size: Size, count: Size) {
+  require size > 0
+  decreases count
+  claim if codes.size == count * size {
+    codes.chunks(size).remaining().size == count
+      and every round in codes.chunks(size).remaining() { round.size == size }
+  }
+
+  if count > 0 and codes.size >= size { rounds_are_full(codes[size..], size, count - 1) }
 }
 
 // Who brought a set to a stage, and when.
@@ -52,15 +83,32 @@ pub data Key { rounds: List<List<Text>> }
 // Whether there's a code for each part, and each round has every ordered variant exactly once.
 pub fn Key.fits(self, order: Order) -> Bool {
   ids = order.variant_ids()
-  @rounds.size == order.plan.rounds
+  not draw.has_repeats(ids)
+    and @rounds.size == order.plan.rounds
     and order.codes.size == order.plan.rounds * ids.size
     and @rounds.all(round => draw.is_full_round(round, ids))
 }
 
+// What a key means: whether `code` is on this variant's part in this round.
+pub spec fn Key.gives(self, order: Order, variant_id: Str, round: Int, code: Str) -> Bool {
+  @rounds.get(round) is some(turns)
+    and any turn, id in turns { id == variant_id and order.code_at(round, turn) == code }
+}
+
 // Returns a variant's code in each round. The workshop labels by this, and the results go by it.
 pub fn Key.codes_of(self, order: Order, variant_id: Str) -> List<Text> {
+  claim if @fits(order) and order.variant_ids().has(variant_id) {
+    result.size == order.plan.rounds
+      and every round, code in result { @gives(order, variant_id, round, code) }
+  }
+
   var codes = List<Text>()
   for i, round in @rounds {
+    invariant if @fits(order) and order.variant_ids().has(variant_id) {
+      codes.size == i and every done, code in codes { @gives(order, variant_id, done, code) }
+    }
+
+    proof count_range(round, other => other == variant_id)
     if round.find(variant_id) is some(place) { codes.push(order.codes[i * round.size + place]) }
   }
 

@@ -35,9 +35,15 @@ const first_codes: List<Text> = ["A1", "A2", "A3", "A4"]
 const next_codes: List<Text> = ["B1", "B2", "B3", "B4"]
 const full_key = Key { rounds: [["soft", "firm"], ["firm", "soft"]] }
 
-// Saves Ann's order for two rounds of two springs, without any of a mutation's checks.
-fn force_order(edit db: State, id: Str, codes: List<Text>, key: Key = full_key) {
-  variants = ["soft", "firm"].map(name => {
+// Saves Ann's order for two rounds of some springs, without any of a mutation's checks.
+fn force_order(
+  edit db: State,
+  id: Str,
+  codes: List<Text>,
+  key: Key = full_key,
+  springs: [Str] = ["soft", "firm"],
+) {
+  variants = springs.map(name => {
     OrderedVariant { id: name, description: Description { name: "A spring", specification: "" } }
   })
 
@@ -90,6 +96,13 @@ test "each round has every ordered variant exactly once" {
 
   expect stops_ann(State {}, db => force_order(edit db, "first", first_codes, key: key)) == rule
   expect stops_ann(State {}, db => force_order(edit db, "first", ["A1", "A2", "A3"])) == rule
+}
+
+// Each round here has the right size, and has every variant of the order once.
+test "a variant that's ordered twice leaves no room in a round for another" {
+  expect stops_ann(State {}, db => {
+    force_order(edit db, "first", first_codes, springs: ["soft", "soft"])
+  }) == "each round has every ordered variant exactly once"
 }
 
 test "no code is ever used twice" {

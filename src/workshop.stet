@@ -12,7 +12,21 @@ pub data Label { key code: Text, is_on_part: Bool }
 // The parts of one variant, which a technician takes from one bin.
 pub data Batch { key variant_id: Text, description: Description, labels: List<Label> }
 
+// Whether there's a batch for each variant, with the label that the key gives it in each round.
+pub spec fn follow_key(shown: [Batch], order: Order, key: Key) -> Bool {
+  shown.size == order.variants.size and every i, batch in shown {
+    batch.variant_id == order.variants[i].id
+      and batch.description == order.variants[i].description
+      and batch.labels.size == order.plan.rounds
+      and every round, label in batch.labels {
+        key.gives(order, batch.variant_id, round, label.code)
+      }
+  }
+}
+
 pub fn batches(order: Order, key: Key, labeled: [Text]) -> List<Batch> {
+  claim if key.fits(order) { follow_key(result, order, key) }
+
   order.variants.map(variant => Batch {
     variant_id: variant.id,
     description: variant.description,

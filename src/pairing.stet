@@ -1,0 +1,116 @@
+// The proof that the rounds, the labels and the results agree with each other. Each of those claims
+// to follow the key. These conclusions don't mention the key, so they'd fail if that meant the
+// wrong thing.
+import ./draw
+import ./part_set { Key, Order, PartSet }
+import ./results
+import ./results { Group }
+import ./workshop
+import ./workshop { Batch }
+
+// Each variant's label for a round has a code that the researcher tests in that round, and they
+// test no others.
+pub proof fn rounds_match_labels(order: Order, key: Key, rounds: [List<Text>], batches: [Batch]) {
+  require key.fits(order), order.is_split_into(rounds), workshop.follow_key(batches, order, key)
+  claim every round, codes in rounds {
+    every batch in batches { codes.has(batch.labels[round].code) }
+  }
+
+  claim every round, codes in rounds {
+    every code in codes {
+      any batch in batches { batch.labels[round].code == code }
+    }
+  }
+
+  prove every round, codes in rounds {
+    every turn, code in codes {
+      any batch in batches { batch.labels[round].code == code }
+    }
+  } by {
+    turn_is_labeled(order, key, batches, round, turn)
+  }
+}
+
+pub proof fn no_code_is_on_two_labels(order: Order, key: Key, batches: [Batch]) {
+  require key.fits(order), not draw.has_repeats(order.codes)
+  require workshop.follow_key(batches, order, key)
+  claim every i, batch in batches {
+    every j, other_batch in batches {
+      every round, label in batch.labels {
+        every other_round, other in other_batch.labels {
+          if label.code == other.code { i == j and round == other_round }
+        }
+      }
+    }
+  }
+
+  are_distinct(order.codes)
+  are_distinct(order.variant_ids())
+}
+
+// Each variant is revealed with just the codes that its parts were labeled with, and their
+// readings. With the two above, that puts each reading in the results exactly once.
+pub proof fn results_match_labels(saved: PartSet, key: Key, batches: [Batch], groups: [Group]) {
+  require key.fits(saved.order), workshop.follow_key(batches, saved.order, key)
+  require results.follow_key(groups, saved, key)
+  claim groups.size == batches.size and every i, group in groups {
+    group.description == batches[i].description
+      and group.parts.size == batches[i].labels.size
+      and every round, part in group.parts {
+        part.code == batches[i].labels[round].code and saved.readings.get(part.code) == part.reading
+      }
+  }
+
+  prove every i, group in groups {
+    every round, part in group.parts { part.code == batches[i].labels[round].code }
+  } by {
+    gives_one_code(
+      saved.order,
+      key,
+      group.variant_id,
+      round,
+      part.code,
+      batches[i].labels[round].code,
+    )
+  }
+}
+
+proof fn turn_is_labeled(order: Order, key: Key, batches: [Batch], round: Int, turn: Int) {
+  require key.fits(order), workshop.follow_key(batches, order, key)
+  require 0 <= round < order.plan.rounds, 0 <= turn < order.variants.size
+  claim any batch in batches { order.code_at(round, turn) == batch.labels[round].code }
+
+  ids = order.variant_ids()
+  turns = key.rounds[round]
+  are_distinct(ids)
+  pigeonhole(ids, id => id, turns)
+  prove ids.has(turns[turn])
+  if ids.find(turns[turn]) is some(i) and order.code_at(round, turn) is some(code) {
+    gives_one_code(order, key, ids[i], round, code, batches[i].labels[round].code)
+  }
+}
+
+proof fn gives_one_code(order: Order, key: Key, id: Str, round: Int, code: Str, other: Str) {
+  require key.fits(order), order.variant_ids().has(id)
+  require key.gives(order, id, round, code), key.gives(order, id, round, other)
+  claim code == other
+
+  turns = key.rounds[round]
+  prove turns.count_of(id) == 1
+  prove every j in 0..turns.size {
+    every i in 0..j { turns[i] != id or turns[j] != id }
+  } by {
+    if turns[i] == turns[j] { count_of_repeated(turns, i, j) }
+  }
+}
+
+proof fn are_distinct(items: [Text]) {
+  require not draw.has_repeats(items)
+  claim items.all_distinct(item => item)
+
+  prove every j in 0..items.size {
+    every i in 0..j { items[i] != items[j] }
+  } by {
+    if items[i] == items[j] { count_of_repeated(items, i, j) }
+  }
+}
