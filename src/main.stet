@@ -19,9 +19,14 @@ import ./people
 import ./routes
 import ./state { database }
 
-// Apart from the rules, only access.key and access.labeled_codes can look inside a key or the
-// workshop's ticks. Each has a claim about whom it does that for.
-claim never uses private_rows.read_as except [access.key, access.labeled_codes, state.State.rules]
+// Apart from the checks on what's saved, only access.key and access.labeled_codes can look inside a
+// key or the workshop's ticks. Each has a claim about whom it does that for.
+claim never uses private_rows.read_as except [
+  access.key,
+  access.labeled_codes,
+  state.State.rules,
+  state.State.is_sound,
+]
 
 fn main() {
   system.private_file_modes()  // so that this machine's other users can't read what it saves

@@ -1,5 +1,7 @@
 // What the server saves, and the rules that it follows. Rows are held in memory, and each change is
 // synced to a log on disk before the reply is sent.
+part valid_state
+
 import unicode
 import server/members
 import server/private_rows { Private }
@@ -7,7 +9,7 @@ import server/saved_state
 import server/store
 import ../share/variants { Description, Kind }
 import ./draw
-import ./part_set { Key, PartSet }
+import ./part_set { Key, Order, PartSet }
 import ./roles { Role }
 import ./set_rules
 
@@ -103,6 +105,10 @@ pub State is saved_state.Stored {
     kept_rounds = tx.keeps_rule("each round has every ordered variant exactly once", full_rounds)
     proved require kept_rounds
 
+    has_choice = all_added_sets(before, after, (_, added) => added.order.variants.size >= 2)
+    kept_choice = tx.keeps_rule("a set hides at least two variants", has_choice)
+    proved require kept_choice
+
     fresh_codes = codes.all_old_rows(before.codes, _ => false)
       and all_added_sets(before, after, (id, added) => {
         not draw.has_repeats(added.order.codes)
@@ -154,6 +160,14 @@ pub State is saved_state.Stored {
 
     kept_complete = tx.keeps_rule("a locked set has a reading for every code", complete)
     proved require kept_complete
+  }
+
+  // The rules only see this release's changes. So when it first starts, which it does with an empty
+  // `before`, this tests every set that was saved earlier. No change can then make one invalid.
+  fn invariants(before: State, after: State, edit checks: saved_state.Checks) {
+    are_sound = before.sets.size() > 0 or after.has_only_sound_sets()
+    checks.guard_rule("every saved set has a key that fits, and codes of its own", are_sound)
+    proved require if before.is_valid() and are_sound and checks.have_passed() { after.is_valid() }
   }
 }
 

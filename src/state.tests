@@ -105,6 +105,13 @@ test "a variant that's ordered twice leaves no room in a round for another" {
   }) == "each round has every ordered variant exactly once"
 }
 
+test "a set hides at least two variants" {
+  lone_key = Key { rounds: [["soft"], ["soft"]] }
+  expect stops_ann(State {}, db => {
+    force_order(edit db, "first", ["A1", "A2"], key: lone_key, springs: ["soft"])
+  }) == "a set hides at least two variants"
+}
+
 test "no code is ever used twice" {
   (rule, before) = ("no code is ever used twice", with_set(:canceled))
   expect stops_ann(before, db => force_order(edit db, "next", next_codes)) == ""
@@ -167,4 +174,22 @@ test "only a technician labels parts" {
   expect broken_rule(with_set(:ordered), "tom", role, db => {
     db.labeled.put("first", Private("first", first_codes))
   }) == rule
+}
+
+// ## Sets that were saved earlier
+
+test "a start passes a set at any stage, and no set whose key or codes are wrong" {
+  var db = with_set(each(:ordered, :delivered, :locked, :canceled))
+  force_order(edit db, "next", next_codes)
+  expect db.has_only_sound_sets()
+
+  match each(0..5) {
+    0 => db.keys.remove("next")
+    1 => db.keys.put("next", Private("next", Key { rounds: [["soft", "soft"], ["firm", "firm"]] }))
+    2 => db.codes.remove("B4")
+    3 => force_order(edit db, "next", ["B1", "B2", "B3", "B1"])
+    else => force_order(edit db, "next", ["B1", "B2", "B3", "A4"])
+  }
+
+  expect not db.has_only_sound_sets()
 }
