@@ -42,6 +42,18 @@ pub fn permit(user: User, duty: Duty) {
 
 pub fn is_own(user: User, saved: PartSet) -> Bool { saved.order.researcher_id == user.id }
 
+// These two say who's who for the claims. They go by the saved rank, so that a slip in the tables
+// above can't change a claim along with the code.
+pub spec fn may_know_of(user: User, saved: PartSet) -> Bool {
+  saved.order.researcher_id == user.id
+    or user.role == Role.technician.rank()
+    or user.role >= Role.manager.rank()
+}
+
+pub spec fn may_know_key_early(user: User, saved: PartSet) -> Bool {
+  user.role == Role.technician.rank() and saved.order.researcher_id != user.id
+}
+
 fn may_see(user: User, saved: PartSet) -> Bool {
   is_own(user, saved) or has_duty(role_of(user), :see_all_sets)
 }

@@ -9,8 +9,16 @@ import ./state { State }
 
 pub data BenchPart { key code: Text, reading: Reading? }
 
-// In the testing order.
+// Whether these are the set's codes in the testing order, each with its own reading.
+pub spec fn follow_order(shown: [BenchPart], saved: PartSet) -> Bool {
+  shown.size == saved.order.codes.size and every i, part in shown {
+    part.code == saved.order.codes[i] and part.reading == saved.readings.get(part.code)
+  }
+}
+
 pub fn parts(saved: PartSet) -> List<BenchPart> {
+  claim follow_order(result, saved)
+
   saved.order.codes.map(code => BenchPart { code, reading: saved.readings.get(code) })
 }
 

@@ -7,7 +7,7 @@ import ./account
 import ./bench
 import ./bench { BenchPart }
 import ./draw
-import ./part_set { PartSet }
+import ./part_set { Key, PartSet }
 import ./results
 import ./results { Group }
 import ./state { State }
@@ -57,15 +57,51 @@ fn summarize(db: State, user: User, id: Str, saved: PartSet) -> Summary {
 
 // Gives the newest first.
 export query list(user: User, db: State) -> List<Summary> {
+  claim succeeds and every summary in result {
+    db.sets.row(summary.id) is some(saved)
+      and access.may_know_of(user, saved)
+      and summary == summarize(db, user, summary.id, saved)
+  }
+
+  claim succeeds and every id: Text {
+    if db.sets.row(id) is some(saved) and access.may_know_of(user, saved) {
+      any summary in result { summary.id == id }
+    }
+  }
+
+  claim succeeds and every i in 1..result.size { result[i - 1].id > result[i].id }
+
   access.visible_sets(db, user).reversed().map(((id, saved)) => summarize(db, user, id, saved))
 }
 
 // Returns the id of the set that a stray part belongs to.
 export query with_code(user: User, db: State, code: Text) -> Text {
+  claim if succeeds {
+    db.sets.row(result) is some(saved) and access.may_know_of(user, saved)
+  }
+
+  claim every id: Text {
+    if db.is_valid()
+        and db.sets.row(id) is some(saved)
+        and access.may_know_of(user, saved)
+        and saved.order.codes.has(draw.as_printed(code)) {
+      succeeds and result == id
+    }
+  }
+
   access.set_id_of(db, user, draw.as_printed(code))
 }
 
 export query overview(user: User, db: State, id: Text) -> Overview {
+  claim succeeds == (db.sets.row(id) is some(row) and access.may_know_of(user, row))
+  claim if succeeds and db.is_valid() {
+    db.sets.row(id) is some(row)
+      and db.key_of(id) is some(key)
+      and result.summary == summarize(db, user, id, row)
+      and row.order.is_split_into(result.rounds)
+      and is_right_work(result.work, user, row, key)
+  }
+
   saved = access.visible_set(db, user, id)
   Overview {
     summary: summarize(db, user, id, saved),
@@ -82,6 +118,24 @@ export query overview(user: User, db: State, id: Text) -> Overview {
     }),
     work: work_for(db, user, id, saved),
     may_cancel: access.refusal(user, saved, :cancel) is none,
+  }
+}
+
+// Whether this person is shown what they should be at this stage, and it follows the key.
+spec fn is_right_work(work: Work, user: User, saved: PartSet, key: Key) -> Bool {
+  if saved.stage is :locked {
+    return work is :revealed(groups) and results.follow_key(groups, saved, key)
+  }
+
+  if access.may_know_key_early(user, saved) {
+    return work is :labeling(batches) and workshop.follow_key(batches, saved.order, key)
+  }
+
+  is_own = saved.order.researcher_id == user.id
+  match work {
+    :testing(parts) => is_own and bench.follow_order(parts, saved)
+    :nothing => not (is_own and saved.stage is :delivered)
+    :labeling(_) | :revealed(_) => false
   }
 }
 
