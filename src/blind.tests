@@ -3,15 +3,74 @@
 import calls { Seen }
 import test_tabs { css }
 import server/scenarios
-import server/scenarios { anonymous, becomes_true }
+import server/scenarios { Reply, anonymous, becomes_true }
 import server/two_worlds
+import ../share/set_details { Stage }
 import ./bench { codes_in, locking, record_sevens, recording }
-import ./main { play }
-import ./orders { open_lab, plan_for }
+import ./main { play, play_with_seeds }
+import ./orders { Lab, open_lab, plan_for }
 import ./people { invited }
-import ./workshop { batches_for, delivered_set }
+import ./seeds { SeedQueue, Seeds }
+import ./workshop { batches_for, delivered_set, label_all }
 
 with scenarios
+
+// Has Ann order a set, whose codes are the same whichever key `key_seed` gives it.
+fn order_with_key(lab: Lab, key_seed: u8) -> Reply {
+  Seeds.add(0)
+  Seeds.add(key_seed)
+  lab.ann.post_call(Server.orders.place(Seen.of(lab.springs), plan_for(2)))
+}
+
+test "nobody outside the workshop can tell which key a set has, at any stage but locked"
+    with Seeds = SeedQueue {} {
+  set_time_limit(10m)
+  (stage, is_promoted) =
+    each((Stage.ordered, false), (Stage.delivered, false), (Stage.canceled, true))
+  two_worlds.run(play_with_seeds, worlds => {
+    lab = open_lab()
+    _ = worlds.secretly_either(
+      owner: lab.tom,
+      outsiders: [copy lab.ann, copy lab.manager, anonymous()],
+      () => order_with_key(lab, 1),
+      () => order_with_key(lab, 2),
+    )
+
+    id = lab.ann.send(Server.sets.list())[0].id
+    _ = lab.order()
+    if is_promoted {
+      lab.manager.send(Server.people.set_role(lab.ann_id, :technician))
+    }
+
+    try_every_change(lab, id)
+    if stage is :ordered { return }
+
+    label_all(lab.tom, id)
+    lab.tom.send(Server.workshop.deliver(id))
+    record_sevens(lab, codes_in(lab, id)[2..])
+    try_every_change(lab, id)
+    if stage is :canceled {
+      lab.ann.send(Server.orders.cancel(id, Seen.of(Stage.delivered), "A spring snapped."))
+      try_every_change(lab, id)
+    }
+  })
+}
+
+// Has the outsiders send the changes whose inputs have to agree, which `two_worlds` can't make up.
+// A reading is always left out, so none of them locks the set.
+fn try_every_change(lab: Lab, id: Str) {
+  for person in [copy lab.ann, copy lab.manager] {
+    for code in codes_in(lab, id) {
+      _ = person.post_call(Server.sets.with_code(code))
+      _ = person.post_call(Server.workshop.tick(code, true))
+      _ = person.post_call(recording(code, 7, 8))
+    }
+
+    _ = person.post_call(Server.workshop.tick_batch(id, lab.springs[0].id))
+    _ = person.post_call(Server.workshop.deliver(id))
+    _ = person.post_call(locking(lab, id))
+  }
+}
 
 test "a researcher can't tell which variant's parts have been labeled" {
   set_time_limit(5m)

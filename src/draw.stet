@@ -1,5 +1,5 @@
-// Drawing a set's codes and its testing order. The two are drawn apart, so a code says nothing
-// about its variant.
+// Drawing a set's codes and its testing order. The two are drawn with different dice, so a code
+// says nothing about its variant.
 import sha256
 
 // A transaction can't ask the system for random numbers, so it rolls these from a secret seed. The

@@ -1,9 +1,17 @@
 // Scenes run the real main on a simulated network, disk and clock.
 import server/scenarios
 import ./account { joined }  // so that stet eval has it
+import ./seeds { LoadedRandom }
 
 // Starts the server and runs a scene. Put any settings that the server needs here, as in "LIMIT=5".
-pub fn play(scene: fn()) {
+pub fn play(scene: fn()) { play_with(main, scene) }
+
+// The same, for a test that chooses an order's seeds, as in seeds.tests.
+pub fn play_with_seeds(scene: fn()) {
+  play_with(() => { with Random = LoadedRandom() { main() } }, scene)
+}
+
+fn play_with(server: concurrent fn() -> u8, scene: fn()) {
   settings: [Str] = [
     "ADMIN_EMAIL=admin@example.com",
     "ADMIN_PASSWORD=a-password",
@@ -12,5 +20,5 @@ pub fn play(scene: fn()) {
     "SITE_URL=https://app.example",
   ]
 
-  scenarios.run(main, settings: settings, scene)
+  scenarios.run(server, settings: settings, scene)
 }

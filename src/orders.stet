@@ -2,8 +2,9 @@
 import calls { Seen }
 import time
 import server/backend { After, Tx, User }
+import server/private_rows
 import server/private_rows { Private }
-import ../share/set_details { max_variants, min_variants, Plan, Reason, Stage }
+import ../share/set_details { max_variants, min_variants, Plan, Reason, Rounds, Stage }
 import ./access
 import ./catalog
 import ./catalog { ListedVariant }
@@ -19,18 +20,41 @@ export mutation place(
   chosen: Seen<List<ListedVariant>>,
   plan: Plan,
 ) -> After<NewOrder, Text> {
-  After(NewOrder { chosen, plan, seed: Random.bytes(32) })
+  // Each seed is drawn afresh, so neither says anything about the other.
+  claim if succeeds {
+    Random.bytes.calls.map(call => call.args.n) == [32, 32]
+      and result.value.code_seed == Random.bytes.calls[0].result
+      and result.value.key_seed == Random.bytes.calls[1].result
+  }
+
+  After(NewOrder { chosen, plan, code_seed: Random.bytes(32), key_seed: Random.bytes(32) })
 }
 
-data NewOrder { chosen: Seen<List<ListedVariant>>, plan: Plan, seed: List<u8> }
+// The key has a seed to itself, so that nothing else that's saved can depend on it.
+pub data NewOrder {
+  chosen: Seen<List<ListedVariant>>,
+  plan: Plan,
+  code_seed: List<u8>,
+  key_seed: List<u8>,
+}
 
-NewOrder is backend.Change {
+pub NewOrder is backend.Change {
   fn save(self, user: User, edit db: State, edit tx: Tx) -> Text {
+    // Nor does the key depend on the codes, the time, or anything that's been saved.
+    claim if succeeds {
+      db.key_of(result) == draw_key(@key_seed, @chosen.value.map(it => it.id), @plan.rounds)
+    }
+
+    claim never uses private_rows.read_as  // It opens no other set's key.
+
     access.permit(user, :order_sets)
     check_choice(db, @chosen)
     check_date(@plan.needed_by, tx.now)
-    var dice = Dice(@seed)
-    add_set(edit db, edit tx, edit dice, @chosen.value, @plan)
+    var dice = Dice(@code_seed)
+    id = add_set(edit db, edit tx, edit dice, @chosen.value, @plan)
+    key = draw_key(@key_seed, @chosen.value.map(it => it.id), @plan.rounds)
+    db.keys.insert(id, Private(id, key))
+    id
   }
 }
 
@@ -58,6 +82,12 @@ fn check_date(needed_by: time.Date?, now: Moment) {
   }
 }
 
+fn draw_key(seed: List<u8>, variant_ids: [Text], rounds: Rounds) -> Key {
+  var dice = Dice(seed)
+  Key { rounds: draw.rounds(edit dice, variant_ids, rounds) }
+}
+
+// Saves all of a new set but its key.
 fn add_set(
   edit db: State,
   edit tx: Tx,
@@ -71,13 +101,11 @@ fn add_set(
 
   codes = draw.fresh_codes(edit dice, plan.rounds * ids.size, code => db.codes.has(code))
     else fail calls.invalid("There aren't enough unused codes left for this set.")
-  key = Key { rounds: draw.rounds(edit dice, ids, plan.rounds) }
   order = Order { researcher_id: tx.user_id, plan, kind: chosen[0].kind, variants, codes }
   placed = Event { stage: :ordered, user_id: tx.user_id, at: tx.now }
 
   id = tx.new_id()
   for code in codes { db.codes.insert(code, id) }
-  db.keys.insert(id, Private(id, key))
   db.sets.insert(id, PartSet { order, history: [placed] })
   id
 }
