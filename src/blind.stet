@@ -1,56 +1,50 @@
-// The proof that a set stays blind. Nothing calls this: `stet prove` shows that it's always true.
-import calls
-import error
+// The proofs that a set stays blind. Each makes a call twice, changing only a secret, and compares
+// what comes of it. They never run: `stet prove` shows that they're always true.
 import server/backend { Tx, User }
 import server/private_rows { Private }
+import ./any_call { ask, outcome, Query, run }
 import ./orders { NewOrder }
-import ./part_set { Key }
+import ./part_set { Key, PartSet }
 import ./roles { Role }
-import ./sets
 import ./state { State }
 
 // Had an order drawn any other key, its reply and everything else that it saves would have been the
 // same. That includes its codes and their order, so those say nothing about their variants.
 pub fn order_hides_its_key(
-  edit db: State,
-  edit tx: Tx,
+  db: State,
+  tx: Tx,
   user: User,
   order: NewOrder,
   key_seed: List<u8>,
 ) -> ProofOnly<Bool> fails nothing {
   claim result
 
-  var other_db = copy db, other_tx = copy tx
-  reply = place(edit db, edit tx, user, order)
-
-  // allow(lost-edit): this run is only for comparing.
-  other_reply = place(edit other_db, edit other_tx, user, NewOrder { ..order, key_seed })
+  other_order = NewOrder { ..order, key_seed }
+  one = run(copy db, copy tx, user, (who, rows, change) => order.save(who, edit rows, edit change))
+  other = run(
+    copy db,
+    copy tx,
+    user,
+    (who, rows, change) => other_order.save(who, edit rows, edit change),
+  )
   proof_only(
-    identical(reply, other_reply)
-      and identical(db, State { ..other_db, keys: db.keys })
-      and identical(tx, other_tx),
+    identical(one.reply, other.reply)
+      and identical(one.db, State { ..other.db, keys: one.db.keys })
+      and identical(one.tx, other.tx),
   )
 }
 
-type Placed = placed(Text) | refused(calls.CallError) | failed(error.Error)
-
-fn place(edit db: State, edit tx: Tx, user: User, order: NewOrder) -> Placed fails nothing {
-  id = order.save(user, edit db, edit tx) catch e {
-    return match e {
-      calls.CallError(why) => :refused(why)
-      error.Error(why) => :failed(why)
-    }
-  }
-
-  :placed(id)
+// This doesn't ask access.stet, or a slip there would change the claims along with the code.
+fn is_outsider(user: User, saved: PartSet) -> Bool {
+  saved.order.researcher_id == user.id or user.role != Role.technician.rank()
 }
 
 // Until a set is locked, swapping its key and the workshop's ticks for any others makes no
-// difference to what its researcher, or anyone else but a technician, is told when they open a set.
-pub fn key_makes_no_difference(
+// difference to what any query tells its researcher, or anyone else but a technician.
+pub fn key_changes_no_answer(
   edit db: State,
   user: User,
-  asked_id: Text,
+  query: Query,
   id: Text,
   other_key: Key,
   other_ticks: List<Text>,
@@ -58,19 +52,43 @@ pub fn key_makes_no_difference(
   claim result
 
   saved = db.sets.get(id) else return proof_only(true)
-  is_outsider = saved.order.researcher_id == user.id or user.role != Role.technician.rank()
-  if saved.stage is :locked or not is_outsider { return proof_only(true) }
+  if saved.stage is :locked or not is_outsider(user, saved) { return proof_only(true) }
 
-  before = outcome(() => sets.overview(user, db, asked_id))
+  before = outcome(() => ask(db, user, query))
   db.keys.put(id, Private(id, other_key))
   db.labeled.put(id, Private(id, other_ticks))
-  after = outcome(() => sets.overview(user, db, asked_id))
+  after = outcome(() => ask(db, user, query))
   proof_only(identical(before, after))
 }
 
-// A refusal could give a key away too, so it's compared as a reply is.
-type Outcome<T, E> = replied(T) | refused(E)
+// Nor does it make a difference to the reply to anyone's mutation, or to anything else that's
+// saved. So not even a technician's work leaves a trace of them where an outsider would find it.
+pub fn key_leaves_no_trace<T, E>(
+  db: State,
+  tx: Tx,
+  user: User,
+  id: Text,
+  other_key: Key,
+  other_ticks: List<Text>?,
+  mutate: fn(User, edit State, edit Tx) -> T fails E,
+) -> ProofOnly<Bool> fails nothing {
+  claim result
 
-fn outcome<T, E>(ask: fn() -> T fails E) -> Outcome<T, E> {
-  :replied(ask() catch failure { return :refused(failure) })
+  saved = db.sets.get(id) else return proof_only(true)
+  var other_db = copy db
+  other_db.keys.put(id, Private(id, other_key))
+  if other_ticks is some(ticks) { other_db.labeled.put(id, Private(id, ticks)) }
+  one = run(copy db, copy tx, user, mutate)
+  other = run(other_db, copy tx, user, mutate)
+
+  // The one exception is that the ticks may decide a technician's reply, as they do for a delivery.
+  may_differ = other_ticks is not none and not is_outsider(user, saved)
+  proof_only(
+    if identical(one.reply, other.reply) {
+      identical(one.db, State { ..other.db, keys: one.db.keys, labeled: one.db.labeled })
+        and identical(one.tx, other.tx)
+    } else {
+      may_differ
+    }
+  )
 }

@@ -12,6 +12,7 @@ import ./orders { Lab, open_lab, plan_for }
 import ./people { invited }
 import ./seeds { SeedQueue, Seeds }
 import ./workshop { batches_for, delivered_set, label_all }
+import ./sets
 
 with scenarios
 

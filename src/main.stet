@@ -13,8 +13,9 @@ import server/http
 import server/private_rows
 import server/saved_state
 import ./access
-import ./blind    // so that a release proves it
-import ./pairing  // likewise
+import ./blind         // so that a release proves it
+import ./every_change  // likewise
+import ./pairing       // likewise
 import ./people
 import ./routes
 import ./state { database }

@@ -8,7 +8,9 @@ pub fn play(scene: fn()) { play_with(main, scene) }
 
 // The same, for a test that chooses an order's seeds, as in seeds.tests.
 pub fn play_with_seeds(scene: fn()) {
-  play_with(() => { with Random = LoadedRandom() { main() } }, scene)
+  play_with(() => {
+    with Random = LoadedRandom() { main() }
+  }, scene)
 }
 
 fn play_with(server: concurrent fn() -> u8, scene: fn()) {

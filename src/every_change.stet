@@ -1,0 +1,61 @@
+// Holds each mutation to the proofs that it keeps secrets. Those are proved afresh for each closure
+// below, which is far quicker than proving them of one function that could make any call.
+//
+// Placing an order isn't here, since a proof can't follow the draw through two different States.
+// It has its own proof in blind.stet, and claims to open no key.
+import calls { Edit, Seen }
+import server/backend { Tx, User }
+import ../share/set_details { Reading, Reason, Stage }
+import ../share/variants { Description, Kind }
+import ./bench
+import ./bench { BenchPart }
+import ./blind
+import ./catalog
+import ./orders
+import ./part_set { Key }
+import ./state { State }
+import ./workshop
+
+pub type Change =
+  | add_variant(Kind, Description)
+  | describe(id: Text, change: Edit<Description>)
+  | set_retired(id: Text, is_retired: Bool)
+  | tick(code: Text, is_on_part: Bool)
+  | tick_batch(id: Text, variant_id: Text)
+  | deliver(id: Text)
+  | record(code: Text, change: Edit<Reading?>)
+  | lock(id: Text, seen: Seen<List<BenchPart>>)
+  | cancel(id: Text, seen: Seen<Stage>, reason: Reason)
+
+// Who calls, what's saved, and what one set's secrets might have been instead.
+pub data Trial { db: State, tx: Tx, user: User, id: Text, key: Key, ticks: List<Text>? }
+
+pub fn every_change_keeps_secrets(trial: Trial, call: Change) -> ProofOnly<Bool> fails nothing {
+  claim result
+
+  match call {
+    :add_variant(kind, description) =>
+      trial.passes((user, db, tx) => catalog.add(user, edit db, edit tx, kind, description))
+    :describe(id, change) =>
+      trial.passes((user, db, _) => catalog.describe(user, edit db, id, change))
+    :set_retired(id, is_retired) =>
+      trial.passes((user, db, _) => catalog.set_retired(user, edit db, id, is_retired))
+    :tick(code, is_on_part) =>
+      trial.passes((user, db, _) => workshop.tick(user, edit db, code, is_on_part))
+    :tick_batch(id, variant_id) =>
+      trial.passes((user, db, _) => workshop.tick_batch(user, edit db, id, variant_id))
+    :deliver(id) => trial.passes((user, db, tx) => workshop.deliver(user, edit db, edit tx, id))
+    :record(code, change) =>
+      trial.passes((user, db, _) => bench.record(user, edit db, code, change))
+    :lock(id, seen) => trial.passes((user, db, tx) => bench.lock(user, edit db, edit tx, id, seen))
+    :cancel(id, seen, reason) =>
+      trial.passes((user, db, tx) => orders.cancel(user, edit db, edit tx, id, seen, reason))
+  }
+}
+
+fn Trial.passes<T, E>(self, mutate: fn(User, edit State, edit Tx) -> T fails E) -> ProofOnly<Bool>
+    fails nothing {
+  claim result
+
+  blind.key_leaves_no_trace(@db, @tx, @user, @id, @key, @ticks, mutate)
+}
