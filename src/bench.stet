@@ -24,6 +24,11 @@ pub fn parts(saved: PartSet) -> List<BenchPart> {
 
 // Enters, corrects or clears a reading. An Edit can't overwrite one from another device.
 export mutation record(user: User, edit db: State, code: Text, change: Edit<Reading?>) -> Reading? {
+  // The reading is saved under its code, and nowhere else.
+  claim if succeeds {
+    db.codes.row(code) is some(set_id) and is_only_change(db, old db, set_id, code, result)
+  }
+
   id = access.set_id_of(db, user, code)
   var saved = access.set_for(db, user, id, :test)
   reading = change.over(saved.readings.get(code))
@@ -35,6 +40,17 @@ export mutation record(user: User, edit db: State, code: Text, change: Edit<Read
 
   db.sets.put(id, saved)
   reading
+}
+
+spec fn is_only_change(db: State, before: State, id: Str, code: Text, reading: Reading?) -> Bool {
+  identical(db, State { ..before, sets: db.sets })
+    and db.sets.differs_only_at(before.sets, id)
+    and db.sets.row(id) is some(now)
+    and before.sets.row(id) is some(was)
+    and identical(now, PartSet { ..was, readings: now.readings })
+    and every other: Text {
+      now.readings.get(other) == if other == code { reading } else { was.readings.get(other) }
+    }
 }
 
 // There's no way back from this, so it only locks the readings that the researcher was shown.

@@ -13,6 +13,7 @@ import ./blind
 import ./catalog
 import ./orders
 import ./part_set { Key }
+import ./privacy
 import ./state { State }
 import ./workshop
 
@@ -28,7 +29,15 @@ pub type Change =
   | cancel(id: Text, seen: Seen<Stage>, reason: Reason)
 
 // Who calls, what's saved, and what one set's secrets might have been instead.
-pub data Trial { db: State, tx: Tx, user: User, id: Text, key: Key, ticks: List<Text>? }
+pub data Trial {
+  db: State,
+  tx: Tx,
+  user: User,
+  id: Text,
+  key: Key,
+  ticks: List<Text>?,
+  readings: Map<Text, Reading>,
+}
 
 pub fn every_change_keeps_secrets(trial: Trial, call: Change) -> ProofOnly<Bool> fails nothing {
   claim result
@@ -57,5 +66,8 @@ fn Trial.passes<T, E>(self, mutate: fn(User, edit State, edit Tx) -> T fails E) 
     fails nothing {
   claim result
 
-  blind.key_leaves_no_trace(@db, @tx, @user, @id, @key, @ticks, mutate)
+  hides_key = blind.key_leaves_no_trace(@db, @tx, @user, @id, @key, @ticks, mutate)
+  hides_readings = privacy.readings_leave_no_trace(@db, @tx, @user, @id, @readings, mutate)
+  hides_set = privacy.others_set_changes_no_reply(@db, @tx, @user, @id, mutate)
+  proof_only(hides_key and hides_readings and hides_set)
 }

@@ -13,12 +13,15 @@ import server/http
 import server/private_rows
 import server/saved_state
 import ./access
-import ./blind         // so that a release proves it
-import ./every_change  // likewise
-import ./pairing       // likewise
 import ./people
 import ./routes
 import ./state { database }
+
+// Nothing calls these. They're imported so that a release proves them.
+import ./blind
+import ./every_change
+import ./pairing
+import ./privacy
 
 // Apart from the checks on what's saved, only access.key and access.labeled_codes can look inside a
 // key or the workshop's ticks. Each has a claim about whom it does that for.
