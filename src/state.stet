@@ -129,6 +129,28 @@ pub State is saved_state.Stored {
     kept_labels = tx.keeps_rule("only a technician labels parts", by_technician)
     proved require kept_labels
 
+    at_workshop = labeled.all_changes(before.labeled, (id, _, _) => {
+      before.sets.get(id) is some(was)
+        and was.stage is :ordered
+        and was.order.researcher_id != tx.user_id
+    })
+
+    kept_ticks = tx.keeps_rule("only the workshop ticks labels, until it delivers", at_workshop)
+    proved require kept_ticks
+
+    all_ticked = sets.all_changes(before.sets, (id, was, now) => {
+      saved = now else return true
+      if was?.stage != :ordered or saved.stage is not :delivered { return true }
+      if labeled.get(id) is some(stored) and stored.read(private_rows.read_as(id)) is some(ticks) {
+        return saved.order.codes.all(code => ticks.has(code))
+      }
+
+      saved.order.codes.is_empty()
+    })
+
+    kept_delivery = tx.keeps_rule("a set is only delivered once every part is ticked", all_ticked)
+    proved require kept_delivery
+
     only_open_sets = sets.all_old_rows(before.sets, was => was.stage.is_open())
     kept_final = tx.keeps_rule("a locked or canceled set never changes", only_open_sets)
     proved require kept_final

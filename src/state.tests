@@ -58,6 +58,7 @@ fn with_set(stage: Stage, readings: Int = 4) -> State {
   var db = State {}
   force_order(edit db, "first", first_codes)
   move(edit db, stage)
+  tick(edit db, first_codes)
   for code in first_codes[..readings] { enter(edit db, code, Reading { value: 1 }) }
   db
 }
@@ -65,6 +66,8 @@ fn with_set(stage: Stage, readings: Int = 4) -> State {
 fn move(edit db: State, stage: Stage) {
   _ = db.sets.update("first", it => { it.stage = stage })
 }
+
+fn tick(edit db: State, codes: List<Text>) { db.labeled.put("first", Private("first", codes)) }
 
 fn enter(edit db: State, code: Str, reading: Reading) {
   _ = db.sets.update("first", it => { it.readings[code] = reading })
@@ -171,9 +174,30 @@ test "a locked set has a reading for every code" {
 
 test "only a technician labels parts" {
   (role, rule) = each((Role.technician, ""), (Role.manager, "only a technician labels parts"))
-  expect broken_rule(with_set(:ordered), "tom", role, db => {
-    db.labeled.put("first", Private("first", first_codes))
-  }) == rule
+  expect broken_rule(with_set(:ordered), "tom", role, db => tick(edit db, ["A1"])) == rule
+}
+
+test "only the workshop ticks labels, until it delivers" {
+  (user_id, stage) = each(
+    ("ann", Stage.ordered),
+    ("tom", Stage.delivered),
+    ("tom", Stage.locked),
+    ("tom", Stage.canceled),
+  )
+  expect broken_rule(with_set(stage), user_id, :technician, db => tick(edit db, ["A1"]))
+    == "only the workshop ticks labels, until it delivers"
+}
+
+test "a set is only delivered once every part is ticked" {
+  var before = with_set(:ordered)
+  if each(false, true) {
+    tick(edit before, ["A1", "A2", "A3", "A3"])
+  } else {
+    before.labeled.remove("first")
+  }
+
+  expect broken_rule(before, "tom", :technician, db => move(edit db, :delivered))
+    == "a set is only delivered once every part is ticked"
 }
 
 // ## Sets that were saved earlier
