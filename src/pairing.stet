@@ -96,21 +96,12 @@ proof fn gives_one_code(order: Order, key: Key, id: Str, round: Int, code: Str, 
   claim code == other
 
   turns = key.rounds[round]
-  prove turns.count_of(id) == 1
   prove every j in 0..turns.size {
     every i in 0..j { turns[i] != id or turns[j] != id }
-  } by {
-    if turns[i] == turns[j] { count_of_repeated(turns, i, j) }
   }
 }
 
 proof fn are_distinct(items: [Text]) {
   require not draw.has_repeats(items)
   claim items.all_distinct(item => item)
-
-  prove every j in 0..items.size {
-    every i in 0..j { items[i] != items[j] }
-  } by {
-    if items[i] == items[j] { count_of_repeated(items, i, j) }
-  }
 }

@@ -108,7 +108,6 @@ pub fn Key.codes_of(self, order: Order, variant_id: Str) -> List<Text> {
       codes.size == i and every done, code in codes { @gives(order, variant_id, done, code) }
     }
 
-    proof count_range(round, other => other == variant_id)
     if round.find(variant_id) is some(place) { codes.push(order.codes[i * round.size + place]) }
   }
 
