@@ -24,7 +24,13 @@ pub fn parts(saved: PartSet) -> List<BenchPart> {
 
 // Enters, corrects or clears a reading. An Edit can't overwrite one from another device.
 export mutation record(user: User, edit db: State, code: Text, change: Edit<Reading?>) -> Reading? {
-  // The reading is saved under its code, and nowhere else.
+  // What was typed is saved under its code, and nowhere else.
+  claim if succeeds {
+    db.codes.row(code) is some(set_id)
+      and (old db).sets.row(set_id) is some(was)
+      and result == change.over(was.readings.get(code))
+  }
+
   claim if succeeds {
     db.codes.row(code) is some(set_id) and is_only_change(db, old db, set_id, code, result)
   }

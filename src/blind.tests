@@ -1,5 +1,6 @@
-// blind.stet proves that opening a set gives nothing away. These try every other call too. Each
-// plays a scene twice, changing only a secret, and fails if an outsider is sent anything different.
+// These try every route of the real server, including those that blind.stet's proofs leave out.
+// Each plays a scene twice, changing only a secret, and fails if an outsider is sent anything
+// different.
 import calls { Seen }
 import test_tabs { css }
 import server/scenarios
