@@ -15,17 +15,23 @@ The brief leaves these open. Each has the answer that the app gives today.
 A *set* is one order of parts. Its *key* says which variant has which code.
 
 1. Until every reading of a set is locked, only technicians can see its key. The person who ordered
-   the set can't, even if they have since become a technician.
+   the set can't, even if they have since become a technician. Nothing else that's saved about a
+   set depends on its key, including its codes and their order.
 2. A set can't be locked until every code has a reading.
 3. Once a set is locked or canceled, nothing about it changes.
-4. Each round of the testing order has every ordered variant exactly once.
+4. A set has at least two variants, and each round of its testing order has each of them exactly
+   once.
 5. No code is ever used twice, even if its set was canceled.
 6. What was ordered, its codes, their order and its key never change, and no set is ever deleted.
 7. A set is ordered, then delivered, then locked. It can be canceled until it's locked.
 8. Only a researcher orders a set, and only in their own name.
-9. Only a technician marks a set delivered, and never a set that they ordered.
+9. Only a technician ticks a set's labels and marks it delivered, and never a set that they ordered.
+   It isn't delivered until every part is ticked, and its ticks don't change afterward.
 10. Only the person who ordered a set enters its readings and locks them, and only once it has been
     delivered.
+11. The results have each reading exactly once, under the variant that its code was labeled as.
+12. Until the lock, others can only tell how many readings a set has.
+13. A researcher is told nothing of another's sets.
 
 ### Who may see and do what
 | | Researcher | Technician | Manager |
@@ -43,15 +49,16 @@ A *set* is one order of parts. Its *key* says which variant has which code.
 Someone whose role changes stays the researcher of the sets that they ordered.
 
 ## Other rules
-- Nobody joins without an invitation from a manager.
+- Nobody joins without an invitation from a manager. Until it's accepted, a manager can withdraw it,
+  which ends its link and frees the address.
 - A set has 2 to 12 different variants, all springs or all dampers, and 1 to 20 rounds.
 - The date that a set is needed by is optional, and can't have passed everywhere on Earth.
 - A code looks like K7M-4X2, and leaves out characters that are easy to misread on a small label.
 - No two variants of one kind have the same name, whatever its capitals.
 - A variant is retired and never deleted. A retired one can't be ordered.
 - A set keeps its variants as they were described when it was ordered.
-- A set can't be delivered until every part is ticked as labeled. Only technicians see the ticks,
-  since they label one variant at a time, and the ticks would give that away.
+- Only technicians see which parts are ticked as labeled, since they label one variant at a time,
+  and the ticks would give that away.
 - Labels print in the testing order and without variants, for the same reason.
 - A reading is a number with up to 6 decimal places, between -1,000,000,000 and 1,000,000,000. It
   may have a note. Readings can be entered in any order, and corrected or cleared until the lock.

@@ -15,26 +15,42 @@ A **manager** invites people and gives out the roles. NOTES.md has the rules in 
 Open http://127.0.0.1:8081 and sign in. You're the manager, so invite a technician and a researcher under People. Their links are printed in the terminal. This and `stet test` need Node 22.15 or later.
 
 ## What's proved and what's tested
-`stet prove` shows these, taking Stet's libraries on trust.
+`stet prove` shows these of the server, taking Stet's libraries on trust. A proof covers the calls that return, and says nothing of a crash or of how long a reply takes.
 
-- **Before the lock, a saved key is only handed to a technician who didn't order the set.** Apart from the rules that check each change, one function can open a key, and it's proved to refuse everyone else. It's also proved that what those others are told when they open a set is the same whatever its key is, and whichever labels have been ticked.
-- **A set can't be locked with a reading missing, and nothing about it changes afterward.**
-- **Each round of a set's key has every ordered variant exactly once.** Matching the key's turns to the codes is only tested.
-- **No code is used twice,** within a set or between sets. No order or key is ever changed or deleted.
-- **A set goes through its stages in order,** and only the right person orders it, delivers it, enters its readings, locks it or cancels it.
+**A set stays blind.**
+- Had an order drawn any other key, its reply and all else that it saves would be the same, including its codes and their order. The key depends only on the variants, the number of rounds and a random seed that's drawn for it alone.
+- Until the lock, only a technician who didn't order the set is told anything that depends on its key, or on which labels are ticked. No change, even a technician's, copies a trace of either to where others would find it, apart from whether a delivery goes through.
 
-All but the first hold for every mutation, and are checked again on every write. They say what can't happen. These are only tested:
+**The rounds, the labels and the results agree.**
+- Each round that the researcher is sent has exactly one code of each variant, going by the labels that the technician is sent. No code is on two labels.
+- A reading is saved under its own code, and changes no other. Once the set is locked, everyone who may see it is sent each code's reading exactly once, under the variant that the code was labeled as.
 
-- That each person can do what they should, also with a stale screen, a lost reply, a crash, or someone else acting at the same time.
-- That the shuffle is even, and differs between sets and between servers.
-- That researchers can't see each other's sets, and that nobody else sees a reading before it's locked.
-- That the results put each reading under the variant that the technician was shown, and all that the page shows, including the statistics, the plot and the CSV file.
+**Sets and readings are private.**
+- A researcher's list has all of their own sets and no others, and the search by code finds just those. Tidying up a code as it was typed is only tested. Asking for someone else's set, or trying to change it, gets the same answer as if it didn't exist.
+- Until the lock, others can tell how many readings a set has, and nothing else about them.
+
+**No mutation can break these rules,** which are also checked on every write.
+- A set can't be locked with a reading missing, and nothing about it changes once it's locked or canceled.
+- A set has at least two variants, and each round of its key has every one of them exactly once.
+- No code is used twice, within a set or between sets. No order or key is ever changed or deleted.
+- A set goes through its stages in order, and isn't delivered until every part is ticked. Only the right person orders it, ticks its labels, delivers it, enters its readings, locks it or cancels it.
+
+### Where the proofs stop
+- The proofs about what people are told cover the calls about sets and the workshop's list, and not those for accounts or Stet's own live updates. They also leave out whether a new order depends on earlier sets, except that it never opens their keys or ticks. All of that is only tested, by playing a scene with one secret and then another.
+- Sets that an earlier release saved aren't proved to be right. When this one first starts, it checks that each has a key that fits and codes of its own, and won't start otherwise.
+
+These are only tested:
+- That each change which someone should be able to make goes through, also with a stale screen, a lost reply, a crash, or someone else acting at the same time.
+- That the shuffle is even, and differs between sets and between servers. That nobody can predict it rests on the system's random numbers and on HMAC-SHA-256.
+- What an order may ask for, the workshop's list, and accounts, including invitations and withdrawing them. Who may change the list or set a name is also checked on every write.
+- A set's title, dates, counts and history as they're sent, and all that the page shows, including the labels, the statistics, the plot and the CSV file.
 
 The app can't stop a technician from telling, or a manager from making a second account of their own a technician. Any manager can demote or disable any other.
 
 ## Reading the code
-- src/state.stet has the tables and the rules, with src/part_set.stet and src/set_rules.stet. src/access.stet says who may see and do what, and src/blind.stet proves that a set stays blind.
+- src/state.stet has the tables and the rules, with src/part_set.stet and src/set_rules.stet. src/access.stet says who may see and do what.
 - src/orders.stet, draw.stet, workshop.stet, bench.stet and results.stet follow a set from its order to its results.
+- src/blind.stet and privacy.stet prove that secrets are kept, for the calls in any_call.stet and every_change.stet. src/pairing.stet proves that the rounds, the labels and the results agree, and valid_state.stet says what they rely on.
 - site/src/ is the page, which starts in app.stet. share/ has the types that both sides use.
 - The .tests files are the tests. `stet test --scripts` also opens the built server's page in Chromium, and takes the largest set through it.
 
