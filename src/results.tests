@@ -21,19 +21,19 @@ fn groups_for(person: TestClient, id: Str) -> List<Group> {
 const true_values: List<List<Measured>> = [[61.5, 69.5, 65.5], [50, 50, 59], [-4, 41.5, 42]]
 
 // Returns the id of a set whose readings go by the labels that Tom put on the parts.
-fn tested_set(lab: Lab, rounds: Int = 3) -> Text {
+fn tested_set(lab: Lab, rounds: Int = 3, values: [List<Measured>] = true_values) -> Text {
   id = delivered_set(lab, rounds: rounds)
   for variant, batch in batches_for(lab.tom, id) {
     for round, label in batch.labels {
-      _ = lab.ann.send(recording(label.code, none, true_values[variant][round]))
+      _ = lab.ann.send(recording(label.code, none, values[variant][round]))
     }
   }
 
   id
 }
 
-fn locked_set(lab: Lab, rounds: Int = 3) -> Text {
-  id = tested_set(lab, rounds: rounds)
+fn locked_set(lab: Lab, rounds: Int = 3, values: [List<Measured>] = true_values) -> Text {
+  id = tested_set(lab, rounds: rounds, values: values)
   lab.ann.send(locking(lab, id))
   id
 }
@@ -106,6 +106,20 @@ test "one round has no deviation" with test_tabs {
     lab = open_lab()
     tab = lab.manager.open_tab("/sets/{locked_set(lab, rounds: 1)}")
     expect tab.texts(css(".comparison tbody td"))[..6] == ["Soft", "", "61.50", "–", "61.5", "61.5"]
+  })
+}
+
+// The means are 8.175, 1.075 and -8.175.
+test "a mean that's halfway between two figures is rounded away from zero" with test_tabs {
+  play(() => {
+    lab = open_lab()
+    values: List<List<Measured>> = [
+      [8.1, 8.2, 8.2, 8.2],
+      [1.0, 1.1, 1.1, 1.1],
+      [-8.1, -8.2, -8.2, -8.2],
+    ]
+    tab = lab.ann.open_tab("/sets/{locked_set(lab, rounds: 4, values: values)}")
+    expect tab.texts(css(".comparison tbody strong")) == ["8.18", "1.08", "-8.18"]
   })
 }
 
