@@ -1,9 +1,10 @@
 import calls
 import csv
+import random
 import test_tabs { BrowserTab, css }
 import server/scenarios
 import server/scenarios { TestClient, becomes_true }
-import ../share/set_details { Measured }
+import ../share/set_details { Figure, Measured }
 import ./bench { codes_in, locking, recording }
 import ./main { play }
 import ./orders { Lab, open_lab }
@@ -120,6 +121,48 @@ test "a mean that's halfway between two figures is rounded away from zero" with 
     ]
     tab = lab.ann.open_tab("/sets/{locked_set(lab, rounds: 4, values: values)}")
     expect tab.texts(css(".comparison tbody strong")) == ["8.18", "1.08", "-8.18"]
+  })
+}
+
+// Reads a figure as a whole number of its last decimal place, so "1,200.25" is 120,025.
+fn digits_of(shown: Str) -> i128 {
+  shown.replace(",", "").replace(".", "").to_int() else panic("that isn't a figure")
+}
+
+// Checks the figures by multiplying out, so that nothing here is rounded. The readings count in
+// their last decimal place, and the figures in tenths of that.
+fn expect_nearest(readings: [Int], mean: i128, deviation: i128) {
+  (count, total) = (i128(readings.size), i128(readings.sum()) * 10)
+  excess = 2 * (mean.abs() * count - total.abs())
+  expect -count < excess <= count and mean.sign() * total.sign() >= 0
+
+  // The variance is half the mean squared gap between two different readings.
+  gaps = readings.sum(a => readings.sum(b => i128(a - b) * (a - b) * 100))
+  (pairs, below, above) = (count * (count - 1), max(2 * deviation - 1, 0), 2 * deviation + 1)
+  expect below * below * pairs <= 2 * gaps < above * above * pairs
+}
+
+test "each mean and deviation is the nearest figure to the true one, for readings of any size"
+    with test_tabs {
+  (rounds, places) = (each(3, 4, 20), each(0, 1, 3, 6))
+  var rng = random.new(u64(rounds * 10 + places))
+  limit = 1_000_000_000 * 10.pow(places) - 1
+  starts = [limit - 9, -limit, -5, rng.below(1_000), -rng.below(1_000), rng.below(limit - 9)]
+  drawn = List.filled_by(3, variant => {
+    start = starts[rng.below(2) * 3 + variant]
+    List.filled_by(rounds, round => start + if round == 0 { 0 } else { rng.below(10) })
+  })
+
+  play(() => {
+    lab = open_lab()
+    values = drawn.map(row => row.map(it => Measured(Figure.units(it * 10.pow(6 - places)))))
+    tab = lab.ann.open_tab("/sets/{locked_set(lab, rounds: rounds, values: values)}")
+    for variant, cells in tab.texts(css(".comparison tbody td")).chunks(6) {
+      readings = drawn[variant]
+      expect_nearest(readings, digits_of(cells[2]), digits_of(cells[3]))
+      expect cells[4..].map(digits_of)
+        == [readings.min(), readings.max()].map(it => i128(it else never))
+    }
   })
 }
 
