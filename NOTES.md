@@ -65,5 +65,6 @@ Someone whose role changes stays the researcher of the sets that they ordered.
 - Canceling takes a reason, which everyone who can see the set can read. Its researcher keeps the
   readings, and technicians keep the key, so that the parts can go back in their bins.
 - A set's readings are all shown with as many decimal places as the most exact of them needs. A mean
-  and a standard deviation get one more. The deviation is the sample's, so one round has none.
+  and a standard deviation get one more, and a tie is rounded away from zero. The deviation is the
+  sample's, so one round has none.
 - Open sets are listed by the date that they're needed, and then oldest first.

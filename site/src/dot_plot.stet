@@ -7,8 +7,8 @@ import ./figures
 import ./statistics
 
 pub view DotPlot(groups: [Group], unit: Str, places: Int) {
-  live overall = statistics.of(groups.flat_map(statistics.values_of))
-  live scale = axis.covering(@overall.lowest, @overall.highest)
+  live values = groups.flat_map(statistics.values_of).sorted()
+  live scale = axis.covering(F64(@values[0]), F64(@values[@values.size - 1]))
 
   <figure class="card plot">
     <div
@@ -36,7 +36,7 @@ pub view DotPlot(groups: [Group], unit: Str, places: Int) {
 
 // Each round's dot is a little lower than the last, so that equal readings don't hide each other.
 view Track(group: Group, scale: Axis, unit: Str, places: Int) {
-  live mean = statistics.of(statistics.values_of(group)).mean
+  live mean = F64(statistics.mean(statistics.values_of(group)))
 
   <div class="track" style.background-size="{100.0 / F64(scale.steps)}% 100%">
     <span class="mean" style.left="{scale.percent(@mean)}%"></span>

@@ -3,7 +3,7 @@ import fields
 import icons { Icon }
 import locale
 import extra/data_table
-import ../../share/set_details { Plan }
+import ../../share/set_details { Figure, Plan }
 import ../../src/results { Group }
 import ./dot_plot { DotPlot }
 import ./figures
@@ -11,10 +11,10 @@ import ./revealed_readings { Readings }
 import ./set_parts { measurement_text }
 import ./spreadsheet
 import ./statistics
+import ./statistics { Statistic }
 
 pub view Revealed(plan: Plan, groups: [Group]) {
-  live places =
-    figures.places_for(groups.flat_map(group => group.parts.map(it => it.reading.value)))
+  live places = figures.places_for(groups.flat_map(statistics.values_of))
 
   <section class="comparison">
     <header>
@@ -36,19 +36,24 @@ pub view Revealed(plan: Plan, groups: [Group]) {
 data VariantRow {
   name: Text,
   specification: Text,
-  mean: F64,
-  deviation: F64?,
-  lowest: F64,
-  highest: F64,
+  mean: Statistic,
+  deviation: Statistic?,
+  lowest: Figure,
+  highest: Figure,
 }
 
 VariantRow is fields.Fields
 
-fn variant_row(group: Group) -> VariantRow {
-  statistics.Statistics { mean, deviation, lowest, highest } =
-    statistics.of(statistics.values_of(group))
-  (name, specification) = (group.description.name, group.description.specification)
-  VariantRow { name, specification, mean, deviation, lowest, highest }
+fn variant_row(group: Group, places: Int) -> VariantRow {
+  values = statistics.values_of(group)
+  VariantRow {
+    name: group.description.name,
+    specification: group.description.specification,
+    mean: statistics.mean(values, places: places + 1),
+    deviation: statistics.deviation(values, places + 1),
+    lowest: values.min() else panic("a variant has a part in each round"),
+    highest: values.max() else panic("a variant has a part in each round"),
+  }
 }
 
 // A mean and a deviation get one more decimal place than the readings have.
@@ -61,15 +66,15 @@ view Comparison(groups: [Group], places: Int) {
     data_table.column("lowest", "Lowest"),
     data_table.column("highest", "Highest"),
   ]
-  live table = data_table.table(groups.map(variant_row), row => row.name, @columns)
+  live table = data_table.table(groups.map(group => variant_row(group, places)), row => row.name, @columns)
 
   <data_table.Table table={@table} label="Variants">
     view cell(row, field) {
       match field {
         "mean" => <strong>{locale.number(row.mean, decimals: places + 1)}</strong>
         "deviation" => "{row.deviation.map(it => locale.number(it, decimals: places + 1)) else "–"}"
-        "lowest" => "{locale.number(row.lowest, decimals: places)}"
-        "highest" => "{locale.number(row.highest, decimals: places)}"
+        "lowest" => "{figures.written(row.lowest, places)}"
+        "highest" => "{figures.written(row.highest, places)}"
         else => "{@table.cell_text(row, field)}"
       }
     }
