@@ -276,3 +276,21 @@ test "a reading whose reply is lost is saved once, and the bench moves on" with 
     expect in_machine(tab) == codes_in(lab, id)[1]
   })
 }
+
+test "a reading that's typed and not saved isn't dropped by choosing another code" with test_tabs {
+  play(() => {
+    lab = open_lab()
+    id = delivered_set(lab, rounds: 1)
+    (tab, codes) = (lab.ann.open_tab("/sets/{id}"), codes_in(lab, id))
+    tab.type(field, "61.75")
+    choose(tab, codes[2])
+    expect in_machine(tab) == codes[0]
+    tab.click("Go back to it")
+    expect tab.value(field) == "61.75"
+
+    choose(tab, codes[2])
+    tab.click("Discard it")
+    expect in_machine(tab) == codes[2] and tab.value(field) == ""
+    expect tab.is_visible("0 of 3 readings")
+  })
+}
