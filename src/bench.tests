@@ -4,6 +4,7 @@ import server/scenarios
 import server/scenarios { TestClient, becomes_true, kill, start, wait }
 import ../share/set_details { Measured }
 import ./main { play }
+import ./orders
 import ./orders { Lab, open_lab }
 import ./people { invited }
 import ./sets
@@ -292,5 +293,54 @@ test "a reading that's typed and not saved isn't dropped by choosing another cod
     tab.click("Discard it")
     expect in_machine(tab) == codes[2] and tab.value(field) == ""
     expect tab.is_visible("0 of 3 readings")
+  })
+}
+
+type WayOut = other_code | skip | link_and_back | link_and_link | reload | failed_save | canceled
+
+fn leave_by(way: WayOut, lab: Lab, id: Str, tab: BrowserTab) {
+  last_code = codes_in(lab, id)[2]
+  match way {
+    :other_code => choose(tab, last_code)
+    :skip => if tab.is_visible("Skip for now") { tab.click("Skip for now") }
+    :link_and_back => {
+      tab.click("Sets")
+      tab.back()
+    }
+    :link_and_link => {
+      tab.click("Sets")
+      tab.click("Swing trial")
+    }
+    :reload => tab.reload()
+    :failed_save => {
+      tab.set_network(:offline)
+      tab.click("Save reading")
+      if in_machine(tab) != last_code { choose(tab, last_code) }
+      wait(1m)
+    }
+    :canceled => {
+      lab.manager.send(Server.orders.cancel(id, Seen.of(set_details.Stage.delivered), "No time."))
+      wait(15s)
+    }
+  }
+}
+
+test "however the researcher leaves a code, their typing is kept or quoted, or they're asked first"
+    with test_tabs {
+  (way, is_correction) = (each(WayOut.all), each(false, true))
+  (label, typed) = each((field, "61.75"), ("Note (optional)", "Clamp slipped"))
+  play(() => {
+    lab = open_lab()
+    id = delivered_set(lab, rounds: 1)
+    codes = codes_in(lab, id)
+    record_sevens(lab, codes[..1])
+    tab = lab.ann.open_tab("/sets/{id}")
+    if is_correction { choose(tab, codes[0]) }
+    code = in_machine(tab)
+    tab.type(label, typed)
+    leave_by(way, lab, id, tab)
+    if tab.is_visible("Go back to it") { tab.click("Go back to it") }
+    is_kept = in_machine(tab) == code and tab.value(label) == typed
+    expect is_kept or tab.screen().contains(typed)
   })
 }
