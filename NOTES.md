@@ -62,6 +62,7 @@ Someone whose role changes stays the researcher of the sets that they ordered.
 - Labels print in the testing order and without variants, for the same reason.
 - A reading is a number with up to 6 decimal places, between -1,000,000,000 and 1,000,000,000. It
   may have a note. Readings can be entered in any order, and corrected or cleared until the lock.
+- A researcher who skips a code or chooses another is asked before any unsaved typing is discarded.
 - Canceling takes a reason, which everyone who can see the set can read. Its researcher keeps the
   readings, and technicians keep the key, so that the parts can go back in their bins.
 - A set's readings are all shown with as many decimal places as the most exact of them needs. A mean

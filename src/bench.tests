@@ -296,6 +296,23 @@ test "a reading that's typed and not saved isn't dropped by choosing another cod
   })
 }
 
+test "looking through saved readings asks nothing, and nor does leaving one as it is"
+    with test_tabs {
+  play(() => {
+    lab = open_lab()
+    id = delivered_set(lab, rounds: 1)
+    codes = codes_in(lab, id)
+    record_sevens(lab, codes)
+    tab = lab.ann.open_tab("/sets/{id}")
+    for code in codes { choose(tab, code) }
+    expect in_machine(tab) == codes[2]
+    tab.type(field, "8")
+    tab.click("Leave as it is")
+    expect tab.is_visible("Every reading is in")
+    expect tab.texts(css(".part .value")) == ["7 deg", "7 deg", "7 deg"]
+  })
+}
+
 type WayOut = other_code | skip | link_and_back | link_and_link | reload | failed_save | canceled
 
 fn leave_by(way: WayOut, lab: Lab, id: Str, tab: BrowserTab) {

@@ -1,6 +1,7 @@
 // The researcher's screen at the bench: the part that's in the machine, beside the testing order.
 import calls { Edit }
 import editing { Draft }
+import form_state
 import icons { Icon }
 import widgets/dialog
 import ../../share/set_details { Plan }
@@ -24,6 +25,26 @@ pub view Testing(summary: Summary, parts: List<BenchPart>) {
   live round_size = summary.part_count / summary.plan.rounds
   live decision = calls.deciding_on(parts)
 
+  // Leaving a code drops what's typed for it. If that's being saved, a failure would quote it.
+  action go_to(code: Text?) {
+    skip if running
+
+    if @current is some(left) and code != left and form_state.is_dirty("reading")
+        and Server.bench.record.pending_for(left) is none {
+      is_sure = await dialog.confirm(
+        "Discard what you typed for {left}?",
+        detail: "It hasn't been saved.",
+        accept: "Discard it",
+        decline: "Go back to it",
+        is_destructive: true,
+      )
+
+      if not is_sure { return }
+    }
+
+    @current = code
+  }
+
   action lock() {
     skip if running
 
@@ -46,6 +67,7 @@ pub view Testing(summary: Summary, parts: List<BenchPart>) {
           place="Round {at / @round_size + 1} of {summary.plan.rounds}, part {at % @round_size + 1} of {@round_size}"
           plan={summary.plan}
           on.done={@current = next_after(parts, @current)}
+          on.skip={go_to(next_after(parts, @current))}
         />
       } else if next_after(parts, none) is some(code) {
         <h2>"A reading is still missing"</h2>
@@ -59,11 +81,11 @@ pub view Testing(summary: Summary, parts: List<BenchPart>) {
       }
       <Progress done={summary.reading_count} total={summary.part_count} noun="readings"/>
     </div>
-    <RunSheet summary={summary} parts={parts} current={@current} on.choose={@current = value}/>
+    <RunSheet summary={summary} parts={parts} current={@current} on.choose={go_to(value)}/>
   </div>
 }
 
-view ReadingForm(part: BenchPart, place: Str, plan: Plan, on.done) {
+view ReadingForm(part: BenchPart, place: Str, plan: Plan, on.done, on.skip) {
   // Left to itself, the field would show a saved 61.5 as 61.500000.
   var draft = Draft.of(part.reading).preset((edit shown) => {
     if part.reading is some(saved) {
@@ -72,6 +94,7 @@ view ReadingForm(part: BenchPart, place: Str, plan: Plan, on.done) {
   })
 
   <form
+    id="reading"
     edits={edit @draft}
     key={part.code}
     on.submit={
@@ -96,10 +119,10 @@ view ReadingForm(part: BenchPart, place: Str, plan: Plan, on.done) {
     <Field label="Note (optional)" value={edit @draft.note} autocomplete="off"/>
     <div class="row">
       <button class="primary">"Save reading"</button>
-      <button type="button" class="ghost" on.click={on.done()}>
-        if part.reading is none { "Skip for now" } else { "Leave as it is" }
-      </button>
-      if part.reading is not none {
+      if part.reading is none {
+        <button type="button" class="ghost" on.click={on.skip()}>"Skip for now"</button>
+      } else {
+        <button type="button" class="ghost" on.click={on.done()}>"Leave as it is"</button>
         <button
           type="button"
           class="ghost end"
