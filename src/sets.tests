@@ -35,6 +35,19 @@ test "the workshop's queue has the soonest date first, and says what's overdue" 
   })
 }
 
+test "a queue that's left open says when a set has become overdue" with test_tabs {
+  play(() => {
+    lab = open_lab()
+    plan = Plan { ..plan_for(1), needed_by: time.Date.parse("2027-03-01") }
+    _ = lab.ann.send(Server.orders.place(Seen.of(lab.springs), plan))
+    wait(14h + 50m)
+    tab = lab.tom.open_tab("/")
+    expect tab.texts(css(".needed-by")) == ["Needed by Mar 1, 2027"]
+    wait(15m)
+    expect tab.texts(css(".needed-by")) == ["Overdue, needed by Mar 1, 2027"]
+  })
+}
+
 test "a set's screen says what was ordered, and is closed to other researchers" with test_tabs {
   play(() => {
     (lab, (bo, _)) = (open_lab(), invited("bo"))

@@ -147,6 +147,18 @@ test "a technician labels a set by the key and delivers it, while its researcher
   })
 }
 
+test "the key is covered as soon as the set is delivered" with test_tabs {
+  play(() => {
+    lab = open_lab()
+    id = lab.order()
+    label_all(lab.tom, id)
+    tab = lab.tom.open_tab("/sets/{id}")
+    tab.click("Mark delivered")
+    tab.click("Yes, delivered")
+    expect tab.is_visible("On the bench") and tab.count(css(".code")) == 0
+  })
+}
+
 test "a tick shows at once, and goes back if it can't be saved" with test_tabs {
   play(() => {
     lab = open_lab()
