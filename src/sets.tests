@@ -1,13 +1,14 @@
 import calls { Seen }
-import test_tabs { css }
+import test_tabs { BrowserTab, css }
 import time
 import server/scenarios
-import server/scenarios { wait }
-import ./bench { codes_in, record_sevens }
+import server/scenarios { TestClient, wait }
+import ./bench { codes_in, locking, record_sevens }
 import ./main { play }
 import ./orders { open_lab, plan_for }
+import ./orders
 import ./people { invited }
-import ./workshop { delivered_set }
+import ./workshop { delivered_set, label_all }
 
 with scenarios
 
@@ -45,6 +46,45 @@ test "a queue that's left open says when a set has become overdue" with test_tab
     expect tab.texts(css(".needed-by")) == ["Needed by Mar 1, 2027"]
     wait(15m)
     expect tab.texts(css(".needed-by")) == ["Overdue, needed by Mar 1, 2027"]
+  })
+}
+
+fn expect_up_to_date(person: TestClient, left_open: BrowserTab) {
+  wait(15s)
+  fresh = person.open_tab(left_open.address())
+  expect left_open.screen() == fresh.screen()
+  fresh.close()
+}
+
+test "a screen that's left open shows what a fresh one would, all through a set's life"
+    with test_tabs {
+  // A set that doesn't get as far as the lock is canceled.
+  furthest = each(Stage.ordered, Stage.delivered, Stage.locked)
+  (who, is_list) = (each(0..3), each(false, true))
+  play(() => {
+    lab = open_lab()
+    plan = Plan { ..plan_for(1), needed_by: time.Date.parse("2027-03-01") }
+    id = lab.ann.send(Server.orders.place(Seen.of(lab.springs), plan))
+    wait(14h + 55m)
+    person = [copy lab.ann, copy lab.tom, copy lab.manager][who]
+    tab = person.open_tab(if is_list { "/" } else { "/sets/{id}" })
+    wait(10m)  // It's now past midnight.
+    label_all(lab.tom, id)
+    expect_up_to_date(person, tab)
+
+    if furthest is not :ordered {
+      lab.tom.send(Server.workshop.deliver(id))
+      expect_up_to_date(person, tab)
+    }
+
+    if furthest is :locked {
+      record_sevens(lab, codes_in(lab, id))
+      lab.ann.send(locking(lab, id))
+    } else {
+      lab.ann.send(Server.orders.cancel(id, Seen.of(furthest), "A spring snapped."))
+    }
+
+    expect_up_to_date(person, tab)
   })
 }
 
