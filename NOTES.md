@@ -59,6 +59,7 @@ Someone whose role changes stays the researcher of the sets that they ordered.
 - A set keeps its variants as they were described when it was ordered.
 - Only technicians see which parts are ticked as labeled, since they label one variant at a time,
   and the ticks would give that away.
+- A technician's screen covers the key once the set is delivered or canceled, until they ask for it.
 - Labels print in the testing order and without variants, for the same reason.
 - A reading is a number with up to 6 decimal places, between -1,000,000,000 and 1,000,000,000. It
   may have a note. Readings can be entered in any order, and corrected or cleared until the lock.

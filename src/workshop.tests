@@ -156,6 +156,7 @@ test "the key is covered as soon as the set is delivered" with test_tabs {
     tab.click("Mark delivered")
     tab.click("Yes, delivered")
     expect tab.is_visible("On the bench") and tab.count(css(".code")) == 0
+    expect tab.is_visible("Delivered. ann can start testing.")
   })
 }
 

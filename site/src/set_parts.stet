@@ -56,6 +56,14 @@ pub fn measurement_text(plan: Plan) -> Text {
 pub view NeededBy(summary: Summary) {
   var today = locale.local_date(Clock.now())
 
+  // The workshop's queue may be left open for days.
+  task follow_date {
+    loop {
+      await sleep(1m)
+      @today = locale.local_date(Clock.now())
+    }
+  }
+
   if summary.stage is :ordered and summary.plan.needed_by is some(day) {
     is_late = @today is some(today) and day < today
     <span class="needed-by" class.danger={is_late}>

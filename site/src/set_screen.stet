@@ -52,7 +52,9 @@ view SetScreen(id: Text) at "/sets/{id}" in Shell {
       <OrderDetails overview={@overview}/>
     }
     :revealed(groups) => <Revealed plan={@summary.plan} groups={groups}/>
-    :labeling(batches) => <Labeling key={id} summary={@summary} batches={batches}/>
+
+    // It starts over at each stage, so that a delivery or a cancellation covers the key.
+    :labeling(batches) => <Labeling key={@summary.stage} summary={@summary} batches={batches}/>
   }
 }
 
