@@ -6,6 +6,7 @@ import server/scenarios
 import server/scenarios { TestClient, becomes_true }
 import ../share/set_details { Figure, Measured }
 import ./bench { codes_in, locking, recording }
+import ./catalog { stock }
 import ./main { play }
 import ./orders { Lab, open_lab }
 import ./people { invited }
@@ -210,5 +211,23 @@ test "the download has every reading in the testing order, and no note that coul
     expect file.name == "Swing trial.csv" and rows[1..].map(row => row[2]) == codes
     expect rows[0] == ["Order", "Round", "Code", "Variant", "Peak flexion (deg)", "Note"]
     expect rows[at] == ["{at}", "1", firm, "Firm", "-4", "'=1+1, twice"]
+  })
+}
+
+// Unmarked, a spreadsheet would read 3-4 as a date, and make one variant of 2.1 and 2.10.
+test "the download keeps a name or a note that looks like a number as it was written"
+    with test_tabs {
+  play(() => {
+    plain = open_lab()
+    lab = Lab { ..plain, springs: stock(plain.tom, :spring, ["3-4", "2.1", "2.10"]) }
+    id = tested_set(lab, rounds: 1)
+    code = batches_for(lab.tom, id)[2].labels[0].code
+    noted = calls.Edit.of(some(Reading { value: -4 }), some(Reading { value: -4, note: "1/2" }))
+    _ = lab.ann.send(Server.bench.record(code, noted))
+    lab.ann.send(locking(lab, id))
+    tab = lab.ann.open_tab("/sets/{id}")
+    tab.click("Download CSV")
+    expect csv.rows(tab.downloads()[0].text(), ',')[1..].map(row => row[3..].join(" ")).sorted()
+      == ["'2.1 50 ", "'2.10 -4 '1/2", "'3-4 61.5 "]
   })
 }
