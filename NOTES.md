@@ -69,4 +69,6 @@ Someone whose role changes stays the researcher of the sets that they ordered.
 - A set's readings are all shown with as many decimal places as the most exact of them needs. A mean
   and a standard deviation get one more, and a tie is rounded away from zero. The deviation is the
   sample's, so one round has none.
+- In the CSV file, a name or a note that a spreadsheet would change or run, such as 3-4, 2.10 or
+  =1+1, has a ' before it.
 - Open sets are listed by the date that they're needed, and then oldest first.

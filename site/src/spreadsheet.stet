@@ -10,7 +10,9 @@ import ./set_parts { measurement_text }
 const byte_order_mark = "\u{feff}"
 
 pub fn download(plan: Plan, groups: [Group]) {
-  var sheet = csv.Writer.for_people(',')
+  // As :words, a name or a note such as 3-4 isn't taken for a date or a number.
+  var sheet =
+    csv.Writer.for_people(',', columns: [:general, :general, :general, :words, :general, :words])
   sheet.write_row(["Order", "Round", "Code", "Variant", measurement_text(plan), "Note"])
   for row in rows_as_tested(groups) {
     value = row.value.text().without_trailing_zeros()
