@@ -18,7 +18,8 @@ A *set* is one order of parts. Its *key* says which variant has which code.
    the set can't, even if they have since become a technician. Nothing else that's saved about a
    set depends on its key, including its codes and their order.
 2. A set can't be locked until every code has a reading.
-3. Once a set is locked or canceled, nothing about it changes.
+3. Locking or canceling a set leaves its readings as they were, and nothing about it changes
+   afterward.
 4. A set has at least two variants, and each round of its testing order has each of them exactly
    once.
 5. No code is ever used twice, even if its set was canceled.

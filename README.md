@@ -23,14 +23,14 @@ Open http://127.0.0.1:8081 and sign in. You're the manager, so invite a technici
 
 **The rounds, the labels and the results agree.**
 - Each round that the researcher is sent has exactly one code of each variant, going by the labels that the technician is sent. No code is on two labels.
-- A reading is saved under its own code, and changes no other. Once the set is locked, everyone who may see it is sent each code's reading exactly once, under the variant that the code was labeled as.
+- A reading is saved under its own code, and changes no other. A lock only goes through for the very readings that the researcher's page sent with it. Once the set is locked, everyone who may see it is sent each code's reading exactly once, under the variant that the code was labeled as.
 
 **Sets and readings are private.**
 - A researcher's list has all of their own sets and no others, and the search by code finds just those. Tidying up a code as it was typed is only tested. Asking for someone else's set, or trying to change it, gets the same answer as if it didn't exist.
 - Until the lock, others can tell how many readings a set has, and nothing else about them.
 
 **No mutation can break these rules,** which are also checked on every write.
-- A set can't be locked with a reading missing, and nothing about it changes once it's locked or canceled.
+- A set can't be locked with a reading missing. Locking or canceling it changes no reading, and nothing about it changes afterward.
 - A set has at least two variants, and each round of its key has every one of them exactly once.
 - No code is used twice, within a set or between sets. No order or key is ever changed or deleted.
 - A set goes through its stages in order, and isn't delivered until every part is ticked. Only the right person orders it, ticks its labels, delivers it, enters its readings, locks it or cancels it.

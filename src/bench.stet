@@ -67,6 +67,10 @@ export mutation lock(
   id: Text,
   seen: Seen<List<BenchPart>>,
 ) {
+  claim if succeeds {
+    db.sets.row(id) is some(locked) and locked.stage is :locked and follow_order(seen.value, locked)
+  }
+
   var saved = access.set_for(db, user, id, :test)
   if not saved.has_every_reading() {
     missing = saved.order.codes.count(code => not saved.readings.has(code))

@@ -132,6 +132,7 @@ pub State is saved_state.Stored {
     at_workshop = labeled.all_changes(before.labeled, (id, _, _) => {
       before.sets.get(id) is some(was)
         and was.stage is :ordered
+        and sets.get(id)?.stage == :ordered
         and was.order.researcher_id != tx.user_id
     })
 
@@ -175,6 +176,13 @@ pub State is saved_state.Stored {
 
     kept_readings = tx.keeps_rule("only its researcher enters a set's readings", own_readings)
     proved require kept_readings
+
+    as_entered = all_edited_sets(before, after, (was, now) => {
+      now.stage == was.stage or now.readings == was.readings
+    })
+
+    kept_entries = tx.keeps_rule("locking or canceling leaves the readings alone", as_entered)
+    proved require kept_entries
 
     complete = all_edited_sets(before, after, (_, now) => {
       now.stage is not :locked or now.has_every_reading()

@@ -167,6 +167,14 @@ test "only its researcher enters a set's readings, once it's delivered" {
   expect broken_rule(with_set(:delivered), "max", :manager, db => enter(edit db, "A1", two)) == rule
 }
 
+test "locking or canceling a set leaves its readings as they were" {
+  (stage, readings) = (each(Stage.locked, Stage.canceled), each(3, 4))
+  expect stops_ann(with_set(:delivered, readings: readings), db => {
+    enter(edit db, "A4", Reading { value: 0 })
+    move(edit db, stage)
+  }) == "locking or canceling leaves the readings alone"
+}
+
 test "a locked set has a reading for every code" {
   expect stops_ann(with_set(:delivered, readings: 3), db => move(edit db, :locked))
     == "a locked set has a reading for every code"
@@ -198,6 +206,15 @@ test "a set is only delivered once every part is ticked" {
 
   expect broken_rule(before, "tom", :technician, db => move(edit db, :delivered))
     == "a set is only delivered once every part is ticked"
+}
+
+test "a delivery can't tick the parts itself" {
+  var before = with_set(:ordered)
+  tick(edit before, ["A1"])
+  expect broken_rule(before, "tom", :technician, db => {
+    tick(edit db, first_codes)
+    move(edit db, :delivered)
+  }) == "only the workshop ticks labels, until it delivers"
 }
 
 // ## Sets that were saved earlier
