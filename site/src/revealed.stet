@@ -66,7 +66,8 @@ view Comparison(groups: [Group], places: Int) {
     data_table.column("lowest", "Lowest"),
     data_table.column("highest", "Highest"),
   ]
-  live table = data_table.table(groups.map(group => variant_row(group, places)), row => row.name, @columns)
+  live table =
+    data_table.table(groups.map(group => variant_row(group, places)), row => row.name, @columns)
 
   <data_table.Table table={@table} label="Variants">
     view cell(row, field) {

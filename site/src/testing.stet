@@ -29,7 +29,9 @@ pub view Testing(summary: Summary, parts: List<BenchPart>) {
   action go_to(code: Text?) {
     skip if running
 
-    if @current is some(left) and code != left and form_state.is_dirty("reading")
+    if @current is some(left)
+        and code != left
+        and form_state.is_dirty("reading")
         and Server.bench.record.pending_for(left) is none {
       is_sure = await dialog.confirm(
         "Discard what you typed for {left}?",
