@@ -37,10 +37,13 @@ pub data Trial {
   key: Key,
   ticks: List<Text>?,
   readings: Map<Text, Reading>,
+  other_codes: privacy.Codes,
 }
 
+pub spec fn Trial.is_fair(self) -> Bool { privacy.are_other_sets_codes(@other_codes, @db, @id) }
+
 pub fn every_change_keeps_secrets(trial: Trial, call: Change) -> ProofOnly<Bool> fails nothing {
-  claim result
+  claim if trial.is_fair() { result }
 
   match call {
     :add_variant(kind, description) =>
@@ -64,10 +67,10 @@ pub fn every_change_keeps_secrets(trial: Trial, call: Change) -> ProofOnly<Bool>
 
 fn Trial.passes<T, E>(self, mutate: fn(User, edit State, edit Tx) -> T fails E) -> ProofOnly<Bool>
     fails nothing {
-  claim result
+  claim if @is_fair() { result }
 
   hides_key = blind.key_leaves_no_trace(@db, @tx, @user, @id, @key, @ticks, mutate)
   hides_readings = privacy.readings_leave_no_trace(@db, @tx, @user, @id, @readings, mutate)
-  hides_set = privacy.others_set_changes_no_reply(@db, @tx, @user, @id, mutate)
+  hides_set = privacy.others_set_changes_no_reply(@db, @tx, @user, @id, @other_codes, mutate)
   proof_only(hides_key and hides_readings and hides_set)
 }

@@ -5,6 +5,7 @@
 // sets. `sets.list` claims instead which sets it has, in what order, and that it says of each just
 // what opening it would.
 import server/backend { Tx, User }
+import server/store
 import ../share/set_details { Reading }
 import ./access
 import ./any_call { ask, outcome, Query, run }
@@ -74,6 +75,23 @@ spec fn differ_only_in_readings(db: State, other_db: State, id: Text) -> Bool {
 
 // ## Other researchers' sets
 
+pub type Codes = store.Table<Text, Text>
+
+// Whether these are all the codes that have been given out, apart from this set's.
+pub spec fn are_other_sets_codes(codes: Codes, db: State, id: Text) -> Bool {
+  every code: Text {
+    codes.row(code) == if db.codes.row(code) == id { none } else { db.codes.row(code) }
+  }
+}
+
+// Leaves no trace of a set in any table.
+fn forget(edit db: State, id: Text, other_codes: Codes) {
+  db.sets.remove(id)
+  db.keys.remove(id)
+  db.labeled.remove(id)
+  db.codes = copy other_codes
+}
+
 // To a researcher, someone else's set is just like one that doesn't exist, whether they ask for it
 // by its id or by one of its codes.
 pub fn others_set_changes_no_answer(
@@ -81,14 +99,15 @@ pub fn others_set_changes_no_answer(
   user: User,
   query: Query,
   id: Text,
+  other_codes: Codes,
 ) -> ProofOnly<Bool> fails nothing {
-  claim result
+  claim if are_other_sets_codes(other_codes, old db, id) { result }
 
   saved = db.sets.get(id) else return proof_only(true)
   if query is :sets { return proof_only(true) }
 
   before = outcome(() => ask(db, user, query))
-  db.sets.remove(id)
+  forget(edit db, id, other_codes)
   after = outcome(() => ask(db, user, query))
   proof_only(access.may_know_of(user, saved) or identical(before, after))
 }
@@ -99,13 +118,14 @@ pub fn others_set_changes_no_reply<T, E>(
   tx: Tx,
   user: User,
   id: Text,
+  other_codes: Codes,
   mutate: fn(User, edit State, edit Tx) -> T fails E,
 ) -> ProofOnly<Bool> fails nothing {
-  claim result
+  claim if are_other_sets_codes(other_codes, db, id) { result }
 
   saved = db.sets.get(id) else return proof_only(true)
   var other_db = copy db
-  other_db.sets.remove(id)
+  forget(edit other_db, id, other_codes)
   one = run(copy db, copy tx, user, mutate)
   other = run(other_db, copy tx, user, mutate)
   proof_only(access.may_know_of(user, saved) or identical(one.reply, other.reply))
