@@ -22,6 +22,7 @@ Open http://127.0.0.1:8081 and sign in. You're the manager, so invite a technici
 - Until the lock, only a technician who didn't order the set is told anything that depends on its key, or on which labels are ticked. No change, even a technician's, copies a trace of either to where others would find it, apart from whether a delivery goes through.
 
 **The rounds, the labels and the results agree.**
+- A set is saved with just the variants, the number of rounds and the other details that were ordered.
 - Each round that the researcher is sent has exactly one code of each variant, going by the labels that the technician is sent. No code is on two labels.
 - A reading is saved under its own code, and changes no other. A lock only goes through for the very readings that the researcher's page sent with it. Once the set is locked, everyone who may see it is sent each code's reading exactly once, under the variant that the code was labeled as.
 

@@ -130,8 +130,7 @@ fn is_in_workshop_for(user: User, saved: PartSet) -> Bool {
 pub fn key(db: State, user: User, id: Str) -> Key? {
   claim if result is not none {
     db.sets.row(id) is some(row)
-      and (row.stage is :locked
-        or (user.role == Role.technician.rank() and row.order.researcher_id != user.id))
+      and ((row.stage is :locked and may_know_of(user, row)) or may_know_key_early(user, row))
   }
 
   saved = try db.sets.get(id)

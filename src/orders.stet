@@ -20,6 +20,10 @@ export mutation place(
   chosen: Seen<List<ListedVariant>>,
   plan: Plan,
 ) -> After<NewOrder, Text> {
+  claim if succeeds {
+    identical(result.value.chosen, chosen) and result.value.plan == plan
+  }
+
   // Each seed is drawn afresh, so neither says anything about the other.
   claim if succeeds {
     Random.bytes.calls.map(call => call.args.n) == [32, 32]
@@ -40,6 +44,10 @@ pub data NewOrder {
 
 pub NewOrder is backend.Change {
   fn save(self, user: User, edit db: State, edit tx: Tx) -> Text {
+    claim if succeeds {
+      db.sets.row(result) is some(saved) and is_as_asked(saved.order, @chosen.value, @plan)
+    }
+
     // Nor does the key depend on the codes, the time, or anything that's been saved.
     claim if succeeds {
       db.key_of(result) == draw_key(@key_seed, @chosen.value.map(it => it.id), @plan.rounds)
@@ -55,6 +63,15 @@ pub NewOrder is backend.Change {
     key = draw_key(@key_seed, @chosen.value.map(it => it.id), @plan.rounds)
     db.keys.insert(id, Private(id, key))
     id
+  }
+}
+
+// The rules and the other proofs all go by the saved order, so this ties that to the request.
+spec fn is_as_asked(order: Order, chosen: [ListedVariant], plan: Plan) -> Bool {
+  order.plan == plan and order.variants.size == chosen.size and every i, variant in order.variants {
+    variant.id == chosen[i].id
+      and variant.description == chosen[i].description
+      and order.kind == chosen[i].kind
   }
 }
 
