@@ -136,8 +136,8 @@ pub fn key(db: State, user: User, id: Str) -> Key? {
   saved = try db.sets.get(id)
   is_revealed = saved.stage is :locked and may_see(user, saved)
   if not (is_revealed or is_in_workshop_for(user, saved)) { return none }
-  stored = try db.keys.get(id)
-  stored.read(private_rows.read_as(id))
+  stored = db.keys.get(id) else panic("every set has a key")
+  stored.read(private_rows.read_as(id)) else panic("a key is owned by its set")
 }
 
 // The codes that have been ticked as labeled. It's empty for anyone outside the workshop.
@@ -151,5 +151,5 @@ pub fn labeled_codes(db: State, user: User, id: Str) -> List<Text> {
   saved = db.sets.get(id) else return []
   if not is_in_workshop_for(user, saved) { return [] }
   stored = db.labeled.get(id) else return []
-  stored.read(private_rows.read_as(id)) else []
+  stored.read(private_rows.read_as(id)) else panic("ticks are owned by their set")
 }
