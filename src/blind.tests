@@ -2,9 +2,10 @@
 // Each plays a scene twice, changing only a secret, and fails if an outsider is sent anything
 // different.
 import calls { Seen }
-import test_tabs { css }
+import tasks
+import test_tabs { BrowserTab, css }
 import server/scenarios
-import server/scenarios { Reply, anonymous, becomes_true }
+import server/scenarios { Reply, anonymous, becomes_true, wait }
 import server/two_worlds
 import ../share/set_details { Stage }
 import ./bench { codes_in, locking, record_sevens, recording }
@@ -114,6 +115,48 @@ test "a technician can't tell what a reading is before it's locked" {
       _ = person.post_call(Server.orders.place(Seen.of(lab.springs), plan_for(1)))
       _ = person.post_call(recording(codes[0], 7, 9))
     }
+  })
+}
+
+// Whether each of these tabs is sent a query's result because of `change`. Any tab is also told now
+// and then that nothing has changed.
+fn hear_of(tabs: [BrowserTab], change: fn()) -> List<Bool> {
+  wait(15s)
+  earlier = tabs.map(tab => tab.received_text().size)
+  change()
+  wait(15s)
+  List.filled_by(tabs.size, i => tabs[i].received_text()[earlier[i]..].has('{'))
+}
+
+// Even the timing of an update could tell a researcher how far the labeling has got.
+test "an open screen hears nothing of ticks, corrections or sets that it mustn't know of"
+    with test_tabs {
+  play(() => {
+    (lab, (bo, _)) = (open_lab(), invited("bo"))
+    id = lab.order(rounds: 1)
+    codes = codes_in(lab, id)
+    screens = [copy lab.ann, copy lab.tom, copy lab.manager].map(it => it.open_tab("/sets/{id}"))
+    tabs = screens + [bo.open_tab("/")]
+    expect hear_of(tabs, () => label_all(lab.tom, id)) == [false, true, false, false]
+    expect hear_of(tabs, () => lab.tom.send(Server.workshop.deliver(id)))
+      == [true, true, true, false]
+    expect hear_of(tabs, () => record_sevens(lab, codes)) == [true, true, true, false]
+    expect hear_of(tabs, () => { _ = lab.ann.send(recording(codes[0], 7, 8)) })
+      == [true, false, false, false]
+    expect hear_of(tabs, () => lab.ann.send(locking(lab, id))) == [true, true, true, false]
+  })
+}
+
+test "two orders at once share no code, even if they draw the same ones" with Seeds = SeedQueue {} {
+  play_with_seeds(() => {
+    simulate(only: [], () => {
+      lab = open_lab()
+      for _ in 0..4 { Seeds.add(1) }
+      ordering = Server.orders.place(Seen.of(lab.springs), plan_for(2))
+      _ = tasks.map_index(2, _ => lab.ann.post_call(ordering))
+      codes = lab.ann.send(Server.sets.list()).flat_map(summary => codes_in(lab, summary.id))
+      expect codes.size == 12 and Set.of(codes).size == 12
+    })
   })
 }
 

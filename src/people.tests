@@ -82,6 +82,28 @@ test "a manager can disable another, even the first, but can't change their own 
   })
 }
 
+test "two managers who remove each other at once leave one in charge" with scenarios {
+  is_disabling = each(false, true)
+  play(() => {
+    simulate(only: [], () => {
+      ((ann, ann_id), first) = (invited("ann", :manager), signed_in("admin"))
+      (targets, managers) = ([id_of(ann, "admin"), ann_id], [ann, first])
+      _ = tasks.map_index(
+        2,
+        i => managers[i].post_call(
+          if is_disabling {
+            Server.people.set_disabled(targets[i], true)
+          } else {
+            Server.people.set_role(targets[i], :researcher)
+          }
+        ),
+      )
+
+      expect managers.count(it => it.post_call(Server.people.list()).status() == 200) == 1
+    })
+  })
+}
+
 // ## Withdrawing an invitation
 
 fn names_listed() -> List<Text> {
