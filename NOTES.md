@@ -8,8 +8,17 @@ The brief leaves these open. Each has the answer that the app gives today.
 - **Is a part tested in several rounds?** No. Each round has parts of its own, so 3 variants in 4
   rounds are 12 parts with 12 codes. A part that came back would show which readings go together.
 - **May the person in charge see the key?** Not before the readings are locked. The manager gives
-  out the roles, though, so could make a second account of their own a technician.
+  out the roles, though, so could make a second account of their own a technician. That includes a
+  researcher who is made a manager while their set is open. Nothing records who has seen a key. The
+  app could show, on each set, everyone who was a technician while it was open.
 - **May researchers see each other's sets?** No, not even once they're revealed.
+- **Should there be a limit on orders?** There's none. There are about 1.7 million codes, and they
+  never come back. So a researcher's script can use up nearly all of them in a minute, with some
+  7,000 of the largest sets, and then nobody can order a large one again. A limit for each
+  researcher and day would prevent that, but the lab would have to choose the number.
+- **Do "Soft 1" and the same with two spaces count as one name?** No, though they look the same on
+  the key and in the results. Refusing the second would mean renaming any such pair that's already
+  on the list.
 
 ## Rules that must always hold
 A *set* is one order of parts. Its *key* says which variant has which code.

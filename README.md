@@ -27,7 +27,7 @@ Open http://127.0.0.1:8081 and sign in. You're the manager, so invite a technici
 - A reading is saved under its own code, and changes no other. A lock only goes through for the very readings that the researcher's page sent with it. Once the set is locked, everyone who may see it is sent each code's reading exactly once, under the variant that the code was labeled as.
 
 **Sets and readings are private.**
-- A researcher's list has all of their own sets and no others, and the search by code finds just those. Tidying up a code as it was typed is only tested. Asking for someone else's set, or trying to change it, gets the same answer as if it didn't exist.
+- A researcher's list has all of their own sets and no others, and the search by code finds just those. Tidying up a code as it was typed is only tested. Asking for someone else's set or one of its codes, or trying to change it, gets the same answer as if it didn't exist.
 - Until the lock, others can tell how many readings a set has, and nothing else about them.
 
 **No mutation can break these rules,** which are also checked on every write.
@@ -37,16 +37,17 @@ Open http://127.0.0.1:8081 and sign in. You're the manager, so invite a technici
 - A set goes through its stages in order, and isn't delivered until every part is ticked. Only the right person orders it, ticks its labels, delivers it, enters its readings, locks it or cancels it.
 
 ### Where the proofs stop
-- The proofs about what people are told cover the calls about sets and the workshop's list, and not those for accounts or Stet's own live updates. They also leave out whether a new order depends on earlier sets, except that it never opens their keys or ticks. All of that is only tested, by playing a scene with one secret and then another.
+- The proofs about what people are told cover the calls about sets and the workshop's list, and not those for accounts or Stet's own live updates. They also leave out whether a new order depends on earlier sets, except that it never opens their keys or ticks. All of that is only tested, by playing a scene with one secret and then another, and by watching what open screens are sent.
 - Sets that an earlier release saved aren't proved to be right. When this one first starts, it checks that each has a key that fits and codes of its own, and won't start otherwise.
 
 These are only tested:
 - That each change which someone should be able to make goes through, also with a stale screen, a lost reply, a crash, or someone else acting at the same time.
 - That the shuffle is even, and differs between sets and between servers. That nobody can predict it rests on the system's random numbers and on HMAC-SHA-256.
 - What an order may ask for, the workshop's list, and accounts, including invitations and withdrawing them. Who may change the list or set a name is also checked on every write.
-- A set's title, dates, counts and history as they're sent, and all that the page shows, including the labels, the statistics, the plot and the CSV file.
+- That a tick marks just the parts that were ticked, and that a set's history names the right people and times.
+- A set's title, dates and counts as they're sent, and all that the page shows, including the labels, the statistics, the plot and the CSV file.
 
-The app can't stop a technician from telling, or a manager from making a second account of their own a technician. Any manager can demote or disable any other.
+The app can't stop a technician from telling, or a manager from making a second account of their own a technician. Any manager can demote or disable any other. Nothing limits how much a researcher orders, so one could use up the codes.
 
 ## Reading the code
 - src/state.stet has the tables and the rules, with src/part_set.stet and src/set_rules.stet. src/access.stet says who may see and do what.
