@@ -40,6 +40,7 @@ pub data Trial {
   other_codes: privacy.Codes,
 }
 
+// Any State has such codes, so this leaves none out.
 pub spec fn Trial.is_fair(self) -> Bool { privacy.are_other_sets_codes(@other_codes, @db, @id) }
 
 pub fn every_change_keeps_secrets(trial: Trial, call: Change) -> ProofOnly<Bool> fails nothing {

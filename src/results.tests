@@ -125,6 +125,15 @@ test "a mean that's halfway between two figures is rounded away from zero" with 
   })
 }
 
+test "the variants sort by the size of their means" with test_tabs {
+  play(() => {
+    lab = open_lab()
+    tab = lab.ann.open_tab("/sets/{locked_set(lab, rounds: 1, values: [[10], [-4], [9]])}")
+    tab.click("Mean")
+    expect tab.texts(css(".comparison tbody strong")) == ["-4.0", "9.0", "10.0"]
+  })
+}
+
 // Reads a figure as a whole number of its last decimal place, so "1,200.25" is 120,025.
 fn digits_of(shown: Str) -> i128 {
   shown.replace(",", "").replace(".", "").to_int() else panic("that isn't a figure")
