@@ -13,7 +13,13 @@ pub fn play_with_seeds(scene: fn()) {
   }, scene)
 }
 
-fn play_with(server: concurrent fn() -> u8, scene: fn()) {
+// The same, for a server whose data folder starts with these files.
+pub fn play_on(saved: [(Str, [u8])], scene: fn()) {
+  paths = saved.map(((name, _)) => "data/{name}")
+  play_with(main, files: List.filled_by(saved.size, i => (paths[i][..], saved[i].1)), scene)
+}
+
+fn play_with(server: concurrent fn() -> u8, files: [(Str, [u8])] = [], scene: fn()) {
   settings: [Str] = [
     "ADMIN_EMAIL=admin@example.com",
     "ADMIN_PASSWORD=a-password",
@@ -22,5 +28,5 @@ fn play_with(server: concurrent fn() -> u8, scene: fn()) {
     "SITE_URL=https://app.example",
   ]
 
-  scenarios.run(server, settings: settings, scene)
+  scenarios.run(server, settings: settings, files: files, scene)
 }

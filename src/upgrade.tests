@@ -1,0 +1,36 @@
+// These scenes start on first_release/, a data folder that the first release saved on the morning
+// that every scene begins. That release kept no lists of who could see a key, and let in names that
+// look the same.
+//
+// Ann is a researcher, Tom is a technician, and Tia is a disabled one. The springs are "Soft 1",
+// the same with two spaces, "Firm", and one whose name is a zero-width space. Ann has three sets of
+// the first two in 2 rounds, whose titles are "Locked", "Delivered" and "Canceled".
+import server/scenarios
+import server/scenarios { TestClient }
+import ./account { signed_in }
+import ./main { play_on }
+import ./sets
+import ./catalog
+
+with scenarios
+
+const first_release = embed "first_release/"
+
+fn play_upgraded(scene: fn()) { play_on(first_release, scene) }
+
+fn id_of(person: TestClient, title: Str) -> Text {
+  listed = person.send(Server.sets.list())
+  copy (listed.first_where(it => it.plan.title == title) else panic("there's no such set")).id
+}
+
+test "the first release's list and sets open as they were saved" {
+  play_upgraded(() => {
+    ann = signed_in("ann")
+    expect ann.send(Server.catalog.list()).map(it => it.description.name)
+      == ["Soft 1", "Soft  1", "Firm", "\u{200b}"]
+    expect ann.send(Server.sets.list()).map(it => it.stage) == [:canceled, :delivered, :locked]
+    :revealed(groups) =
+      ann.send(Server.sets.overview(id_of(ann, "Locked"))).work else panic("it isn't revealed")
+    expect groups.map(it => (it.description.name, it.parts.size)) == [("Soft 1", 2), ("Soft  1", 2)]
+  })
+}
