@@ -28,7 +28,7 @@ fn OpenInvitation.accepting(self) -> calls.ExportCall<()> {
   Server.reset.set_password(@mailed_code, "a-password")
 }
 
-fn id_of(staff: TestClient, name: Str) -> Text {
+pub fn id_of(staff: TestClient, name: Str) -> Text {
   everyone = staff.send(Server.people.list())
   copy (everyone.first_where(it => it.email == "{name}@example.com") else panic("not listed")).id
 }
