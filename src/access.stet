@@ -126,12 +126,21 @@ fn is_in_workshop_for(user: User, saved: PartSet) -> Bool {
   has_duty(role_of(user), :label_parts) and not is_own(user, saved)
 }
 
+// Whether this person's access would show on the set. A closed set's list has ended.
+spec fn leaves_a_trace(db: State, user: User, id: Str) -> Bool {
+  db.sets.row(id) is some(row) and if row.stage is :ordered | :delivered {
+    db.access_lists.row(id) is some(list) and list.viewers.has(user.id)
+  }
+}
+
 // Returns none while `user` mustn't know which variant has which code.
 pub fn key(db: State, user: User, id: Str) -> Key? {
   claim if result is not none {
     db.sets.row(id) is some(row)
       and ((row.stage is :locked and may_know_of(user, row)) or may_know_key_early(user, row))
   }
+
+  claim if result is not none { leaves_a_trace(db, user, id) }
 
   saved = try db.sets.get(id)
   is_revealed = saved.stage is :locked and may_see(user, saved)
@@ -147,6 +156,8 @@ pub fn labeled_codes(db: State, user: User, id: Str) -> List<Text> {
       and user.role == Role.technician.rank()
       and row.order.researcher_id != user.id
   }
+
+  claim if not result.is_empty() { leaves_a_trace(db, user, id) }
 
   saved = db.sets.get(id) else return []
   if not is_in_workshop_for(user, saved) { return [] }

@@ -89,6 +89,7 @@ fn forget(edit db: State, id: Text, other_codes: Codes) {
   db.sets.remove(id)
   db.keys.remove(id)
   db.labeled.remove(id)
+  db.access_lists.remove(id)
   db.codes = copy other_codes
 }
 

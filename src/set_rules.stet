@@ -1,6 +1,7 @@
 // How a saved set may change. `State.rules` holds every change to these. They're written apart from
 // access.stet on purpose, so that one slip can't get past both.
 import ../share/set_details { Stage }
+import ./access_list { AccessList }
 import ./part_set { PartSet }
 import ./roles { Role }
 
@@ -31,4 +32,15 @@ pub fn may_move(saved: PartSet, stage: Stage, user_id: Str, role: Role) -> Bool 
 
 pub fn may_enter_readings(saved: PartSet, user_id: Str) -> Bool {
   saved.order.researcher_id == user_id and saved.stage is :delivered
+}
+
+// All that an entry can gain is that the researcher has given it access.
+pub fn keeps_all_of(earlier: AccessList, list: AccessList) -> Bool {
+  list.is_since_order == earlier.is_since_order and earlier.viewers.all((user_id, was) => {
+    list.viewers.get(user_id) is some(now)
+      and now.name == was.name
+      and now.email == was.email
+      and now.began == was.began
+      and (was.from_researcher is none or now.from_researcher == was.from_researcher)
+  })
 }

@@ -8,6 +8,7 @@ import server/private_rows { Private }
 import server/saved_state
 import server/store
 import ../share/variants { Description, Kind }
+import ./access_list { AccessList }
 import ./draw
 import ./part_set { Key, Order, PartSet }
 import ./roles { Role }
@@ -51,6 +52,9 @@ pub type State {
   // The codes that are on their parts, kept as the keys are. Technicians label one variant at a
   // time, so these would give a key away.
   pub labeled: store.Table<Text, Private<List<Text>>> = store.Table(),
+
+  // By set id. A set that closed before these were kept has none.
+  pub access_lists: store.Table<Text, AccessList> = store.Table(),
 }
 
 pub State is store.Tables
@@ -75,7 +79,7 @@ pub State is saved_state.Stored {
   // nothing is saved. Each `proved require` shows that no mutation can break the rule above it.
   fn rules(before: State, after: State, edit tx: saved_state.Tx) {
     // A new table won't compile until it's listed here.
-    State { names, variants, sets, codes, keys, labeled } = after
+    State { names, variants, sets, codes, keys, labeled, access_lists } = after
     role = roles.with_rank(tx.role)
 
     only_own_name = names.all_changes(before.names, (member_id, _, _) => member_id == tx.user_id)
@@ -190,6 +194,24 @@ pub State is saved_state.Stored {
 
     kept_complete = tx.keeps_rule("a locked set has a reading for every code", complete)
     proved require kept_complete
+
+    // ## Who could see a key
+
+    while_open = access_lists.all_changes(before.access_lists, (id, _, _) => {
+      sets.get(id) is some(saved) and saved.stage.is_open()
+    })
+
+    kept_closed = tx.keeps_rule("a locked or canceled set's list never changes", while_open)
+    proved require kept_closed
+
+    only_grows = access_lists.all_changes(before.access_lists, (id, was, now) => {
+      list = now else return false
+      earlier = was else return list.is_since_order == not before.sets.has(id)
+      set_rules.keeps_all_of(earlier, list)
+    })
+
+    kept_lists = tx.keeps_rule("a list never loses an entry, or hides when it began", only_grows)
+    proved require kept_lists
   }
 
   // The rules only see this release's changes. So when it first starts, which it does with an empty

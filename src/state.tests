@@ -1,6 +1,7 @@
 // These tests break each rule in `State.rules` on purpose. The mutations never do, so nothing else
 // would notice if a rule were weakened or removed.
 import ../share/set_details { Plan, Reading, Stage }
+import ./access_list { Grant, Viewer }
 import ./part_set { Order, OrderedVariant }
 
 // Returns the name of the rule that stops `user_id` from making this edit, or "" if none does.
@@ -215,6 +216,48 @@ test "a delivery can't tick the parts itself" {
     tick(edit db, first_codes)
     move(edit db, :delivered)
   }) == "only the workshop ticks labels, until it delivers"
+}
+
+// ## Who could see a key
+
+const by_ann = Grant { manager_id: "ann", means: :enabling, at: Moment.epoch() }
+const tom = Viewer { name: "Tom", email: "tom@example.com", began: none, from_researcher: none }
+
+fn list_only(edit db: State, user_id: Str, viewer: Viewer, is_since_order: Bool = true) {
+  var viewers = Map<Text, Viewer>()
+  viewers[user_id] = viewer
+  db.access_lists.put("first", AccessList { viewers, is_since_order })
+}
+
+test "a locked or canceled set's list never changes, and it never gets one" {
+  var before = with_set(each(:locked, :canceled))
+  if each(false, true) { list_only(edit before, "tom", tom, is_since_order: false) }
+  expect stops_ann(before, db => {
+    list_only(edit db, "tom", Viewer { ..tom, from_researcher: by_ann }, is_since_order: false)
+  }) == "a locked or canceled set's list never changes"
+}
+
+test "a list never loses an entry, or hides when it began" {
+  rule = "a list never loses an entry, or hides when it began"
+  (marked, unlisted) = (Viewer { ..tom, from_researcher: by_ann }, with_set(:delivered))
+  expect stops_ann(unlisted, db => list_only(edit db, "tom", tom)) == rule
+
+  var before = copy unlisted
+  list_only(edit before, "tom", tom)
+  expect stops_ann(before, db => list_only(edit db, "tom", marked)) == ""
+  expect stops_ann(before, db => list_only(edit db, "tia", tom)) == rule
+  expect stops_ann(before, db => list_only(edit db, "tom", tom, is_since_order: false)) == rule
+  expect stops_ann(before, db => db.access_lists.remove("first")) == rule
+
+  list_only(edit before, "tom", marked)
+  for rewritten in [
+    Viewer { ..marked, name: "Tim" },
+    Viewer { ..marked, email: "tim@example.com" },
+    Viewer { ..marked, began: by_ann },
+    Viewer { ..marked, from_researcher: none },
+  ] {
+    expect stops_ann(before, db => list_only(edit db, "tom", rewritten)) == rule
+  }
 }
 
 // ## Sets that were saved earlier
