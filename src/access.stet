@@ -2,6 +2,7 @@
 // themselves.
 import calls
 import server/backend { User }
+import server/members { Member }
 import server/private_rows
 import ../share/set_details { Stage }
 import ./part_set { Key, PartSet }
@@ -121,16 +122,27 @@ pub fn set_for(db: State, user: User, id: Str, action: Action) -> PartSet {
 
 // ## Keys
 
+// Whether an account can see the keys of other people's sets, or could by accepting an invitation.
+pub fn opens_keys(member: Member) -> Bool {
+  has_duty(roles.with_rank(member.role), :label_parts) and not member.disabled
+}
+
 // A technician who ordered a set, back when they were a researcher, stays blind to it.
-fn is_in_workshop_for(user: User, saved: PartSet) -> Bool {
-  has_duty(role_of(user), :label_parts) and not is_own(user, saved)
+fn is_in_workshop_for(db: State, user: User, id: Str, saved: PartSet) -> Bool {
+  if not has_duty(role_of(user), :label_parts) or is_own(user, saved) { return false }
+  if saved.stage.is_open() and db.access_lists.read(id, it => it.viewers.has(user.id)) != true {
+    panic("every technician is on an open set's list")
+  }
+
+  true
 }
 
 // Whether this person's access would show on the set. A closed set's list has ended.
 spec fn leaves_a_trace(db: State, user: User, id: Str) -> Bool {
-  db.sets.row(id) is some(row) and if row.stage is :ordered | :delivered {
-    db.access_lists.row(id) is some(list) and list.viewers.has(user.id)
-  }
+  db.sets.row(id) is some(row)
+    and if row.stage is :ordered | :delivered {
+      db.access_lists.row(id) is some(list) and list.viewers.has(user.id)
+    }
 }
 
 // Returns none while `user` mustn't know which variant has which code.
@@ -144,7 +156,7 @@ pub fn key(db: State, user: User, id: Str) -> Key? {
 
   saved = try db.sets.get(id)
   is_revealed = saved.stage is :locked and may_see(user, saved)
-  if not (is_revealed or is_in_workshop_for(user, saved)) { return none }
+  if not (is_revealed or is_in_workshop_for(db, user, id, saved)) { return none }
   stored = db.keys.get(id) else panic("every set has a key")
   stored.read(private_rows.read_as(id)) else panic("a key is owned by its set")
 }
@@ -160,7 +172,7 @@ pub fn labeled_codes(db: State, user: User, id: Str) -> List<Text> {
   claim if not result.is_empty() { leaves_a_trace(db, user, id) }
 
   saved = db.sets.get(id) else return []
-  if not is_in_workshop_for(user, saved) { return [] }
+  if not is_in_workshop_for(db, user, id, saved) { return [] }
   stored = db.labeled.get(id) else return []
   stored.read(private_rows.read_as(id)) else panic("ticks are owned by their set")
 }

@@ -33,7 +33,7 @@ test "no request breaks a rule" (seed: request_search.Seed) with scenarios {
 
 // This plays a scene twice, changing only a secret, and fails if any route then sends an outsider
 // something different.
-test "only managers can tell what a member's email address is" with scenarios {
+test "only managers can tell what a researcher's email address is" with scenarios {
   set_time_limit(5m)
   two_worlds.run(play, worlds => {
     (admin, (bo, _)) = (signed_in("admin"), invited("bo"))
@@ -53,8 +53,10 @@ test "only managers can tell what a member's email address is" with scenarios {
 fn set_up_users(name: Str) -> Customer {
   (user, signed_out, admin) = (joined(name), joined("old-{name}"), signed_in("admin"))
   expect signed_out.post("/_calls/sign_out", "").status() == 204
+
+  // Every set lists every technician, so they're the whole lab's, and aren't named after a user.
   ((technician, _), (leaver, leaver_id)) =
-    (invited("tech-{name}", :technician), invited("left-{name}", :technician))
+    (invited("tech-{name.size}", :technician), invited("left-{name.size}", :technician))
   change_accounts(name, admin)
   add_sets(name, user, technician)
   Customer {
@@ -91,7 +93,7 @@ fn add_sets(name: Str, researcher: TestClient, technician: TestClient) {
 // The search starts from calls that worked. The last invitation is left open, for it to withdraw.
 fn change_accounts(name: Str, admin: TestClient) {
   admin.send(Server.people.withdraw(invitation_for("gone-{name}", :researcher).id))
-  id = invitation_for("new-{name}", :researcher).id
+  id = invitation_for("new-{name.size}", :researcher).id
   admin.send(Server.people.set_role(id, :technician))
   for is_disabled in [true, false] { admin.send(Server.people.set_disabled(id, is_disabled)) }
 }

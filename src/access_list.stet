@@ -9,11 +9,18 @@ pub data Grant { manager_id: Text, means: Means, at: Moment }
 pub data Viewer {
   name: Text,
   email: Text,
-  began: Grant?,  // none if it already had its access when the list was started
+  began: Grant?,            // none if it already had its access when the list was started
   from_researcher: Grant?,  // if the set's own researcher has given it access
 }
 
 pub data AccessList {
   viewers: Map<Text, Viewer>,  // by user id, in the order that they were listed
-  is_since_order: Bool,  // false if the set was ordered before lists were kept
+  is_since_order: Bool,        // false if the set was ordered before lists were kept
+}
+
+// Someone who is listed already keeps their entry, which can only gain `from_researcher`.
+pub fn AccessList.add(edit self, user_id: Str, viewer: Viewer) {
+  var entry = @viewers.get(user_id) else viewer
+  if entry.from_researcher is none { entry.from_researcher = viewer.from_researcher }
+  @viewers[user_id] = entry
 }

@@ -1,10 +1,14 @@
+import calls { Seen }
 import test_tabs { css }
 import server/scenarios
-import server/scenarios { wait }
+import server/scenarios { TestClient, checkpoint, kill, start, wait }
+import ../share/set_details { Stage }
 import ./bench { codes_in, locking, record_sevens }
 import ./main { play }
-import ./orders { Lab, open_lab }
-import ./people { id_of }
+import ./orders { Lab, open_lab, plan_for }
+import ./people { id_of, invitation_for, invited }
+import ./roles { Role }
+import ./sets
 import ./workshop { label_all }
 
 with scenarios
@@ -14,6 +18,75 @@ fn deliver_and_lock(lab: Lab, id: Str) {
   lab.tom.send(Server.workshop.deliver(id))
   record_sevens(lab, codes_in(lab, id))
   lab.ann.send(locking(lab, id))
+}
+
+pub fn accounts_on(person: TestClient, id: Str) -> List<ListedAccount> {
+  (person.send(Server.sets.overview(id)).key_access else panic("it wasn't recorded")).accounts
+}
+
+pub fn emails_on(person: TestClient, id: Str) -> List<Text> {
+  accounts_on(person, id).map(it => it.email)
+}
+
+test "a technician is listed once, from the moment that she's enabled" {
+  play(() => {
+    (lab, (_, tia_id)) = (open_lab(), invited("tia", :technician))
+    lab.manager.send(Server.people.set_disabled(tia_id, true))
+    id = lab.order()
+    expect accounts_on(lab.ann, id).map(it => (it.name, it.email)) == [("tom", "tom@example.com")]
+
+    wait(1h)
+    earliest = checkpoint().at
+    lab.manager.send(Server.people.set_disabled(tia_id, false))
+    latest = checkpoint().at
+    wait(1h)
+    for role in [Role.researcher, :technician] {
+      lab.manager.send(Server.people.set_role(tia_id, role))
+    }
+
+    [tom, tia] = accounts_on(lab.ann, id) else panic("there aren't two entries")
+    expect tom.began is none and tia.email == "tia@example.com"
+    expect tia.began is some(grant)
+      and (grant.manager, grant.means) == ("Lab manager", :enabling)
+      and earliest <= grant.at.ms() <= latest
+    expect tom.from_researcher is none and tia.from_researcher is none
+  })
+}
+
+test "a locked or canceled set's list stays as it was, also after a restart" {
+  play(() => {
+    lab = open_lab()
+    id = lab.order()
+    lab.manager.send(Server.people.set_role(lab.ann_id, :manager))
+    lab.ann.send(Server.people.invite("tom", "ann2@example.com", :technician))
+    if each(true, false) {
+      deliver_and_lock(lab, id)
+    } else {
+      lab.ann.send(Server.orders.cancel(id, Seen.of(Stage.ordered), "A spring snapped."))
+    }
+
+    closed = lab.ann.send(Server.sets.overview(id))
+    expect emails_on(lab.ann, id) == ["tom@example.com", "ann2@example.com"]
+    _ = invitation_for("tia", :technician)
+    lab.manager.send(Server.people.withdraw(id_of(lab.manager, "ann2")))
+    for is_disabled in [true, false, true] {
+      lab.ann.send(Server.people.set_disabled(id_of(lab.ann, "tom"), is_disabled))
+    }
+
+    kill()
+    start([])
+    expect lab.ann.send(Server.sets.overview(id)) == closed
+  })
+}
+
+test "a researcher who is made a technician is listed on another's set, and not on her own" {
+  play(() => {
+    (lab, (bo, _)) = (open_lab(), invited("bo"))
+    (anns, bos) = (lab.order(), bo.send(Server.orders.place(Seen.of(lab.springs), plan_for(1))))
+    lab.manager.send(Server.people.set_role(lab.ann_id, :technician))
+    expect emails_on(lab.ann, anns) == ["tom@example.com"]
+    expect emails_on(bo, bos) == ["tom@example.com", "ann@example.com"]
+  })
 }
 
 // ## Through the page

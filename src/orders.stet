@@ -10,6 +10,7 @@ import ./catalog
 import ./catalog { ListedVariant }
 import ./draw
 import ./draw { Dice }
+import ./key_access
 import ./part_set { Event, Key, Order, OrderedVariant, PartSet }
 import ./state { State }
 
@@ -124,6 +125,7 @@ fn add_set(
   id = tx.new_id()
   for code in codes { db.codes.insert(code, id) }
   db.sets.insert(id, PartSet { order, history: [placed] })
+  key_access.start_list(edit db, tx, id, tx.user_id, is_since_order: true)
   id
 }
 

@@ -9,6 +9,7 @@ import server/password_reset
 import ./account
 import ./account { UserName }
 import ./account_mail
+import ./key_access
 import ./roles
 import ./roles { Role }
 import ./state { database, State }
@@ -62,6 +63,9 @@ Invitation is backend.Change {
     member = password_reset.invite(edit tx, @email, members.as_staff(staff), database)
     members.set_role(edit tx, member.id, @role.rank(), members.as_staff(staff), database)
     db.names.put(member.id, @name)
+
+    // A second invitation counts too, since only its link still works.
+    key_access.record_grant(edit db, tx, member.id, :invitation)
   }
 }
 
@@ -71,14 +75,16 @@ export mutation withdraw(staff: Staff, edit db: State, edit tx: Tx, id: Text) {
   db.names.remove(id)
 }
 
-export mutation set_role(staff: Staff, edit _db: State, edit tx: Tx, id: Text, role: Role) {
+export mutation set_role(staff: Staff, edit db: State, edit tx: Tx, id: Text, role: Role) {
+  had_access = key_access.has_access(tx, id)
   members.set_role(edit tx, id, role.rank(), members.as_staff(staff), database)
+  if not had_access { key_access.record_grant(edit db, tx, id, :role_change) }
 }
 
 // For someone who has left. They're signed out and can't sign in, and their rows stay.
 export mutation set_disabled(
   staff: Staff,
-  edit _db: State,
+  edit db: State,
   edit tx: Tx,
   id: Text,
   is_disabled: Bool,
@@ -86,6 +92,8 @@ export mutation set_disabled(
   if is_disabled {
     members.disable(edit tx, id, members.as_staff(staff), database)
   } else {
+    had_access = key_access.has_access(tx, id)
     members.enable(edit tx, id, members.as_staff(staff), database)
+    if not had_access { key_access.record_grant(edit db, tx, id, :enabling) }
   }
 }

@@ -7,6 +7,8 @@ import ./account
 import ./bench
 import ./bench { BenchPart }
 import ./draw
+import ./key_access
+import ./key_access { KeyAccess }
 import ./part_set { Key, PartSet }
 import ./results
 import ./results { Group }
@@ -37,6 +39,7 @@ pub data Overview {
   variants: List<ComparedVariant>,
   rounds: List<List<Text>>,  // the codes, in the testing order
   history: List<Step>,
+  key_access: KeyAccess?,  // none if it wasn't recorded
   work: Work,
   may_cancel: Bool,
 }
@@ -116,6 +119,7 @@ export query overview(user: User, db: State, id: Text) -> Overview {
       at: event.at,
       note: event.note,
     }),
+    key_access: key_access.shown(db, id),
     work: work_for(db, user, id, saved),
     may_cancel: access.refusal(user, saved, :cancel) is none,
   }

@@ -8,7 +8,7 @@ import server/private_rows { Private }
 import server/saved_state
 import server/store
 import ../share/variants { Description, Kind }
-import ./access_list { AccessList }
+import ./access_list { AccessList, Grant }
 import ./draw
 import ./part_set { Key, Order, PartSet }
 import ./roles { Role }
@@ -31,14 +31,17 @@ pub VariantIndexes is store.Indexes<Text, Variant> {
   }
 }
 
-pub data SetIndexes { researcher: store.Index<Text> }
+pub data SetIndexes { researcher: store.Index<Text>, is_open: store.Index<Bool> }
 
 pub SetIndexes is store.Indexes<Text, PartSet> {
-  fn add_keys(edit self, _id: Text, saved: PartSet) { @researcher.add(saved.order.researcher_id) }
+  fn add_keys(edit self, _id: Text, saved: PartSet) {
+    @researcher.add(saved.order.researcher_id)
+    @is_open.add(saved.stage.is_open())
+  }
 }
 
 pub type State {
-  // By user id. Show these to others, and not email addresses.
+  // By user id. Show these to others, and not email addresses, which only an access list has.
   pub names: store.Table<Text, UserName> = store.Table(),
   pub variants: store.Table<Text, Variant, store.InMemory, VariantIndexes> = store.Table(),
   pub sets: store.Table<Text, PartSet, store.InMemory, SetIndexes> = store.Table(),
@@ -55,6 +58,10 @@ pub type State {
 
   // By set id. A set that closed before these were kept has none.
   pub access_lists: store.Table<Text, AccessList> = store.Table(),
+
+  // The last time that each manager let an account see keys, by its id and then the manager's. A
+  // manager may order a set long afterward, as a researcher.
+  pub grants: store.Table<(Text, Text), Grant> = store.Table(),
 }
 
 pub State is store.Tables
@@ -79,7 +86,7 @@ pub State is saved_state.Stored {
   // nothing is saved. Each `proved require` shows that no mutation can break the rule above it.
   fn rules(before: State, after: State, edit tx: saved_state.Tx) {
     // A new table won't compile until it's listed here.
-    State { names, variants, sets, codes, keys, labeled, access_lists } = after
+    State { names, variants, sets, codes, keys, labeled, access_lists, grants } = after
     role = roles.with_rank(tx.role)
 
     only_own_name = names.all_changes(before.names, (member_id, _, _) => member_id == tx.user_id)
@@ -212,6 +219,13 @@ pub State is saved_state.Stored {
 
     kept_lists = tx.keeps_rule("a list never loses an entry, or hides when it began", only_grows)
     proved require kept_lists
+
+    own_grants = grants.all_changes(before.grants, ((_, manager_id), _, now) => {
+      role is :manager and manager_id == tx.user_id and now?.manager_id == manager_id
+    })
+
+    kept_grants = tx.keeps_rule("a manager gives access in their own name, for good", own_grants)
+    proved require kept_grants
   }
 
   // The rules only see this release's changes. So when it first starts, which it does with an empty

@@ -260,6 +260,18 @@ test "a list never loses an entry, or hides when it began" {
   }
 }
 
+test "a manager gives access in their own name, for good" {
+  rule = "a manager gives access in their own name, for good"
+  var db = State {}
+  expect broken_rule(db, "ann", :manager, it => it.grants.put(("tom", "ann"), by_ann)) == ""
+  expect broken_rule(db, "max", :manager, it => it.grants.put(("tom", "ann"), by_ann)) == rule
+  expect broken_rule(db, "max", :manager, it => it.grants.put(("tom", "max"), by_ann)) == rule
+  expect stops_ann(db, it => it.grants.put(("tom", "ann"), by_ann)) == rule
+
+  db.grants.put(("tom", "ann"), by_ann)
+  expect broken_rule(db, "ann", :manager, it => it.grants.remove(("tom", "ann"))) == rule
+}
+
 // ## Sets that were saved earlier
 
 test "a start passes a set at any stage, and no set whose key or codes are wrong" {

@@ -6,9 +6,11 @@
 // the same with two spaces, "Firm", and one whose name is a zero-width space. Ann has three sets of
 // the first two in 2 rounds, whose titles are "Locked", "Delivered" and "Canceled".
 import server/scenarios
-import server/scenarios { TestClient }
+import server/scenarios { TestClient, kill, start, wait }
 import ./account { signed_in }
+import ./key_access { accounts_on, emails_on }
 import ./main { play_on }
+import ./people { invitation_for }
 import ./sets
 import ./catalog
 
@@ -16,7 +18,13 @@ with scenarios
 
 const first_release = embed "first_release/"
 
-fn play_upgraded(scene: fn()) { play_on(first_release, scene) }
+// Every scene sends the same idempotency keys, so this waits for the folder's to expire.
+fn play_upgraded(scene: fn()) {
+  play_on(first_release, () => {
+    wait(26h)
+    scene()
+  })
+}
 
 fn id_of(person: TestClient, title: Str) -> Text {
   listed = person.send(Server.sets.list())
@@ -32,5 +40,23 @@ test "the first release's list and sets open as they were saved" {
     :revealed(groups) =
       ann.send(Server.sets.overview(id_of(ann, "Locked"))).work else panic("it isn't revealed")
     expect groups.map(it => (it.description.name, it.parts.size)) == [("Soft 1", 2), ("Soft  1", 2)]
+  })
+}
+
+test "an earlier set that's still open is listed from the first start, and a closed one never is" {
+  play_upgraded(() => {
+    ann = signed_in("ann")
+    id = id_of(ann, "Delivered")
+    expect accounts_on(ann, id).map(it => (it.name, it.began)) == [("tom", none)]
+
+    _ = invitation_for("ted", :technician)
+    signed_in("admin").send(Server.people.set_disabled(accounts_on(ann, id)[0].id, true))
+    kill()
+    start([])
+    expect emails_on(ann, id) == ["tom@example.com", "ted@example.com"]
+    expect ann.send(Server.sets.overview(id)).key_access?.is_since_order == false
+    for title in ["Locked", "Canceled"] {
+      expect ann.send(Server.sets.overview(id_of(ann, title))).key_access is none
+    }
   })
 }
