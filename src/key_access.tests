@@ -117,3 +117,54 @@ test "a researcher who invited a second address of her own is shown up above the
     }
   })
 }
+
+test "an open screen shows each new entry, with no warning unless the researcher let it in"
+    with test_tabs {
+  play(() => {
+    (lab, (_, bo_id), (_, tia_id)) = (open_lab(), invited("bo"), invited("tia", :technician))
+    lab.manager.send(Server.people.set_disabled(tia_id, true))
+    id = lab.order()
+    wait(1h)
+    tab = [copy lab.ann, copy lab.tom, copy lab.manager][each(0..3)].open_tab("/sets/{id}")
+    expect tab.texts(css(".key-access .email")) == ["tom@example.com"]
+
+    lab.manager.send(Server.people.set_disabled(tia_id, false))
+    wait(1m)
+    lab.manager.send(Server.people.set_role(bo_id, :technician))
+    wait(15s)
+    expect tab.texts(css(".key-access .name")) == ["tom", "tia", "bo"]
+    expect tab.texts(css(".key-access .began")) == [
+      "Enabled by Lab manager, Mar 1, 2027, 10:00 AM",
+      "Made a technician by Lab manager, Mar 1, 2027, 10:01 AM",
+    ]
+
+    expect tab.count(css(".key-access .danger")) == 0
+    expect not tab.screen().contains("blind.") and not tab.screen().contains("wasn't recorded")
+  })
+}
+
+test "a set warns of access that its researcher gave before she ordered it" with test_tabs {
+  play(() => {
+    (lab, (bo, _)) = (open_lab(), invited("bo"))
+    lab.manager.send(Server.people.set_role(lab.ann_id, :manager))
+    lab.ann.send(Server.people.invite("Tia", "tia@example.com", :technician))
+    lab.manager.send(Server.people.set_role(lab.ann_id, :researcher))
+    wait(48h)
+    tab = lab.ann.open_tab("/sets/{lab.order()}")
+    expect tab.screen().contains("This set may not have been blind.")
+    expect tab.texts(css(".key-access .access p"))
+      == ["ann, who ordered this set, gave this account its access."]
+    expect tab.texts(css(".key-access .access small")) == ["Invited by ann, Mar 1, 2027, 9:00 AM"]
+
+    bos = bo.send(Server.orders.place(Seen.of(lab.springs), plan_for(1)))
+    expect not bo.open_tab("/sets/{bos}").screen().contains("may not have been blind")
+  })
+}
+
+test "a set says so if there's no technician" with test_tabs {
+  play(() => {
+    lab = open_lab()
+    lab.manager.send(Server.people.set_disabled(id_of(lab.manager, "tom"), true))
+    expect lab.ann.open_tab("/sets/{lab.order()}").is_visible("No account is listed.")
+  })
+}

@@ -5,6 +5,7 @@
 // Ann is a researcher, Tom is a technician, and Tia is a disabled one. The springs are "Soft 1",
 // the same with two spaces, "Firm", and one whose name is a zero-width space. Ann has three sets of
 // the first two in 2 rounds, whose titles are "Locked", "Delivered" and "Canceled".
+import test_tabs { css }
 import server/scenarios
 import server/scenarios { TestClient, kill, start, wait }
 import ./account { signed_in }
@@ -57,6 +58,23 @@ test "an earlier set that's still open is listed from the first start, and a clo
     expect ann.send(Server.sets.overview(id)).key_access?.is_since_order == false
     for title in ["Locked", "Canceled"] {
       expect ann.send(Server.sets.overview(id_of(ann, title))).key_access is none
+    }
+  })
+}
+
+test "an earlier set's screen says what wasn't recorded" with test_tabs {
+  closed = "This wasn't recorded. The set was closed before the app kept these lists."
+  open = "Earlier access wasn't recorded. This set was ordered before the app kept these lists."
+  play_upgraded(() => {
+    ann = signed_in("ann")
+    for (title, notice, count) in [
+      ("Locked", closed, 0),
+      ("Canceled", closed, 0),
+      ("Delivered", open, 1),
+    ] {
+      tab = ann.open_tab("/sets/{id_of(ann, title)}")
+      expect tab.texts(css(".key-access .alert")) == [notice]
+      expect tab.count(css(".key-access .email")) == count
     }
   })
 }

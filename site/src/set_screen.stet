@@ -5,6 +5,7 @@ import ../../share/set_details { Stage }
 import ../../src/account
 import ../../src/sets { Overview, Step }
 import ./cancel_set { CancelSet }
+import ./key_access { BlindnessWarning, WhoCouldSee }
 import ./labeling { Labeling }
 import ./layout { Shell }
 import ./revealed { Revealed }
@@ -41,6 +42,7 @@ view SetScreen(id: Text) at "/sets/{id}" in Shell {
       <span><strong>"Note for the workshop: "</strong>{@summary.plan.instructions}</span>
     </p>
   }
+  <BlindnessWarning key_access={@overview.key_access} researcher={@summary.researcher}/>
   match @overview.work {
     :nothing => <Waiting overview={@overview}/>
     :testing(parts) => {
@@ -56,6 +58,7 @@ view SetScreen(id: Text) at "/sets/{id}" in Shell {
     // It starts over at each stage, so that a delivery or a cancellation covers the key.
     :labeling(batches) => <Labeling key={@summary.stage} summary={@summary} batches={batches}/>
   }
+  <WhoCouldSee key_access={@overview.key_access}/>
 }
 
 table step_label(stage: Stage) -> Str {
