@@ -75,14 +75,18 @@ fn set_up_users(name: Str) -> Customer {
   }
 }
 
-// Gives the researcher a set that's ready to deliver, one that's ready to lock, and a locked one.
+// Gives the researcher a set that's ready to deliver, one that's ready to lock, a locked one, and
+// one with no readings yet.
 fn add_sets(name: Str, researcher: TestClient, technician: TestClient) {
   springs = stock(technician, :spring, ["Soft {name.size}", "Firm {name.size}"])
   plan = Plan { ..plan_for(1, title: "{name}'s trial"), needed_by: time.Date.parse("2027-06-01") }
-  ids = List.filled_by(3, _ => researcher.send(Server.orders.place(Seen.of(springs), plan)))
+  ids = List.filled_by(4, _ => researcher.send(Server.orders.place(Seen.of(springs), plan)))
   for id in ids { label_all(technician, id) }
   for id in ids[1..] { technician.send(Server.workshop.deliver(id)) }
-  for id in ids[1..] {
+
+  // The test can send this one again, since it leaves the code blank.
+  _ = researcher.send(recording(parts_for(researcher, ids[3])[0].code, none, none))
+  for id in ids[1..3] {
     for part in parts_for(researcher, id) { _ = researcher.send(recording(part.code, none, 7)) }
   }
 
