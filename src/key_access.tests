@@ -1,4 +1,5 @@
 import calls { Seen }
+import tasks
 import test_tabs { css }
 import server/scenarios
 import server/scenarios { TestClient, checkpoint, kill, start, wait }
@@ -9,7 +10,7 @@ import ./orders { Lab, open_lab, plan_for }
 import ./people { id_of, invitation_for, invited }
 import ./roles { Role }
 import ./sets
-import ./workshop { label_all }
+import ./workshop { batches_for, label_all }
 
 with scenarios
 
@@ -86,6 +87,63 @@ test "a researcher who is made a technician is listed on another's set, and not 
     lab.manager.send(Server.people.set_role(lab.ann_id, :technician))
     expect emails_on(lab.ann, anns) == ["tom@example.com"]
     expect emails_on(bo, bos) == ["tom@example.com", "ann@example.com"]
+  })
+}
+
+test "a technician who is made as a set is ordered is on its list, whichever comes first" {
+  play(() => {
+    (lab, (bo, bo_id)) = (open_lab(), invited("bo"))
+    simulate(only: [], () => {
+      _ = tasks.map_index(2, i => {
+        if i == 0 {
+          _ = lab.order()
+        } else {
+          lab.manager.send(Server.people.set_role(bo_id, :technician))
+        }
+      })
+
+      id = lab.ann.send(Server.sets.list())[0].id
+      expect emails_on(lab.ann, id) == ["tom@example.com", "bo@example.com"]
+      expect batches_for(bo, id).size == 3
+    })
+  })
+}
+
+test "a technician who is made as a set is canceled is listed only if that came first" {
+  play(() => {
+    (lab, (_, bo_id)) = (open_lab(), invited("bo"))
+    id = lab.order()
+    simulate(only: [], () => {
+      lists = tasks.map_index(2, i => {
+        if i == 0 {
+          lab.ann.send(Server.orders.cancel(id, Seen.of(Stage.ordered), "A spring snapped."))
+        } else {
+          lab.manager.send(Server.people.set_role(bo_id, :technician))
+        }
+
+        emails_on(lab.ann, id)
+      })
+
+      expect lists == List.filled(2, emails_on(lab.ann, id))
+    })
+  })
+}
+
+// Otherwise he could hold a request open, and finish it once a set has been ordered without him.
+test "a request that's begun as a technician isn't answered once he has stopped being one" {
+  play(() => {
+    lab = open_lab()
+    (id, tom_id) = (lab.order(), id_of(lab.manager, "tom"))
+    replies = tasks.map_index(2, i => {
+      if i == 0 {
+        return lab.tom.with_slow_body(4s).post_call(Server.sets.overview(id))
+      }
+
+      wait(1s)
+      lab.manager.post_call(Server.people.set_role(tom_id, :researcher))
+    })
+
+    expect replies.map(it => it.status()) == [503, 200]  // A page would send it again.
   })
 }
 
