@@ -1,17 +1,16 @@
 # Notes
 
 ## Open questions
-The brief leaves these open. Each has the answer that the app gives today.
+The brief and the tickets leave these open. Each has the answer that the app gives today.
 
 - **What if a part breaks, so that a code can't get a reading?** The set can't be locked. Its
   researcher can cancel it and order again, and a canceled set is never revealed to them.
-- **Is a part tested in several rounds?** No. Each round has parts of its own, so 3 variants in 4
-  rounds are 12 parts with 12 codes. A part that came back would show which readings go together.
-- **May the person in charge see the key?** Not before the readings are locked. The manager gives
-  out the roles, though, so could make a second account of their own a technician. That includes a
-  researcher who is made a manager while their set is open. Nothing records who has seen a key. The
-  app could show, on each set, everyone who was a technician while it was open.
-- **May researchers see each other's sets?** No, not even once they're revealed.
+- **Should a set warn if its researcher gave an account access, but another manager gave it more
+  recently?** It does, since the account may still be the researcher's. It doesn't warn of one that
+  the researcher only invited in another role, or if they gave access through a second manager's
+  account. Those accounts are still listed, with their addresses.
+- **Should an entry give the manager's address too?** It gives only their name, since researchers
+  aren't otherwise told a manager's address. Two managers can have the same name.
 - **Should there be a limit on orders?** There's none. There are about 1.7 million codes, and they
   never come back. So a researcher's script can use up nearly all of them in a minute, with some
   7,000 of the largest sets, and then nobody can order a large one again. A limit for each
@@ -23,14 +22,14 @@ The brief leaves these open. Each has the answer that the app gives today.
 ## Rules that must always hold
 A *set* is one order of parts. Its *key* says which variant has which code.
 
-1. Until every reading of a set is locked, only technicians can see its key. The person who ordered
-   the set can't, even if they have since become a technician. Nothing else that's saved about a
-   set depends on its key, including its codes and their order.
+1. Until every reading of a set is locked, only technicians can see its key. Managers can't, and nor
+   can the person who ordered the set, even if they have since become a technician. Nothing else
+   that's saved about a set depends on its key, including its codes and their order.
 2. A set can't be locked until every code has a reading.
 3. Locking or canceling a set leaves its readings as they were, and nothing about it changes
    afterward.
 4. A set has at least two variants, and each round of its testing order has each of them exactly
-   once.
+   once. Each round has parts of its own, so 3 variants in 4 rounds are 12 parts with 12 codes.
 5. No code is ever used twice, even if its set was canceled.
 6. What was ordered, its codes, their order and its key never change, and no set is ever deleted.
 7. A set is ordered, then delivered, then locked. It can be canceled until it's locked.
@@ -41,13 +40,16 @@ A *set* is one order of parts. Its *key* says which variant has which code.
     delivered.
 11. The results have each reading exactly once, under the variant that its code was labeled as.
 12. Until the lock, others can only tell how many readings a set has.
-13. A researcher is told nothing of another's sets.
+13. A researcher is told nothing of another's sets, even once they're revealed.
+14. Any account that could open a set's key between its order and its lock or cancellation is on its
+    list, "Who could see the key", unless the set says that this wasn't recorded.
+15. No entry is ever removed from that list, and a locked or canceled set's list never changes.
 
 ### Who may see and do what
 | | Researcher | Technician | Manager |
 |-|-|-|-|
 | The workshop's list | Reads it | Keeps it | Keeps it |
-| Sets, with their codes and progress | Their own | All | All |
+| Sets, with their codes, progress and who could see the key | Their own | All | All |
 | Order a set | Yes | No | No |
 | The key, before the lock | No | Yes | No |
 | Label and deliver | No | Yes | No |
@@ -61,6 +63,18 @@ Someone whose role changes stays the researcher of the sets that they ordered.
 ## Other rules
 - Nobody joins without an invitation from a manager. Until it's accepted, a manager can withdraw it,
   which ends its link and frees the address.
+- A set lists, once each, every account but its researcher's that was a technician, and not
+  disabled, while the set was open. An invitation counts from when it's sent, even if it's
+  withdrawn. An address that's invited again after that is a new account.
+- An entry keeps the name and address that the account had when it was listed. If its access began
+  after the order, it says when that first was, which manager gave it, and how.
+- A manager gives access by inviting someone as a technician, even a second time, or by a change of
+  role or an enabling that leaves them an enabled technician when they weren't one before.
+- If a set's researcher gave a listed account access at any time before the set closed, the entry
+  says so, and the set has a warning at every stage.
+- A set that closed before these lists were kept says that this wasn't recorded. One that was open
+  lists the technicians from then on, and says that earlier access wasn't recorded. Nor was who gave
+  access before then, so that never causes a warning.
 - A set has 2 to 12 different variants, all springs or all dampers, and 1 to 20 rounds.
 - The date that a set is needed by is optional, and can't have passed everywhere on Earth.
 - A code looks like K7M-4X2, and leaves out characters that are easy to misread on a small label.

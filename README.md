@@ -9,6 +9,8 @@ A prosthetics lab's workshop fills orders for look-alike springs and dampers und
 
 A **manager** invites people and gives out the roles. NOTES.md has the rules in full, and who may see what.
 
+Each set has a list, **Who could see the key**, and warns if its own researcher gave one of those accounts its access. This shows which accounts could see a key, and not who looked.
+
 ## Starting it
     ADMIN_EMAIL=you@example.com ADMIN_PASSWORD=a-long-password stet run --watch
 
@@ -20,6 +22,9 @@ Open http://127.0.0.1:8081 and sign in. You're the manager, so invite a technici
 **A set stays blind.**
 - Had an order drawn any other key, its reply and all else that it saves would be the same, including its codes and their order. The key depends only on the variants, the number of rounds and a random seed that's drawn for it alone.
 - Until the lock, only a technician who didn't order the set is told anything that depends on its key, or on which labels are ticked. No change, even a technician's, copies a trace of either to where others would find it, apart from whether a delivery goes through.
+
+**A key isn't seen without a trace.**
+- While a set is open, nobody is given its key or its ticks unless they're on its list. That's checked on every call, and a technician who was missing would get an error. Putting the right accounts on the list is only tested.
 
 **The rounds, the labels and the results agree.**
 - A set is saved with just the variants, the number of rounds and the other details that were ordered.
@@ -35,6 +40,7 @@ Open http://127.0.0.1:8081 and sign in. You're the manager, so invite a technici
 - A set has at least two variants, and each round of its key has every one of them exactly once.
 - No code is used twice, within a set or between sets. No order or key is ever changed or deleted.
 - A set goes through its stages in order, and isn't delivered until every part is ticked. Only the right person orders it, ticks its labels, delivers it, enters its readings, locks it or cancels it.
+- No entry is removed from a set's list of who could see the key, and its name, its address and how its access began never change. Nor does a locked or canceled set's list.
 
 ### Where the proofs stop
 - The proofs about what people are told cover the calls about sets and the workshop's list, and not those for accounts or Stet's own live updates. They also leave out whether a new order depends on earlier sets, except that it never opens their keys or ticks. All of that is only tested, by playing a scene with one secret and then another, and by watching what open screens are sent.
@@ -44,14 +50,15 @@ These are only tested:
 - That each change which someone should be able to make goes through, also with a stale screen, a lost reply, a crash, or someone else acting at the same time.
 - That the shuffle is even, and differs between sets and between servers. That nobody can predict it rests on the system's random numbers and on HMAC-SHA-256.
 - What an order may ask for, the workshop's list, and accounts, including invitations and withdrawing them. Who may change the list or set a name is also checked on every write.
+- That a set's list has just the right accounts, says who gave each its access, and warns when it should. That's compared with a plain model, and tried on data that the first release saved.
 - That a tick marks just the parts that were ticked, and that a set's history names the right people and times.
 - A set's title, dates and counts as they're sent, and all that the page shows, including the labels, the statistics, the plot and the CSV file.
 
-The app can't stop a technician from telling, or a manager from making a second account of their own a technician. Any manager can demote or disable any other. Nothing limits how much a researcher orders, so one could use up the codes.
+The app can't stop a technician from telling, or a manager from making a second account of their own a technician, though that account is then listed. It can't tell who is behind an address. Any manager can demote or disable any other. Nothing limits how much a researcher orders, so one could use up the codes.
 
 ## Reading the code
 - src/state.stet has the tables and the rules, with src/part_set.stet and src/set_rules.stet. src/access.stet says who may see and do what.
-- src/orders.stet, draw.stet, workshop.stet, bench.stet and results.stet follow a set from its order to its results.
+- src/orders.stet, draw.stet, workshop.stet, bench.stet and results.stet follow a set from its order to its results. src/key_access.stet keeps its list of who could see the key.
 - src/blind.stet and privacy.stet prove that secrets are kept, for the calls in any_call.stet and every_change.stet. src/pairing.stet proves that the rounds, the labels and the results agree, and valid_state.stet says what they rely on.
 - site/src/ is the page, which starts in app.stet. share/ has the types that both sides use.
 - The .tests files are the tests. `stet test --scripts` also opens the built server's page in Chromium, and takes the largest set through it.
@@ -60,6 +67,7 @@ The page uses Stet's look, data tables, dialogs, menus, tabs, toasts and tooltip
 - The combobox's MultiSelect, since a researcher chooses variants by reading their specifications side by side.
 - The data table's grid for entering readings, since the bench shows one large code at a time, so that a reading can't land in the wrong row.
 - The data table's groups for the results, since they go in alphabetical order, and the plot and the key keep the list's.
+- The data table for who could see the key, since its entries are sentences, and no page or filter should hide one.
 
 Stet has no part for charts, so the plot is drawn here.
 
