@@ -1,1 +1,25 @@
 // How much a researcher may order. Codes never come back, so one person mustn't use them all up.
+import ./state { State }
+
+// The parts that count toward this researcher's limit.
+pub fn parts_counted(db: State, researcher_id: Str, now: Moment) -> Int {
+  recent_sets(db, researcher_id, now).sum(id => {
+    db.sets.read(id, saved => saved.order.codes.size) else panic("it has just been found")
+  })
+}
+
+// The ids of the sets that they ordered less than 24 hours ago, whatever has become of them.
+fn recent_sets(db: State, researcher_id: Str, now: Moment) -> List<Text> {
+  // The order and the rule that checks it both rest on this, so only these would notice a slip.
+  claim result.all_distinct(id => id)
+  claim every id: Text {
+    result.has(id)
+      == (db.sets.row(id) is some(saved)
+        and saved.order.researcher_id == researcher_id
+        and saved.history.first() is some(placed)
+        and now.micros() - placed.at.micros() < 24 * 60 * 60 * 1_000_000)
+  }
+
+  own = db.sets.all_with_key(it => it.researcher, researcher_id).keys()
+  own.filter(id => db.sets.read(id, saved => now - saved.history[0].at < 24h) == true)
+}

@@ -6,7 +6,6 @@ import ./catalog { ListedVariant, stock }
 import ./main { play }
 import ./orders { Lab, open_lab, plan_for }
 import ./people { invited }
-import ./sets
 
 with scenarios
 

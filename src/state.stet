@@ -9,6 +9,7 @@ import server/saved_state
 import server/store
 import ../share/variants { Description, Kind }
 import ./access_list { AccessList, Grant }
+import ./allowance
 import ./draw
 import ./part_set { Key, Order, PartSet }
 import ./roles { Role }
@@ -133,6 +134,22 @@ pub State is saved_state.Stored {
       and sets.all_changes(before.sets, (_, was, now) => was is none or now?.order == was?.order)
     kept_orders = tx.keeps_rule("an order and its key never change", fixed_orders)
     proved require kept_orders
+
+    within_limit = all_added_sets(before, after, (_, added) => {
+      allowance.parts_counted(after, added.order.researcher_id, tx.now) <= 1_000
+    })
+
+    kept_limit = tx.keeps_rule("nobody orders over 1,000 parts in 24 hours", within_limit)
+    proved require kept_limit
+
+    // The limit goes by the first event in each set's history.
+    true_times = all_added_sets(before, after, (_, added) => added.history.first()?.at == tx.now)
+      and all_edited_sets(before, after, (was, now) => {
+        was.history.is_empty() or now.history.first() == was.history.first()
+      })
+
+    kept_times = tx.keeps_rule("a set keeps the time that it was ordered", true_times)
+    proved require kept_times
 
     // ## Working on a set
 

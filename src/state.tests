@@ -2,7 +2,7 @@
 // would notice if a rule were weakened or removed.
 import ../share/set_details { Plan, Reading, Stage }
 import ./access_list { Grant, Viewer }
-import ./part_set { Order, OrderedVariant }
+import ./part_set { Event, Order, OrderedVariant }
 
 // Returns the name of the rule that stops `user_id` from making this edit, or "" if none does.
 fn broken_rule(before: State, user_id: Str, role: Role, make_edit: fn(edit State)) -> Text {
@@ -50,7 +50,8 @@ fn force_order(
 
   plan = Plan { title: "Springs", measurement: "Force", unit: "N", rounds: 2 }
   order = Order { researcher_id: "ann", plan, kind: :spring, variants, codes }
-  db.sets.put(id, PartSet { order, history: [] })
+  placed = Event { stage: :ordered, user_id: "ann", at: Moment.epoch() }
+  db.sets.put(id, PartSet { order, history: [placed] })
   db.keys.put(id, Private(id, key))
   for code in codes { db.codes.put(code, id) }
 }
@@ -131,6 +132,38 @@ test "an order and its key never change" {
   expect stops_ann(before, db => db.sets.remove("first")) == rule
   expect stops_ann(before, db => { _ = db.sets.update("first", it => it.order.codes.reverse()) })
     == rule
+}
+
+fn backdate(edit db: State, id: Str, age: Duration) {
+  _ = db.sets.update(id, it => { it.history[0].at = Moment.epoch() - age })
+}
+
+test "nobody orders over 1,000 parts in 24 hours" {
+  (parts, age, researcher_id, is_allowed) = each(
+    (996, 0s, "ann", true),
+    (997, 0s, "ann", false),
+    (997, 24h - 1ms, "ann", false),
+    (997, 24h, "ann", true),
+    (997, -48h, "ann", false),  // The clock has been set back.
+    (997, 0s, "bo", true),
+  )
+
+  var before = State {}
+  force_order(edit before, "first", List.filled_by(parts, i => "C{i}"))
+  move(edit before, each(:ordered, :locked, :canceled))
+  backdate(edit before, "first", age)
+  _ = before.sets.update("first", it => { it.order.researcher_id = researcher_id })
+  expect stops_ann(before, db => force_order(edit db, "next", next_codes))
+    == if is_allowed { "" } else { "nobody orders over 1,000 parts in 24 hours" }
+}
+
+test "a set keeps the time that it was ordered" {
+  rule = "a set keeps the time that it was ordered"
+  expect stops_ann(with_set(:delivered), db => backdate(edit db, "first", 24h)) == rule
+  expect stops_ann(State {}, db => {
+    force_order(edit db, "first", first_codes)
+    backdate(edit db, "first", 24h)
+  }) == rule
 }
 
 test "a locked or canceled set never changes" {
