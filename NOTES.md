@@ -11,10 +11,6 @@ The brief and the tickets leave these open. Each has the answer that the app giv
   account. Those accounts are still listed, with their addresses.
 - **Should an entry give the manager's address too?** It gives only their name, since researchers
   aren't otherwise told a manager's address. Two managers can have the same name.
-- **Should there be a limit on orders?** There's none. There are about 1.7 million codes, and they
-  never come back. So a researcher's script can use up nearly all of them in a minute, with some
-  7,000 of the largest sets, and then nobody can order a large one again. A limit for each
-  researcher and day would prevent that, but the lab would have to choose the number.
 - **Do "Soft 1" and the same with two spaces count as one name?** No, though they look the same on
   the key and in the results. Refusing the second would mean renaming any such pair that's already
   on the list.
@@ -44,6 +40,7 @@ A *set* is one order of parts. Its *key* says which variant has which code.
 14. Any account that could open a set's key between its order and its lock or cancellation is on its
     list, "Who could see the key", unless the set says that this wasn't recorded.
 15. No entry is ever removed from that list, and a locked or canceled set's list never changes.
+16. No order takes a researcher past 1,000 parts in 24 hours, even when two arrive at once.
 
 ### Who may see and do what
 | | Researcher | Technician | Manager |
@@ -76,6 +73,9 @@ Someone whose role changes stays the researcher of the sets that they ordered.
   lists the technicians from then on, and says that earlier access wasn't recorded. Nor was who gave
   access before then, so that never causes a warning.
 - A set has 2 to 12 different variants, all springs or all dampers, and 1 to 20 rounds.
+- Every set counts toward its researcher's 1,000 parts until exactly 24 hours after it was ordered,
+  even if it's canceled. An order that would go over is refused whole, and uses no codes. The
+  refusal says how many parts they may still order.
 - The date that a set is needed by is optional, and can't have passed everywhere on Earth.
 - A code looks like K7M-4X2, and leaves out characters that are easy to misread on a small label.
 - No two variants of one kind have the same name, whatever its capitals.

@@ -40,6 +40,7 @@ Open http://127.0.0.1:8081 and sign in. You're the manager, so invite a technici
 - A set has at least two variants, and each round of its key has every one of them exactly once.
 - No code is used twice, within a set or between sets. No order or key is ever changed or deleted.
 - A set goes through its stages in order, and isn't delivered until every part is ticked. Only the right person orders it, ticks its labels, delivers it, enters its readings, locks it or cancels it.
+- No order takes a researcher past 1,000 parts in 24 hours. Just their own sets of that time count, each once and at any stage, and no set is backdated. Adding up those sets' parts is only tested.
 - No entry is removed from a set's list of who could see the key, and its name, its address and how its access began never change. Nor does a locked or canceled set's list.
 
 ### Where the proofs stop
@@ -49,16 +50,17 @@ Open http://127.0.0.1:8081 and sign in. You're the manager, so invite a technici
 These are only tested:
 - That each change which someone should be able to make goes through, also with a stale screen, a lost reply, a crash, or someone else acting at the same time.
 - That the shuffle is even, and differs between sets and between servers. That nobody can predict it rests on the system's random numbers and on HMAC-SHA-256.
+- That an order within the limit goes through, and what one over it is told.
 - What an order may ask for, the workshop's list, and accounts, including invitations and withdrawing them. Who may change the list or set a name is also checked on every write.
 - That a set's list has just the right accounts, says who gave each its access, and warns when it should. That's compared with a plain model, and tried on data that the first release saved.
 - That a tick marks just the parts that were ticked, and that a set's history names the right people and times.
 - A set's title, dates and counts as they're sent, and all that the page shows, including the labels, the statistics, the plot and the CSV file.
 
-The app can't stop a technician from telling, or a manager from making a second account of their own a technician, though that account is then listed. It can't tell who is behind an address. Any manager can demote or disable any other. Nothing limits how much a researcher orders, so one could use up the codes.
+The app can't stop a technician from telling, or a manager from making a second account of their own a technician, though that account is then listed. It can't tell who is behind an address. Any manager can demote or disable any other. A researcher may order 1,000 parts in any 24 hours, and at that rate would use up the 1.7 million codes in under five years.
 
 ## Reading the code
 - src/state.stet has the tables and the rules, with src/part_set.stet and src/set_rules.stet. src/access.stet says who may see and do what.
-- src/orders.stet, draw.stet, workshop.stet, bench.stet and results.stet follow a set from its order to its results. src/key_access.stet keeps its list of who could see the key.
+- src/orders.stet, draw.stet, workshop.stet, bench.stet and results.stet follow a set from its order to its results. src/key_access.stet keeps its list of who could see the key, and allowance.stet limits what one researcher orders.
 - src/blind.stet and privacy.stet prove that secrets are kept, for the calls in any_call.stet and every_change.stet. src/pairing.stet proves that the rounds, the labels and the results agree, and valid_state.stet says what they rely on.
 - site/src/ is the page, which starts in app.stet. share/ has the types that both sides use.
 - The .tests files are the tests. `stet test --scripts` also opens the built server's page in Chromium, and takes the largest set through it.

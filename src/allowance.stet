@@ -1,5 +1,21 @@
 // How much a researcher may order. Codes never come back, so one person mustn't use them all up.
+import calls
 import ./state { State }
+
+const max_parts = 1_000
+
+// Refuses an order that has just been added, if it has taken its researcher over the limit. Nothing
+// of it is then saved.
+pub fn check(db: State, researcher_id: Str, now: Moment, new_parts: Int) {
+  total = parts_counted(db, researcher_id, now)
+  if total <= max_parts { return }
+
+  // An earlier release may have let them go over already.
+  left = max(0, max_parts - (total - new_parts)).with_noun("more part", "more parts")
+  fail calls.invalid(
+    "The limit is {max_parts.with_commas()} parts in any 24 hours, and you may order {left} now."
+  )
+}
 
 // The parts that count toward this researcher's limit.
 pub fn parts_counted(db: State, researcher_id: Str, now: Moment) -> Int {

@@ -1,11 +1,14 @@
 import calls { Seen }
+import tasks
+import test_tabs
 import server/scenarios
-import server/scenarios { TestClient, wait }
-import ../share/set_details { Stage }
+import server/scenarios { TestClient, kill, start, wait }
+import ../share/set_details { Rounds, Stage }
 import ./catalog { ListedVariant, stock }
 import ./main { play }
-import ./orders { Lab, open_lab, plan_for }
+import ./orders { Lab, fill_in_order, open_lab, plan_for }
 import ./people { invited }
+import ./sets
 
 with scenarios
 
@@ -48,5 +51,86 @@ test "a researcher orders at most 1,000 parts in 24 hours, even if she cancels s
     expect refusal(lab.ann, largest) == only_left("0 more parts")
     wait(1m)
     expect refusal(lab.ann, largest) == ""
+  })
+}
+
+// Ann has ordered 960 parts here.
+fn open_busy_lab() -> Lab {
+  lab = open_large_lab()
+  for _ in 0..4 { _ = lab.ann.send(ordering(lab, 12, 20)) }
+  lab
+}
+
+test "of two orders at once that each just fit, exactly one goes through" {
+  play(() => {
+    lab = open_busy_lab()
+    simulate(only: [], () => {
+      both = [ordering(lab, 2, 20), ordering(lab, 4, 10)]
+      refusals = tasks.map_index(2, i => refusal(lab.ann, both[i]))
+      expect refusals.sorted() == ["", only_left("0 more parts")]
+      expect lab.ann.send(Server.sets.list()).sum(it => it.part_count) == 1_000
+    })
+  })
+}
+
+test "an order that's sent again counts once, and isn't refused because of itself" {
+  play(() => {
+    lab = open_busy_lab()
+    (same_call, order) =
+      (lab.ann.with_header("idempotency-key", "last-order"), ordering(lab, 3, 13))
+    id = same_call.send(order)
+    kill()
+    start([])
+    expect same_call.send(order) == id
+    expect refusal(lab.ann, ordering(lab, 2, 1)) == only_left("1 more part")
+  })
+}
+
+type Hours = Int where 0 <= it <= 25
+type Variants = Int where 2 <= it <= 12
+data Attempt { hours_later: Hours?, is_bo: Bool, variants: Variants, rounds: Rounds }
+type Attempts = List<Attempt> where it.size <= 12
+
+test "an order goes through just when a plain tally has room for it" (attempts: Attempts) {
+  set_time_limit(2m)
+  play(() => {
+    (lab, (bo, _)) = (open_busy_lab(), invited("bo"))
+    var hour = 0, tally: List<(Bool, Int, Int)> = [(false, 0, 960)]
+    for attempt in attempts {
+      hour += attempt.hours_later else 0
+      wait(1h * (attempt.hours_later else 0))
+      used = tally.sum(((is_bo, at, parts)) => if is_bo == attempt.is_bo and hour < at + 24 {
+        parts
+      } else {
+        0
+      })
+
+      person = if attempt.is_bo { copy bo } else { copy lab.ann }
+      answer = refusal(person, ordering(lab, attempt.variants, attempt.rounds))
+      if used + attempt.variants * attempt.rounds <= 1_000 {
+        expect answer == ""
+        tally.push((attempt.is_bo, hour, attempt.variants * attempt.rounds))
+      } else {
+        expect answer == only_left((1_000 - used).with_noun("more part", "more parts"))
+      }
+    }
+  })
+}
+
+test "the form says how many parts are left, and keeps what was entered" with test_tabs {
+  play(() => {
+    tab = open_busy_lab().ann.open_tab("/order")
+    fill_in_order(tab, ["Soft", "Medium", "Firm"])
+    tab.type("Rounds", "14")
+    tab.type("Note for the workshop (optional)", "No rush.")
+    tab.click("Place the order")
+    expect tab.is_visible(only_left("40 more parts"))
+    expect tab.is_visible("3 springs × 14 rounds = 42 coded parts")
+    expect tab.value("Title") == "Stair descent"
+    expect tab.value("Note for the workshop (optional)") == "No rush."
+
+    tab.type("Rounds", "13")
+    tab.click("Place the order")
+    expect tab.is_visible("3 springs × 13 rounds · Peak moment (N·m)")
   })
 }

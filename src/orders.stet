@@ -6,6 +6,7 @@ import server/private_rows
 import server/private_rows { Private }
 import ../share/set_details { max_variants, min_variants, Plan, Reason, Rounds, Stage }
 import ./access
+import ./allowance
 import ./catalog
 import ./catalog { ListedVariant }
 import ./draw
@@ -123,8 +124,14 @@ fn add_set(
   placed = Event { stage: :ordered, user_id: tx.user_id, at: tx.now }
 
   id = tx.new_id()
-  for code in codes { db.codes.insert(code, id) }
+  for done, code in codes {
+    invariant every saved in codes[..done] { db.codes.row(saved) == id }
+
+    db.codes.insert(code, id)
+  }
+
   db.sets.insert(id, PartSet { order, history: [placed] })
+  allowance.check(db, tx.user_id, tx.now, new_parts: codes.size)
   key_access.start_list(edit db, tx, id, tx.user_id, is_since_order: true)
   id
 }

@@ -180,7 +180,7 @@ test "a locked set can't be canceled" {
 
 // ## Through the page
 
-fn fill_in_order(tab: BrowserTab, variants: [Str]) {
+pub fn fill_in_order(tab: BrowserTab, variants: [Str]) {
   for name in variants { tab.click(name) }
   tab.type("Title", "Stair descent")
   tab.type("What you'll measure", "Peak moment")

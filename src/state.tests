@@ -157,6 +157,14 @@ test "nobody orders over 1,000 parts in 24 hours" {
     == if is_allowed { "" } else { "nobody orders over 1,000 parts in 24 hours" }
 }
 
+test "someone whom an earlier release let go over the limit is told that no parts are left" {
+  var db = State {}
+  force_order(edit db, "first", List.filled_by(1_200, i => "C{i}"))
+  force_order(edit db, "next", next_codes)
+  expect allowance.check(db, "ann", Moment.epoch(), new_parts: 4) fails e
+    and e.message == allowance.only_left("0 more parts")
+}
+
 test "a set keeps the time that it was ordered" {
   rule = "a set keeps the time that it was ordered"
   expect stops_ann(with_set(:delivered), db => backdate(edit db, "first", 24h)) == rule

@@ -5,12 +5,16 @@
 // Ann is a researcher, Tom is a technician, and Tia is a disabled one. The springs are "Soft 1",
 // the same with two spaces, "Firm", and one whose name is a zero-width space. Ann has three sets of
 // the first two in 2 rounds, whose titles are "Locked", "Delivered" and "Canceled".
+import calls { Seen }
 import test_tabs { css }
 import server/scenarios
 import server/scenarios { TestClient, kill, start, wait }
 import ./account { signed_in }
+import ./allowance { only_left }
+import ./catalog { described }
 import ./key_access { accounts_on, emails_on }
 import ./main { play_on }
+import ./orders { plan_for }
 import ./people { invitation_for }
 import ./sets
 import ./catalog
@@ -76,5 +80,24 @@ test "an earlier set's screen says what wasn't recorded" with test_tabs {
       expect tab.texts(css(".key-access .alert")) == [notice]
       expect tab.count(css(".key-access .email")) == count
     }
+  })
+}
+
+test "the parts that were ordered before the upgrade count toward the limit" {
+  play_on(first_release, () => {
+    (ann, tom) = (signed_in("ann"), signed_in("tom"))
+    for i in 0..12 {
+      adding = Server.catalog.add(:damper, described("Oil {i}"))
+      tom.with_header("idempotency-key", "damper-{i}").send(adding)
+    }
+
+    dampers = ann.send(Server.catalog.list()).filter(it => it.kind is :damper)
+    ordering = Server.orders.place(Seen.of(dampers), plan_for(20))
+    for i in 0..4 {
+      _ = ann.with_header("idempotency-key", "order-{i}").send(ordering)
+    }
+
+    expect ann.with_header("idempotency-key", "order-4").send(ordering) fails e
+      and e.message == only_left("28 more parts")
   })
 }
