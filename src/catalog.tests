@@ -66,11 +66,51 @@ test "a researcher can't edit or retire a variant, and a late edit doesn't undo 
   play(() => {
     (tom, ann) = (invited("tom", :technician).0, invited("ann").0)
     soft = stock(tom, :spring, ["Soft"])[0]
-    renaming = Server.catalog.describe(soft.id, Edit.of(soft.description, described("Softer")))
-    expect ann.send(renaming) fails e and e.kind is :forbidden
+    late = renaming(soft, "Softer")
+    expect ann.send(late) fails e and e.kind is :forbidden
     expect ann.send(Server.catalog.set_retired(soft.id, true)) fails e and e.kind is :forbidden
 
     _ = tom.send(Server.catalog.describe(soft.id, Edit.of(soft.description, described("Softest"))))
-    expect tom.send(renaming) fails e and e.code == "changed_elsewhere"
+    expect tom.send(late) fails e and e.code == "changed_elsewhere"
+  })
+}
+
+// ## Names that look the same
+
+pub const taken = "The list already has a spring with that name."
+pub const empty = "Enter a name of up to 60 characters."
+
+// Returns "" if the call goes through. Any refusal has to be shown at the name's field.
+pub fn name_refusal<T: Owned>(keeper: TestClient, call: calls.ExportCall<T>) -> Text {
+  _ = keeper.send(call) catch e {
+    expect e.field is some(field) and field.ends_with("name")
+    return e.message
+  }
+
+  ""
+}
+
+pub fn renaming(variant: ListedVariant, name: Str) -> calls.ExportCall<Description> {
+  Server.catalog.describe(variant.id, Edit.of(variant.description, described(name)))
+}
+
+test "a name that looks like another, or like nothing, is refused" {
+  play(() => {
+    (tom, _) = invited("tom", :technician)
+    firm = stock(tom, :spring, ["Soft 1", "Firm"])[1]
+    for (name, refusal) in [
+      ("soft  1", taken),
+      ("Soft\t1", taken),
+      ("Soft\u{a0}1", taken),
+      ("S\u{200b}oft 1", taken),
+      ("\u{200b}", empty),
+    ] {
+      expect name_refusal(tom, Server.catalog.add(:spring, described(name))) == refusal
+      expect name_refusal(tom, renaming(firm, name)) == refusal
+    }
+
+    tom.send(Server.catalog.add(:spring, described("Soft1")))
+    tom.send(Server.catalog.add(:damper, described("Soft 1")))
+    tom.send(Server.catalog.add(:spring, described("S\u{43e}ft 1")))  // This has a Cyrillic letter.
   })
 }
