@@ -1,3 +1,4 @@
+import random
 import test_tabs { css }
 import server/scenarios { TestClient }
 import ./main { play }
@@ -112,5 +113,68 @@ test "a name that looks like another, or like nothing, is refused" {
     tom.send(Server.catalog.add(:spring, described("Soft1")))
     tom.send(Server.catalog.add(:damper, described("Soft 1")))
     tom.send(Server.catalog.add(:spring, described("S\u{43e}ft 1")))  // This has a Cyrillic letter.
+  })
+}
+
+// All of Unicode's white space, and the characters that the comparison leaves out.
+const spaces = " \t\n\u{b}\u{c}\r\u{85}\u{a0}\u{1680}\u{2000}\u{2001}\u{2002}\u{2003}\u{2004}"
+  + "\u{2005}\u{2006}\u{2007}\u{2008}\u{2009}\u{200a}\u{2028}\u{2029}\u{202f}\u{205f}\u{3000}"
+
+const unseen = "\u{ad}\u{200b}\u{200c}\u{200d}\u{2060}\u{feff}"
+
+// The names as a reader tells them apart, each with a few ways to type it.
+table Look | spellings: List<Text> {
+  nothing  | [""]
+  one_word | ["ab", "AB"]
+  spaced   | ["a b", "A b"]
+  accented | ["\u{e9} b", "e\u{301} b", "\u{c9} B"]
+}
+
+// Spells a name in any of the ways that leave it looking the same.
+fn disguised(look: Look, edit rng: random.Rng) -> Text {
+  (blanks, marks) = (spaces.chars.list(), unseen.chars.list())
+  var name = ""
+  for char in " {look.spellings[rng.below(look.spellings.size)]} ".chars {
+    for _ in 0..if char == ' ' { 1 + rng.below(3) } else { 1 } {
+      if rng.below(3) == 0 { name.push_char(marks[rng.below(marks.size)]) }
+      name.push_char(if char == ' ' { blanks[rng.below(blanks.size)] } else { char })
+    }
+  }
+
+  if look is :nothing { "{marks[rng.below(marks.size)]}{name}" } else { name }
+}
+
+data Naming { kind: Kind, look: Look, renames_first: Bool }
+type Namings = List<Naming> where it.size <= 16
+
+test "a name is refused just when it looks like nothing, or like another of its kind" (
+  namings: Namings,
+  seed: u64,
+) {
+  set_time_limit(2m)
+  play(() => {
+    (tom, _) = invited("tom", :technician)
+    var rng = random.new(seed), listed = List<(Kind, Look)>()
+    for naming in namings {
+      (kind, name) = (naming.kind, disguised(naming.look, edit rng))
+      place = if naming.renames_first { listed.find_where(it => it.0 == kind) } else { none }
+      answer = match place {
+        some(i) => name_refusal(tom, renaming(tom.send(Server.catalog.list())[i], name))
+        none => name_refusal(tom, Server.catalog.add(kind, described(name)))
+      }
+
+      if naming.look is :nothing {
+        expect answer == empty
+      } else if listed.find((kind, naming.look)) is some(holder) and holder != place {
+        expect answer == "The list already has a {kind.name} with that name."
+      } else {
+        expect answer == ""
+        if place is some(i) {
+          listed[i] = (kind, naming.look)
+        } else {
+          listed.push((kind, naming.look))
+        }
+      }
+    }
   })
 }
