@@ -11,9 +11,6 @@ The brief and the tickets leave these open. Each has the answer that the app giv
   account. Those accounts are still listed, with their addresses.
 - **Should an entry give the manager's address too?** It gives only their name, since researchers
   aren't otherwise told a manager's address. Two managers can have the same name.
-- **Do "Soft 1" and the same with two spaces count as one name?** No, though they look the same on
-  the key and in the results. Refusing the second would mean renaming any such pair that's already
-  on the list.
 
 ## Rules that must always hold
 A *set* is one order of parts. Its *key* says which variant has which code.
@@ -78,7 +75,11 @@ Someone whose role changes stays the researcher of the sets that they ordered.
   refusal says how many parts they may still order.
 - The date that a set is needed by is optional, and can't have passed everywhere on Earth.
 - A code looks like K7M-4X2, and leaves out characters that are easy to misread on a small label.
-- No two variants of one kind have the same name, whatever its capitals.
+- A variant can't be given the name of another of its kind, even a retired one. Names are compared
+  without U+00AD, U+200B to U+200D, U+2060 and U+FEFF, with each run of white space as one space and
+  none at the ends, and whatever their capitals. A name with nothing left is refused as empty.
+- A saved name that would be refused now can be kept, as long as it isn't changed at all. Two that
+  clash can't be ordered in one set, until the workshop renames one.
 - A variant is retired and never deleted. A retired one can't be ordered.
 - A set keeps its variants as they were described when it was ordered.
 - Only technicians see which parts are ticked as labeled, since they label one variant at a time,

@@ -11,6 +11,8 @@ A **manager** invites people and gives out the roles. NOTES.md has the rules in 
 
 Each set has a list, **Who could see the key**, and warns if its own researcher gave one of those accounts its access. This shows which accounts could see a key, and not who looked.
 
+Two variants of one kind can't be given names that differ only in capitals, white space or the invisible characters that NOTES.md lists. Letters that only look alike, such as Latin and Cyrillic "o", stay different.
+
 ## Starting it
     ADMIN_EMAIL=you@example.com ADMIN_PASSWORD=a-long-password stet run --watch
 
@@ -38,6 +40,7 @@ Open http://127.0.0.1:8081 and sign in. You're the manager, so invite a technici
 **No mutation can break these rules,** which are also checked on every write.
 - A set can't be locked with a reading missing. Locking or canceling it changes no reading, and nothing about it changes afterward.
 - A set has at least two variants, and each round of its key has every one of them exactly once.
+- No two variants in a new set have names that count as the same. Which names do is only tested.
 - No code is used twice, within a set or between sets. No order or key is ever changed or deleted.
 - A set goes through its stages in order, and isn't delivered until every part is ticked. Only the right person orders it, ticks its labels, delivers it, enters its readings, locks it or cancels it.
 - No order takes a researcher past 1,000 parts in 24 hours. Just their own sets of that time count, each once and at any stage, and no set is backdated. Adding up those sets' parts is only tested.
@@ -51,7 +54,7 @@ These are only tested:
 - That each change which someone should be able to make goes through, also with a stale screen, a lost reply, a crash, or someone else acting at the same time.
 - That the shuffle is even, and differs between sets and between servers. That nobody can predict it rests on the system's random numbers and on HMAC-SHA-256.
 - That an order within the limit goes through, and what one over it is told.
-- What an order may ask for, the workshop's list, and accounts, including invitations and withdrawing them. Who may change the list or set a name is also checked on every write.
+- What an order may ask for, the workshop's list, and accounts, including invitations and withdrawing them. Who may change the list or set a name is also checked on every write, and so is that a variant's new name isn't empty or taken.
 - That a set's list has just the right accounts, says who gave each its access, and warns when it should. That's compared with a plain model, and tried on data that the first release saved.
 - That a tick marks just the parts that were ticked, and that a set's history names the right people and times.
 - A set's title, dates and counts as they're sent, and all that the page shows, including the labels, the statistics, the plot and the CSV file.

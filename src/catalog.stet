@@ -23,7 +23,9 @@ export query list(_user: User, db: State) -> List<ListedVariant> {
 
 export mutation add(user: User, edit db: State, edit tx: Tx, kind: Kind, description: Description) {
   access.permit(user, :keep_list)
-  save(edit db, tx.new_id(), Variant { kind, description })
+  (id, variant) = (tx.new_id(), Variant { kind, description })
+  check_name(db, id, variant)
+  db.variants.put(id, variant)
 }
 
 export mutation describe(
@@ -35,7 +37,11 @@ export mutation describe(
   access.permit(user, :keep_list)
   saved = find(db, id)
   description = change.over(saved.description)
-  save(edit db, id, Variant { ..saved, description })
+  variant = Variant { ..saved, description }
+
+  // A name that the first release let in can be kept, even if it would be refused now.
+  if description.name != saved.description.name { check_name(db, id, variant) }
+  db.variants.put(id, variant)
   description
 }
 
@@ -48,11 +54,13 @@ pub fn find(db: State, id: Str) -> Variant {
   db.variants.get(id) else fail calls.not_found("That variant isn't on the workshop's list.")
 }
 
-fn save(edit db: State, id: Str, variant: Variant) {
-  name = state.unique_name(variant.kind, variant.description.name)
-  if db.variants.find(it => it.name, name) is some((other_id, _)) and other_id != id {
-    fail calls.invalid("The list already has a {variant.kind.name} with that name.", field: "name")
+fn check_name(db: State, id: Str, variant: Variant) {
+  // VariantName can't refuse this, or such a name that's already saved wouldn't open.
+  if state.look_of(variant.description.name).is_empty() {
+    fail calls.invalid("Enter a name of up to 60 characters.", field: "name")
   }
 
-  db.variants.put(id, variant)
+  if db.variants.all_with_key(it => it.name, variant.name_key()).keys().any(other => other != id) {
+    fail calls.invalid("The list already has a {variant.kind.name} with that name.", field: "name")
+  }
 }

@@ -1,4 +1,5 @@
 import random
+import tasks
 import test_tabs { css }
 import server/scenarios { TestClient }
 import ./main { play }
@@ -113,6 +114,16 @@ test "a name that looks like another, or like nothing, is refused" {
     tom.send(Server.catalog.add(:spring, described("Soft1")))
     tom.send(Server.catalog.add(:damper, described("Soft 1")))
     tom.send(Server.catalog.add(:spring, described("S\u{43e}ft 1")))  // This has a Cyrillic letter.
+  })
+}
+
+test "of two names that look the same and are added at once, one is refused" {
+  play(() => {
+    (tom, _) = invited("tom", :technician)
+    simulate(only: [], () => {
+      both = ["Soft 1", "Soft  1"].map(name => Server.catalog.add(:spring, described(name)))
+      expect tasks.map_index(2, i => name_refusal(tom, both[i])).sorted() == ["", taken]
+    })
   })
 }
 

@@ -117,6 +117,11 @@ fn add_set(
   variants = chosen.map(it => OrderedVariant { id: it.id, description: it.description })
   ids = variants.map(variant => variant.id)
   if draw.has_repeats(ids) { fail calls.invalid("Choose each variant only once.") }
+  if draw.has_repeats(variants.map(it => state.look_of(it.description.name))) {
+    fail calls.invalid(
+      "Two of these variants have names that look the same. The workshop has to rename one."
+    )
+  }
 
   codes = draw.fresh_codes(edit dice, plan.rounds * ids.size, code => db.codes.has(code))
     else fail calls.invalid("There aren't enough unused codes left for this set.")

@@ -21,15 +21,26 @@ pub type UserName = Text
 // An entry in the workshop's list.
 pub data Variant { kind: Kind, description: Description, is_retired: Bool = false }
 
-// Results go by a variant's name, so two of one kind can't share it.
-pub fn unique_name(kind: Kind, name: Str) -> (Text, Text) { (kind.name, unicode.name_key(name)) }
+// Keys and results go by a variant's name, so two whose names look the same mustn't be mixed up.
+// This is equal for such names, and empty for one that looks like nothing.
+pub fn look_of(name: Str) -> Text {
+  var visible = ""
+  for char in name.chars {
+    if char is not '\u{ad}' | '\u{200b}'..='\u{200d}' | '\u{2060}' | '\u{feff}' {
+      visible.push_char(char)
+    }
+  }
 
+  unicode.name_key(unicode.words(visible).join(" "))
+}
+
+pub fn Variant.name_key(self) -> (Text, Text) { (@kind.name, look_of(@description.name)) }
+
+// The name isn't a unique key, since the first release let in some that look the same.
 pub data VariantIndexes { name: store.Index<(Text, Text)> }
 
 pub VariantIndexes is store.Indexes<Text, Variant> {
-  fn add_keys(edit self, _id: Text, variant: Variant) {
-    @name.add_unique(unique_name(variant.kind, variant.description.name))
-  }
+  fn add_keys(edit self, _id: Text, variant: Variant) { @name.add(variant.name_key()) }
 }
 
 pub data SetIndexes { researcher: store.Index<Text>, is_open: store.Index<Bool> }
@@ -99,6 +110,15 @@ pub State is saved_state.Stored {
 
     tx.guard_rule("researchers can't change the list, and nobody deletes from it", kept_by_workshop)
 
+    distinct_names = variants.all_changes(before.variants, (_, was, now) => {
+      saved = now else return true
+      if was?.kind == saved.kind and was?.description.name == saved.description.name { return true }
+      not look_of(saved.description.name).is_empty()
+        and variants.count_by(it => it.name, saved.name_key()) <= 1
+    })
+
+    tx.guard_rule("a new name looks like something, and like no other", distinct_names)
+
     // ## Placing an order
 
     proper_start = all_added_sets(before, after, (_, added) => {
@@ -120,6 +140,13 @@ pub State is saved_state.Stored {
     has_choice = all_added_sets(before, after, (_, added) => added.order.variants.size >= 2)
     kept_choice = tx.keeps_rule("a set hides at least two variants", has_choice)
     proved require kept_choice
+
+    told_apart = all_added_sets(before, after, (_, added) => {
+      not draw.has_repeats(added.order.variants.map(it => look_of(it.description.name)))
+    })
+
+    kept_names = tx.keeps_rule("no two names in a set look the same", told_apart)
+    proved require kept_names
 
     fresh_codes = codes.all_old_rows(before.codes, _ => false)
       and all_added_sets(before, after, (id, added) => {

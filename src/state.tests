@@ -2,6 +2,7 @@
 // would notice if a rule were weakened or removed.
 import ../share/set_details { Plan, Reading, Stage }
 import ./access_list { Grant, Viewer }
+import ./catalog { described }
 import ./part_set { Event, Order, OrderedVariant }
 
 // Returns the name of the rule that stops `user_id` from making this edit, or "" if none does.
@@ -30,6 +31,25 @@ test "researchers can't change the list, and nobody deletes from it" {
   expect broken_rule(listed, "max", :manager, db => db.variants.remove("soft")) == rule
 }
 
+test "a new name looks like something, and like no other" {
+  var db = State {}
+  db.variants.put("soft", spring("Soft 1"))
+  db.variants.put("twin", spring("Soft  1"))
+  (id, variant, is_allowed) = each(
+    ("new", spring("Soft 2"), true),
+    ("new", Variant { ..spring("Soft 1"), kind: :damper }, true),
+    ("new", spring("soft\t1"), false),
+    ("new", spring("\u{2060}"), false),
+    ("twin", spring("Soft   1"), false),
+    ("twin", Variant { ..spring("Soft  1"), is_retired: true }, true),
+  )
+
+  expect broken_rule(db, "tom", :technician, it => it.variants.put(id, variant))
+    == if is_allowed { "" } else { "a new name looks like something, and like no other" }
+}
+
+fn spring(name: Str) -> Variant { Variant { kind: :spring, description: described(name) } }
+
 // ## Sets
 
 const first_codes: List<Text> = ["A1", "A2", "A3", "A4"]
@@ -44,10 +64,7 @@ fn force_order(
   key: Key = full_key,
   springs: [Str] = ["soft", "firm"],
 ) {
-  variants = springs.map(name => {
-    OrderedVariant { id: name, description: Description { name: "A spring", specification: "" } }
-  })
-
+  variants = springs.map(name => OrderedVariant { id: name, description: described(name) })
   plan = Plan { title: "Springs", measurement: "Force", unit: "N", rounds: 2 }
   order = Order { researcher_id: "ann", plan, kind: :spring, variants, codes }
   placed = Event { stage: :ordered, user_id: "ann", at: Moment.epoch() }
@@ -115,6 +132,13 @@ test "a set hides at least two variants" {
   expect stops_ann(State {}, db => {
     force_order(edit db, "first", ["A1", "A2"], key: lone_key, springs: ["soft"])
   }) == "a set hides at least two variants"
+}
+
+test "no two names in a set look the same" {
+  key = Key { rounds: [["a b", "a  b"], ["a b", "a  b"]] }
+  expect stops_ann(State {}, db => {
+    force_order(edit db, "first", first_codes, key: key, springs: ["a b", "a  b"])
+  }) == "no two names in a set look the same"
 }
 
 test "no code is ever used twice" {

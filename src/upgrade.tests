@@ -5,13 +5,13 @@
 // Ann is a researcher, Tom is a technician, and Tia is a disabled one. The springs are "Soft 1",
 // the same with two spaces, "Firm", and one whose name is a zero-width space. Ann has three sets of
 // the first two in 2 rounds, whose titles are "Locked", "Delivered" and "Canceled".
-import calls { Seen }
+import calls { Edit, Seen }
 import test_tabs { css }
 import server/scenarios
 import server/scenarios { TestClient, kill, start, wait }
 import ./account { signed_in }
 import ./allowance { only_left }
-import ./catalog { described }
+import ./catalog { described, empty, name_refusal, renaming, taken }
 import ./key_access { accounts_on, emails_on }
 import ./main { play_on }
 import ./orders { plan_for }
@@ -99,5 +99,63 @@ test "the parts that were ordered before the upgrade count toward the limit" {
 
     expect ann.with_header("idempotency-key", "order-4").send(ordering) fails e
       and e.message == only_left("28 more parts")
+  })
+}
+
+test "two earlier names that look the same can't be in one set, until one is renamed" {
+  play_upgraded(() => {
+    (ann, tom) = (signed_in("ann"), signed_in("tom"))
+    springs = ann.send(Server.catalog.list())
+    expect ann.send(Server.orders.place(Seen.of(springs), plan_for(1))) fails e
+      and e.message.ends_with("look the same. The workshop has to rename one.")
+    _ = ann.send(Server.orders.place(Seen.of(springs.filter(it => it != springs[0])), plan_for(1)))
+
+    _ = tom.send(renaming(springs[1], "Soft 2"))
+    _ = ann.send(Server.orders.place(Seen.of(ann.send(Server.catalog.list())), plan_for(1)))
+    expect ann.send(Server.sets.overview(id_of(ann, "Delivered"))).variants
+        .map(it => it.description.name)
+      == ["Soft 1", "Soft  1"]
+  })
+}
+
+test "an earlier name can be kept through a new specification or a retirement, but not disguised" {
+  play_upgraded(() => {
+    tom = signed_in("tom")
+    springs = tom.send(Server.catalog.list())
+    for spring in springs[..2] {
+      expect name_refusal(tom, renaming(spring, "SOFT 1")) == taken
+    }
+
+    expect name_refusal(tom, renaming(springs[3], "\u{2060}")) == empty
+
+    for spring in springs {
+      change =
+        Edit.of(spring.description, described(spring.description.name, specification: "4 N/mm"))
+      expect tom.send(Server.catalog.describe(spring.id, change)).specification == "4 N/mm"
+      for is_retired in [true, false] {
+        tom.send(Server.catalog.set_retired(spring.id, is_retired))
+      }
+    }
+
+    expect name_refusal(tom, Server.catalog.add(:spring, described("Soft 1"))) == taken
+    expect name_refusal(tom, renaming(tom.send(Server.catalog.list())[3], "Hard")) == ""
+  })
+}
+
+test "the list's screen edits an earlier name's specification, and refuses an unseen name"
+    with test_tabs {
+  play_upgraded(() => {
+    tom = signed_in("tom")
+    tab = tom.open_tab("/workshop-list")
+    tab.click(css("tbody tr:nth-child(2) button", text: "Edit"))
+    tab.type("Specification", "4 N/mm")
+    tab.click("Save")
+    expect tom.send(Server.catalog.list())[1].description
+      == described("Soft  1", specification: "4 N/mm")
+
+    tab.click("Edit Firm")
+    tab.type("Name", "\u{200b}")
+    tab.click("Save")
+    expect tab.has_text(css("dialog"), empty)
   })
 }
