@@ -2,7 +2,7 @@
 """Takes the largest set there can be through the built server, from its order to its results.
 
 It has 12 variants in 20 rounds, with the widest readings and the longest notes. The server is
-killed and started again just after the lock.
+killed and started again just after the lock. Its researcher then orders more, up to her limit.
 """
 import http.cookiejar
 import json
@@ -10,6 +10,7 @@ import os
 import re
 import subprocess
 import time
+import urllib.error
 import urllib.request
 import uuid
 
@@ -17,6 +18,7 @@ URL = os.environ["URL"]
 PASSWORD = "a-long-password"
 SETTINGS = {"ADMIN_EMAIL": "max@example.com", "ADMIN_PASSWORD": PASSWORD, "SMTP": "log"}
 LONGEST_NOTE = "🦿" * 500
+PLAN = {"title": "Everything", "measurement": "Force", "unit": "N", "rounds": 20}
 
 
 def wait_for_log(pattern, count=1):
@@ -67,8 +69,7 @@ def order_and_deliver(ann, tom):
     for number in range(12):
         description = {"name": f"Spring {number}", "specification": "x" * 200}
         tom.call("catalog/add", kind="spring", description=description)
-    plan = {"title": "Everything", "measurement": "Force", "unit": "N", "rounds": 20}
-    set_id = ann.call("orders/place", chosen=ann.call("catalog/list"), plan=plan)
+    set_id = ann.call("orders/place", chosen=ann.call("catalog/list"), plan=PLAN)
     batches = tom.call("sets/overview", id=set_id)["work"]["labeling"]
     for batch in batches:
         tom.call("workshop/tick_batch", id=set_id, variant_id=batch["variant_id"])
@@ -95,6 +96,18 @@ def check_results(overview, key):
         assert [len(set(codes) & set(a_round)) for a_round in overview["rounds"]] == [1] * 20
     shown = [[part["reading"] for part in group["parts"]] for group in overview["work"]["revealed"]]
     assert shown == [[reading_for(variant, i) for i in range(20)] for variant in range(12)]
+    assert [it["email"] for it in overview["key_access"]["accounts"]] == ["tom@example.com"]
+
+
+def order_up_to_limit(ann):
+    for _ in range(3):
+        ann.call("orders/place", chosen=ann.call("catalog/list"), plan=PLAN)
+    try:
+        ann.call("orders/place", chosen=ann.call("catalog/list"), plan=PLAN)
+    except urllib.error.HTTPError as refusal:
+        assert "you may order 40 more parts" in json.load(refusal)["message"]
+    else:
+        raise AssertionError("she ordered 1,200 parts")
 
 
 server = start_server()
@@ -109,6 +122,7 @@ try:
     server = start_server()
     wait_for_log(r"ready \d+")
     check_results(ann.call("sets/overview", id=set_id), key)
+    order_up_to_limit(ann)
 finally:
     server.kill()
     server.wait()
