@@ -79,6 +79,8 @@ Stet has no part for charts, so the plot is drawn here.
 ## Putting it online
 Stet's pages are experimental. The data folder holds every key unencrypted, so keep it and its backups away from the researchers.
 
+The first release kept no lists of who could see a key. Starting this one on its data gives each open set a list, and the first release won't start on that data again, so back it up first. A new technician is added to every open set's list in one change, which can save up to 64 MB. With 6,500 sets open, that took half a second, and was refused once the lists had 45 entries, 14 of them with the longest names. Canceling sets that nobody needs makes room.
+
 For a hosting service, run `stet release --verify --target x86_64-linux-gnu` and then `stet deploy docker`, which adds a Dockerfile and out/backup. Ship everything in out/, and give it these settings. `stet doc DEPLOY BACKUPS` has the rest.
 - HOST=0.0.0.0 serves other machines, and PORT is 8080 by default. HOSTS lists the names that people call it by, separated by commas, such as notes.example.com or a router's nas.lan or nas.fritz.box. The server refuses any other, apart from an address or a local name such as localhost.
 - STET_BEHIND_PROXY=https says that a proxy in front of it handles TLS. With no proxy, as on a local network, set it to `none`. Passwords and cookies then travel unencrypted.

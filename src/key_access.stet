@@ -68,6 +68,7 @@ pub fn list_earlier_sets() {
 
 fn open_sets(db: State) -> List<Text> { db.sets.all_with_key(it => it.is_open, true).keys() }
 
+// Who ordered an open set.
 fn researcher_of(db: State, id: Str) -> Text {
   saved = db.sets.get(id) else panic("no set is ever deleted")
   if not saved.stage.is_open() { panic("only an open set's list is written") }
