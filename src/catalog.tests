@@ -168,6 +168,14 @@ test "a name is refused just when it looks like nothing, or like another of its 
     var rng = random.new(seed), listed = List<(Kind, Look)>()
     for naming in namings {
       (kind, name) = (naming.kind, disguised(naming.look, edit rng))
+
+      // A name of nothing but white space and U+FEFF is refused by its type, so no call can hold
+      // it.
+      if variants.VariantName.of(name) is none {
+        expect naming.look is :nothing
+        continue
+      }
+
       place = if naming.renames_first { listed.find_where(it => it.0 == kind) } else { none }
       answer = match place {
         some(i) => name_refusal(tom, renaming(tom.send(Server.catalog.list())[i], name))
