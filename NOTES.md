@@ -3,50 +3,64 @@
 ## Open questions
 The brief and the tickets leave these open. Each has the answer that the app gives today.
 
-- **What if a part breaks, so that a code can't get a reading?** The set can't be locked. Its
-  researcher can cancel it and order again, and a canceled set is never revealed to them.
-- **Should a set warn if its researcher gave an account access, but another manager gave it more
-  recently?** It does, since the account may still be the researcher's. It doesn't warn of one that
-  the researcher only invited in another role, or if they gave access through a second manager's
-  account. Those accounts are still listed, with their addresses.
-- **Should an entry give the manager's address too?** It gives only their name, since researchers
-  aren't otherwise told a manager's address. Two managers can have the same name.
+- **What if a turn's third replacement breaks too, before it has a reading?** The set can't be
+  locked. Its researcher can cancel it and order again.
+- **Should the workshop be able to turn a request down, as when a variant has run out?** It can't.
+  The replacement waits until it's delivered, or until the researcher or a manager cancels the set.
 
 ## Rules that must always hold
-A *set* is one order of parts. Its *key* says which variant has which code.
+A *set* is one order of parts. Its *key* says which variant has which code. A *turn* is one place in
+its testing order. A turn's *code in use* is its latest replacement's, or else the one it began with.
 
 1. Until every reading of a set is locked, only technicians can see its key. Managers can't, and nor
    can the person who ordered the set, even if they have since become a technician. Nothing else
    that's saved about a set depends on its key, including its codes and their order.
-2. A set can't be locked until every code has a reading.
+2. A set can't be locked until the code in use at every turn has a reading.
 3. Locking or canceling a set leaves its readings as they were, and nothing about it changes
    afterward.
 4. A set has at least two variants, and each round of its testing order has each of them exactly
    once. Each round has parts of its own, so 3 variants in 4 rounds are 12 parts with 12 codes.
 5. No code is ever used twice, even if its set was canceled.
-6. What was ordered, its codes, their order and its key never change, and no set is ever deleted.
+6. What was ordered, its first codes, their order and each turn's variant never change, and no set
+   is ever deleted.
 7. A set is ordered, then delivered, then locked. It can be canceled until it's locked.
 8. Only a researcher orders a set, and only in their own name.
 9. Only a technician ticks a set's labels and marks it delivered, and never a set that they ordered.
-   It isn't delivered until every part is ticked, and its ticks don't change afterward.
+   It isn't delivered until every part is ticked, and those ticks don't change afterward.
 10. Only the person who ordered a set enters its readings and locks them, and only once it has been
     delivered.
-11. The results have each reading exactly once, under the variant that its code was labeled as.
-12. Until the lock, others can only tell how many readings a set has.
+11. The results count exactly one reading for each turn, which is its last part's, under the variant
+    that its code was labeled as.
+12. Until the lock, others can only tell how many readings a set has. That leaves out any that were
+    set aside, which only its researcher sees.
 13. A researcher is told nothing of another's sets, even once they're revealed.
 14. Any account that could open a set's key between its order and its lock or cancellation is on its
     list, "Who could see the key", unless the set says that this wasn't recorded.
 15. No entry is ever removed from that list, and a locked or canceled set's list never changes.
-16. No order takes a researcher past 1,000 parts in 24 hours, even when two arrive at once.
+16. No order or replacement takes a researcher past 1,000 parts in 24 hours, even when two arrive at
+    once.
+17. A replacement has the same variant and turn as the part that it replaces, and a code that was
+    never used before. It changes no other turn.
+18. Only the person who ordered a set asks for a replacement, and only of a delivered part that's in
+    use. A turn has at most 3.
+19. A replaced code never takes a reading again, and one that it has is *set aside*. A replacement
+    takes none while it's waiting to be delivered.
+20. Only a technician who didn't order the set ticks and delivers its replacements. All that are
+    waiting are delivered together, once every one is ticked, and their ticks don't change afterward.
+21. Until the lock, replacements tell researchers and managers nothing about the key, not even
+    whether two are of one variant.
+22. No replacement or set-aside reading is ever removed or rewritten, and no replacement is asked
+    for or delivered once its set is locked or canceled.
 
 ### Who may see and do what
 | | Researcher | Technician | Manager |
 |-|-|-|-|
 | The workshop's list | Reads it | Keeps it | Keeps it |
-| Sets, with their codes, progress and who could see the key | Their own | All | All |
+| Sets, with their codes, progress, replacements and who could see the key | Their own | All | All |
 | Order a set | Yes | No | No |
 | The key, before the lock | No | Yes | No |
 | Label and deliver | No | Yes | No |
+| Ask for a replacement | For their own | No | No |
 | The readings, before the lock | Enters their own | No | No |
 | The results, after the lock | Their own | All | All |
 | Cancel a set | Their own | Until it's delivered | Any |
@@ -65,7 +79,12 @@ Someone whose role changes stays the researcher of the sets that they ordered.
 - A manager gives access by inviting someone as a technician, even a second time, or by a change of
   role or an enabling that leaves them an enabled technician when they weren't one before.
 - If a set's researcher gave a listed account access at any time before the set closed, the entry
-  says so, and the set has a warning at every stage.
+  says so, and the set has a warning at every stage. That holds even if another manager gave it
+  access more recently, since the account may still be the researcher's.
+- There's no warning of an account that the researcher only invited in another role, or gave access
+  through a second manager's account. Those accounts are still listed, with their addresses.
+- An entry gives the manager's name and not their address, since researchers aren't otherwise told
+  it. Two managers can have the same name.
 - A set that closed before these lists were kept says that this wasn't recorded. One that was open
   lists the technicians from then on, and says that earlier access wasn't recorded. Nor was who gave
   access before then, so that never causes a warning.
@@ -73,6 +92,8 @@ Someone whose role changes stays the researcher of the sets that they ordered.
 - Every set counts toward its researcher's 1,000 parts until exactly 24 hours after it was ordered,
   even if it's canceled. An order that would go over is refused whole, and uses no codes. The
   refusal says how many parts they may still order.
+- A replacement counts as one more part, until exactly 24 hours after it was asked for, even if it's
+  never delivered.
 - The date that a set is needed by is optional, and can't have passed everywhere on Earth.
 - A code looks like K7M-4X2, and leaves out characters that are easy to misread on a small label.
 - A variant can't be given the name of another of its kind, even a retired one. Names are compared
@@ -85,15 +106,34 @@ Someone whose role changes stays the researcher of the sets that they ordered.
 - Only technicians see which parts are ticked as labeled, since they label one variant at a time,
   and the ticks would give that away.
 - A technician's screen covers the key once the set is delivered or canceled, until they ask for it.
-- Labels print in the testing order and without variants, for the same reason.
+  It shows each waiting replacement's variant, and covers the whole key again when they're delivered.
+- Labels print in the testing order and without variants, for the same reason. A sheet has either
+  all the codes in use, or just those that are waiting.
 - A reading is a number with up to 6 decimal places, between -1,000,000,000 and 1,000,000,000. It
   may have a note. Readings can be entered in any order, and corrected or cleared until the lock.
-- A researcher who skips a code or chooses another is asked before any unsaved typing is discarded.
+- A researcher who skips a code, replaces it or chooses another is asked before any unsaved typing
+  is discarded.
+- Asking for a replacement takes a reason of up to 500 characters, which can't be empty by the rule
+  for variants' names. The researcher confirms, since it can't be taken back.
+- A waiting code is marked at the bench, which passes over it.
+- While a set has replacements waiting, it's listed both on the bench and with the workshop, with
+  how many there are.
+- A delivery of replacements is refused if they aren't the ones that the technician was shown.
+- Everyone who may see a set sees its replacements, oldest first, at every stage: the turn, both
+  codes, the reason, when it was asked for, and who delivered it and when. One that was waiting when
+  its set was canceled is shown as never delivered.
+- Searching for a replaced code finds its set, and says which code now has its turn.
 - Canceling takes a reason, which everyone who can see the set can read. Its researcher keeps the
-  readings, and technicians keep the key, so that the parts can go back in their bins.
+  readings, and technicians keep the key, with any replaced codes, so that the parts can go back in
+  their bins. A canceled set is never revealed to its researcher.
 - A set's readings are all shown with as many decimal places as the most exact of them needs. A mean
   and a standard deviation get one more, and a tie is rounded away from zero. The deviation is the
   sample's, so one round has none.
+- The results mark the readings that came from replacements, and give each variant's number of
+  replacements. Set-aside readings are shown apart, under their variants, and are in no plot or
+  statistic. They're never rounded, and add no decimal places to the other figures.
+- The CSV file has one row for each turn, with the code in use. Its last column, "Replaces", has
+  that turn's earlier codes, oldest first, separated by spaces.
 - In the CSV file, a name or a note that a spreadsheet would change or run, such as 3-4, 2.10 or
   =1+1, has a ' before it.
 - Open sets are listed by the date that they're needed, and then oldest first.
