@@ -1,6 +1,6 @@
-// These scenes start on first_release/, a data folder that the first release saved on the morning
-// that every scene begins. That release kept no lists of who could see a key, and let in names that
-// look the same.
+// The first scenes start on first_release/, a data folder that the first release saved on the
+// morning that every scene begins. That release kept no lists of who could see a key, and let in
+// names that look the same.
 //
 // Ann is a researcher, Tom is a technician, and Tia is a disabled one. The springs are "Soft 1",
 // the same with two spaces, "Firm", and one whose name is a zero-width space. Ann has three sets of
@@ -157,5 +157,27 @@ test "the list's screen edits an earlier name's specification, and refuses an un
     tab.type("Name", "\u{200b}")
     tab.click("Save")
     expect tab.has_text(css("dialog"), empty)
+  })
+}
+
+// ## The second release
+
+// It had no replacements. Ann has two sets of Soft and Firm in 3 rounds, whose titles are "Locked"
+// and "Delivered". Each one's turns are Soft, Firm, Firm, Soft, Soft and Firm.
+const second_release = embed "second_release/"
+
+fn play_on_second_release(scene: fn()) {
+  play_on(second_release, () => {
+    wait(26h)
+    scene()
+  })
+}
+
+test "the second release's locked set has the results that it had" with test_tabs {
+  play_on_second_release(() => {
+    ann = signed_in("ann")
+    tab = ann.open_tab("/sets/{id_of(ann, "Locked")}")
+    expect tab.texts(css(".comparison tbody td"))
+      == ["Soft", "", "12.0", "2.0", "10", "14", "Firm", "", "22.0", "2.0", "20", "24"]
   })
 }

@@ -1,0 +1,2 @@
+
+2193222152 24912 36 2 5250
