@@ -26,6 +26,11 @@ pub type Note = Text where it.char_count() <= 500, "Keep the note to 500 charact
 
 pub type Reason = Note where not unicode.trim(it).is_empty(), "Say why it's being canceled."
 
+// The server also refuses one that looks like nothing, as it does a variant's name.
+pub type ReplacementReason = Text where it.char_count() <= 500, "Keep the reason to 500 characters."
+
+pub const max_replacements = 3  // for one turn
+
 // All that a researcher says in an order, apart from the variants.
 pub data Plan {
   title: Title,

@@ -11,6 +11,7 @@ import ./catalog { stock }
 import ./main { play }
 import ./orders { plan_for }
 import ./people { invitation_for, invited }
+import ./replacements
 import ./sets
 import ./workshop { label_all }
 
@@ -59,6 +60,7 @@ fn set_up_users(name: Str) -> Customer {
     (invited("tech-{name.size}", :technician), invited("left-{name.size}", :technician))
   change_accounts(name, admin)
   add_sets(name, user, technician)
+  researchers_only = "/_calls/orders/place /_calls/bench/* /_calls/replacements/*"
   Customer {
     people: [user],
     staff: [copy admin, copy technician],  // They may see every user's data.
@@ -68,15 +70,15 @@ fn set_up_users(name: Str) -> Customer {
     ],
     refused: [
       (signed_out, "/_calls/account/me"),
-      (technician, "/_calls/people/* /_calls/orders/place /_calls/bench/*"),
-      (copy admin, "/_calls/workshop/* /_calls/orders/place /_calls/bench/*"),
+      (technician, "/_calls/people/* {researchers_only}"),
+      (copy admin, "/_calls/workshop/* {researchers_only}"),
     ],
     leavers: [(leaver, admin.new_call(Server.people.set_disabled(leaver_id, true)))],
   }
 }
 
 // Gives the researcher a set that's ready to deliver, one that's ready to lock, a locked one, and
-// one with no readings yet.
+// one with no readings yet and a replacement waiting.
 fn add_sets(name: Str, researcher: TestClient, technician: TestClient) {
   springs = stock(technician, :spring, ["Soft {name.size}", "Firm {name.size}"])
   plan = Plan { ..plan_for(1, title: "{name}'s trial"), needed_by: time.Date.parse("2027-06-01") }
@@ -86,6 +88,7 @@ fn add_sets(name: Str, researcher: TestClient, technician: TestClient) {
 
   // The test can send this one again, since it leaves the code blank.
   _ = researcher.send(recording(parts_for(researcher, ids[3])[0].code, none, none))
+  researcher.send(Server.replacements.ask(parts_for(researcher, ids[3])[1].code, "It cracked."))
   for id in ids[1..3] {
     for part in parts_for(researcher, id) { _ = researcher.send(recording(part.code, none, 7)) }
   }

@@ -4,8 +4,8 @@ import ./state { State }
 
 const max_parts = 1_000
 
-// Refuses an order that has just been added, if it has taken its researcher over the limit. Nothing
-// of it is then saved.
+// Refuses an order or a replacement that has just been added, if it has taken its researcher over
+// the limit. Nothing of it is then saved.
 pub fn check(db: State, researcher_id: Str, now: Moment, new_parts: Int) {
   total = parts_counted(db, researcher_id, now)
   if total <= max_parts { return }
@@ -19,8 +19,18 @@ pub fn check(db: State, researcher_id: Str, now: Moment, new_parts: Int) {
 
 // The parts that count toward this researcher's limit.
 pub fn parts_counted(db: State, researcher_id: Str, now: Moment) -> Int {
-  recent_sets(db, researcher_id, now).sum(id => {
+  ordered = recent_sets(db, researcher_id, now).sum(id => {
     db.sets.read(id, saved => saved.order.codes.size) else panic("it has just been found")
+  })
+
+  ordered + recent_replacements(db, researcher_id, now)
+}
+
+// A replacement counts from its own request, however old its set is.
+fn recent_replacements(db: State, researcher_id: Str, now: Moment) -> Int {
+  db.sets.all_with_key(it => it.researcher, researcher_id).keys().sum(id => {
+    db.sets.read(id, saved => saved.replacements.count(it => now - it.asked_at < 24h))
+      else panic("it has just been found")
   })
 }
 

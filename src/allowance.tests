@@ -2,13 +2,16 @@ import calls { Seen }
 import tasks
 import test_tabs
 import server/scenarios
-import server/scenarios { TestClient, kill, start, wait }
+import server/scenarios { kill, start, wait }
 import ../share/set_details { Rounds, Stage }
+import ./bench { codes_in, parts_for, record_sevens }
 import ./catalog { ListedVariant, stock }
 import ./main { play }
 import ./orders { Lab, fill_in_order, open_lab, plan_for }
 import ./people { invited }
+import ./replacements { asking, refusal }
 import ./sets
+import ./workshop { delivered_set }
 
 with scenarios
 
@@ -21,12 +24,6 @@ fn open_large_lab() -> Lab {
 fn ordering(lab: Lab, variants: Int, rounds: Int) -> calls.ExportCall<Text> {
   chosen: List<ListedVariant> = lab.springs[..variants]
   Server.orders.place(Seen.of(chosen), plan_for(rounds))
-}
-
-// Returns "" if the order goes through.
-fn refusal(person: TestClient, call: calls.ExportCall<Text>) -> Text {
-  _ = person.send(call) catch e { return e.message }
-  ""
 }
 
 pub fn only_left(parts: Str) -> Text {
@@ -83,6 +80,49 @@ test "an order that's sent again counts once, and isn't refused because of itsel
     start([])
     expect same_call.send(order) == id
     expect refusal(lab.ann, ordering(lab, 2, 1)) == only_left("1 more part")
+  })
+}
+
+// Returns the id of Ann's delivered set of 6 parts. She has ordered 998 in all.
+fn order_all_but_two(lab: Lab) -> Text {
+  _ = lab.ann.send(ordering(lab, 2, 16))
+  delivered_set(Lab { ..lab, springs: lab.springs[..2] }, rounds: 3)
+}
+
+test "a replacement counts as one part, for 24 hours from its request" {
+  play(() => {
+    lab = open_busy_lab()
+    id = order_all_but_two(lab)
+    [a, b, c, ..] = codes_in(lab, id) else never
+    record_sevens(lab, [c])
+    wait(6h)
+    same_call = lab.ann.with_header("idempotency-key", "first-request")
+    for _ in 0..2 { same_call.send(asking(a)) }
+    expect refusal(lab.ann, asking(b)) == ""
+    expect refusal(lab.ann, asking(c)) == only_left("0 more parts")
+    expect parts_for(lab.ann, id)[2].code == c and parts_for(lab.ann, id)[2].reading?.value == 7
+    expect scenarios.stored_rows("codes").size == 1_000
+
+    (later, left) = each((18h, 38), (23h + 59m, 38), (24h, 40))
+    wait(later)
+    for _ in 0..4 { _ = lab.ann.send(ordering(lab, 12, 20)) }
+    expect refusal(lab.ann, ordering(lab, 12, 20)) == only_left("{left} more parts")
+    expect refusal(lab.ann, ordering(lab, 2, left / 2)) == ""
+  })
+}
+
+test "of an order and a replacement at once that each just fit, exactly one goes through" {
+  play(() => {
+    lab = open_busy_lab()
+    code = codes_in(lab, order_all_but_two(lab))[0]
+    simulate(only: [], () => {
+      refusals = tasks.map_index(2, i => {
+        if i == 0 { refusal(lab.ann, ordering(lab, 2, 1)) } else { refusal(lab.ann, asking(code)) }
+      })
+
+      expect refusals == ["", only_left("0 more parts")]
+        or refusals == [only_left("1 more part"), ""]
+    })
   })
 }
 

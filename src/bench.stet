@@ -7,19 +7,23 @@ import ./access
 import ./part_set { PartSet }
 import ./state { State }
 
-pub data BenchPart { key code: Text, reading: Reading? }
+pub data BenchPart { key code: Text, reading: Reading?, is_waiting: Bool }
 
-// Whether these are the set's codes in the testing order, each with its own reading.
+// Whether these are the set's codes in use, in the testing order, each with its own reading.
 pub spec fn follow_order(shown: [BenchPart], saved: PartSet) -> Bool {
   shown.size == saved.order.codes.size and every i, part in shown {
-    part.code == saved.order.codes[i] and part.reading == saved.readings.get(part.code)
+    part.code == saved.codes_in_use()[i] and part.reading == saved.readings.get(part.code)
   }
 }
 
 pub fn parts(saved: PartSet) -> List<BenchPart> {
   claim follow_order(result, saved)
 
-  saved.order.codes.map(code => BenchPart { code, reading: saved.readings.get(code) })
+  saved.codes_in_use().map(code => BenchPart {
+    code,
+    reading: saved.readings.get(code),
+    is_waiting: saved.stage is :delivered and saved.is_undelivered(code),
+  })
 }
 
 // Enters, corrects or clears a reading. An Edit can't overwrite one from another device.
@@ -37,6 +41,11 @@ export mutation record(user: User, edit db: State, code: Text, change: Edit<Read
 
   id = access.set_id_of(db, user, code)
   var saved = access.set_for(db, user, id, :test)
+  if saved.is_replaced(code) {
+    fail calls.invalid("{code} has been replaced, so it takes no reading.")
+  }
+
+  if saved.is_undelivered(code) { fail calls.invalid("{code} hasn't been delivered yet.") }
   reading = change.over(saved.readings.get(code))
   if reading is some(entered) {
     saved.readings[code] = entered
@@ -73,7 +82,7 @@ export mutation lock(
 
   var saved = access.set_for(db, user, id, :test)
   if not saved.has_every_reading() {
-    missing = saved.order.codes.count(code => not saved.readings.has(code))
+    missing = saved.codes_in_use().count(code => not saved.readings.has(code))
     fail calls.invalid("{missing.with_noun("code still needs", "codes still need")} a reading.")
   }
 

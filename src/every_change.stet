@@ -14,6 +14,7 @@ import ./catalog
 import ./orders
 import ./part_set { Key }
 import ./privacy
+import ./replacements { Request }
 import ./state { State }
 import ./workshop
 
@@ -26,6 +27,7 @@ pub type Change =
   | deliver(id: Text)
   | record(code: Text, change: Edit<Reading?>)
   | lock(id: Text, seen: Seen<List<BenchPart>>)
+  | replace(Request)
   | cancel(id: Text, seen: Seen<Stage>, reason: Reason)
 
 // Who calls, what's saved, and what one set's secrets might have been instead.
@@ -61,6 +63,7 @@ pub fn every_change_keeps_secrets(trial: Trial, call: Change) -> ProofOnly<Bool>
     :record(code, change) =>
       trial.passes((user, db, _) => bench.record(user, edit db, code, change))
     :lock(id, seen) => trial.passes((user, db, tx) => bench.lock(user, edit db, edit tx, id, seen))
+    :replace(request) => trial.passes((user, db, tx) => request.save(user, edit db, edit tx))
     :cancel(id, seen, reason) =>
       trial.passes((user, db, tx) => orders.cancel(user, edit db, edit tx, id, seen, reason))
   }

@@ -1,5 +1,5 @@
 // A set of parts as it's saved, and its key.
-import ../share/set_details { Note, Plan, Reading, Stage }
+import ../share/set_details { Note, Plan, Reading, ReplacementReason, Stage }
 import ../share/variants { Description, Kind }
 import ./draw
 
@@ -57,19 +57,59 @@ proof fn rounds_are_full(codes: [Text], size: Size, count: Size) {
 // Who brought a set to a stage, and when.
 pub data Event { stage: Stage, user_id: Text, at: Moment, note: Note = "" }
 
+// A part that has taken over a turn from a broken or lost one.
+pub data Replacement {
+  turn: Int,  // its position among the order's codes
+  old_code: Text,
+  code: Text,
+  reason: ReplacementReason,
+  asked_at: Moment,
+  delivery: Delivery? = none,
+}
+
+pub data Delivery { user_id: Text, at: Moment }
+
 // Nothing in here depends on the key, which has a table of its own.
 pub data PartSet {
   order: Order,
   history: List<Event>,
   stage: Stage = :ordered,
-  readings: Map<Text, Reading> = Map(),  // by code
+  readings: Map<Text, Reading> = Map(),  // by code. A replaced code's stays here, and is set aside.
+  replacements: List<Replacement> = [],  // oldest first
+}
+
+// The code of each turn's last part, in the testing order.
+pub fn PartSet.codes_in_use(self) -> List<Text> {
+  List.filled_by(@order.codes.size, turn => {
+    @replacements.last_where(it => it.turn == turn)?.code else @order.codes[turn]
+  })
+}
+
+// The order with each replacement in its turn. The key lines up with this as it did with the first.
+pub fn PartSet.order_in_use(self) -> Order { Order { ..@order, codes: @codes_in_use() } }
+
+// The codes that a turn had before the one in use, oldest first.
+pub fn PartSet.earlier_codes(self, turn: Int) -> List<Text> {
+  @replacements.filter(it => it.turn == turn).map(it => it.old_code)
+}
+
+pub fn PartSet.is_replaced(self, code: Str) -> Bool { @replacements.any(it => it.old_code == code) }
+
+// Whether this is a replacement's code that the workshop hasn't handed over.
+pub fn PartSet.is_undelivered(self, code: Str) -> Bool {
+  @replacements.any(it => it.code == code and it.delivery is none)
+}
+
+// This leaves out the readings that are set aside.
+pub fn PartSet.reading_count(self) -> Int {
+  @readings.size - @replacements.count(it => @readings.has(it.old_code))
 }
 
 pub fn PartSet.has_every_reading(self) -> Bool {
   // The lock and the rule that checks it both call this, so only this claim would notice a slip.
-  claim result == (not any code in @order.codes { @readings.get(code) is none })
+  claim result == (not any code in @codes_in_use() { @readings.get(code) is none })
 
-  @order.codes.all(code => @readings.has(code))
+  @codes_in_use().all(code => @readings.has(code))
 }
 
 pub fn PartSet.move_to(edit self, stage: Stage, user_id: Str, at: Moment, note: Note = "") {

@@ -7,6 +7,7 @@ import ./bench
 import ./catalog
 import ./orders
 import ./people
+import ./replacements
 import ./reset
 import ./sets
 import ./state { database }
@@ -26,6 +27,7 @@ pub fn add(edit router: backend.Router) {
   catalog.add_routes(edit router)
   orders.add_routes(edit router)
   people.add_routes(edit router)
+  replacements.add_routes(edit router)
   reset.add_routes(edit router)
   sets.add_routes(edit router)
   workshop.add_routes(edit router)

@@ -2,7 +2,7 @@
 // access.stet on purpose, so that one slip can't get past both.
 import ../share/set_details { Stage }
 import ./access_list { AccessList }
-import ./part_set { PartSet }
+import ./part_set { PartSet, Replacement }
 import ./roles { Role }
 
 pub fn starts_properly(added: PartSet, user_id: Str, role: Role) -> Bool {
@@ -10,6 +10,7 @@ pub fn starts_properly(added: PartSet, user_id: Str, role: Role) -> Bool {
     and added.order.researcher_id == user_id
     and added.stage is :ordered
     and added.readings.is_empty()
+    and added.replacements.is_empty()
 }
 
 pub table is_next_stage(from: Stage, to: Stage) -> Bool {
@@ -32,6 +33,31 @@ pub fn may_move(saved: PartSet, stage: Stage, user_id: Str, role: Role) -> Bool 
 
 pub fn may_enter_readings(saved: PartSet, user_id: Str) -> Bool {
   saved.order.researcher_id == user_id and saved.stage is :delivered
+}
+
+// All that a replacement can gain is its delivery.
+pub fn keeps_replacements(was: PartSet, now: PartSet) -> Bool {
+  for i, earlier in was.replacements {
+    later = now.replacements.get(i) else return false
+    if earlier != later and earlier != (Replacement { ..later, delivery: none }) { return false }
+  }
+
+  true
+}
+
+// Whether `added` takes the turn of a part that's on the bench, and that turn has room for it.
+pub fn takes_a_turn(was: PartSet, added: Replacement) -> Bool {
+  was.codes_in_use().get(added.turn) == added.old_code
+    and was.replacements.all(it => it.code != added.old_code or it.delivery is not none)
+    and was.replacements.count(it => it.turn == added.turn) < 3
+}
+
+// Whether the codes that are replaced or waiting have just the readings that they had.
+pub fn reads_only_parts_in_hand(was: PartSet, now: PartSet) -> Bool {
+  now.replacements.all(it => {
+    now.readings.get(it.old_code) == was.readings.get(it.old_code)
+      and (it.delivery is not none or now.readings.get(it.code) == was.readings.get(it.code))
+  })
 }
 
 // All that an entry can gain is that the researcher has given it access.

@@ -10,6 +10,8 @@ import ./draw
 import ./key_access
 import ./key_access { KeyAccess }
 import ./part_set { Key, PartSet }
+import ./replacements
+import ./replacements { ShownReplacement }
 import ./results
 import ./results { Group }
 import ./state { State }
@@ -37,8 +39,9 @@ pub type Work = nothing | labeling(List<Batch>) | testing(List<BenchPart>) | rev
 pub data Overview {
   summary: Summary,
   variants: List<ComparedVariant>,
-  rounds: List<List<Text>>,  // the codes, in the testing order
+  rounds: List<List<Text>>,  // the codes in use, in the testing order
   history: List<Step>,
+  replacements: List<ShownReplacement>,
   key_access: KeyAccess?,  // none if it wasn't recorded
   work: Work,
   may_cancel: Bool,
@@ -54,7 +57,7 @@ fn summarize(db: State, user: User, id: Str, saved: PartSet) -> Summary {
     stage: saved.stage,
     ordered_at: saved.history[0].at,
     part_count: saved.order.codes.size,
-    reading_count: saved.readings.size,
+    reading_count: saved.reading_count(),
   }
 }
 
@@ -101,7 +104,7 @@ export query overview(user: User, db: State, id: Text) -> Overview {
     db.sets.row(id) is some(row)
       and db.key_of(id) is some(key)
       and result.summary == summarize(db, user, id, row)
-      and row.order.is_split_into(result.rounds)
+      and row.order_in_use().is_split_into(result.rounds)
       and is_right_work(result.work, user, row, key)
   }
 
@@ -112,13 +115,14 @@ export query overview(user: User, db: State, id: Text) -> Overview {
       id: it.id,
       description: it.description,
     }),
-    rounds: saved.order.codes_by_round(),
+    rounds: saved.order_in_use().codes_by_round(),
     history: saved.history.map(event => Step {
       stage: event.stage,
       person: account.name_of(db, event.user_id),
       at: event.at,
       note: event.note,
     }),
+    replacements: replacements.shown(db, saved),
     key_access: key_access.shown(db, id),
     work: work_for(db, user, id, saved),
     may_cancel: access.refusal(user, saved, :cancel) is none,
@@ -132,7 +136,7 @@ spec fn is_right_work(work: Work, user: User, saved: PartSet, key: Key) -> Bool 
   }
 
   if access.may_know_key_early(user, saved) {
-    return work is :labeling(batches) and workshop.follow_key(batches, saved.order, key)
+    return work is :labeling(batches) and workshop.follow_key(batches, saved.order_in_use(), key)
   }
 
   is_own = saved.order.researcher_id == user.id
@@ -147,5 +151,5 @@ fn work_for(db: State, user: User, id: Str, saved: PartSet) -> Work {
   if access.is_at_bench(user, saved) { return :testing(bench.parts(saved)) }
   key = access.key(db, user, id) else return :nothing
   if saved.stage is :locked { return :revealed(results.groups(saved, key)) }
-  :labeling(workshop.batches(saved.order, key, access.labeled_codes(db, user, id)))
+  :labeling(workshop.batches(saved.order_in_use(), key, access.labeled_codes(db, user, id)))
 }

@@ -11,7 +11,7 @@ import ../share/variants { Description, Kind }
 import ./access_list { AccessList, Grant }
 import ./allowance
 import ./draw
-import ./part_set { Key, Order, PartSet }
+import ./part_set { Key, Order, PartSet, Replacement }
 import ./roles { Role }
 import ./set_rules
 
@@ -153,6 +153,9 @@ pub State is saved_state.Stored {
         not draw.has_repeats(added.order.codes)
           and added.order.codes.all(code => not before.codes.has(code) and codes.get(code) == id)
       })
+      and all_new_replacements(before, after, (id, _, added) => {
+        not before.codes.has(added.code) and codes.get(added.code) == id
+      })
 
     kept_codes = tx.keeps_rule("no code is ever used twice", fresh_codes)
     proved require kept_codes
@@ -165,6 +168,9 @@ pub State is saved_state.Stored {
     within_limit = all_added_sets(before, after, (_, added) => {
       allowance.parts_counted(after, added.order.researcher_id, tx.now) <= 1_000
     })
+      and all_new_replacements(before, after, (_, was, _) => {
+        allowance.parts_counted(after, was.order.researcher_id, tx.now) <= 1_000
+      })
 
     kept_limit = tx.keeps_rule("nobody orders over 1,000 parts in 24 hours", within_limit)
     proved require kept_limit
@@ -246,6 +252,37 @@ pub State is saved_state.Stored {
     kept_complete = tx.keeps_rule("a locked set has a reading for every code", complete)
     proved require kept_complete
 
+    // ## Replacing a part
+
+    only_added =
+      all_edited_sets(before, after, (was, now) => set_rules.keeps_replacements(was, now))
+    kept_record = tx.keeps_rule("a replacement is never removed or rewritten", only_added)
+    proved require kept_record
+
+    own_requests = all_new_replacements(before, after, (id, was, added) => {
+      was.order.researcher_id == tx.user_id
+        and was.stage is :delivered
+        and sets.get(id)?.stage == :delivered
+        and added.asked_at == tx.now
+        and added.delivery is none
+    })
+
+    kept_requests = tx.keeps_rule("only a delivered set's researcher asks for a part", own_requests)
+    proved require kept_requests
+
+    same_turn =
+      all_new_replacements(before, after, (_, was, added) => { set_rules.takes_a_turn(was, added) })
+
+    kept_turns =
+      tx.keeps_rule("a replacement takes a delivered part's turn, up to 3 times", same_turn)
+    proved require kept_turns
+
+    in_hand =
+      all_edited_sets(before, after, (was, now) => { set_rules.reads_only_parts_in_hand(was, now) })
+
+    kept_aside = tx.keeps_rule("a replaced or waiting code's reading never changes", in_hand)
+    proved require kept_aside
+
     // ## Who could see a key
 
     while_open = access_lists.all_changes(before.access_lists, (id, _, _) => {
@@ -292,5 +329,19 @@ fn all_edited_sets(before: State, after: State, rule: fn(PartSet, PartSet) -> Bo
   after.sets.all_changes(before.sets, (_, was, now) => match (was, now) {
     (some(old_set), some(new_set)) => rule(old_set, new_set)
     else => true
+  })
+}
+
+// `rule` is given the set's id, and the set as it was. A change may only add one to each set.
+fn all_new_replacements(
+  before: State,
+  after: State,
+  rule: fn(Text, PartSet, Replacement) -> Bool,
+) -> Bool {
+  after.sets.all_changes(before.sets, (id, was, now) => {
+    (some(old_set), some(new_set)) = (was, now) else return true
+    had = old_set.replacements.size
+    added = new_set.replacements.get(had) else return true
+    new_set.replacements.size == had + 1 and rule(id, old_set, added)
   })
 }

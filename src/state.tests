@@ -3,7 +3,7 @@
 import ../share/set_details { Plan, Reading, Stage }
 import ./access_list { Grant, Viewer }
 import ./catalog { described }
-import ./part_set { Event, Order, OrderedVariant }
+import ./part_set { Delivery, Event, Order, OrderedVariant }
 
 // Returns the name of the rule that stops `user_id` from making this edit, or "" if none does.
 fn broken_rule(before: State, user_id: Str, role: Role, make_edit: fn(edit State)) -> Text {
@@ -281,6 +281,119 @@ test "a delivery can't tick the parts itself" {
     tick(edit db, first_codes)
     move(edit db, :delivered)
   }) == "only the workshop ticks labels, until it delivers"
+}
+
+// ## Replacements
+
+const by_tom = Delivery { user_id: "tom", at: Moment.epoch() }
+
+fn force_replacement(
+  edit db: State,
+  turn: Int,
+  old_code: Str,
+  code: Str,
+  delivery: Delivery? = none,
+) {
+  added = Replacement { turn, old_code, code, reason: "Lost", asked_at: Moment.epoch(), delivery }
+  _ = db.sets.update("first", it => it.replacements.push(added))
+  db.codes.put(code, "first")
+}
+
+fn rewrite(edit db: State, at: Int, change: fn(edit Replacement)) {
+  _ = db.sets.update("first", it => change(edit it.replacements[at]))
+}
+
+// R1 has been delivered for A1, and R2 is waiting for A2. All four first codes have readings.
+fn with_replacements() -> State {
+  var db = with_set(:delivered)
+  force_replacement(edit db, 0, "A1", "R1", delivery: by_tom)
+  force_replacement(edit db, 1, "A2", "R2")
+  tick(edit db, first_codes + ["R1"])
+  db
+}
+
+test "a replacement's code has never been used" {
+  (rule, before) = ("no code is ever used twice", with_replacements())
+  expect stops_ann(before, db => force_replacement(edit db, 2, "A3", "R3")) == ""
+  for code in ["A1", "A4", "R1", "R2"] {
+    expect stops_ann(before, db => force_replacement(edit db, 2, "A3", code)) == rule
+  }
+
+  expect stops_ann(before, db => {
+    force_replacement(edit db, 2, "A3", "R3")
+    force_replacement(edit db, 3, "A4", "R3")
+  }) == rule
+}
+
+test "a replacement counts as a part for 24 hours, however old its set is" {
+  (parts, age, is_allowed) = each((997, 0s, true), (998, 24h - 1ms, false), (998, 24h, true))
+  var before = with_replacements()
+  backdate(edit before, "first", 48h)
+  rewrite(edit before, 0, it => { it.asked_at = Moment.epoch() - age })
+  force_order(edit before, "next", List.filled_by(parts, i => "C{i}"))
+  expect stops_ann(before, db => force_replacement(edit db, 2, "A3", "R3"))
+    == if is_allowed { "" } else { "nobody orders over 1,000 parts in 24 hours" }
+}
+
+test "a replacement is never removed or rewritten" {
+  at = each(0, 1)
+  expect stops_ann(with_replacements(), db => match each(0..7) {
+    0 => {
+      _ = db.sets.update("first", it => it.replacements.truncate(at))
+    }
+    1 => rewrite(edit db, at, it => { it.turn = 3 })
+    2 => rewrite(edit db, at, it => { it.old_code = "A4" })
+    3 => rewrite(edit db, at, it => { it.code = "R3" })
+    4 => rewrite(edit db, at, it => { it.reason = "Cracked" })
+    5 => rewrite(edit db, at, it => { it.asked_at = it.asked_at - 24h })
+    else => rewrite(edit db, 0, it => {
+      it.delivery = if at == 0 { none } else { Delivery { ..by_tom, user_id: "tia" } }
+    })
+  }) == "a replacement is never removed or rewritten"
+}
+
+test "only a delivered set's researcher asks for a part" {
+  (user_id, stage) = each(("bo", Stage.delivered), ("ann", Stage.ordered))
+  rule = "only a delivered set's researcher asks for a part"
+  expect broken_rule(with_set(stage), user_id, :researcher, db => {
+    force_replacement(edit db, 0, "A1", "R1")
+  }) == rule
+
+  expect stops_ann(with_set(:delivered), db => {
+    force_replacement(edit db, 0, "A1", "R1")
+    match each(0..3) {
+      0 => move(edit db, :canceled)
+      1 => rewrite(edit db, 0, it => { it.asked_at = it.asked_at - 24h })
+      else => rewrite(edit db, 0, it => { it.delivery = by_tom })
+    }
+  }) == rule
+}
+
+test "a replacement takes a delivered part's turn, up to 3 times" {
+  rule = "a replacement takes a delivered part's turn, up to 3 times"
+  var before = with_replacements()
+  for (turn, old_code) in [(3, "A3"), (0, "A1"), (1, "R2"), (4, "A4"), (-1, "A4")] {
+    expect stops_ann(before, db => force_replacement(edit db, turn, old_code, "R9")) == rule
+  }
+
+  force_replacement(edit before, 0, "R1", "R3", delivery: by_tom)
+  expect stops_ann(before, db => force_replacement(edit db, 0, "R3", "R4")) == ""
+  force_replacement(edit before, 0, "R3", "R4", delivery: by_tom)
+  expect stops_ann(before, db => force_replacement(edit db, 0, "R4", "R5")) == rule
+}
+
+test "a replaced or waiting code's reading never changes" {
+  (rule, before) = ("a replaced or waiting code's reading never changes", with_replacements())
+  for (code, broken) in [("R1", ""), ("A3", ""), ("A1", rule), ("A2", rule), ("R2", rule)] {
+    expect stops_ann(before, db => enter(edit db, code, Reading { value: 2 })) == broken
+  }
+
+  expect stops_ann(before, db => { _ = db.sets.update("first", it => it.readings.clear()) }) == rule
+}
+
+test "a reading that's set aside doesn't do for the lock" {
+  expect stops_ann(with_replacements(), db => move(edit db, :locked))
+    == "a locked set has a reading for every code"
 }
 
 // ## Who could see a key

@@ -1,0 +1,101 @@
+// Replacing a broken or lost part. Nothing here looks at the key: a replacement takes over a turn,
+// and the key already says which variant that turn has.
+import calls
+import server/backend { After, Tx, User }
+import server/private_rows
+import ../share/set_details { max_replacements, ReplacementReason }
+import ./access
+import ./account
+import ./allowance
+import ./draw
+import ./draw { Dice }
+import ./part_set { PartSet, Replacement }
+import ./state { State }
+
+// This names a code and not a turn, so a second request for the same part can't replace the next.
+export mutation ask(_user: User, code: Text, reason: ReplacementReason) -> After<Request, ()> {
+  claim if succeeds { result.value.code == code and result.value.reason == reason }
+  claim if succeeds {
+    Random.bytes.calls.map(call => call.args.n) == [32]
+      and result.value.seed == Random.bytes.calls[0].result
+  }
+
+  After(Request { code, reason, seed: Random.bytes(32) })
+}
+
+pub data Request { code: Text, reason: ReplacementReason, seed: List<u8> }
+
+pub Request is backend.Change {
+  fn save(self, user: User, edit db: State, edit tx: Tx) {
+    claim never uses private_rows.read_as  // It opens no key.
+
+    id = access.set_id_of(db, user, @code)
+    var saved = access.set_for(db, user, id, :replace)
+    turn = turn_to_replace(saved, @code)
+    if state.look_of(@reason).is_empty() {
+      fail calls.invalid("Say what happened to the part.", field: "reason")
+    }
+
+    var dice = Dice(@seed)
+    fresh = draw.fresh_codes(edit dice, 1, code => db.codes.has(code))
+      else fail calls.invalid("There are no unused codes left.")
+    code = fresh[0]
+    saved.replacements.push(Replacement {
+      turn,
+      old_code: @code,
+      code,
+      reason: @reason,
+      asked_at: tx.now,
+    })
+
+    db.codes.insert(code, id)
+    db.sets.put(id, saved)
+    allowance.check(db, saved.order.researcher_id, tx.now, new_parts: 1)
+  }
+}
+
+fn turn_to_replace(saved: PartSet, code: Str) -> Int {
+  turn =
+    saved.codes_in_use().find(code) else fail calls.invalid("{code} has already been replaced.")
+  if saved.is_undelivered(code) { fail calls.invalid("{code} hasn't been delivered yet.") }
+  if saved.earlier_codes(turn).size >= max_replacements {
+    fail calls.invalid("This turn has had {max_replacements} replacements, and can't have another.")
+  }
+
+  turn
+}
+
+// ## The record
+
+// `place` is the turn in the whole testing order, and `part` is that within `round`. All three
+// count from 1.
+pub data ShownReplacement {
+  key code: Text,
+  old_code: Text,
+  place: Int,
+  round: Int,
+  part: Int,
+  reason: Text,
+  asked_at: Moment,
+  delivery: ShownDelivery?,
+}
+
+pub data ShownDelivery { person: Text, at: Moment }
+
+// What a set tells everyone who may see it, oldest first.
+pub fn shown(db: State, saved: PartSet) -> List<ShownReplacement> {
+  round_size = saved.order.variants.size
+  saved.replacements.map(it => ShownReplacement {
+    code: it.code,
+    old_code: it.old_code,
+    place: it.turn + 1,
+    round: it.turn / round_size + 1,
+    part: it.turn % round_size + 1,
+    reason: it.reason,
+    asked_at: it.asked_at,
+    delivery: it.delivery.map(made => ShownDelivery {
+      person: account.name_of(db, made.user_id),
+      at: made.at,
+    }),
+  })
+}

@@ -1,0 +1,197 @@
+import calls { Edit, Seen }
+import tasks
+import server/scenarios
+import server/scenarios { TestClient, kill, start, wait }
+import ../share/set_details { Measured, Reading, Stage }
+import ./bench { codes_in, locking, parts_for, record_sevens, recording }
+import ./main { play_with_seeds }
+import ./orders { Lab, open_lab, plan_for }
+import ./people { invited }
+import ./seeds { SeedQueue, Seeds }
+import ./sets
+import ./workshop { batches_for, label_all }
+
+with scenarios, Seeds = SeedQueue {}
+
+// Ann's delivered set of Soft and Firm in 3 rounds. `first` has the codes that it began with, whose
+// variants are Soft, Firm, Firm, Soft, Soft and Firm.
+pub data Trial { lab: Lab, id: Text, first: List<Text> }
+
+const code_seed: u8 = 0
+const key_seed: u8 = 6
+
+pub fn delivered_trial(lab: Lab) -> Trial {
+  Seeds.add(code_seed)
+  Seeds.add(key_seed)
+  id = lab.ann.send(Server.orders.place(Seen.of([lab.springs[0], lab.springs[2]]), plan_for(3)))
+  label_all(lab.tom, id)
+  lab.tom.send(Server.workshop.deliver(id))
+  Trial { lab, id, first: codes_in(lab, id) }
+}
+
+pub fn play_trial(scene: fn(Trial)) { play_with_seeds(() => scene(delivered_trial(open_lab()))) }
+
+pub fn asking(code: Str) -> calls.ExportCall<()> { Server.replacements.ask(code, "It cracked.") }
+
+pub fn Trial.seen_by(self, person: TestClient) -> sets.Overview {
+  person.send(Server.sets.overview(@id))
+}
+
+pub fn Trial.record(self) -> List<ShownReplacement> { @seen_by(@lab.ann).replacements }
+
+// Has Ann ask for a part to be replaced, and returns the new code.
+pub fn Trial.replace(self, code: Str) -> Text {
+  @lab.ann.send(asking(code))
+  copy (@record().last() else panic("it has no replacement")).code
+}
+
+pub fn Trial.enter(self, code: Str, value: Measured, note: Str = "") {
+  _ = @lab.ann.send(Server.bench.record(code, Edit.of(none, some(Reading { value, note }))))
+}
+
+// The variant that Tom is told a code is.
+pub fn Trial.variant_of(self, code: Str) -> Text? {
+  batches = batches_for(@lab.tom, @id)
+  batches.first_where(batch => batch.labels.any(it => it.code == code))?.description.name
+}
+
+pub fn Trial.cancel(self) {
+  @lab.manager.send(Server.orders.cancel(@id, Seen.of(Stage.delivered), "No time."))
+}
+
+// Returns "" if the call goes through.
+pub fn refusal<T: Owned>(person: TestClient, call: calls.ExportCall<T>) -> Text {
+  _ = person.send(call) catch e { return e.message }
+  ""
+}
+
+test "a new code takes a part's turn and variant, and neither code takes a reading" {
+  play_trial(trial => {
+    lab = trial.lab
+    [a, b, c, d, e, f] = trial.first else never
+    trial.enter(a, 10)
+    trial.enter(b, 20)
+    trial.enter(c, 99, note: "clicked")
+    g = trial.replace(c)
+    expect not trial.first.has(g) and trial.variant_of(g) == "Firm"
+    expect parts_for(lab.ann, trial.id).map(it => (it.code, it.is_waiting))
+      == [a, b, g, d, e, f].map(code => (code, code == g))
+
+    for call in [recording(c, 99, 21), recording(c, 99, none)] {
+      expect refusal(lab.ann, call) == "{c} has been replaced, so it takes no reading."
+    }
+
+    expect refusal(lab.ann, recording(g, none, 21)) == "{g} hasn't been delivered yet."
+    for person in [copy lab.ann, copy lab.tom, copy lab.manager] {
+      overview = trial.seen_by(person)
+      expect overview.summary.reading_count == 2 and overview.summary.part_count == 6
+      expect overview.rounds == [[a, b], [g, d], [e, f]]
+      expect overview.replacements.map(it => (it.round, it.part, it.old_code, it.code, it.reason))
+        == [(2, 1, c, g, "It cracked.")]
+    }
+
+    expect trial.seen_by(lab.manager).work is :nothing
+    for person in [copy lab.tom, copy lab.manager] {
+      reply = person.post_call(Server.sets.overview(trial.id))
+      expect not reply.contains("clicked") and not reply.contains("99.0")
+    }
+
+    record_sevens(lab, [d, e, f])
+    expect refusal(lab.ann, locking(lab, trial.id)) == "1 code still needs a reading."
+  })
+}
+
+test "a replacement gets an unused code, even if it draws the ones that its set has" {
+  play_trial(trial => {
+    fresh = trial.first.map(code => {
+      Seeds.add(code_seed)
+      trial.replace(code)
+    })
+
+    expect Set.of(trial.first + fresh).size == 12
+  })
+}
+
+test "a reason has to look like something, and be at most 500 characters" {
+  play_trial(trial => {
+    ann = trial.lab.ann
+    for reason in ["", "   ", "\u{200b}", " \u{ad}\u{2060}\n\u{feff}\u{a0}"] {
+      expect refusal(ann, Server.replacements.ask(trial.first[0], reason))
+        == "Say what happened to the part."
+    }
+
+    too_long = `{"code":"` + trial.first[0] + `","reason":"` + "é".repeat(501) + `"}`
+    expect ann.post("/_calls/replacements/ask", too_long).contains("Keep the reason to 500")
+    expect trial.record().is_empty() and scenarios.stored_rows("codes").size == 6
+    expect refusal(ann, Server.replacements.ask(trial.first[0], "é".repeat(500))) == ""
+  })
+}
+
+test "only its own researcher has a part replaced, whatever her role becomes" {
+  play_trial(trial => {
+    (lab, (bo, _), a) = (trial.lab, invited("bo"), trial.first[0])
+    for person in [copy lab.tom, copy lab.manager] {
+      expect refusal(person, asking(a))
+        == "Only the researcher who ordered this set can have a part replaced."
+    }
+
+    expect bo.send(asking(a)) fails e and e.kind is :not_found
+    expect refusal(bo, asking(a)) == refusal(bo, asking("AAA-AAA"))
+
+    lab.manager.send(Server.people.set_role(lab.ann_id, :technician))
+    _ = trial.replace(a)
+    expect trial.seen_by(lab.ann).work is :testing(_)
+  })
+}
+
+test "no part is replaced before the delivery, or after the lock or a cancellation" {
+  play_trial(trial => {
+    (lab, other) = (trial.lab, delivered_trial(trial.lab))
+    expect refusal(lab.ann, asking(codes_in(lab, lab.order())[0]))
+      == "The workshop hasn't delivered this set yet."
+    record_sevens(lab, trial.first)
+    lab.ann.send(locking(lab, trial.id))
+    expect refusal(lab.ann, asking(trial.first[0]))
+      == "This set is locked, so nothing about it can change."
+    other.cancel()
+    expect refusal(lab.ann, asking(other.first[0])) == "This set has been canceled."
+  })
+}
+
+test "of a lock and a request that are sent at once, exactly one goes through" {
+  play_trial(trial => {
+    lab = trial.lab
+    record_sevens(lab, trial.first)
+    both = [locking(lab, trial.id), asking(trial.first[0])]
+    simulate(only: [], () => {
+      went = tasks.map_index(2, i => refusal(lab.ann, both[i]) == "")
+      expect went[0] != went[1]
+      kill()
+      start([])
+      expect (trial.seen_by(lab.ann).summary.stage is :locked) == went[0]
+      expect trial.record().size == if went[1] { 1 } else { 0 }
+    })
+  })
+}
+
+test "two requests at once for one part give it one replacement" {
+  play_trial(trial => {
+    a = trial.first[0]
+    simulate(only: [], () => {
+      refusals = tasks.map_index(2, _ => refusal(trial.lab.ann, asking(a)))
+      expect refusals.sorted() == ["", "{a} has already been replaced."]
+      kill()
+      start([])
+      expect trial.record().map(it => it.old_code) == [a]
+    })
+  })
+}
+
+test "a request is saved once, even if the server crashes or its disk fails" {
+  play_trial(trial => {
+    same_call = trial.lab.ann.with_header("idempotency-key", "first-request")
+    _ = simulate(() => same_call.post_call(asking(trial.first[0])))
+    same_call.send(asking(trial.first[0]))
+    expect trial.record().size == 1 and scenarios.stored_rows("codes").size == 7
+  })
+}
