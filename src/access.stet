@@ -91,7 +91,7 @@ pub fn is_at_bench(user: User, saved: PartSet) -> Bool {
 
 // ## Changing a set
 
-pub type Action = label | test | replace | cancel
+pub type Action = label | label_replacement | test | replace | cancel
 
 // Returns why `user` may not do `action` to this set, or none if they may. Screens ask this too, so
 // the page offers only what the server would allow.
@@ -101,17 +101,17 @@ pub fn refusal(user: User, saved: PartSet, action: Action) -> Str? {
 
 // The first row that matches wins.
 table set_refusal(action: Action, stage: Stage, role: Role, is_own: Bool) -> Str? {
-  _                 | :locked    | _                       | _     => "This set is locked, so nothing about it can change."
-  _                 | :canceled  | _                       | _     => "This set has been canceled."
-  :label            | _          | :researcher or :manager | _     => "Only technicians can label and deliver a set."
-  :label            | _          | _                       | true  => "You ordered this set, so another technician has to label it."
-  :label            | :delivered | _                       | _     => "This set has already been delivered."
-  :test             | _          | _                       | false => "Only the researcher who ordered this set can enter and lock its readings."
-  :replace          | _          | _                       | false => "Only the researcher who ordered this set can have a part replaced."
-  :test or :replace | :ordered   | _                       | _     => "The workshop hasn't delivered this set yet."
-  :cancel           | _          | :researcher             | false => "Only its own researcher can cancel a set."
-  :cancel           | :delivered | :technician             | false => "Once a set is delivered, only its researcher or a manager can cancel it."
-  _                 | _          | _                       | _     => none
+  _                                       | :locked    | _                       | _     => "This set is locked, so nothing about it can change."
+  _                                       | :canceled  | _                       | _     => "This set has been canceled."
+  :label or :label_replacement            | _          | :researcher or :manager | _     => "Only technicians can label and deliver a set."
+  :label or :label_replacement            | _          | _                       | true  => "You ordered this set, so another technician has to label it."
+  :label                                  | :delivered | _                       | _     => "This set has already been delivered."
+  :test                                   | _          | _                       | false => "Only the researcher who ordered this set can enter and lock its readings."
+  :replace                                | _          | _                       | false => "Only the researcher who ordered this set can have a part replaced."
+  :test or :replace or :label_replacement | :ordered   | _                       | _     => "The workshop hasn't delivered this set yet."
+  :cancel                                 | _          | :researcher             | false => "Only its own researcher can cancel a set."
+  :cancel                                 | :delivered | :technician             | false => "Once a set is delivered, only its researcher or a manager can cancel it."
+  _                                       | _          | _                       | _     => none
 }
 
 // Returns the set if `user` may do `action` to it. Otherwise the page shows why they may not.

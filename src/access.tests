@@ -11,7 +11,7 @@ import ./catalog { stock }
 import ./main { play }
 import ./orders { plan_for }
 import ./people { invitation_for, invited }
-import ./replacements
+import ./replacements { asking, delivering }
 import ./sets
 import ./workshop { label_all }
 
@@ -78,7 +78,7 @@ fn set_up_users(name: Str) -> Customer {
 }
 
 // Gives the researcher a set that's ready to deliver, one that's ready to lock, a locked one, and
-// one with no readings yet and a replacement waiting.
+// one with no readings yet and a second replacement that's ready to deliver.
 fn add_sets(name: Str, researcher: TestClient, technician: TestClient) {
   springs = stock(technician, :spring, ["Soft {name.size}", "Firm {name.size}"])
   plan = Plan { ..plan_for(1, title: "{name}'s trial"), needed_by: time.Date.parse("2027-06-01") }
@@ -88,7 +88,13 @@ fn add_sets(name: Str, researcher: TestClient, technician: TestClient) {
 
   // The test can send this one again, since it leaves the code blank.
   _ = researcher.send(recording(parts_for(researcher, ids[3])[0].code, none, none))
-  researcher.send(Server.replacements.ask(parts_for(researcher, ids[3])[1].code, "It cracked."))
+  for is_delivered in [true, false] {
+    researcher.send(asking(parts_for(researcher, ids[3])[1].code))
+    waiting = parts_for(researcher, ids[3])[1].code
+    technician.send(Server.workshop.tick(waiting, true))
+    if is_delivered { technician.send(delivering(ids[3], [waiting])) }
+  }
+
   for id in ids[1..3] {
     for part in parts_for(researcher, id) { _ = researcher.send(recording(part.code, none, 7)) }
   }

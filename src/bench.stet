@@ -19,10 +19,11 @@ pub spec fn follow_order(shown: [BenchPart], saved: PartSet) -> Bool {
 pub fn parts(saved: PartSet) -> List<BenchPart> {
   claim follow_order(result, saved)
 
+  waiting = saved.waiting_codes()
   saved.codes_in_use().map(code => BenchPart {
     code,
     reading: saved.readings.get(code),
-    is_waiting: saved.stage is :delivered and saved.is_undelivered(code),
+    is_waiting: waiting.has(code),
   })
 }
 

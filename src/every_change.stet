@@ -25,6 +25,7 @@ pub type Change =
   | tick(code: Text, is_on_part: Bool)
   | tick_batch(id: Text, variant_id: Text)
   | deliver(id: Text)
+  | deliver_replacements(id: Text, seen: Seen<List<Text>>)
   | record(code: Text, change: Edit<Reading?>)
   | lock(id: Text, seen: Seen<List<BenchPart>>)
   | replace(Request)
@@ -60,6 +61,9 @@ pub fn every_change_keeps_secrets(trial: Trial, call: Change) -> ProofOnly<Bool>
     :tick_batch(id, variant_id) =>
       trial.passes((user, db, _) => workshop.tick_batch(user, edit db, id, variant_id))
     :deliver(id) => trial.passes((user, db, tx) => workshop.deliver(user, edit db, edit tx, id))
+    :deliver_replacements(id, seen) => trial.passes(
+      (user, db, tx) => workshop.deliver_replacements(user, edit db, edit tx, id, seen)
+    )
     :record(code, change) =>
       trial.passes((user, db, _) => bench.record(user, edit db, code, change))
     :lock(id, seen) => trial.passes((user, db, tx) => bench.lock(user, edit db, edit tx, id, seen))

@@ -100,6 +100,12 @@ pub fn PartSet.is_undelivered(self, code: Str) -> Bool {
   @replacements.any(it => it.code == code and it.delivery is none)
 }
 
+// The replacements that the workshop has to deliver, oldest first. Canceling a set ends their wait.
+pub fn PartSet.waiting_codes(self) -> List<Text> {
+  if @stage is not :delivered { return [] }
+  @replacements.filter(it => it.delivery is none).map(it => it.code)
+}
+
 // This leaves out the readings that are set aside.
 pub fn PartSet.reading_count(self) -> Int {
   @readings.size - @replacements.count(it => @readings.has(it.old_code))

@@ -49,6 +49,23 @@ pub fn Trial.enter(self, code: Str, value: Measured, note: Str = "") {
   _ = @lab.ann.send(Server.bench.record(code, Edit.of(none, some(Reading { value, note }))))
 }
 
+pub fn delivering(id: Str, codes: List<Text>) -> calls.ExportCall<()> {
+  Server.workshop.deliver_replacements(id, Seen.of(codes))
+}
+
+// Has Tom tick and deliver these, which have to be all that are waiting, oldest first.
+pub fn Trial.deliver(self, codes: List<Text>) {
+  for code in codes { @lab.tom.send(Server.workshop.tick(code, true)) }
+  @lab.tom.send(delivering(@id, codes))
+}
+
+// Has a part replaced and its replacement delivered, and returns the new code.
+pub fn Trial.resupply(self, code: Str) -> Text {
+  fresh = @replace(code)
+  @deliver([fresh])
+  fresh
+}
+
 // The variant that Tom is told a code is.
 pub fn Trial.variant_of(self, code: Str) -> Text? {
   batches = batches_for(@lab.tom, @id)
@@ -193,5 +210,139 @@ test "a request is saved once, even if the server crashes or its disk fails" {
     _ = simulate(() => same_call.post_call(asking(trial.first[0])))
     same_call.send(asking(trial.first[0]))
     expect trial.record().size == 1 and scenarios.stored_rows("codes").size == 7
+  })
+}
+
+// ## In the workshop
+
+test "a replacement is delivered once it's ticked, and then needs its own reading" {
+  play_trial(trial => {
+    lab = trial.lab
+    record_sevens(lab, trial.first)
+    g = trial.replace(trial.first[2])
+    expect lab.tom.send(Server.sets.list()).map(it => (it.stage, it.waiting_count))
+      == [(:delivered, 1)]
+    expect refusal(lab.tom, delivering(trial.id, [g])) == "1 part isn't ticked as labeled yet."
+
+    wait(1h)
+    trial.deliver([g])
+    made = trial.record()[0].delivery else panic("it has no delivery")
+    expect made.person == "tom" and 1h <= made.at - trial.record()[0].asked_at < 1h + 1s
+    expect trial.seen_by(lab.tom).summary.waiting_count == 0
+    expect refusal(lab.tom, delivering(trial.id, [g])) == "No replacement is waiting."
+    expect refusal(lab.ann, locking(lab, trial.id)) == "1 code still needs a reading."
+    trial.enter(g, 22)
+    expect refusal(lab.ann, locking(lab, trial.id)) == ""
+  })
+}
+
+test "a turn is replaced up to 3 times, each after the one before was delivered" {
+  play_trial(trial => {
+    (ann, c) = (trial.lab.ann, trial.first[2])
+    g = trial.replace(c)
+    expect refusal(ann, asking(g)) == "{g} hasn't been delivered yet."
+    trial.deliver([g])
+    h = trial.resupply(g)
+    j = trial.resupply(h)
+    expect refusal(ann, asking(c)) == "{c} has already been replaced."
+    expect refusal(ann, asking(j)) == "This turn has had 3 replacements, and can't have another."
+    expect trial.record().map(it => (it.place, it.old_code, it.code))
+      == [(3, c, g), (3, g, h), (3, h, j)]
+    expect trial.variant_of(j) == "Firm" and refusal(ann, asking(trial.first[3])) == ""
+  })
+}
+
+test "all the waiting replacements are delivered together, and their ticks are then fixed" {
+  play_trial(trial => {
+    (lab, tom) = (trial.lab, trial.lab.tom)
+    var waiting: List<Text> = [trial.replace(trial.first[1]), trial.replace(trial.first[0])]
+    outsiders = [copy lab.ann, copy lab.manager]
+    sent = outsiders.map(person => trial.seen_by(person))
+    tom.send(Server.workshop.tick(waiting[0], true))
+    expect outsiders.map(person => trial.seen_by(person)) == sent
+    expect refusal(tom, delivering(trial.id, waiting)) == "1 part isn't ticked as labeled yet."
+    expect refusal(tom, delivering(trial.id, waiting[..1])) == "1 part isn't ticked as labeled yet."
+
+    tom.send(Server.workshop.tick(waiting[1], true))
+    late = delivering(trial.id, waiting)
+    waiting.push(trial.replace(trial.first[3]))
+    expect refusal(tom, late) == "1 part isn't ticked as labeled yet."
+    invited("tia", :technician).0.send(Server.workshop.tick(waiting[2], true))
+    expect refusal(tom, late) == "Other replacements are waiting now. Check them first."
+    expect trial.record().all(it => it.delivery is none)
+
+    canceling = Server.orders.cancel(trial.id, Seen.of(Stage.delivered), "None left.")
+    expect tom.send(canceling) fails e and e.kind is :forbidden
+    for code in trial.first {
+      expect refusal(tom, Server.workshop.tick(code, false))
+        == "This set has already been delivered."
+    }
+
+    tom.send(delivering(trial.id, waiting))
+    expect trial.record()
+      .all(it => it.delivery is not none and it.delivery == trial.record()[0].delivery)
+    expect tom.send(canceling) fails e and e.kind is :forbidden
+    for code in trial.first + waiting {
+      expect refusal(tom, Server.workshop.tick(code, false))
+        == "This set has already been delivered."
+    }
+  })
+}
+
+test "only a technician who didn't order the set ticks and delivers its replacements" {
+  play_trial(trial => {
+    (lab, g) = (trial.lab, trial.replace(trial.first[0]))
+    lab.tom.send(Server.workshop.tick(g, true))
+    attempts = [Server.workshop.tick(g, false), delivering(trial.id, [g])]
+    for call in attempts {
+      for person in [copy lab.ann, copy lab.manager] {
+        expect refusal(person, call) == "Only technicians can label and deliver a set."
+      }
+    }
+
+    lab.manager.send(Server.people.set_role(lab.ann_id, :technician))
+    expect batches_for(lab.ann, trial.id).is_empty()
+    for call in attempts {
+      expect refusal(lab.ann, call)
+        == "You ordered this set, so another technician has to label it."
+    }
+  })
+}
+
+test "canceling a set ends the wait, even after a restart" {
+  play_trial(trial => {
+    (lab, g) = (trial.lab, trial.replace(trial.first[0]))
+    lab.tom.send(Server.workshop.tick(g, true))
+    trial.cancel()
+    if each(false, true) {
+      kill()
+      start([])
+    }
+
+    expect lab.tom.send(Server.sets.list()).map(it => it.waiting_count) == [0]
+    for call in [Server.workshop.tick(g, false), delivering(trial.id, [g])] {
+      expect refusal(lab.tom, call) == "This set has been canceled."
+    }
+
+    expect trial.record().map(it => it.delivery) == [none]
+    expect trial.seen_by(lab.ann).work is :nothing
+  })
+}
+
+test "a delivery that races a request or a cancellation delivers just what was ticked, or nothing" {
+  is_request = each(false, true)
+  play_trial(trial => {
+    (lab, g) = (trial.lab, trial.replace(trial.first[0]))
+    lab.tom.send(Server.workshop.tick(g, true))
+    simulate(only: [], () => {
+      went = tasks.map_index(2, i => {
+        if i == 0 { return refusal(lab.tom, delivering(trial.id, [g])) == "" }
+        if is_request { _ = trial.replace(trial.first[1]) } else { trial.cancel() }
+        true
+      })
+
+      expect trial.record().filter(it => it.delivery is not none).map(it => it.code).join(" ")
+        == if went[0] { g } else { "" }
+    })
   })
 }

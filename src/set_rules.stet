@@ -2,7 +2,7 @@
 // access.stet on purpose, so that one slip can't get past both.
 import ../share/set_details { Stage }
 import ./access_list { AccessList }
-import ./part_set { PartSet, Replacement }
+import ./part_set { Delivery, PartSet, Replacement }
 import ./roles { Role }
 
 pub fn starts_properly(added: PartSet, user_id: Str, role: Role) -> Bool {
@@ -57,6 +57,24 @@ pub fn reads_only_parts_in_hand(was: PartSet, now: PartSet) -> Bool {
   now.replacements.all(it => {
     now.readings.get(it.old_code) == was.readings.get(it.old_code)
       and (it.delivery is not none or now.readings.get(it.code) == was.readings.get(it.code))
+  })
+}
+
+// Whether each code that has gained or lost its tick is a waiting replacement's.
+pub fn ticks_only_waiting(saved: PartSet, earlier: [Text], later: [Text]) -> Bool {
+  earlier.all(code => later.has(code) or saved.is_undelivered(code))
+    and later.all(code => earlier.has(code) or saved.is_undelivered(code))
+}
+
+pub fn delivers_any(was: PartSet, now: PartSet) -> Bool {
+  was.replacements.any(it => it.delivery is none and not now.is_undelivered(it.code))
+}
+
+// Whether every replacement that was waiting is ticked, and now has this delivery.
+pub fn delivers_all(was: PartSet, now: PartSet, ticks: [Text], made: Delivery) -> Bool {
+  was.replacements.all(it => {
+    it.delivery is not none
+      or (ticks.has(it.code) and now.replacements.has(Replacement { ..it, delivery: made }))
   })
 }
 

@@ -28,6 +28,7 @@ pub data Summary {
   ordered_at: Moment,
   part_count: Int,
   reading_count: Int,
+  waiting_count: Int,  // of replacements
 }
 
 pub data Step { key stage: Stage, person: Text, at: Moment, note: Text }
@@ -58,6 +59,7 @@ fn summarize(db: State, user: User, id: Str, saved: PartSet) -> Summary {
     ordered_at: saved.history[0].at,
     part_count: saved.order.codes.size,
     reading_count: saved.reading_count(),
+    waiting_count: saved.waiting_codes().size,
   }
 }
 

@@ -11,7 +11,7 @@ import ../share/variants { Description, Kind }
 import ./access_list { AccessList, Grant }
 import ./allowance
 import ./draw
-import ./part_set { Key, Order, PartSet, Replacement }
+import ./part_set { Delivery, Key, Order, PartSet, Replacement }
 import ./roles { Role }
 import ./set_rules
 
@@ -191,10 +191,13 @@ pub State is saved_state.Stored {
     proved require kept_labels
 
     at_workshop = labeled.all_changes(before.labeled, (id, _, _) => {
-      before.sets.get(id) is some(was)
-        and was.stage is :ordered
-        and sets.get(id)?.stage == :ordered
-        and was.order.researcher_id != tx.user_id
+      (some(was), some(now)) = (before.sets.get(id), sets.get(id)) else return false
+      if now.stage != was.stage or was.order.researcher_id == tx.user_id { return false }
+      match was.stage {
+        :ordered => true
+        :delivered => set_rules.ticks_only_waiting(now, before.ticks(id), after.ticks(id))
+        :locked | :canceled => false
+      }
     })
 
     kept_ticks = tx.keeps_rule("only the workshop ticks labels, until it delivers", at_workshop)
@@ -203,11 +206,8 @@ pub State is saved_state.Stored {
     all_ticked = sets.all_changes(before.sets, (id, was, now) => {
       saved = now else return true
       if was?.stage != :ordered or saved.stage is not :delivered { return true }
-      if labeled.get(id) is some(stored) and stored.read(private_rows.read_as(id)) is some(ticks) {
-        return saved.order.codes.all(code => ticks.has(code))
-      }
-
-      saved.order.codes.is_empty()
+      ticks = after.ticks(id)
+      saved.order.codes.all(code => ticks.has(code))
     })
 
     kept_delivery = tx.keeps_rule("a set is only delivered once every part is ticked", all_ticked)
@@ -283,6 +283,21 @@ pub State is saved_state.Stored {
     kept_aside = tx.keeps_rule("a replaced or waiting code's reading never changes", in_hand)
     proved require kept_aside
 
+    together = sets.all_changes(before.sets, (id, old_row, new_row) => {
+      (some(was), some(now)) = (old_row, new_row) else return true
+      if not set_rules.delivers_any(was, now) { return true }
+      set_rules.may_move(was, :delivered, tx.user_id, role)
+        and now.stage is :delivered
+        and set_rules.delivers_all(was, now, after.ticks(id), Delivery {
+          user_id: tx.user_id,
+          at: tx.now,
+        })
+    })
+
+    kept_together =
+      tx.keeps_rule("the workshop delivers replacements together, once ticked", together)
+    proved require kept_together
+
     // ## Who could see a key
 
     while_open = access_lists.all_changes(before.access_lists, (id, _, _) => {
@@ -316,6 +331,12 @@ pub State is saved_state.Stored {
     checks.guard_rule("every saved set has a key that fits, and codes of its own", are_sound)
     proved require if before.is_valid() and are_sound and checks.have_passed() { after.is_valid() }
   }
+}
+
+// Only `State.rules` may call this, as main.stet claims.
+fn State.ticks(self, id: Str) -> List<Text> {
+  stored = @labeled.get(id) else return []
+  stored.read(private_rows.read_as(id)) else return []
 }
 
 fn all_added_sets(before: State, after: State, rule: fn(Text, PartSet) -> Bool) -> Bool {

@@ -396,6 +396,43 @@ test "a reading that's set aside doesn't do for the lock" {
     == "a locked set has a reading for every code"
 }
 
+test "only a waiting replacement's tick changes once a set is delivered" {
+  (rule, before) = ("only the workshop ticks labels, until it delivers", with_replacements())
+  ticked: List<Text> = first_codes + ["R1", "R2"]
+  expect broken_rule(before, "tom", :technician, db => tick(edit db, ticked)) == ""
+  expect broken_rule(before, "ann", :technician, db => tick(edit db, ticked)) == rule
+  for ticks in [ticked[1..], ticked[..4], ticked + ["R9"]] {
+    expect broken_rule(before, "tom", :technician, db => tick(edit db, ticks)) == rule
+  }
+
+  expect broken_rule(before, "tom", :technician, db => {
+    tick(edit db, ticked)
+    rewrite(edit db, 1, it => { it.delivery = by_tom })
+  }) == rule
+}
+
+test "the workshop delivers replacements together, once ticked" {
+  rule = "the workshop delivers replacements together, once ticked"
+  (user_id, role, signer, ticked, delivered, is_allowed) = each(
+    ("tom", Role.technician, "tom", 3, 3, true),
+    ("tom", Role.technician, "tom", 2, 3, false),
+    ("tom", Role.technician, "tom", 2, 2, false),
+    ("tom", Role.technician, "tom", 3, 2, false),
+    ("tom", Role.technician, "tia", 3, 3, false),
+    ("ann", Role.technician, "ann", 3, 3, false),
+    ("max", Role.manager, "max", 3, 3, false),
+  )
+
+  var before = with_replacements()
+  force_replacement(edit before, 2, "A3", "R3")
+  tick(edit before, first_codes + List.filled_by(ticked, i => "R{i + 1}"))
+  expect broken_rule(before, user_id, role, db => {
+    for at in 1..delivered {
+      rewrite(edit db, at, it => { it.delivery = Delivery { ..by_tom, user_id: signer } })
+    }
+  }) == if is_allowed { "" } else { rule }
+}
+
 // ## Who could see a key
 
 const by_ann = Grant { manager_id: "ann", means: :enabling, at: Moment.epoch() }

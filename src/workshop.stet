@@ -1,10 +1,10 @@
 // A technician's work on a set: labeling its parts by the key, and delivering them.
-import calls
+import calls { Seen }
 import server/backend { Tx, User }
 import server/private_rows { Private }
 import ../share/variants { Description }
 import ./access
-import ./part_set { Key, Order }
+import ./part_set { Delivery, Key, Order, Replacement }
 import ./state { State }
 
 pub data Label { key code: Text, is_on_part: Bool }
@@ -38,7 +38,8 @@ pub fn batches(order: Order, key: Key, labeled: [Text]) -> List<Batch> {
 export mutation tick(user: User, edit db: State, code: Text, is_on_part: Bool) {
   access.permit(user, :label_parts)
   id = access.set_id_of(db, user, code)
-  _ = access.set_for(db, user, id, :label)
+  is_waiting = access.visible_set(db, user, id).is_undelivered(code)
+  _ = access.set_for(db, user, id, if is_waiting { :label_replacement } else { :label })
   set_ticks(edit db, user, id, [code], is_on_part)
 }
 
@@ -58,12 +59,36 @@ fn set_ticks(edit db: State, user: User, id: Str, codes: [Text], is_on_part: Boo
 export mutation deliver(user: User, edit db: State, edit tx: Tx, id: Text) {
   access.permit(user, :label_parts)
   var saved = access.set_for(db, user, id, :label)
-  labeled = access.labeled_codes(db, user, id)
-  left = saved.order.codes.count(code => not labeled.has(code))
+  check_ticked(saved.order.codes, access.labeled_codes(db, user, id))
+  saved.move_to(:delivered, tx.user_id, tx.now)
+  db.sets.put(id, saved)
+}
+
+// These all go together, since handing over one bin's parts at a time would hint at the key. `seen`
+// has their codes, oldest first, so that nobody delivers one that they weren't shown.
+export mutation deliver_replacements(
+  user: User,
+  edit db: State,
+  edit tx: Tx,
+  id: Text,
+  seen: Seen<List<Text>>,
+) {
+  access.permit(user, :label_parts)
+  var saved = access.set_for(db, user, id, :label_replacement)
+  waiting = saved.waiting_codes()
+  if waiting.is_empty() { fail calls.invalid("No replacement is waiting.") }
+  check_ticked(waiting, access.labeled_codes(db, user, id))
+  seen.check_unchanged(waiting, message: "Other replacements are waiting now. Check them first.")
+
+  made = Delivery { user_id: tx.user_id, at: tx.now }
+  saved.replacements =
+    saved.replacements.map(it => Replacement { ..it, delivery: it.delivery else made })
+  db.sets.put(id, saved)
+}
+
+fn check_ticked(codes: [Text], labeled: [Text]) {
+  left = codes.count(code => not labeled.has(code))
   if left > 0 {
     fail calls.invalid("{left.with_noun("part isn't", "parts aren't")} ticked as labeled yet.")
   }
-
-  saved.move_to(:delivered, tx.user_id, tx.now)
-  db.sets.put(id, saved)
 }
