@@ -5,11 +5,13 @@ import test_tabs { BrowserTab, css }
 import server/scenarios
 import server/scenarios { TestClient, becomes_true }
 import ../share/set_details { Figure, Measured }
-import ./bench { codes_in, locking, recording }
+import ./bench { codes_in, locking, record_sevens, recording }
 import ./catalog { stock }
 import ./main { play }
 import ./orders { Lab, open_lab }
 import ./people { invited }
+import ./replacements { play_trial }
+import ./seeds { SeedQueue, Seeds }
 import ./sets
 import ./workshop { batches_for, delivered_set }
 
@@ -84,9 +86,9 @@ test "the results have each variant's figures, and its readings together" with t
 
     // Worked out by hand. The deviations are the square roots of 32 / 2, 54 / 2 and 1395.5 / 2.
     expect tab.texts(css(".comparison tbody td")) == [
-      "Soft", "", "65.50", "4.00", "61.5", "69.5",
-      "Medium", "", "53.00", "5.20", "50.0", "59.0",
-      "Firm", "", "26.50", "26.41", "-4.0", "42.0",
+      "Soft", "", "65.50", "4.00", "61.5", "69.5", "0",
+      "Medium", "", "53.00", "5.20", "50.0", "59.0", "0",
+      "Firm", "", "26.50", "26.41", "-4.0", "42.0", "0",
     ]
     expect tab.texts(css(".group h3")) == ["Soft", "Medium", "Firm"]
     expect tab.texts(css(".group:last-child .muted")) == ["Round 1", "Round 2", "Round 3"]
@@ -167,10 +169,10 @@ test "each mean and deviation is the nearest figure to the true one, for reading
     lab = open_lab()
     values = drawn.map(row => row.map(it => Measured(Figure.units(it * 10.pow(6 - places)))))
     tab = lab.ann.open_tab("/sets/{locked_set(lab, rounds: rounds, values: values)}")
-    for variant, cells in tab.texts(css(".comparison tbody td")).chunks(6) {
+    for variant, cells in tab.texts(css(".comparison tbody td")).chunks(7) {
       readings = drawn[variant]
       expect_nearest(readings, digits_of(cells[2]), digits_of(cells[3]))
-      expect cells[4..].map(digits_of)
+      expect cells[4..6].map(digits_of)
         == [readings.min(), readings.max()].map(it => i128(it else never))
     }
   })
@@ -218,8 +220,9 @@ test "the download has every reading in the testing order, and no note that coul
     rows = csv.rows(file.text(), ',')
     at = (codes.find(firm) else never) + 1
     expect file.name == "Swing trial.csv" and rows[1..].map(row => row[2]) == codes
-    expect rows[0] == ["Order", "Round", "Code", "Variant", "Peak flexion (deg)", "Note"]
-    expect rows[at] == ["{at}", "1", firm, "Firm", "-4", "'=1+1, twice"]
+    expect rows[0]
+      == ["Order", "Round", "Code", "Variant", "Peak flexion (deg)", "Note", "Replaces"]
+    expect rows[at] == ["{at}", "1", firm, "Firm", "-4", "'=1+1, twice", ""]
   })
 }
 
@@ -236,7 +239,66 @@ test "the download keeps a name or a note that looks like a number as it was wri
     lab.ann.send(locking(lab, id))
     tab = lab.ann.open_tab("/sets/{id}")
     tab.click("Download CSV")
-    expect csv.rows(tab.downloads()[0].text(), ',')[1..].map(row => row[3..].join(" ")).sorted()
+    expect csv.rows(tab.downloads()[0].text(), ',')[1..].map(row => row[3..6].join(" ")).sorted()
       == ["'2.1 50 ", "'2.10 -4 '1/2", "'3-4 61.5 "]
+  })
+}
+
+// ## With replacements
+
+// The rows under the header, with commas between their cells.
+pub fn downloaded_rows(tab: BrowserTab) -> List<Text> {
+  tab.click("Download CSV")
+  csv.rows(tab.downloads()[0].text(), ',')[1..].map(row => row.join(","))
+}
+
+test "a replacement's reading counts for its turn, and the old one is shown apart"
+    with test_tabs, Seeds = SeedQueue {} {
+  // The more exact one is shown in full, and gives the other figures no more places.
+  (set_aside, shown) = each((Measured(99), "99 deg"), (Measured(99.125), "99.125 deg"))
+  play_trial(trial => {
+    [a, b, c, d, e, f] = trial.first else never
+    trial.enter(c, set_aside, note: "clicked")
+    g = trial.resupply(c)
+    for (code, value) in [(a, 10), (b, 20), (d, 12), (e, 14), (f, 24), (g, 22)] {
+      trial.enter(code, Measured(value))
+    }
+
+    trial.lab.ann.send(locking(trial.lab, trial.id))
+    tab = trial.lab.manager.open_tab("/sets/{trial.id}")
+    expect tab.texts(css(".comparison tbody td")) == [
+      "Soft", "", "12.0", "2.0", "10", "14", "0",
+      "Firm", "", "22.0", "2.0", "20", "24", "1",
+    ]
+    expect tab.texts(css(".ticks span")).last() == "25" and tab.count(css(".dot")) == 6
+    expect tab.attribute(css(".dot.replacement"), "data-tip") == "{g}, round 2: 22 deg"
+    expect tab.texts(css(".readings .group .code")) == [a, d, e, b, g, f]
+    expect tab.texts(css(".group:last-child li:nth-child(2) .replaces")) == ["Replaces {c}"]
+    expect tab.count(css(".replaces")) == 1
+    expect tab.texts(css(".set-aside h3")) == ["Firm"]
+    expect tab.texts(css(".set-aside ol li > *")) == ["Round 2", c, shown, "clicked"]
+
+    tab.click("In testing order")
+    expect tab.texts(css(".readings tbody td:last-child")) == ["", "", c, "", "", ""]
+    expect downloaded_rows(tab) == [
+      "1,1,{a},Soft,10,,", "2,1,{b},Firm,20,,", "3,2,{g},Firm,22,,{c}",
+      "4,2,{d},Soft,12,,", "5,3,{e},Soft,14,,", "6,3,{f},Firm,24,,",
+    ]
+  })
+}
+
+test "a turn's earlier codes are given oldest first, and each counts as a replacement"
+    with test_tabs, Seeds = SeedQueue {} {
+  play_trial(trial => {
+    c = trial.first[2]
+    g = trial.resupply(c)
+    h = trial.resupply(g)
+    j = trial.resupply(h)
+    record_sevens(trial.lab, codes_in(trial.lab, trial.id))
+    trial.lab.ann.send(locking(trial.lab, trial.id))
+    tab = trial.lab.ann.open_tab("/sets/{trial.id}")
+    expect tab.texts(css(".comparison tbody td:last-child")) == ["0", "3"]
+    expect tab.count(css(".set-aside")) == 0
+    expect downloaded_rows(tab)[2] == "3,2,{j},Firm,7,,{c} {g} {h}"
   })
 }

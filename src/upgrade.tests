@@ -16,6 +16,7 @@ import ./key_access { accounts_on, emails_on }
 import ./main { play_on }
 import ./orders { plan_for }
 import ./people { invitation_for }
+import ./results { downloaded_rows }
 import ./sets
 import ./catalog
 
@@ -178,6 +179,8 @@ test "the second release's locked set has the results that it had" with test_tab
     ann = signed_in("ann")
     tab = ann.open_tab("/sets/{id_of(ann, "Locked")}")
     expect tab.texts(css(".comparison tbody td"))
-      == ["Soft", "", "12.0", "2.0", "10", "14", "Firm", "", "22.0", "2.0", "20", "24"]
+      == ["Soft", "", "12.0", "2.0", "10", "14", "0", "Firm", "", "22.0", "2.0", "20", "24", "0"]
+    expect downloaded_rows(tab).map(row => row.split(',').list()[3..].join(","))
+      == ["Soft,10,,", "Firm,20,,", "Firm,22,,", "Soft,12,,", "Soft,14,,", "Firm,24,,"]
   })
 }

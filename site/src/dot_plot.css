@@ -11,3 +11,4 @@
 .ticks span { position: absolute; top: 0.375rem; translate: -50% 0; white-space: nowrap }
 @media (max-width: 40rem) { .ticks span:nth-child(even) { display: none } }
 figcaption { margin-top: 0.5rem; font-size: 0.875rem }
+.dot.replacement { border-radius: 0 }

@@ -30,6 +30,9 @@ pub view DotPlot(groups: [Group], unit: Str, places: Int) {
     </div>
     <figcaption class="muted">
       "Each dot is one part, with the first round at the top. The line is the mean."
+      if groups.any(group => group.parts.any(part => not part.replaces.is_empty())) {
+        " A square is a replacement."
+      }
     </figcaption>
   </figure>
 }
@@ -44,6 +47,7 @@ view Track(group: Group, scale: Axis, unit: Str, places: Int) {
       reading = figures.with_unit(figures.written(part.reading.value, places), unit)
       <span
         class="dot"
+        class.replacement={not part.replaces.is_empty()}
         style.left="{scale.percent(F64(part.reading.value))}%"
         style.top="{10 + 80 * part.round / (group.parts.size + 1)}%"
         data-tip="{part.code}, round {part.round}: {reading}"

@@ -7,7 +7,7 @@ import ../../share/set_details { Figure, Plan }
 import ../../src/results { Group }
 import ./dot_plot { DotPlot }
 import ./figures
-import ./revealed_readings { Readings }
+import ./revealed_readings { Readings, SetAside }
 import ./set_parts { measurement_text }
 import ./spreadsheet
 import ./statistics
@@ -31,6 +31,7 @@ pub view Revealed(plan: Plan, groups: [Group]) {
     <h2>"Every reading"</h2>
     <Readings plan={plan} groups={groups} places={@places}/>
   </section>
+  <SetAside groups={groups} unit={plan.unit} places={@places}/>
 }
 
 data VariantRow {
@@ -40,6 +41,7 @@ data VariantRow {
   deviation: Statistic?,
   lowest: Figure,
   highest: Figure,
+  replacements: Int,
 }
 
 VariantRow is fields.Fields
@@ -53,6 +55,7 @@ fn variant_row(group: Group, places: Int) -> VariantRow {
     deviation: statistics.deviation(values, places + 1),
     lowest: values.min() else panic("a variant has a part in each round"),
     highest: values.max() else panic("a variant has a part in each round"),
+    replacements: group.parts.sum(part => part.replaces.size),
   }
 }
 
@@ -65,6 +68,7 @@ view Comparison(groups: [Group], places: Int) {
     data_table.column("deviation", "Std. deviation"),
     data_table.column("lowest", "Lowest"),
     data_table.column("highest", "Highest"),
+    data_table.column("replacements", "Replacements"),
   ]
   live table =
     data_table.table(groups.map(group => variant_row(group, places)), row => row.name, @columns)

@@ -5,3 +5,6 @@
 .group .muted { font-size: 0.875rem }
 .group .value { text-align: end; font-variant-numeric: tabular-nums }
 .group small { grid-column: 2 / -1; color: var(--muted-foreground) }
+.group .replaces { color: var(--primary-text) }
+.set-aside > * + * { margin-top: 0.75rem }
+.set-aside .group { border-style: dashed }

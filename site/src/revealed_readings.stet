@@ -2,8 +2,8 @@
 import fields
 import extra/data_table { DataTable }
 import widgets/tabs
-import ../../share/set_details { Figure, Plan }
-import ../../src/results { Group }
+import ../../share/set_details { Figure, Plan, Reading }
+import ../../src/results { Group, TestedPart }
 import ./figures
 
 table Arrangement | label: Str {
@@ -41,19 +41,67 @@ view GroupCard(group: Group, unit: Str, places: Int) {
     <ol>
       for part in group.parts {
         <li>
-          <span class="muted">"Round {part.round}"</span>
-          <span class="code">{part.code}</span>
-          <span class="value">
-            {figures.with_unit(figures.written(part.reading.value, places), unit)}
-          </span>
-          if not part.reading.note.is_blank() { <small>{part.reading.note}</small> }
+          <ReadingLine round={part.round} code={part.code} reading={part.reading} unit={unit} places={places}/>
+          if not part.replaces.is_empty() {
+            <small class="replaces">"Replaces {earlier_codes(part)}"</small>
+          }
         </li>
       }
     </ol>
   </li>
 }
 
-pub data ReadingRow { place: Int, round: Int, code: Text, variant: Text, value: Figure, note: Text }
+view ReadingLine(round: Int, code: Str, reading: Reading, unit: Str, places: Int) {
+  // The places were chosen for the readings that count, and one that's set aside may need more.
+  live needed = max(places, figures.places_for([reading.value]))
+
+  <span class="muted">"Round {round}"</span>
+  <span class="code">{code}</span>
+  <span class="value">{figures.with_unit(figures.written(reading.value, @needed), unit)}</span>
+  if not reading.note.is_blank() { <small>{reading.note}</small> }
+}
+
+fn earlier_codes(part: TestedPart) -> Text { part.replaces.map(it => it.code).join(" ") }
+
+fn has_set_aside(group: Group) -> Bool {
+  group.parts.any(part => part.replaces.any(it => it.reading is not none))
+}
+
+pub view SetAside(groups: [Group], unit: Str, places: Int) {
+  if groups.any(has_set_aside) {
+    <section class="set-aside">
+      <h2>"Set aside"</h2>
+      <p class="muted">"These readings are of parts that were replaced. They're in no plot or statistic."</p>
+      <ul class="tiles">
+        for group in groups if has_set_aside(group) {
+          <li class="card group">
+            <h3>{group.description.name}</h3>
+            <ol>
+              for part in group.parts {
+                for replaced in part.replaces {
+                  reading = replaced.reading else continue
+                  <li>
+                    <ReadingLine round={part.round} code={replaced.code} reading={reading} unit={unit} places={places}/>
+                  </li>
+                }
+              }
+            </ol>
+          </li>
+        }
+      </ul>
+    </section>
+  }
+}
+
+pub data ReadingRow {
+  place: Int,
+  round: Int,
+  code: Text,
+  variant: Text,
+  value: Figure,
+  note: Text,
+  replaces: Text,
+}
 
 pub ReadingRow is fields.Fields
 
@@ -66,6 +114,7 @@ pub fn rows_as_tested(groups: [Group]) -> List<ReadingRow> {
       variant: group.description.name,
       value: part.reading.value,
       note: part.reading.note,
+      replaces: earlier_codes(part),
     })
   })
 
@@ -73,6 +122,7 @@ pub fn rows_as_tested(groups: [Group]) -> List<ReadingRow> {
 }
 
 view AsTested(groups: [Group], unit: Str, places: Int) {
+  live rows = rows_as_tested(groups)
   live columns = [
     data_table.column("code", "Code"),
     data_table.column("variant", "Variant", filter: true),
@@ -80,13 +130,15 @@ view AsTested(groups: [Group], unit: Str, places: Int) {
     data_table.column("round", "Round"),
     data_table.column("value", if unit.is_blank() { "Reading" } else { "Reading ({unit})" }),
     data_table.column("note", "Note", cell_class: "wrap"),
+    data_table.column("replaces", "Replaces", hidden: @rows.all(row => row.replaces.is_empty())),
   ]
-  live table = data_table.table(rows_as_tested(groups), row => row.code, @columns)
+  live table = data_table.table(@rows, row => row.code, @columns)
 
   <DataTable table={@table} label="Readings">
     view cell(row, field) {
       match field {
         "code" => <span class="code">{row.code}</span>
+        "replaces" => <span class="code">{row.replaces}</span>
         "value" => "{figures.written(row.value, places)}"
         else => "{@table.cell_text(row, field)}"
       }
