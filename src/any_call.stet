@@ -19,7 +19,7 @@ pub type Answer =
   | me(account.Me)
   | variants(List<catalog.ListedVariant>)
   | sets(List<sets.Summary>)
-  | id(Text)
+  | found(sets.Found)
   | overview(sets.Overview)
 
 pub fn ask(db: State, user: User, query: Query) -> Answer {
@@ -27,7 +27,7 @@ pub fn ask(db: State, user: User, query: Query) -> Answer {
     :me => :me(account.me(user, db))
     :variants => :variants(catalog.list(user, db))
     :sets => :sets(sets.list(user, db))
-    :with_code(code) => :id(sets.with_code(user, db, code))
+    :with_code(code) => :found(sets.with_code(user, db, code))
     :overview(id) => :overview(sets.overview(user, db, id))
   }
 }

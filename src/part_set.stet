@@ -78,6 +78,9 @@ pub data PartSet {
   replacements: List<Replacement> = [],  // oldest first
 }
 
+// Every code that the set has been given, whether or not it's still in use.
+pub fn PartSet.all_codes(self) -> List<Text> { @order.codes + @replacements.map(it => it.code) }
+
 // The code of each turn's last part, in the testing order.
 pub fn PartSet.codes_in_use(self) -> List<Text> {
   List.filled_by(@order.codes.size, turn => {

@@ -3,7 +3,7 @@
 import calls
 import server/backend { After, Tx, User }
 import server/private_rows
-import ../share/set_details { max_replacements, ReplacementReason }
+import ../share/set_details { max_replacements, Reading, ReplacementReason }
 import ./access
 import ./account
 import ./allowance
@@ -78,13 +78,15 @@ pub data ShownReplacement {
   reason: Text,
   asked_at: Moment,
   delivery: ShownDelivery?,
+  set_aside: Reading?,  // only at its researcher's bench. After the lock, it's in the results.
 }
 
 pub data ShownDelivery { person: Text, at: Moment }
 
-// What a set tells everyone who may see it, oldest first.
-pub fn shown(db: State, saved: PartSet) -> List<ShownReplacement> {
+// Gives the oldest first.
+pub fn shown(db: State, user: User, saved: PartSet) -> List<ShownReplacement> {
   round_size = saved.order.variants.size
+  is_at_bench = access.is_at_bench(user, saved)
   saved.replacements.map(it => ShownReplacement {
     code: it.code,
     old_code: it.old_code,
@@ -97,5 +99,6 @@ pub fn shown(db: State, saved: PartSet) -> List<ShownReplacement> {
       person: account.name_of(db, made.user_id),
       at: made.at,
     }),
+    set_aside: if is_at_bench { saved.readings.get(it.old_code) } else { none },
   })
 }

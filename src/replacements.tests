@@ -1,5 +1,6 @@
 import calls { Edit, Seen }
 import tasks
+import test_tabs { BrowserTab, css }
 import server/scenarios
 import server/scenarios { TestClient, kill, start, wait }
 import ../share/set_details { Measured, Reading, Stage }
@@ -344,5 +345,73 @@ test "a delivery that races a request or a cancellation delivers just what was t
       expect trial.record().filter(it => it.delivery is not none).map(it => it.code).join(" ")
         == if went[0] { g } else { "" }
     })
+  })
+}
+
+// ## The record
+
+fn record_on(tab: BrowserTab) -> List<Text> {
+  cells = tab.texts(css(".replacements tbody td"))
+  cells.chunks(tab.count(css(".replacements th"))).map(row => row.join(" | "))
+}
+
+test "everyone sees the record at every stage, and only the researcher a reading that's set aside"
+    with test_tabs {
+  (stage, undelivered) =
+    each((Stage.delivered, "Waiting"), (Stage.canceled, "Never delivered"), (Stage.locked, ""))
+  play_trial(trial => {
+    (lab, a, c) = (trial.lab, trial.first[0], trial.first[2])
+    expect lab.ann.open_tab("/sets/{trial.id}").count(css(".replacements")) == 0
+    trial.enter(c, 99.25, note: "clicked")
+    g = trial.replace(c)
+    wait(1h)
+    trial.deliver([g])
+    h = trial.replace(a)
+    if stage is :canceled { trial.cancel() }
+    if stage is :locked {
+      trial.deliver([h])
+      record_sevens(lab, codes_in(lab, trial.id))
+      lab.ann.send(locking(lab, trial.id))
+    }
+
+    (nine, ten) = ("Mar 1, 2027, 9:00 AM", "Mar 1, 2027, 10:00 AM")
+    last = if stage is :locked { "tom, {ten}" } else { undelivered }
+    rows = [
+      "Round 2, part 1 | {c} | {g} | It cracked. | {nine} | tom, {ten}",
+      "Round 1, part 1 | {a} | {h} | It cracked. | {ten} | {last}",
+    ]
+
+    for person in [copy lab.tom, copy lab.manager] {
+      tab = person.open_tab("/sets/{trial.id}")
+      expect record_on(tab) == rows
+      expect tab.received_text().contains("clicked") == (stage is :locked)
+    }
+
+    own = lab.ann.open_tab("/sets/{trial.id}")
+    if stage is :locked {
+      expect record_on(own) == rows
+    } else {
+      expect record_on(own) == ["{rows[0]} | 99.25 deg (clicked)", "{rows[1]} | "]
+    }
+  })
+}
+
+test "a search for a replaced code says which has its turn, but not to another researcher"
+    with test_tabs {
+  play_trial(trial => {
+    (c, (bo, _)) = (trial.first[2], invited("bo"))
+    g = trial.resupply(c)
+    j = trial.resupply(trial.resupply(g))
+    _ = trial.replace(trial.first[0])
+    for code in [c, g, j] {
+      tab = trial.lab.ann.open_tab("/")
+      tab.type("A part's code", code.lower_ascii())
+      tab.click("Find its set")
+      expect tab.address().starts_with("/sets/{trial.id}")
+      expect tab.texts(css(".replaced")).join("")
+        == if code == j { "" } else { "{code} was replaced. {j} now has its turn." }
+      expect bo.post_call(Server.sets.with_code(code)).body
+        == bo.post_call(Server.sets.with_code("AAA-AAA")).body
+    }
   })
 }

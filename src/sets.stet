@@ -82,22 +82,28 @@ export query list(user: User, db: State) -> List<Summary> {
   access.visible_sets(db, user).reversed().map(((id, saved)) => summarize(db, user, id, saved))
 }
 
-// Returns the id of the set that a stray part belongs to.
-export query with_code(user: User, db: State, code: Text) -> Text {
+// `replaced_code` is the code as it's printed, if another part has taken its turn.
+pub data Found { id: Text, replaced_code: Text? }
+
+// Finds the set that a stray part belongs to.
+export query with_code(user: User, db: State, code: Text) -> Found {
   claim if succeeds {
-    db.sets.row(result) is some(saved) and access.may_know_of(user, saved)
+    db.sets.row(result.id) is some(saved) and access.may_know_of(user, saved)
   }
 
   claim every id: Text {
     if db.is_valid()
         and db.sets.row(id) is some(saved)
         and access.may_know_of(user, saved)
-        and saved.order.codes.has(draw.as_printed(code)) {
-      succeeds and result == id
+        and saved.all_codes().has(draw.as_printed(code)) {
+      succeeds and result.id == id
     }
   }
 
-  access.set_id_of(db, user, draw.as_printed(code))
+  printed = draw.as_printed(code)
+  id = access.set_id_of(db, user, printed)
+  is_replaced = access.visible_set(db, user, id).is_replaced(printed)
+  Found { id, replaced_code: if is_replaced { printed } else { none } }
 }
 
 export query overview(user: User, db: State, id: Text) -> Overview {
@@ -124,7 +130,7 @@ export query overview(user: User, db: State, id: Text) -> Overview {
       at: event.at,
       note: event.note,
     }),
-    replacements: replacements.shown(db, saved),
+    replacements: replacements.shown(db, user, saved),
     key_access: key_access.shown(db, id),
     work: work_for(db, user, id, saved),
     may_cancel: access.refusal(user, saved, :cancel) is none,

@@ -41,7 +41,13 @@ view GroupCard(group: Group, unit: Str, places: Int) {
     <ol>
       for part in group.parts {
         <li>
-          <ReadingLine round={part.round} code={part.code} reading={part.reading} unit={unit} places={places}/>
+          <ReadingLine
+            round={part.round}
+            code={part.code}
+            reading={part.reading}
+            unit={unit}
+            places={places}
+          />
           if not part.replaces.is_empty() {
             <small class="replaces">"Replaces {earlier_codes(part)}"</small>
           }
@@ -71,7 +77,9 @@ pub view SetAside(groups: [Group], unit: Str, places: Int) {
   if groups.any(has_set_aside) {
     <section class="set-aside">
       <h2>"Set aside"</h2>
-      <p class="muted">"These readings are of parts that were replaced. They're in no plot or statistic."</p>
+      <p class="muted">
+        "These readings are of parts that were replaced. They're in no plot or statistic."
+      </p>
       <ul class="tiles">
         for group in groups if has_set_aside(group) {
           <li class="card group">
@@ -81,7 +89,13 @@ pub view SetAside(groups: [Group], unit: Str, places: Int) {
                 for replaced in part.replaces {
                   reading = replaced.reading else continue
                   <li>
-                    <ReadingLine round={part.round} code={replaced.code} reading={reading} unit={unit} places={places}/>
+                    <ReadingLine
+                      round={part.round}
+                      code={replaced.code}
+                      reading={reading}
+                      unit={unit}
+                      places={places}
+                    />
                   </li>
                 }
               }

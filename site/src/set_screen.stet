@@ -8,12 +8,14 @@ import ./cancel_set { CancelSet }
 import ./key_access { BlindnessWarning, WhoCouldSee }
 import ./labeling { Labeling }
 import ./layout { Shell }
+import ./replacement_record { ReplacedNotice, ReplacementRecord }
 import ./revealed { Revealed }
 import ./run_sheet { RunSheet }
 import ./set_parts { measurement_text, NeededBy, size_text, StageBadge }
 import ./testing { Testing }
 
-view SetScreen(id: Text) at "/sets/{id}" in Shell {
+// `replaced` is a code that was searched for.
+view SetScreen(id: Text, replaced: Text? = none) at "/sets/{id}" in Shell {
   live me = await Server.account.me()
   live overview = await Server.sets.overview(id)
   live summary = @overview.summary
@@ -34,6 +36,9 @@ view SetScreen(id: Text) at "/sets/{id}" in Shell {
     if @overview.may_cancel { <CancelSet summary={@summary}/> }
   </header>
   <Timeline history={@overview.history} stage={@summary.stage}/>
+  if replaced is some(code) {
+    <ReplacedNotice code={code} replacements={@overview.replacements}/>
+  }
   if @overview.history.last() is some(step) and step.stage is :canceled {
     <p class="alert note">"{step.person} canceled this set: {step.note}"</p>
   }
@@ -57,6 +62,9 @@ view SetScreen(id: Text) at "/sets/{id}" in Shell {
 
     // It starts over at each stage, so that a delivery or a cancellation covers the key.
     :labeling(batches) => <Labeling key={@summary.stage} summary={@summary} batches={batches}/>
+  }
+  if not @overview.replacements.is_empty() {
+    <ReplacementRecord summary={@summary} replacements={@overview.replacements}/>
   }
   <WhoCouldSee key_access={@overview.key_access}/>
 }

@@ -56,9 +56,13 @@ view FindCode() {
     class="find-code"
     role="search"
     on.submit={
-      id = await Server.sets.with_code(form)
+      found = await Server.sets.with_code(form)
       form.reset()
-      router.push("/sets/{id}")
+      if found.replaced_code is some(code) {
+        router.push("/sets/{found.id}?replaced={code}")
+      } else {
+        router.push("/sets/{found.id}")
+      }
     }
   >
     <input

@@ -11,12 +11,21 @@ const byte_order_mark = "\u{feff}"
 
 pub fn download(plan: Plan, groups: [Group]) {
   // As :words, a name or a note such as 3-4 isn't taken for a date or a number.
-  var sheet =
-    csv.Writer.for_people(',', columns: [:general, :general, :general, :words, :general, :words, :general])
+  var sheet = csv.Writer.for_people(',', columns: [
+    :general, :general, :general, :words, :general, :words, :general,
+  ])
   sheet.write_row(["Order", "Round", "Code", "Variant", measurement_text(plan), "Note", "Replaces"])
   for row in rows_as_tested(groups) {
     value = row.value.text().without_trailing_zeros()
-    sheet.write_row(["{row.place}", "{row.round}", row.code, row.variant, value, row.note, row.replaces])
+    sheet.write_row([
+      "{row.place}",
+      "{row.round}",
+      row.code,
+      row.variant,
+      value,
+      row.note,
+      row.replaces,
+    ])
   }
 
   Files.download(File(["{byte_order_mark}{sheet.take_text()}"], "{plan.title}.csv"))
