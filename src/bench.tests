@@ -7,6 +7,8 @@ import ./main { play }
 import ./orders
 import ./orders { Lab, open_lab }
 import ./people { invited }
+import ./replacements { asking, play_trial }
+import ./seeds { SeedQueue, Seeds }
 import ./sets
 import ./workshop { delivered_set }
 
@@ -313,7 +315,15 @@ test "looking through saved readings asks nothing, and nor does leaving one as i
   })
 }
 
-type WayOut = other_code | skip | link_and_back | link_and_link | reload | failed_save | canceled
+type WayOut =
+  | other_code
+  | skip
+  | link_and_back
+  | link_and_link
+  | reload
+  | failed_save
+  | canceled
+  | replaced_elsewhere
 
 fn leave_by(way: WayOut, lab: Lab, id: Str, tab: BrowserTab) {
   last_code = codes_in(lab, id)[2]
@@ -339,6 +349,10 @@ fn leave_by(way: WayOut, lab: Lab, id: Str, tab: BrowserTab) {
       lab.manager.send(Server.orders.cancel(id, Seen.of(set_details.Stage.delivered), "No time."))
       wait(15s)
     }
+    :replaced_elsewhere => {
+      lab.ann.send(asking(in_machine(tab)))
+      wait(15s)
+    }
   }
 }
 
@@ -359,5 +373,95 @@ test "however the researcher leaves a code, their typing is kept or quoted, or t
     if tab.is_visible("Go back to it") { tab.click("Go back to it") }
     is_kept = in_machine(tab) == code and tab.value(label) == typed
     expect is_kept or tab.screen().contains(typed)
+  })
+}
+
+// ## Replacing a part
+
+fn ask_to_replace(tab: BrowserTab, reason: Str) {
+  tab.click("Replace this part")
+  tab.type("Reason", reason)
+  tab.click("Replace it")
+}
+
+test "a researcher has a part replaced, carries on without it, and reads it when it comes"
+    with test_tabs, Seeds = SeedQueue {} {
+  play_trial(trial => {
+    [a, b, c, d, e, f] = trial.first else never
+    tab = trial.lab.ann.open_tab("/sets/{trial.id}")
+    for typed in ["10", "20", "99"] { enter(tab, typed) }
+    choose(tab, c)
+    tab.click("Replace this part")
+    tab.click("Keep it")
+    ask_to_replace(tab, "\u{200b}")
+    expect tab.has_text(css("dialog"), "Say what happened to the part.")
+      and trial.record().is_empty()
+
+    tab.type("Reason", "It cracked.")
+    tab.click("Replace it")
+    g = trial.record()[0].code
+    expect tab.texts(css(".part .code")) == [a, b, g, d, e, f]
+    expect tab.texts(css(".part .value"))[..4] == ["10 deg", "20 deg", "Waiting", "No reading"]
+    expect tab.texts(css(".part:disabled .code")) == [g] and tab.count(css("dialog")) == 0
+    expect tab.is_visible("2 of 6 readings") and in_machine(tab) == d
+
+    for typed in ["12", "14", "24"] { enter(tab, typed) }
+    expect tab.is_visible("Waiting for the workshop") and not tab.is_visible("Lock and reveal")
+    trial.deliver([g])
+    expect becomes_true(15s, () => tab.is_visible("Go to {g}"))
+    tab.click("Go to {g}")
+    enter(tab, "22")
+    tab.click("Lock and reveal")
+    tab.click("Lock them")
+    expect stage_of(trial.lab, trial.id) is :locked
+  })
+}
+
+test "the bench passes over a waiting code, and moves on from a replaced part's turn"
+    with test_tabs, Seeds = SeedQueue {} {
+  play_trial(trial => {
+    _ = trial.replace(trial.first[0])
+    _ = trial.replace(trial.first[2])
+    tab = trial.lab.ann.open_tab("/sets/{trial.id}")
+    expect in_machine(tab) == trial.first[1]
+    tab.click("Skip for now")
+    expect in_machine(tab) == trial.first[3]
+
+    tab.set_network(each(:ok, :lost_reply(1), :repeat(5s)))
+    ask_to_replace(tab, "It's lost.")
+    wait(45s)
+    expect in_machine(tab) == trial.first[4] and trial.record().size == 3
+    expect tab.count(css("dialog")) == 0
+  })
+}
+
+test "a researcher is told before a replacement discards what she typed"
+    with test_tabs, Seeds = SeedQueue {} {
+  play_trial(trial => {
+    tab = trial.lab.ann.open_tab("/sets/{trial.id}")
+    warning = "What you typed for {trial.first[0]} isn't saved, and will be discarded."
+    for typed in ["", "61.75"] {
+      tab.type(field, typed)
+      tab.click("Replace this part")
+      expect tab.is_visible(warning) == (typed != "")
+      tab.click("Keep it")
+    }
+
+    expect tab.value(field) == "61.75"
+    ask_to_replace(tab, "It cracked.")
+    expect in_machine(tab) == trial.first[1] and tab.value(field) == ""
+    tab.click("Replace this part")
+    expect tab.value("Reason") == ""
+  })
+}
+
+test "the bench offers no fourth replacement" with test_tabs, Seeds = SeedQueue {} {
+  play_trial(trial => {
+    second = trial.resupply(trial.resupply(trial.first[0]))
+    expect trial.lab.ann.open_tab("/sets/{trial.id}").is_visible("Replace this part")
+    third = trial.resupply(second)
+    tab = trial.lab.ann.open_tab("/sets/{trial.id}")
+    expect in_machine(tab) == third and not tab.is_visible("Replace this part")
+    expect tab.is_visible("This turn has had 3 replacements, and can't have another.")
   })
 }

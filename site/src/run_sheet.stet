@@ -17,6 +17,7 @@ pub view RunSheet(summary: Summary, parts: [BenchPart], current: Str?, on.choose
               <button
                 class="plain part"
                 class.read={part.reading is not none}
+                disabled={part.is_waiting}
                 aria-current={if part.code == current { "step" }}
                 on.click={on.choose(part.code)}
               >
@@ -26,6 +27,8 @@ pub view RunSheet(summary: Summary, parts: [BenchPart], current: Str?, on.choose
                     {figures.with_unit(figures.written(reading.value, @places), summary.plan.unit)}
                   </span>
                   if not reading.note.is_blank() { <small>{reading.note}</small> }
+                } else if part.is_waiting {
+                  <span class="value warning">"Waiting"</span>
                 } else {
                   <span class="value muted">"No reading"</span>
                 }

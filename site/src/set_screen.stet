@@ -52,7 +52,7 @@ view SetScreen(id: Text, replaced: Text? = none) at "/sets/{id}" in Shell {
     :nothing => <Waiting overview={@overview}/>
     :testing(parts) => {
       if @summary.stage is :delivered {
-        <Testing key={id} summary={@summary} parts={parts}/>
+        <Testing key={id} summary={@summary} parts={parts} replacements={@overview.replacements}/>
       } else {
         <fieldset disabled><RunSheet summary={@summary} parts={parts} current={none}/></fieldset>
       }

@@ -10,3 +10,4 @@
 .in-machine > * { margin: 0; color: inherit }
 .in-machine .code { font-size: 2.75rem; line-height: 1.2 }
 .panel :global(.reading) { height: 3rem; padding-inline: 0.75rem; font-size: 1.5rem; font-variant-numeric: tabular-nums }
+.broken { margin: 0; font-size: 0.875rem }

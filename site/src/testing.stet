@@ -4,24 +4,31 @@ import editing { Draft }
 import form_state
 import icons { Icon }
 import widgets/dialog
-import ../../share/set_details { Plan }
+import ../../share/set_details { max_replacements, Plan }
 import ../../src/bench { BenchPart }
+import ../../src/replacements { ShownReplacement }
 import ../../src/sets { Summary }
 import ./layout { Field }
+import ./replace_part { ReplacePart }
 import ./run_sheet { RunSheet }
 import ./set_parts { measurement_text, Progress }
 
-// Returns the next code that needs a reading, going round to any that were skipped.
+// Returns the next code that can take its first reading, going round to any that were skipped.
 fn next_after(parts: [BenchPart], code: Str?) -> Text? {
   at = parts.find_where(part => part.code == code) else 0
   in_turn = parts[at..] + parts[..at]
-  in_turn.first_where(part => part.reading is none and part.code != code)?.code
+  in_turn.first_where(
+    part => part.reading is none and not part.is_waiting and part.code != code
+  )?.code
 }
 
-pub view Testing(summary: Summary, parts: List<BenchPart>) {
+pub view Testing(summary: Summary, parts: List<BenchPart>, replacements: [ShownReplacement]) {
   // This moves only when the researcher does something here. If it followed a reading from another
   // device, what they're typing could land on the wrong code.
   var current = next_after(parts, none)
+
+  // The code that the researcher is asking to replace, and the one to offer afterward.
+  var replacing: (Text, Text?)? = none
   live round_size = summary.part_count / summary.plan.rounds
   live decision = calls.deciding_on(parts)
 
@@ -68,15 +75,24 @@ pub view Testing(summary: Summary, parts: List<BenchPart>) {
           part={parts[at]}
           place="Round {at / @round_size + 1} of {summary.plan.rounds}, part {at % @round_size + 1} of {@round_size}"
           plan={summary.plan}
+          may_replace={replacements.count(it => it.place == at + 1) < max_replacements}
+          on.replace={@replacing = (parts[at].code, next_after(parts, @current))}
           on.done={@current = next_after(parts, @current)}
           on.skip={go_to(next_after(parts, @current))}
         />
       } else if next_after(parts, none) is some(code) {
         <h2>"A reading is still missing"</h2>
         <button class="primary" on.click={@current = code}>"Go to {code}"</button>
+      } else if summary.waiting_count > 0 {
+        <h2>"Waiting for the workshop"</h2>
+        <p class="muted">
+          "You can lock the set once every replacement has come and has a reading."
+        </p>
       } else {
         <h2>"Every reading is in"</h2>
-        <p class="muted">"Check them against your notes. To correct one, choose its code."</p>
+        <p class="muted">
+          "Check them against your notes. To correct one or replace its part, choose its code."
+        </p>
         <button class="primary" on.click={lock()}>
           <Icon name={icons.lock}/>"Lock and reveal"
         </button>
@@ -85,9 +101,28 @@ pub view Testing(summary: Summary, parts: List<BenchPart>) {
     </div>
     <RunSheet summary={summary} parts={parts} current={@current} on.choose={go_to(value)}/>
   </div>
+  if @replacing is some((code, next)) {
+    <ReplacePart
+      code={code}
+      has_typing={form_state.is_dirty("reading")}
+      on.asked={
+        @current = next
+        @replacing = none
+      }
+      on.close={@replacing = none}
+    />
+  }
 }
 
-view ReadingForm(part: BenchPart, place: Str, plan: Plan, on.done, on.skip) {
+view ReadingForm(
+  part: BenchPart,
+  place: Str,
+  plan: Plan,
+  may_replace: Bool,
+  on.replace,
+  on.done,
+  on.skip,
+) {
   // Left to itself, the field would show a saved 61.5 as 61.500000.
   var draft = Draft.of(part.reading).preset((edit shown) => {
     if part.reading is some(saved) {
@@ -134,5 +169,13 @@ view ReadingForm(part: BenchPart, place: Str, plan: Plan, on.done, on.skip) {
         </button>
       }
     </div>
+    <p class="muted broken">
+      if may_replace {
+        "Broken or lost? "
+        <button type="button" class="link" on.click={on.replace()}>"Replace this part"</button>
+      } else {
+        "This turn has had {max_replacements} replacements, and can't have another."
+      }
+    </p>
   </form>
 }
