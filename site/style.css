@@ -27,6 +27,8 @@ h1, h2, h3, .card, .tiles li, .note { overflow-wrap: anywhere }
 .tiles > li { margin: 0 }
 .progress { display: flex; align-items: center; gap: 0.75rem; font-size: 0.875rem; color: var(--muted-foreground); white-space: nowrap }
 .progress progress { flex: 1; min-width: 4rem }
+.delivery { margin-top: 1.5rem; display: flex; flex-wrap: wrap; align-items: center; gap: 1rem 2rem }
+.delivery .progress { flex: 1 1 16rem }
 .kind-symbol { flex: none; width: 2.75rem; height: 2.75rem; padding: 0.375rem; border-radius: var(--radius); background: color-mix(in oklab, var(--primary) 10%, transparent); color: var(--primary-text) }
 .needed-by { font-size: 0.875rem; font-weight: 500 }
 .code { font-family: ui-monospace, "SF Mono", Menlo, Consolas, "DejaVu Sans Mono", monospace; font-weight: 600; letter-spacing: 0.04em; white-space: nowrap }

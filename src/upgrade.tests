@@ -11,11 +11,13 @@ import server/scenarios
 import server/scenarios { TestClient, kill, start, wait }
 import ./account { signed_in }
 import ./allowance { only_left }
+import ./bench { parts_for, recording }
 import ./catalog { described, empty, name_refusal, renaming, taken }
 import ./key_access { accounts_on, emails_on }
 import ./main { play_on }
 import ./orders { plan_for }
 import ./people { invitation_for }
+import ./replacements { asking }
 import ./results { downloaded_rows }
 import ./sets
 import ./catalog
@@ -182,5 +184,25 @@ test "the second release's locked set has the results that it had" with test_tab
       == ["Soft", "", "12.0", "2.0", "10", "14", "0", "Firm", "", "22.0", "2.0", "20", "24", "0"]
     expect downloaded_rows(tab).map(row => row.split(',').list()[3..].join(","))
       == ["Soft,10,,", "Firm,20,,", "Firm,22,,", "Soft,12,,", "Soft,14,,", "Firm,24,,"]
+  })
+}
+
+test "the second release's delivered set gets a replacement, described as it was ordered"
+    with test_tabs {
+  play_on_second_release(() => {
+    (ann, tom) = (signed_in("ann"), signed_in("tom"))
+    (id, firm) = (id_of(ann, "Delivered"), tom.send(Server.catalog.list())[1])
+    _ = tom.send(renaming(firm, "Hard"))
+    tom.send(Server.catalog.set_retired(firm.id, true))
+    ann.send(asking(parts_for(ann, id)[1].code))
+    kill()
+    start([])
+
+    (tab, code) = (tom.open_tab("/sets/{id}"), parts_for(ann, id)[1].code)
+    expect tab.texts(css(".waiting-parts .code, .waiting-parts strong")) == [code, "Firm"]
+    tab.click(code)
+    tab.click("Mark delivered")
+    tab.click("Yes, delivered")
+    expect ann.send(recording(code, none, 20))?.value == 20
   })
 }

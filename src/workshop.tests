@@ -5,6 +5,8 @@ import server/scenarios { TestClient, becomes_true, wait }
 import ./main { play }
 import ./orders { Lab, open_lab }
 import ./people { invited }
+import ./replacements { play_trial }
+import ./seeds { SeedQueue, Seeds }
 import ./sets
 
 with scenarios
@@ -183,5 +185,96 @@ test "labels print in the testing order, and name no variant" with test_tabs {
     expect rounds.size == 2 and tab.texts(css(".labels .code")) == rounds[0] + rounds[1]
     expect tab.texts(css(".labels small"))[3] == "Round 2, part 1"
     expect not tab.screen().contains("Soft")
+  })
+}
+
+// ## Replacements
+
+test "a technician finds a replacement among his work, labels it and delivers it"
+    with test_tabs, Seeds = SeedQueue {} {
+  play_trial(trial => {
+    [a, b, c, d, e, f] = trial.first else never
+    (tab, g) = (trial.lab.tom.open_tab("/"), trial.replace(c))
+    expect becomes_true(
+      15s,
+      () => tab.texts(css(".sets-ordered .badge")) == ["1 replacement waiting"],
+    )
+    expect tab.texts(css(".sets-delivered h3")) == ["Swing trial"]
+
+    tab.click(css(".sets-ordered a"))
+    expect tab.texts(css(".waiting-parts li .code, .waiting-parts li strong, .turn"))
+      == [g, "Firm", "Round 2, part 1"]
+    expect tab.is_visible("The rest of the key is covered.") and not tab.screen().contains("Soft")
+    expect tab.is_disabled("Mark delivered") and not tab.is_visible("Cancel set")
+    tab.click("Cover their variants")
+    expect not tab.screen().contains("Firm")
+
+    tab.click("Labels to print")
+    expect tab.texts(css(".labels li > *")) == [g, "Round 2, part 1"]
+    expect not tab.screen().contains("Firm")
+    tab.click("Back to the set")
+    tab.click("Reprint all the labels")
+    expect tab.texts(css(".labels .code")) == [a, b, g, d, e, f]
+
+    tab.click("Back to the set")
+    tab.click(g)
+    tab.click("Show the key")
+    expect tab.texts(css(".batch:last-child .code")) == [b, g, f]
+    expect tab.texts(css(".replaces")) == ["Replaces {c}"]
+    tab.click("Mark delivered")
+    tab.click("Yes, delivered")
+    expect tab.is_visible("Delivered. ann can test the replacements.")
+    expect tab.is_visible("The key is covered.") and not tab.screen().contains("Firm")
+    tab.click("Sets")
+    expect tab.is_visible("Nothing is waiting to be labeled.")
+  })
+}
+
+test "waiting labels are in the testing order, and one that's asked for late stops the delivery"
+    with test_tabs, Seeds = SeedQueue {} {
+  play_trial(trial => {
+    (for_b, for_a) = (trial.replace(trial.first[1]), trial.replace(trial.first[0]))
+    tab = trial.lab.tom.open_tab("/sets/{trial.id}/labels/waiting")
+    expect tab.texts(css(".labels .code")) == [for_a, for_b]
+    tab.click("Back to the set")
+    expect tab.texts(css(".waiting-parts .code, .waiting-parts strong"))
+      == [for_a, "Soft", for_b, "Firm"]
+    tab.click(for_b)
+    expect tab.is_visible("1 of 2 replacements labeled") and tab.is_disabled("Mark delivered")
+    tab.click(for_a)
+    tab.click("Mark delivered")
+
+    // Someone else may even have ticked it, but Tom hasn't got that part in his hands.
+    (for_d, is_ticked) = (trial.replace(trial.first[3]), each(false, true))
+    if is_ticked {
+      invited("tia", :technician).0.send(Server.workshop.tick(for_d, true))
+    }
+
+    wait(each(0s, 15s))
+    tab.click("Yes, delivered")
+    expect tab.screen()
+      .contains(if is_ticked { "Other replacements" } else { "1 part isn't ticked" })
+    expect trial.record().all(it => it.delivery is none)
+
+    wait(15s)
+    if not is_ticked { tab.click(for_d) }
+    tab.click("Mark delivered")
+    tab.click("Yes, delivered")
+    expect trial.record().count(it => it.delivery is not none) == 3
+  })
+}
+
+test "a canceled set leaves the technicians' work, and its waiting variants are covered"
+    with test_tabs, Seeds = SeedQueue {} {
+  play_trial(trial => {
+    _ = trial.replace(trial.first[0])
+    [list, set, sheet] = ["/", "/sets/{trial.id}", "/sets/{trial.id}/labels/waiting"].map(
+      address => trial.lab.tom.open_tab(address)
+    ) else never
+    trial.cancel()
+    wait(15s)
+    expect list.is_visible("Nothing is waiting to be labeled.")
+    expect not set.screen().contains("Soft") and not set.is_visible("Mark delivered")
+    expect sheet.count(css(".labels li")) == 0 and sheet.is_visible("No replacement is waiting.")
   })
 }

@@ -2,11 +2,12 @@
 import icons { Icon }
 import widgets/dialog
 import widgets/toasts
+import ../../src/replacements { ShownReplacement }
 import ../../src/sets { Summary }
 import ../../src/workshop { Batch, Label }
 import ./set_parts { Progress }
 
-pub view Labeling(summary: Summary, batches: [Batch]) {
+pub view Labeling(summary: Summary, batches: [Batch], replacements: [ShownReplacement]) {
   live is_open = summary.stage is :ordered
 
   // Once the parts have left the workshop, the key is only needed now and then.
@@ -28,14 +29,29 @@ pub view Labeling(summary: Summary, batches: [Batch]) {
         <a class="button" href="/sets/{summary.id}/labels">
           <Icon name={icons.printer}/>"Labels to print"
         </a>
+      } else if summary.stage is :delivered {
+        <a class="button ghost" href="/sets/{summary.id}/labels">
+          <Icon name={icons.printer}/>"Reprint all the labels"
+        </a>
       }
     </header>
     if @is_covered {
-      <p class="empty">"The key is covered."</p>
+      <p class="empty">
+        if summary.waiting_count > 0 {
+          "The rest of the key is covered."
+        } else {
+          "The key is covered."
+        }
+      </p>
     } else {
       <ul class="tiles batches">
         for batch in batches {
-          <BatchCard set_id={summary.id} batch={batch} is_open={@is_open}/>
+          <BatchCard
+            set_id={summary.id}
+            batch={batch}
+            replacements={replacements}
+            is_open={@is_open}
+          />
         }
       </ul>
     }
@@ -43,7 +59,7 @@ pub view Labeling(summary: Summary, batches: [Batch]) {
   </section>
 }
 
-view BatchCard(set_id: Str, batch: Batch, is_open: Bool) {
+view BatchCard(set_id: Str, batch: Batch, replacements: [ShownReplacement], is_open: Bool) {
   <li class="card batch">
     <hgroup>
       <h3>{batch.description.name}</h3>
@@ -54,6 +70,11 @@ view BatchCard(set_id: Str, batch: Batch, is_open: Bool) {
         <li>
           if is_open { <LabelTick label={label}/> } else { <span class="code">{label.code}</span> }
           <small class="muted">"Round {round + 1}"</small>
+          // A replaced part may turn up, and need putting back in its bin.
+          if replacements.first_where(it => it.code == label.code) is some(latest) {
+            earlier = replacements.filter(it => it.place == latest.place).map(it => it.old_code)
+            <small class="muted replaces">"Replaces {earlier.join(" ")}"</small>
+          }
         </li>
       }
     </ul>
@@ -71,7 +92,7 @@ view BatchCard(set_id: Str, batch: Batch, is_open: Bool) {
 }
 
 // The tick shows at once, and goes back if it can't be saved.
-view LabelTick(label: Label) {
+pub view LabelTick(label: Label) {
   live is_ticked = Server.workshop.tick.pending_for(label.code)?.is_on_part else label.is_on_part
 
   <label>

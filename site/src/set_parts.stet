@@ -2,7 +2,8 @@
 import locale
 import ../../share/set_details { Plan, Stage }
 import ../../share/variants { Kind }
-import ../../src/sets { Summary }
+import ../../src/replacements { ShownReplacement }
+import ../../src/sets { Overview, Summary }
 
 pub table stage_label(stage: Stage) -> Str {
   :ordered   => "With the workshop"
@@ -50,6 +51,11 @@ pub fn size_text(summary: Summary) -> Text {
 // As in "Peak flexion (deg)".
 pub fn measurement_text(plan: Plan) -> Text {
   if plan.unit.is_blank() { plan.measurement } else { "{plan.measurement} ({plan.unit})" }
+}
+
+// The replacements that the workshop has to deliver, oldest first.
+pub fn waiting_in(overview: Overview) -> List<ShownReplacement> {
+  overview.replacements.filter(it => overview.summary.stage is :delivered and it.delivery is none)
 }
 
 // The date only matters until the parts have been delivered.

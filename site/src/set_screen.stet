@@ -11,8 +11,9 @@ import ./layout { Shell }
 import ./replacement_record { ReplacedNotice, ReplacementRecord }
 import ./revealed { Revealed }
 import ./run_sheet { RunSheet }
-import ./set_parts { measurement_text, NeededBy, size_text, StageBadge }
+import ./set_parts { measurement_text, NeededBy, size_text, StageBadge, waiting_in }
 import ./testing { Testing }
+import ./waiting_parts { WaitingParts }
 
 // `replaced` is a code that was searched for.
 view SetScreen(id: Text, replaced: Text? = none) at "/sets/{id}" in Shell {
@@ -59,9 +60,18 @@ view SetScreen(id: Text, replaced: Text? = none) at "/sets/{id}" in Shell {
       <OrderDetails overview={@overview}/>
     }
     :revealed(groups) => <Revealed plan={@summary.plan} groups={groups}/>
-
-    // It starts over at each stage, so that a delivery or a cancellation covers the key.
-    :labeling(batches) => <Labeling key={@summary.stage} summary={@summary} batches={batches}/>
+    :labeling(batches) => {
+      if @summary.waiting_count > 0 {
+        <WaitingParts summary={@summary} waiting={waiting_in(@overview)} batches={batches}/>
+      }
+      // It starts over at each delivery or cancellation, which covers the key.
+      <Labeling
+        key={(@summary.stage, @overview.replacements.count(it => it.delivery is not none))}
+        summary={@summary}
+        batches={batches}
+        replacements={@overview.replacements}
+      />
+    }
   }
   if not @overview.replacements.is_empty() {
     <ReplacementRecord summary={@summary} replacements={@overview.replacements}/>

@@ -9,6 +9,7 @@
 .set-card a { color: inherit; text-decoration: none }
 .set-card a::after { content: ""; position: absolute; inset: 0 }
 .set-card :global(.progress), .set-card :global(.needed-by) { margin-top: 0.375rem }
+.set-card .badge { justify-self: start; margin-top: 0.375rem }
 
 .how-it-works { grid-template-columns: repeat(auto-fit, minmax(13rem, 1fr)) }
 .how-it-works li { display: grid; gap: 0.5rem; align-content: start }

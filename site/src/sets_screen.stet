@@ -111,8 +111,13 @@ fn most_pressing_first(sets: [Summary]) -> List<Summary> {
   )
 }
 
+// A set with replacements waiting is both on the bench and with the workshop.
+fn is_listed_under(summary: Summary, stage: Stage) -> Bool {
+  summary.stage == stage or (stage is :ordered and summary.waiting_count > 0)
+}
+
 view OpenSets(stage: Stage, sets: [Summary]) {
-  live shown = most_pressing_first(sets.filter(summary => summary.stage == stage))
+  live shown = most_pressing_first(sets.filter(summary => is_listed_under(summary, stage)))
 
   <section class="sets-{stage.name}">
     <h2>{stage_label(stage)} <span class="count">"{@shown.size}"</span></h2>
@@ -126,13 +131,13 @@ view OpenSets(stage: Stage, sets: [Summary]) {
       </p>
     } else {
       <ul class="queue">
-        for summary in @shown { <SetCard summary={summary}/> }
+        for summary in @shown { <SetCard summary={summary} under={stage}/> }
       </ul>
     }
   </section>
 }
 
-view SetCard(summary: Summary) {
+view SetCard(summary: Summary, under: Stage) {
   <li class="card set-card">
     <KindSymbol kind={summary.kind}/>
     <div>
@@ -144,7 +149,12 @@ view SetCard(summary: Summary) {
         <RelativeTime at={summary.ordered_at} is_past={true}/>
       </p>
       <NeededBy summary={summary}/>
-      if summary.stage is :delivered {
+      if summary.waiting_count > 0 {
+        <span class="badge warning">
+          "{summary.waiting_count.with_noun("replacement", "replacements")} waiting"
+        </span>
+      }
+      if under is :delivered {
         <Progress done={summary.reading_count} total={summary.part_count} noun="readings"/>
       }
     </div>
