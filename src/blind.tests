@@ -12,6 +12,7 @@ import ./bench { codes_in, locking, record_sevens, recording }
 import ./main { play, play_with_seeds }
 import ./orders { Lab, open_lab, plan_for }
 import ./people { invited }
+import ./replacements { asking, delivering, play_trial }
 import ./seeds { SeedQueue, Seeds }
 import ./workshop { batches_for, delivered_set, label_all }
 import ./sets
@@ -71,8 +72,85 @@ fn try_every_change(lab: Lab, id: Str) {
 
     _ = person.post_call(Server.workshop.tick_batch(id, lab.springs[0].id))
     _ = person.post_call(Server.workshop.deliver(id))
+    _ = person.post_call(delivering(id, waiting_codes(lab, id)))
     _ = person.post_call(locking(lab, id))
   }
+}
+
+// This gives `two_worlds` a reading and a lock that went through, to make up others from.
+fn lock_another_set(lab: Lab) {
+  id = delivered_set(lab, rounds: 1)
+  record_sevens(lab, codes_in(lab, id))
+  lab.ann.send(locking(lab, id))
+}
+
+fn waiting_codes(lab: Lab, id: Str) -> List<Text> {
+  lab.ann.send(Server.sets.overview(id)).replacements
+    .filter(it => it.delivery is none)
+    .map(it => it.code)
+}
+
+// The first turns of the two rounds are of one variant under one key, and not under the other.
+test "replacements tell nobody outside the workshop whether two are of one variant"
+    with Seeds = SeedQueue {} {
+  set_time_limit(10m)
+  two_worlds.run(play_with_seeds, worlds => {
+    lab = open_lab()
+    _ = worlds.secretly_either(
+      owner: lab.tom,
+      outsiders: [copy lab.ann, copy lab.manager, anonymous()],
+      () => order_with_key(lab, alike_seed),
+      () => order_with_key(lab, unlike_seed),
+    )
+
+    id = lab.ann.send(Server.sets.list())[0].id
+    label_all(lab.tom, id)
+    lab.tom.send(Server.workshop.deliver(id))
+    record_sevens(lab, codes_in(lab, id)[2..])
+    for is_delivered in [true, false] {
+      for turn in [3, 0] { lab.ann.send(asking(codes_in(lab, id)[turn])) }
+      for code in waiting_codes(lab, id) { lab.tom.send(Server.workshop.tick(code, true)) }
+      try_every_change(lab, id)
+      if is_delivered { lab.tom.send(delivering(id, waiting_codes(lab, id))) }
+    }
+
+    lock_another_set(lab)
+  })
+}
+
+const alike_seed: u8 = 6
+const unlike_seed: u8 = 5
+
+test "those two seeds give the keys that they're meant to" with Seeds = SeedQueue {} {
+  (seed, are_alike) = each((alike_seed, true), (unlike_seed, false))
+  play_with_seeds(() => {
+    lab = open_lab()
+    _ = order_with_key(lab, seed)
+    id = lab.ann.send(Server.sets.list())[0].id
+    codes = codes_in(lab, id)
+    expect batches_for(lab.tom, id)
+        .any(it => it.labels.map(label => label.code) == [codes[0], codes[3]])
+      == are_alike
+  })
+}
+
+test "a researcher can't tell which replacement has been labeled" {
+  set_time_limit(5m)
+  two_worlds.run(play, worlds => {
+    lab = open_lab()
+    id = delivered_set(lab, rounds: 1)
+    for code in codes_in(lab, id)[..2] { lab.ann.send(asking(code)) }
+    waiting = waiting_codes(lab, id)
+    _ = worlds.secretly_either(
+      owner: lab.tom,
+      outsiders: [copy lab.ann, copy lab.manager, anonymous()],
+      () => lab.tom.post_call(Server.workshop.tick(waiting[0], true)),
+      () => lab.tom.post_call(Server.workshop.tick(waiting[1], true)),
+    )
+
+    try_every_change(lab, id)
+    lock_another_set(lab)
+  })
 }
 
 test "a researcher can't tell which variant's parts have been labeled" {
@@ -91,14 +169,16 @@ test "a researcher can't tell which variant's parts have been labeled" {
       _ = person.post_call(Server.orders.place(Seen.of(lab.springs), plan_for(1)))
       _ = person.post_call(locking(lab, id))
       _ = person.post_call(Server.workshop.deliver(id))
+      _ = person.post_call(delivering(id, []))
       for code in codes_in(lab, id) { _ = person.post_call(Server.workshop.tick(code, false)) }
     }
   })
 }
 
 // A technician who knew both the key and a reading could let something slip about it.
-test "a technician can't tell what a reading is before it's locked" {
+test "a technician can't tell what a reading is before it's locked, even if it's set aside" {
   set_time_limit(5m)
+  is_set_aside = each(false, true)
   two_worlds.run(play, worlds => {
     lab = open_lab()
     id = delivered_set(lab, rounds: 1)
@@ -111,7 +191,11 @@ test "a technician can't tell what a reading is before it's locked" {
       () => lab.ann.post_call(recording(codes[0], none, 8)),
     )
 
+    lab.ann.send(asking(codes[if is_set_aside { 0 } else { 1 }]))
+    lab.tom.send(Server.workshop.tick(waiting_codes(lab, id)[0], true))
     for person in [copy lab.tom, copy lab.manager] {
+      _ = person.post_call(asking(codes[0]))
+      _ = person.post_call(delivering(id, waiting_codes(lab, id)))
       _ = person.post_call(Server.orders.place(Seen.of(lab.springs), plan_for(1)))
       _ = person.post_call(recording(codes[0], 7, 9))
     }
@@ -144,6 +228,22 @@ test "an open screen hears nothing of ticks, corrections or sets that it mustn't
     expect hear_of(tabs, () => { _ = lab.ann.send(recording(codes[0], 7, 8)) })
       == [true, false, false, false]
     expect hear_of(tabs, () => lab.ann.send(locking(lab, id))) == [true, true, true, false]
+  })
+}
+
+test "an open screen hears nothing of a replacement's tick" with test_tabs, Seeds = SeedQueue {} {
+  play_trial(trial => {
+    (lab, (bo, _)) = (trial.lab, invited("bo"))
+    screens =
+      [copy lab.ann, copy lab.tom, copy lab.manager].map(it => it.open_tab("/sets/{trial.id}"))
+    tabs = screens + [lab.ann.open_tab("/"), bo.open_tab("/")]
+    expect hear_of(tabs, () => lab.ann.send(asking(trial.first[0])))
+      == [true, true, true, true, false]
+    waiting = waiting_codes(lab, trial.id)
+    expect hear_of(tabs, () => lab.tom.send(Server.workshop.tick(waiting[0], true)))
+      == [false, true, false, false, false]
+    expect hear_of(tabs, () => lab.tom.send(delivering(trial.id, waiting)))
+      == [true, true, true, true, false]
   })
 }
 

@@ -1,13 +1,16 @@
 // privacy.stet leaves out the list of sets, placing an order, and the calls about accounts. The
-// first test tries them all, and any that are added later.
+// first two tests try them all, and any that are added later.
 import calls { Seen }
 import server/scenarios
 import server/scenarios { anonymous }
 import server/two_worlds
+import ./bench { codes_in, recording }
 import ./main { play }
-import ./orders { open_lab, plan_for }
+import ./orders { Lab, open_lab, plan_for }
 import ./people { invited }
+import ./replacements { asking }
 import ./sets
+import ./workshop { delivered_set }
 
 with scenarios
 
@@ -24,6 +27,26 @@ test "a researcher can't tell that another has ordered a set" {
     )
 
     _ = bo.send(ordering)
+  })
+}
+
+test "a researcher can't tell that another has had a part replaced" {
+  set_time_limit(5m)
+  two_worlds.run(play, worlds => {
+    (lab, (bo, _)) = (open_lab(), invited("bo"))
+    bos_lab = Lab { ..lab, ann: copy bo }
+    (anns_code, bos_id) =
+      (codes_in(lab, delivered_set(lab, rounds: 1))[0], delivered_set(bos_lab, rounds: 1))
+    _ = worlds.secretly(
+      owner: lab.ann,
+      outsiders: [copy bo, anonymous()],
+      () => lab.ann.post_call(asking(anns_code)),
+    )
+
+    for code in [anns_code, codes_in(bos_lab, bos_id)[0]] {
+      _ = bo.post_call(recording(code, none, none))
+      _ = bo.post_call(asking(code))
+    }
   })
 }
 

@@ -415,3 +415,143 @@ test "a search for a replaced code says which has its turn, but not to another r
     }
   })
 }
+
+// ## Against a plain model
+
+type Turn = Int where 0 <= it < 6
+type Age = Int where 0 <= it <= 1  // 0 is a turn's last part, and 1 is the one before it.
+
+type Step =
+  | ask(Turn, Age)
+  | read(Turn, Age)
+  | tick(Turn, is_on_part: Bool)
+  | deliver
+  | resupply(Turn)
+  | lock
+  | restart
+
+type Steps = List<Step> where it.size <= 24
+
+data ModelPart {
+  code: Text,
+  value: Measured? = none,
+  is_ticked: Bool = false,
+  is_waiting: Bool = true,
+}
+
+// Each turn has its parts, newest first.
+type Model {
+  trial: Trial,
+  turns: List<List<ModelPart>>,
+  asked: List<Text> = [],
+  is_locked: Bool = false,
+}
+
+fn Model.goes_through<T: Owned>(
+  self,
+  person: TestClient,
+  call: calls.ExportCall<T>,
+  is_allowed: Bool,
+) -> Bool {
+  should = is_allowed and not @is_locked
+  status = person.post_call(call).status()
+  expect if should { status == 200 } else { status is 400 | 403 }
+  should
+}
+
+fn Model.take_step(edit self, step: Step, value: Measured) {
+  (ann, tom) = (copy @trial.lab.ann, copy @trial.lab.tom)
+  match step {
+    :ask(turn, age) => {
+      part = copy @turns[turn].get(age) else return
+      may = age == 0 and not part.is_waiting and @turns[turn].size <= 3
+      if not @goes_through(ann, asking(part.code), may) { return }
+      code = copy codes_in(@trial.lab, @trial.id)[turn]
+      expect not @trial.first.has(code) and not @asked.has(code)
+      @turns[turn].insert(0, ModelPart { code })
+      @asked.push(code)
+    }
+    :read(turn, age) => {
+      part = copy @turns[turn].get(age) else return
+      if @goes_through(
+        ann,
+        recording(part.code, part.value, value),
+        age == 0 and not part.is_waiting,
+      ) {
+        @turns[turn][age].value = value
+      }
+    }
+    :tick(turn, is_on_part) => {
+      part = copy @turns[turn][0]
+      if @goes_through(tom, Server.workshop.tick(part.code, is_on_part), part.is_waiting) {
+        @turns[turn][0].is_ticked = is_on_part
+      }
+    }
+    :deliver => {
+      waiting = @turns.map(parts => parts[0]).filter(it => it.is_waiting)
+      codes = @asked.filter(code => waiting.any(it => it.code == code))
+      may = not waiting.is_empty() and waiting.all(it => it.is_ticked)
+      if @goes_through(tom, delivering(@trial.id, codes), may) {
+        for edit parts in @turns { parts[0].is_waiting = false }
+      }
+    }
+    :resupply(turn) => for each_step in [Step.ask(turn, 0), :tick(turn, true), :deliver] {
+      @take_step(each_step, value)
+    }
+    :lock => if @goes_through(
+      ann,
+      locking(@trial.lab, @trial.id),
+      @turns.all(it => it[0].value is not none),
+    ) {
+      @is_locked = true
+    }
+    :restart => {
+      kill()
+      start([])
+    }
+  }
+}
+
+const variants: List<Text> = ["Soft", "Firm", "Firm", "Soft", "Soft", "Firm"]
+
+fn Model.expect_same(self) {
+  (overview, last) = (@trial.seen_by(@trial.lab.ann), @turns.map(parts => parts[0]))
+  expect overview.replacements.map(it => it.code) == @asked
+  expect overview.summary.reading_count == last.count(it => it.value is not none)
+  expect overview.summary.waiting_count == last.count(it => it.is_waiting)
+  if overview.work is :testing(parts) {
+    expect parts.map(it => (it.code, it.reading?.value, it.is_waiting))
+      == last.map(it => (it.code, it.value, it.is_waiting))
+    expect last.map(it => @trial.variant_of(it.code) else "") == variants
+    return
+  }
+
+  :revealed(groups) = overview.work else panic("its researcher is shown neither")
+  expect @is_locked and groups.sum(group => group.parts.size) == 6
+  for group in groups {
+    for part in group.parts {
+      expect group.description.name == variants[part.place - 1]
+      expect [(part.code, some(part.reading.value))]
+          + part.replaces.reversed().map(it => (it.code, it.reading?.value))
+        == @turns[part.place - 1].map(it => (it.code, it.value))
+    }
+  }
+}
+
+test "a set's replacements, readings and results agree with a plain model" (steps: Steps) {
+  set_time_limit(5m)
+  play_trial(trial => {
+    turns = trial.first.map(code => List.filled(1, ModelPart { code, is_waiting: false }))
+    var model = Model { trial, turns }
+    ending = List.filled_by(6, turn => Step.tick(turn, true))
+      + [Step.deliver]
+      + List.filled_by(6, turn => Step.read(turn, 0))
+      + [Step.lock]
+    for i, step in steps + ending {
+      model.take_step(step, Measured(i))
+      model.expect_same()
+    }
+
+    expect model.is_locked
+  })
+}
