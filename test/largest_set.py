@@ -110,19 +110,24 @@ def order_up_to_limit(ann):
         raise AssertionError("she ordered 1,200 parts")
 
 
-server = start_server()
-try:
-    wait_for_log(r"ready \d+")
-    ann, tom = invite_everyone()
-    set_id, key = order_and_deliver(ann, tom)
-    record_and_lock(ann, set_id, key)
-
-    server.kill()
-    server.wait()
+def main():
     server = start_server()
-    wait_for_log(r"ready \d+")
-    check_results(ann.call("sets/overview", id=set_id), key)
-    order_up_to_limit(ann)
-finally:
-    server.kill()
-    server.wait()
+    try:
+        wait_for_log(r"ready \d+")
+        ann, tom = invite_everyone()
+        set_id, key = order_and_deliver(ann, tom)
+        record_and_lock(ann, set_id, key)
+
+        server.kill()
+        server.wait()
+        server = start_server()
+        wait_for_log(r"ready \d+")
+        check_results(ann.call("sets/overview", id=set_id), key)
+        order_up_to_limit(ann)
+    finally:
+        server.kill()
+        server.wait()
+
+
+if __name__ == "__main__":
+    main()
