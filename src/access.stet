@@ -79,7 +79,11 @@ pub fn set_id_of(db: State, user: User, code: Str) -> Text {
     return id
   }
 
-  fail calls.not_found("No set that you can see has that code.")
+  fail no_such_code()
+}
+
+pub fn no_such_code() -> calls.CallError {
+  calls.not_found("No set that you can see has that code.")
 }
 
 // Readings that haven't been locked are only shown to their researcher, who keeps them if the set

@@ -3,6 +3,9 @@
 //
 // Placing an order isn't here, since a proof can't follow the draw through two different States.
 // It has its own proof in blind.stet, and claims to open no key.
+//
+// Asking for a replacement is only held to the proof about keys, since the others can't follow the
+// limit's walk through the sets. It claims instead just what it saves, and what a stranger is told.
 import calls { Edit, Seen }
 import server/backend { Tx, User }
 import ../share/set_details { Reading, Reason, Stage }
@@ -67,7 +70,7 @@ pub fn every_change_keeps_secrets(trial: Trial, call: Change) -> ProofOnly<Bool>
     :record(code, change) =>
       trial.passes((user, db, _) => bench.record(user, edit db, code, change))
     :lock(id, seen) => trial.passes((user, db, tx) => bench.lock(user, edit db, edit tx, id, seen))
-    :replace(request) => trial.passes((user, db, tx) => request.save(user, edit db, edit tx))
+    :replace(request) => trial.hides_key((user, db, tx) => request.save(user, edit db, edit tx))
     :cancel(id, seen, reason) =>
       trial.passes((user, db, tx) => orders.cancel(user, edit db, edit tx, id, seen, reason))
   }
@@ -77,8 +80,17 @@ fn Trial.passes<T, E>(self, mutate: fn(User, edit State, edit Tx) -> T fails E) 
     fails nothing {
   claim if @is_fair() { result }
 
-  hides_key = blind.key_leaves_no_trace(@db, @tx, @user, @id, @key, @ticks, mutate)
+  hides_key = @hides_key(mutate)
   hides_readings = privacy.readings_leave_no_trace(@db, @tx, @user, @id, @readings, mutate)
   hides_set = privacy.others_set_changes_no_reply(@db, @tx, @user, @id, @other_codes, mutate)
   proof_only(hides_key and hides_readings and hides_set)
+}
+
+fn Trial.hides_key<T, E>(
+  self,
+  mutate: fn(User, edit State, edit Tx) -> T fails E,
+) -> ProofOnly<Bool> fails nothing {
+  claim result
+
+  blind.key_leaves_no_trace(@db, @tx, @user, @id, @key, @ticks, mutate)
 }

@@ -2,7 +2,7 @@
 // to follow the key. These conclusions don't mention the key, so they'd fail if that meant the
 // wrong thing.
 import ./draw
-import ./part_set { Key, Order, PartSet }
+import ./part_set { Key, Order, PartSet, Replacement }
 import ./results
 import ./results { Group }
 import ./workshop
@@ -51,7 +51,7 @@ pub proof fn no_code_is_on_two_labels(order: Order, key: Key, batches: [Batch]) 
 // Each variant is revealed with just the codes that its parts were labeled with, and their
 // readings. With the two above, that puts each reading in the results exactly once.
 pub proof fn results_match_labels(saved: PartSet, key: Key, batches: [Batch], groups: [Group]) {
-  require key.fits(saved.order), workshop.follow_key(batches, saved.order, key)
+  require key.fits(saved.order), workshop.follow_key(batches, saved.order_in_use(), key)
   require results.follow_key(groups, saved, key)
   claim groups.size == batches.size and every i, group in groups {
     group.description == batches[i].description
@@ -65,13 +65,52 @@ pub proof fn results_match_labels(saved: PartSet, key: Key, batches: [Batch], gr
     every round, part in group.parts { part.code == batches[i].labels[round].code }
   } by {
     gives_one_code(
-      saved.order,
+      saved.order_in_use(),
       key,
       group.variant_id,
       round,
       part.code,
       batches[i].labels[round].code,
     )
+  }
+}
+
+// A replacement is labeled as the part that it replaces was, in the same round, and every other
+// label stays as it was. `results_match_labels` then reveals it under that variant.
+pub proof fn replacement_keeps_variant(
+  was: PartSet,
+  now: PartSet,
+  added: Replacement,
+  key: Key,
+  earlier: [Batch],
+  later: [Batch],
+) {
+  require key.fits(was.order), was.has_distinct_codes()
+  require now.order == was.order, now.replacements == was.replacements + [added]
+  require was.codes_in_use().get(added.turn) == added.old_code
+  require workshop.follow_key(earlier, was.order_in_use(), key)
+  require workshop.follow_key(later, now.order_in_use(), key)
+  claim later.size == earlier.size and every i, batch in earlier {
+    later[i].description == batch.description and every round, label in batch.labels {
+      later[i].labels[round].code
+        == if label.code == added.old_code { added.code } else { label.code }
+    }
+  }
+
+  (before, after) = (was.order_in_use(), now.order_in_use())
+  are_distinct(before.codes)
+  prove every turn, code in before.codes {
+    after.codes[turn] == if code == added.old_code { added.code } else { code }
+  }
+
+  prove every i, batch in earlier {
+    every round, label in batch.labels {
+      later[i].labels[round].code
+        == if label.code == added.old_code { added.code } else { label.code }
+    }
+  } by {
+    code = if label.code == added.old_code { added.code } else { label.code }
+    gives_one_code(after, key, batch.variant_id, round, code, later[i].labels[round].code)
   }
 }
 

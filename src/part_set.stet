@@ -78,14 +78,35 @@ pub data PartSet {
   replacements: List<Replacement> = [],  // oldest first
 }
 
-// Every code that the set has been given, whether or not it's still in use.
-pub fn PartSet.all_codes(self) -> List<Text> { @order.codes + @replacements.map(it => it.code) }
+// Whether this is one of the set's codes, even if it's no longer in use.
+pub spec fn PartSet.was_given(self, code: Str) -> Bool {
+  @order.codes.has(code) or any it in @replacements { it.code == code }
+}
+
+pub spec fn PartSet.has_distinct_codes(self) -> Bool {
+  not draw.has_repeats(@order.codes)
+    and @replacements.all_distinct(it => it.code)
+    and every it in @replacements { not @order.codes.has(it.code) }
+}
 
 // The code of each turn's last part, in the testing order.
 pub fn PartSet.codes_in_use(self) -> List<Text> {
+  // The bench, the results and the rules all call this, so only these claims would notice a slip.
+  claim result.size == @order.codes.size and every turn, code in result { @is_last_at(turn, code) }
+  claim if @has_distinct_codes() { not draw.has_repeats(result) }
+
   List.filled_by(@order.codes.size, turn => {
     @replacements.last_where(it => it.turn == turn)?.code else @order.codes[turn]
   })
+}
+
+spec fn PartSet.is_last_at(self, turn: Int, code: Str) -> Bool {
+  if not any it in @replacements { it.turn == turn } { return @order.codes.get(turn) == code }
+  any i, it in @replacements {
+    it.turn == turn
+      and it.code == code
+      and every later in i + 1..@replacements.size { @replacements[later].turn != turn }
+  }
 }
 
 // The order with each replacement in its turn. The key lines up with this as it did with the first.

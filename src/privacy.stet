@@ -26,14 +26,21 @@ pub fn readings_change_no_answer(
 
   saved = db.sets.get(id) else return proof_only(true)
   is_private = saved.stage is not :locked and saved.order.researcher_id != user.id
-  if not is_private or readings.size != saved.readings.size or query is :sets {
+  other = PartSet { ..saved, readings }
+  if not is_private or counted(other) != counted(saved) or query is :sets {
     return proof_only(true)
   }
 
   before = outcome(() => ask(db, user, query))
-  db.sets.put(id, PartSet { ..saved, readings })
+  db.sets.put(id, other)
   after = outcome(() => ask(db, user, query))
   proof_only(identical(before, after))
+}
+
+// This doesn't ask part_set.stet, or a slip there would change the claim along with the code.
+fn counted(saved: PartSet) -> Int {
+  set_aside = saved.replacements.count(it => saved.readings.has(it.old_code))
+  saved.readings.size - set_aside
 }
 
 // They make no difference to the reply to anyone else's mutation. And no mutation, even one of

@@ -1,5 +1,5 @@
-// privacy.stet leaves out the list of sets, placing an order, and the calls about accounts. The
-// first two tests try them all, and any that are added later.
+// privacy.stet leaves out the list of sets, placing an order, asking for a replacement, and the
+// calls about accounts. The first two tests try them all, and any that are added later.
 import calls { Seen }
 import server/scenarios
 import server/scenarios { anonymous }

@@ -27,6 +27,28 @@ pub data Request { code: Text, reason: ReplacementReason, seed: List<u8> }
 
 pub Request is backend.Change {
   fn save(self, user: User, edit db: State, edit tx: Tx) {
+    // The set gains a replacement of just that part, with the reason that was given.
+    claim if succeeds {
+      (old db).codes.row(@code) is some(set_id)
+        and (old db).sets.row(set_id) is some(was)
+        and db.sets.row(set_id) is some(now)
+        and now.replacements.last() is some(added)
+        and added.old_code == @code
+        and added.reason == @reason
+        and now.replacements == was.replacements + [added]
+        and identical(now, PartSet { ..was, replacements: now.replacements })
+        and db.sets.differs_only_at((old db).sets, set_id)
+        and identical(db, State { ..old db, sets: db.sets, codes: db.codes })
+    }
+
+    // Someone else's code gets the same answer as one that was never given out.
+    spec is_known = (old db).codes.row(@code) is some(set_id)
+      and (old db).sets.row(set_id) is some(was)
+      and access.may_know_of(user, was)
+    claim if not is_known {
+      fails calls.CallError(refusal) and refusal == access.no_such_code()
+    }
+
     claim never uses private_rows.read_as  // It opens no key.
 
     id = access.set_id_of(db, user, @code)

@@ -95,7 +95,7 @@ export query with_code(user: User, db: State, code: Text) -> Found {
     if db.is_valid()
         and db.sets.row(id) is some(saved)
         and access.may_know_of(user, saved)
-        and saved.all_codes().has(draw.as_printed(code)) {
+        and saved.was_given(draw.as_printed(code)) {
       succeeds and result.id == id
     }
   }

@@ -11,7 +11,7 @@ import ../share/variants { Description, Kind }
 import ./access_list { AccessList, Grant }
 import ./allowance
 import ./draw
-import ./part_set { Delivery, Key, Order, PartSet, Replacement }
+import ./part_set { Delivery, Key, PartSet, Replacement }
 import ./roles { Role }
 import ./set_rules
 

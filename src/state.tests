@@ -494,11 +494,13 @@ test "a start passes a set at any stage, and no set whose key or codes are wrong
   force_order(edit db, "next", next_codes)
   expect db.has_only_sound_sets()
 
-  match each(0..5) {
+  match each(0..7) {
     0 => db.keys.remove("next")
     1 => db.keys.put("next", Private("next", Key { rounds: [["soft", "soft"], ["firm", "firm"]] }))
     2 => db.codes.remove("B4")
     3 => force_order(edit db, "next", ["B1", "B2", "B3", "B1"])
+    4 => force_replacement(edit db, 0, "A1", "A2")
+    5 => force_replacement(edit db, 0, "A1", "B1")
     else => force_order(edit db, "next", ["B1", "B2", "B3", "A4"])
   }
 
