@@ -7,6 +7,8 @@ A prosthetics lab's workshop fills orders for look-alike springs and dampers und
 3. The researcher enters a reading for each code, and locks them.
 4. The variants are revealed with their readings: a plot, means and deviations, and a CSV file.
 
+If a part breaks or is lost, its researcher asks for a **replacement**. A new code takes that turn in the testing order, and the workshop supplies another part of the same variant. The set stays blind, and its results show what was replaced.
+
 A **manager** invites people and gives out the roles. NOTES.md has the rules in full, and who may see what.
 
 Each set has a list, **Who could see the key**, and warns if its own researcher gave one of those accounts its access. This shows which accounts could see a key, and not who looked.
@@ -23,7 +25,7 @@ Open http://127.0.0.1:8081 and sign in. You're the manager, so invite a technici
 
 **A set stays blind.**
 - Had an order drawn any other key, its reply and all else that it saves would be the same, including its codes and their order. The key depends only on the variants, the number of rounds and a random seed that's drawn for it alone.
-- Until the lock, only a technician who didn't order the set is told anything that depends on its key, or on which labels are ticked. No change, even a technician's, copies a trace of either to where others would find it, apart from whether a delivery goes through.
+- Until the lock, only a technician who didn't order the set is told anything that depends on its key, or on which labels are ticked. That includes whether two replacements are of one variant. No change, even a technician's, copies a trace of either to where others would find it, apart from whether a delivery goes through.
 
 **A key isn't seen without a trace.**
 - While a set is open, nobody is given its key or its ticks unless they're on its list. That's checked on every call, and a technician who was missing would get an error. Putting the right accounts on the list is only tested.
@@ -31,46 +33,52 @@ Open http://127.0.0.1:8081 and sign in. You're the manager, so invite a technici
 **The rounds, the labels and the results agree.**
 - A set is saved with just the variants, the number of rounds and the other details that were ordered.
 - Each round that the researcher is sent has exactly one code of each variant, going by the labels that the technician is sent. No code is on two labels.
-- A reading is saved under its own code, and changes no other. A lock only goes through for the very readings that the researcher's page sent with it. Once the set is locked, everyone who may see it is sent each code's reading exactly once, under the variant that the code was labeled as.
+- A request replaces just the part that it names. The new code is labeled as the old one was, in the same round, and every other label stays as it was.
+- A reading is saved under its own code, and changes no other. A lock only goes through for the very readings that the researcher's page sent with it.
+- Once the set is locked, everyone who may see it is sent exactly one reading for each turn, which is its last part's, under the variant that its code was labeled as. The turn's earlier codes come apart from that, oldest first, each with any reading that was set aside.
 
 **Sets and readings are private.**
-- A researcher's list has all of their own sets and no others, and the search by code finds just those. Tidying up a code as it was typed is only tested. Asking for someone else's set or one of its codes, or trying to change it, gets the same answer as if it didn't exist.
-- Until the lock, others can tell how many readings a set has, and nothing else about them.
+- A researcher's list has all of their own sets and no others, and the search by code finds just those, even by a code that's been replaced. Tidying up a code as it was typed is only tested. Asking for someone else's set or one of its codes, or trying to change it, gets the same answer as if it didn't exist.
+- Until the lock, others can tell how many readings a set has, leaving out any that are set aside, and nothing else about them.
 
 **No mutation can break these rules,** which are also checked on every write.
-- A set can't be locked with a reading missing. Locking or canceling it changes no reading, and nothing about it changes afterward.
+- A set can't be locked while a code in use has no reading. Locking or canceling it changes no reading, and nothing about it changes afterward.
 - A set has at least two variants, and each round of its key has every one of them exactly once.
 - No two variants in a new set have names that count as the same. Which names do is only tested.
-- No code is used twice, within a set or between sets. No order or key is ever changed or deleted.
+- No code is used twice, within a set or between sets, even for a replacement. No order or key is ever changed or deleted.
 - A set goes through its stages in order, and isn't delivered until every part is ticked. Only the right person orders it, ticks its labels, delivers it, enters its readings, locks it or cancels it.
-- No order takes a researcher past 1,000 parts in 24 hours. Just their own sets of that time count, each once and at any stage, and no set is backdated. Adding up those sets' parts is only tested.
+- Only a delivered set's researcher has a part replaced, only once that part has been delivered, and at most 3 times for one turn. A replaced code's reading never changes, and a waiting code takes none.
+- Waiting replacements are delivered all together, once each is ticked, by a technician who didn't order the set. No tick changes once its part is delivered. A replacement is never removed, and all that it can gain is who delivered it and when.
+- No order or replacement takes a researcher past 1,000 parts in 24 hours. Just their own orders of that time count, each once and at any stage, and no order or replacement is backdated. Adding up those orders' parts and counting the replacements are only tested.
 - No entry is removed from a set's list of who could see the key, and its name, its address and how its access began never change. Nor does a locked or canceled set's list.
 
 ### Where the proofs stop
-- The proofs about what people are told cover the calls about sets and the workshop's list, and not those for accounts or Stet's own live updates. They also leave out whether a new order depends on earlier sets, except that it never opens their keys or ticks. All of that is only tested, by playing a scene with one secret and then another, and by watching what open screens are sent.
+- The proofs about what people are told cover the calls about sets and the workshop's list, and not those for accounts or Stet's own live updates. They also leave out whether a new order depends on earlier sets, except that it never opens their keys or ticks. Of a request for a replacement, they show that it depends on no key or tick, and that someone else's code gets the answer for one that doesn't exist, but not that it depends on no reading and no other set. All of that is only tested, by playing a scene with one secret and then another, and by watching what open screens are sent.
 - Sets that an earlier release saved aren't proved to be right. When this one first starts, it checks that each has a key that fits and codes of its own, and won't start otherwise.
 
 These are only tested:
 - That each change which someone should be able to make goes through, also with a stale screen, a lost reply, a crash, or someone else acting at the same time.
 - That the shuffle is even, and differs between sets and between servers. That nobody can predict it rests on the system's random numbers and on HMAC-SHA-256.
-- That an order within the limit goes through, and what one over it is told.
+- That an order or a replacement within the limit goes through, and what one over it is told.
+- Which reasons for a replacement are refused, the record of replacements as it's sent, which codes are shown as waiting, and what a search says of a replaced code. Asking, ticking, delivering, reading and locking are also compared with a plain model.
 - What an order may ask for, the workshop's list, and accounts, including invitations and withdrawing them. Who may change the list or set a name is also checked on every write, and so is that a variant's new name isn't empty or taken.
 - That a set's list has just the right accounts, says who gave each its access, and warns when it should. That's compared with a plain model, and tried on data that the first release saved.
 - That a tick marks just the parts that were ticked, and that a set's history names the right people and times.
 - A set's title, dates and counts as they're sent, and all that the page shows, including the labels, the statistics, the plot and the CSV file.
 
-The app can't stop a technician from telling, or a manager from making a second account of their own a technician, though that account is then listed. It can't tell who is behind an address. Any manager can demote or disable any other. A researcher may order 1,000 parts in any 24 hours, and at that rate would use up the 1.7 million codes in under five years.
+The app can't stop a technician from telling, or a manager from making a second account of their own a technician, though that account is then listed. It can't tell who is behind an address. Any manager can demote or disable any other. It can't tell whether a replaced part really broke, so a researcher can set aside a reading that they dislike, though the results then show it. A researcher may order 1,000 parts in any 24 hours, and at that rate would use up the 1.7 million codes in under five years.
 
 ## Reading the code
 - src/state.stet has the tables and the rules, with src/part_set.stet and src/set_rules.stet. src/access.stet says who may see and do what.
-- src/orders.stet, draw.stet, workshop.stet, bench.stet and results.stet follow a set from its order to its results. src/key_access.stet keeps its list of who could see the key, and allowance.stet limits what one researcher orders.
+- src/orders.stet, draw.stet, workshop.stet, bench.stet and results.stet follow a set from its order to its results, and src/replacements.stet replaces a part on the way. src/key_access.stet keeps its list of who could see the key, and allowance.stet limits what one researcher orders.
 - src/blind.stet and privacy.stet prove that secrets are kept, for the calls in any_call.stet and every_change.stet. src/pairing.stet proves that the rounds, the labels and the results agree, and valid_state.stet says what they rely on.
 - site/src/ is the page, which starts in app.stet. share/ has the types that both sides use.
-- The .tests files are the tests. `stet test --scripts` also opens the built server's page in Chromium, and takes the largest set through it.
+- The .tests files are the tests. `stet test --scripts` also opens the built server's page in Chromium, and takes the largest set through it, once as it was ordered and once with every part replaced three times.
 
 The page uses Stet's look, data tables, dialogs, menus, tabs, toasts and tooltips. It leaves out these parts:
 - The combobox's MultiSelect, since a researcher chooses variants by reading their specifications side by side.
 - The data table's grid for entering readings, since the bench shows one large code at a time, so that a reading can't land in the wrong row.
+- The data table for the replacements that a technician has to label, since that's a checklist which has to stay in the testing order.
 - The data table's groups for the results, since they go in alphabetical order, and the plot and the key keep the list's.
 - The data table for who could see the key, since its entries are sentences, and no page or filter should hide one.
 
@@ -80,6 +88,8 @@ Stet has no part for charts, so the plot is drawn here.
 Stet's pages are experimental. The data folder holds every key unencrypted, so keep it and its backups away from the researchers.
 
 The first release kept no lists of who could see a key. Starting this one on its data gives each open set a list, and the first release won't start on that data again, so back it up first. A new technician is added to every open set's list in one change, which can save up to 64 MB. With 6,500 sets open, that took half a second, and was refused once the lists had 45 entries, 14 of them with the longest names. Canceling sets that nobody needs makes room.
+
+The second release had no replacements. Its data opens as it is, and it won't start on that data again once a set has one.
 
 For a hosting service, run `stet release --verify --target x86_64-linux-gnu` and then `stet deploy docker`, which adds a Dockerfile and out/backup. Ship everything in out/, and give it these settings. `stet doc DEPLOY BACKUPS` has the rest.
 - HOST=0.0.0.0 serves other machines, and PORT is 8080 by default. HOSTS lists the names that people call it by, separated by commas, such as notes.example.com or a router's nas.lan or nas.fritz.box. The server refuses any other, apart from an address or a local name such as localhost.
