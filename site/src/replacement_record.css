@@ -1,0 +1,1 @@
+.replacements :global(td.wrap) { overflow-wrap: anywhere }
