@@ -3,10 +3,11 @@
 ## Open questions
 The brief and the tickets leave these open. Each has the answer that the app gives today.
 
-- **What if a turn's third replacement breaks too, before it has a reading?** The set can't be
-  locked. Its researcher can cancel it and order again.
-- **Should the workshop be able to turn a request down, as when a variant has run out?** It can't.
-  The replacement waits until it's delivered, or until the researcher or a manager cancels the set.
+- **May a manager's "Supplied" leave out the replacements of sets that aren't locked?** The ticket
+  counts every delivered replacement, but the number that rose would tell a manager that part's
+  variant, against rules 1 and 21. So a replacement only counts for those who may see its set's key.
+  Technicians count it from its delivery. Managers, and a technician who ordered that set, count it
+  from the lock, and never if the set is canceled. Their numbers can be lower than the workshop's.
 
 ## Rules that must always hold
 A *set* is one order of parts. Its *key* says which variant has which code. A *turn* is one place in
@@ -51,11 +52,14 @@ its testing order. A turn's *code in use* is its latest replacement's, or else t
     whether two are of one variant.
 22. No replacement or set-aside reading is ever removed or rewritten, and no replacement is asked
     for or delivered once its set is locked or canceled.
+23. "Supplied" counts no part twice, under another variant, or before it has been delivered.
+24. A variant's "Supplied" doesn't change because the list was edited or the server was restarted.
 
 ### Who may see and do what
 | | Researcher | Technician | Manager |
 |-|-|-|-|
 | The workshop's list | Reads it | Keeps it | Keeps it |
+| How many of each variant were supplied | No | Yes | Yes |
 | Sets, with their codes, progress, replacements and who could see the key | Their own | All | All |
 | Order a set | Yes | No | No |
 | The key, before the lock | No | Yes | No |
@@ -103,6 +107,13 @@ Someone whose role changes stays the researcher of the sets that they ordered.
   clash can't be ordered in one set, until the workshop renames one.
 - A variant is retired and never deleted. A retired one can't be ordered.
 - A set keeps its variants as they were described when it was ordered.
+- "Supplied", in the workshop's list, is how many of a variant's parts the workshop has handed over,
+  in all researchers' sets, including those that earlier releases saved. It isn't a count of stock,
+  and never stops an order.
+- From its delivery, a set adds one part of each of its variants for each round, even if it's
+  canceled afterward or those parts are replaced. Each delivered replacement adds one more, for
+  those who may see its set's key. The list says that it leaves out the others.
+- The list sorts by "Supplied" as a number, and its search doesn't look there.
 - Only technicians see which parts are ticked as labeled, since they label one variant at a time,
   and the ticks would give that away.
 - A technician's screen covers the key once the set is delivered or canceled, until they ask for it.
@@ -115,6 +126,9 @@ Someone whose role changes stays the researcher of the sets that they ordered.
   is discarded.
 - Asking for a replacement takes a reason of up to 500 characters, which can't be empty by the rule
   for variants' names. The researcher confirms, since it can't be taken back.
+- If a turn's third replacement breaks before it has a reading, the set can only be canceled.
+- The workshop can't turn a request down. A replacement waits until it's delivered, or until the
+  researcher or a manager cancels the set.
 - A waiting code is marked at the bench, which passes over it.
 - While a set has replacements waiting, it's listed both on the bench and with the workshop, with
   how many there are.
