@@ -27,8 +27,8 @@ with scenarios
 const first_release = embed "first_release/"
 
 // Every scene sends the same idempotency keys, so this waits for the folder's to expire.
-fn play_upgraded(scene: fn()) {
-  play_on(first_release, () => {
+fn play_upgraded(saved: [(Str, [u8])], scene: fn()) {
+  play_on(saved, () => {
     wait(26h)
     scene()
   })
@@ -40,7 +40,7 @@ fn id_of(person: TestClient, title: Str) -> Text {
 }
 
 test "the first release's list and sets open as they were saved" {
-  play_upgraded(() => {
+  play_upgraded(first_release, () => {
     ann = signed_in("ann")
     expect ann.send(Server.catalog.list()).map(it => it.description.name)
       == ["Soft 1", "Soft  1", "Firm", "\u{200b}"]
@@ -52,7 +52,7 @@ test "the first release's list and sets open as they were saved" {
 }
 
 test "an earlier set that's still open is listed from the first start, and a closed one never is" {
-  play_upgraded(() => {
+  play_upgraded(first_release, () => {
     ann = signed_in("ann")
     id = id_of(ann, "Delivered")
     expect accounts_on(ann, id).map(it => (it.name, it.began)) == [("tom", none)]
@@ -72,7 +72,7 @@ test "an earlier set that's still open is listed from the first start, and a clo
 test "an earlier set's screen says what wasn't recorded" with test_tabs {
   closed = "This wasn't recorded. The set was closed before the app kept these lists."
   open = "Earlier access wasn't recorded. This set was ordered before the app kept these lists."
-  play_upgraded(() => {
+  play_upgraded(first_release, () => {
     ann = signed_in("ann")
     for (title, notice, count) in [
       ("Locked", closed, 0),
@@ -106,7 +106,7 @@ test "the parts that were ordered before the upgrade count toward the limit" {
 }
 
 test "two earlier names that look the same can't be in one set, until one is renamed" {
-  play_upgraded(() => {
+  play_upgraded(first_release, () => {
     (ann, tom) = (signed_in("ann"), signed_in("tom"))
     springs = ann.send(Server.catalog.list())
     expect ann.send(Server.orders.place(Seen.of(springs), plan_for(1))) fails e
@@ -122,7 +122,7 @@ test "two earlier names that look the same can't be in one set, until one is ren
 }
 
 test "an earlier name can be kept through a new specification or a retirement, but not disguised" {
-  play_upgraded(() => {
+  play_upgraded(first_release, () => {
     tom = signed_in("tom")
     springs = tom.send(Server.catalog.list())
     for spring in springs[..2] {
@@ -147,7 +147,7 @@ test "an earlier name can be kept through a new specification or a retirement, b
 
 test "the list's screen edits an earlier name's specification, and refuses an unseen name"
     with test_tabs {
-  play_upgraded(() => {
+  play_upgraded(first_release, () => {
     tom = signed_in("tom")
     tab = tom.open_tab("/workshop-list")
     tab.click(css("tbody tr:nth-child(2) button", text: "Edit"))
@@ -169,15 +169,8 @@ test "the list's screen edits an earlier name's specification, and refuses an un
 // and "Delivered". Each one's turns are Soft, Firm, Firm, Soft, Soft and Firm.
 const second_release = embed "second_release/"
 
-fn play_on_second_release(scene: fn()) {
-  play_on(second_release, () => {
-    wait(26h)
-    scene()
-  })
-}
-
 test "the second release's locked set has the results that it had" with test_tabs {
-  play_on_second_release(() => {
+  play_upgraded(second_release, () => {
     ann = signed_in("ann")
     tab = ann.open_tab("/sets/{id_of(ann, "Locked")}")
     expect tab.texts(css(".comparison tbody td"))
@@ -189,7 +182,7 @@ test "the second release's locked set has the results that it had" with test_tab
 
 test "the second release's delivered set gets a replacement, described as it was ordered"
     with test_tabs {
-  play_on_second_release(() => {
+  play_upgraded(second_release, () => {
     (ann, tom) = (signed_in("ann"), signed_in("tom"))
     (id, firm) = (id_of(ann, "Delivered"), tom.send(Server.catalog.list())[1])
     _ = tom.send(renaming(firm, "Hard"))
@@ -204,5 +197,19 @@ test "the second release's delivered set gets a replacement, described as it was
     tab.click("Mark delivered")
     tab.click("Yes, delivered")
     expect ann.send(recording(code, none, 20))?.value == 20
+  })
+}
+
+// ## The third release
+
+// It didn't count what was supplied. Ann has a set of Soft and Firm in 3 rounds, one of Soft and
+// Medium in 2, and one of Medium and Firm in 4, whose titles are "Locked", "Delivered" and
+// "Ordered".
+const third_release = embed "third_release/"
+
+test "the third release's sets open as they were saved" {
+  play_upgraded(third_release, () => {
+    expect signed_in("ann").send(Server.sets.list()).map(it => (it.stage, it.part_count))
+      == [(:ordered, 8), (:delivered, 4), (:locked, 6)]
   })
 }
