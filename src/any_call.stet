@@ -5,6 +5,7 @@ import ./account
 import ./catalog
 import ./sets
 import ./state { State }
+import ./supply
 
 // A refusal could give a secret away too, so it's compared as a reply is.
 pub type Outcome<T, E> = replied(T) | refused(E)
@@ -13,11 +14,12 @@ pub fn outcome<T, E>(call: fn() -> T fails E) -> Outcome<T, E> {
   :replied(call() catch failure { return :refused(failure) })
 }
 
-pub type Query = me | variants | sets | with_code(Text) | overview(id: Text)
+pub type Query = me | variants | supplied | sets | with_code(Text) | overview(id: Text)
 
 pub type Answer =
   | me(account.Me)
   | variants(List<catalog.ListedVariant>)
+  | supplied(Map<Text, Int>?)
   | sets(List<sets.Summary>)
   | found(sets.Found)
   | overview(sets.Overview)
@@ -26,6 +28,7 @@ pub fn ask(db: State, user: User, query: Query) -> Answer {
   match query {
     :me => :me(account.me(user, db))
     :variants => :variants(catalog.list(user, db))
+    :supplied => :supplied(supply.counts(user, db))
     :sets => :sets(sets.list(user, db))
     :with_code(code) => :found(sets.with_code(user, db, code))
     :overview(id) => :overview(sets.overview(user, db, id))

@@ -13,8 +13,8 @@ test "the proofs know of every export, apart from the accounts' and Stet's own" 
     expect Set.of(exports).into_list().sorted() == [
       "bench/lock", "bench/record", "catalog/add", "catalog/describe", "catalog/list",
       "catalog/set_retired", "orders/cancel", "orders/place", "replacements/ask", "sets/list",
-      "sets/overview", "sets/with_code", "workshop/deliver", "workshop/deliver_replacements",
-      "workshop/tick", "workshop/tick_batch",
+      "sets/overview", "sets/with_code", "supply/counts", "workshop/deliver",
+      "workshop/deliver_replacements", "workshop/tick", "workshop/tick_batch",
     ]
   })
 }

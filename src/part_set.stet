@@ -142,6 +142,9 @@ pub fn PartSet.has_every_reading(self) -> Bool {
   @codes_in_use().all(code => @readings.has(code))
 }
 
+// A canceled set's stage doesn't say this, but its history does.
+pub fn PartSet.was_delivered(self) -> Bool { @history.any(event => event.stage is :delivered) }
+
 pub fn PartSet.move_to(edit self, stage: Stage, user_id: Str, at: Moment, note: Note = "") {
   @stage = stage
   @history.push(Event { stage, user_id, at, note })

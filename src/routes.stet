@@ -11,6 +11,7 @@ import ./replacements
 import ./reset
 import ./sets
 import ./state { database }
+import ./supply
 import ./workshop
 
 // To keep one user from filling the server, add `calls_per_tenant` (`stet doc OVERLOAD`).
@@ -30,6 +31,7 @@ pub fn add(edit router: backend.Router) {
   replacements.add_routes(edit router)
   reset.add_routes(edit router)
   sets.add_routes(edit router)
+  supply.add_routes(edit router)
   workshop.add_routes(edit router)
   backend.add_sign_out(edit router, database)
   router.background(() => account_mail.send_codes(database))

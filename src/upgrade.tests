@@ -21,6 +21,8 @@ import ./replacements { asking }
 import ./results { downloaded_rows }
 import ./sets
 import ./catalog
+import ./supply { supplied_for }
+import ./workshop { label_all }
 
 with scenarios
 
@@ -48,6 +50,16 @@ test "the first release's list and sets open as they were saved" {
     :revealed(groups) =
       ann.send(Server.sets.overview(id_of(ann, "Locked"))).work else panic("it isn't revealed")
     expect groups.map(it => (it.description.name, it.parts.size)) == [("Soft 1", 2), ("Soft  1", 2)]
+  })
+}
+
+test "the first release's sets count as supplied, even under names that look the same"
+    with test_tabs {
+  play_upgraded(first_release, () => {
+    tom = signed_in("tom")
+    expect tom.send(Server.sets.overview(id_of(tom, "Canceled"))).history.map(it => it.stage)
+      == [:ordered, :delivered, :canceled]
+    expect supplied_for(tom) == "6, 6, 0, 0"
   })
 }
 
@@ -211,5 +223,16 @@ test "the third release's sets open as they were saved" {
   play_upgraded(third_release, () => {
     expect signed_in("ann").send(Server.sets.list()).map(it => (it.stage, it.part_count))
       == [(:ordered, 8), (:delivered, 4), (:locked, 6)]
+  })
+}
+
+test "the third release's sets count as supplied, once they've been delivered" with test_tabs {
+  play_upgraded(third_release, () => {
+    (tom, manager) = (signed_in("tom"), signed_in("admin"))
+    expect supplied_for(tom) == "5, 2, 3" and supplied_for(manager) == "5, 2, 3"
+    id = id_of(tom, "Ordered")
+    label_all(tom, id)
+    tom.send(Server.workshop.deliver(id))
+    expect supplied_for(tom) == "5, 6, 7" and supplied_for(manager) == "5, 6, 7"
   })
 }

@@ -4,31 +4,36 @@ import icons { Icon }
 import extra/data_table { Column, DataTable }
 import ../../src/account
 import ../../src/catalog { ListedVariant }
+import ../../src/supply
 import ./layout { Shell }
 import ./variant_dialogs { EditVariantDialog, NewVariantDialog }
 
-data Row { id: Text, name: Text, kind: Text, specification: Text, status: Text, is_retired: Bool }
+data Row { id: Text, name: Text, kind: Text, specification: Text, status: Text, supplied: Int, is_retired: Bool }
 
 Row is fields.Fields
 
-fn row_for(variant: ListedVariant) -> Row {
+fn row_for(variant: ListedVariant, supplied: Int) -> Row {
   Row {
     id: variant.id,
     name: variant.description.name,
     kind: variant.kind.singular,
     specification: variant.description.specification,
     status: if variant.is_retired { "Retired" } else { "Available" },
+    supplied,
     is_retired: variant.is_retired,
   }
 }
 
-fn columns_for(may_keep: Bool) -> List<Column> {
+fn columns_for(may_keep: Bool, has_counts: Bool) -> List<Column> {
   var columns: List<Column> = [
     data_table.column("name", "Variant"),
     data_table.column("kind", "Kind", filter: true),
     data_table.column("specification", "Specification", cell_class: "wrap"),
     data_table.column("status", "Status", filter: true),
   ]
+
+  // A search for "40" is after a specification, and not a variant that has had 40 parts.
+  if has_counts { columns.push(data_table.column("supplied", "Supplied", searchable: false)) }
 
   if may_keep {
     columns.push(data_table.actions_column("Changes", width: 170))
@@ -40,9 +45,11 @@ fn columns_for(may_keep: Bool) -> List<Column> {
 view CatalogScreen() at "/workshop-list" in Shell {
   live me = await Server.account.me()
   live variants = await Server.catalog.list()
+  live counts = await Server.supply.counts()
   live may_keep = @me.duties.has(:keep_list)
-  live columns = columns_for(@may_keep)
-  live table = data_table.table(@variants.map(row_for), row => row.id, @columns)
+  live columns = columns_for(@may_keep, has_counts: @counts is not none)
+  live rows = @variants.map(it => row_for(it, @counts?.get(it.id) else 0))
+  live table = data_table.table(@rows, row => row.id, @columns)
   var is_adding = false
   var edited_id: Text? = none
 
