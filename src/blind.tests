@@ -247,6 +247,16 @@ test "an open screen hears nothing of a replacement's tick" with test_tabs, Seed
   })
 }
 
+test "of those who have the workshop's list open, only a technician hears of a replacement"
+    with test_tabs, Seeds = SeedQueue {} {
+  play_trial(trial => {
+    lab = trial.lab
+    tabs = [copy lab.ann, copy lab.tom, copy lab.manager].map(it => it.open_tab("/workshop-list"))
+    expect hear_of(tabs, () => { _ = trial.resupply(trial.first[0]) }) == [false, true, false]
+    expect hear_of(tabs, () => { _ = delivered_set(lab) }) == [false, true, true]
+  })
+}
+
 test "two orders at once share no code, even if they draw the same ones" with Seeds = SeedQueue {} {
   play_with_seeds(() => {
     simulate(only: [], () => {

@@ -1,14 +1,15 @@
 import calls { Seen }
 import test_tabs { BrowserTab, css }
 import server/scenarios
-import server/scenarios { TestClient, becomes_true, wait }
+import server/scenarios { TestClient, becomes_true, kill, start, wait }
 import ../share/set_details { Stage }
 import ./bench { codes_in, locking, record_sevens }
-import ./catalog { stock }
+import ./catalog { renaming, stock }
 import ./main { play }
 import ./orders { Lab, open_lab, plan_for }
 import ./people { invited }
-import ./replacements { play_trial }
+import ./replacements { play_trial, Trial }
+import ./roles { Role }
 import ./seeds { SeedQueue, Seeds }
 import ./workshop { label_all }
 
@@ -55,6 +56,7 @@ test "a set counts from its delivery, even on a list that's already open" {
 
     expect lab.ann.open_tab("/workshop-list").texts(css("thead th"))
       == ["Variant", "Kind", "Specification", "Status"]
+    expect not lab.ann.open_tab("/workshop-list").screen().contains("Supplied")
     expect lab.ann.send(Server.supply.counts()) is none
   })
 }
@@ -110,5 +112,69 @@ test "a search for a number finds variants by their descriptions, and not by wha
     tab.type(css("input[type=search]"), "3")
     wait(1s)
     expect column_on(tab, "Variant") == ["Oil 3"]
+  })
+}
+
+// ## Replacements
+
+// Has a Soft turn replaced once, and a Firm one twice.
+fn replace_three(trial: Trial) {
+  _ = trial.resupply(trial.first[3])
+  _ = trial.resupply(trial.resupply(trial.first[2]))
+}
+
+fn read_and_lock(trial: Trial) {
+  record_sevens(trial.lab, codes_in(trial.lab, trial.id))
+  trial.lab.ann.send(locking(trial.lab, trial.id))
+}
+
+test "a locked set's replacements count, and the numbers outlast edits and a restart" {
+  play_trial(trial => {
+    (lab, firm) = (trial.lab, trial.lab.springs[2])
+    replace_three(trial)
+    read_and_lock(trial)
+    expect_supplied(lab, "4, 0, 5")
+
+    _ = lab.tom.send(renaming(firm, "Hard"))
+    lab.tom.send(Server.catalog.set_retired(firm.id, true))
+    _ = stock(lab.tom, :spring, ["Firm"])
+    _ = stock(lab.tom, :damper, ["Soft"])
+    expect column_on(lab.tom.open_tab("/workshop-list"), "Variant")
+      == ["Soft", "Medium", "Hard", "Firm", "Soft"]
+    expect_supplied(lab, "4, 0, 5, 0, 0")
+    lab.tom.send(Server.catalog.set_retired(firm.id, false))
+    expect_supplied(lab, "4, 0, 5, 0, 0")
+    kill()
+    start([])
+    expect_supplied(lab, "4, 0, 5, 0, 0")
+  })
+}
+
+test "a replacement that was never delivered doesn't count, even if it was ticked" {
+  play_trial(trial => {
+    trial.lab.tom.send(Server.workshop.tick(trial.replace(trial.first[0]), true))
+    expect_supplied(trial.lab, "3, 0, 3")
+    trial.cancel()
+    expect_supplied(trial.lab, "3, 0, 3")
+  })
+}
+
+test "a replacement only counts for those who may see its set's key, as the list says" {
+  (is_locked, role) = (each(false, true), each(Role.technician, Role.manager))
+  play_trial(trial => {
+    lab = trial.lab
+    lab.manager.send(Server.people.set_role(lab.ann_id, role))
+    tabs = [copy lab.tom, copy lab.manager, copy lab.ann].map(it => it.open_tab("/workshop-list"))
+    expect tabs.all(
+      tab => tab.screen().contains("a replacement only counts once its set is locked")
+    )
+    replace_three(trial)
+    wait(10s)
+    expect tabs.map(tab => supplied_on(tab).join(", ")) == ["4, 0, 5", "3, 0, 3", "3, 0, 3"]
+
+    if is_locked { read_and_lock(trial) } else { trial.cancel() }
+    wait(10s)
+    others = if is_locked { "4, 0, 5" } else { "3, 0, 3" }
+    expect tabs.map(tab => supplied_on(tab).join(", ")) == ["4, 0, 5", others, others]
   })
 }

@@ -75,6 +75,12 @@ view CatalogScreen() at "/workshop-list" in Shell {
       }
     }
   </DataTable>
+  if @counts is not none {
+    <p class="muted">
+      "Supplied counts the parts that the workshop has handed over. To keep sets blind, a "
+      "replacement only counts once its set is locked, unless you may see that set's key."
+    </p>
+  }
   if @variants.first_where(it => it.id == @edited_id) is some(variant) {
     <EditVariantDialog variant={variant} key={variant.id} on.close={@edited_id = none}/>
   }
