@@ -26,7 +26,8 @@ fn row_for(variant: ListedVariant, supplied: Int) -> Row {
 
 fn columns_for(may_keep: Bool, has_counts: Bool) -> List<Column> {
   var columns: List<Column> = [
-    data_table.column("name", "Variant"),
+    // With one more column, a long name would push the buttons out of sight.
+    data_table.column("name", "Variant", cell_class: if has_counts { "wrap" } else { none }),
     data_table.column("kind", "Kind", filter: true),
     data_table.column("specification", "Specification", cell_class: "wrap"),
     data_table.column("status", "Status", filter: true),
