@@ -1,4 +1,5 @@
 import calls { Seen }
+import tasks
 import test_tabs { BrowserTab, css }
 import server/scenarios
 import server/scenarios { TestClient, becomes_true, kill, start, wait }
@@ -8,9 +9,10 @@ import ./catalog { renaming, stock }
 import ./main { play }
 import ./orders { Lab, open_lab, plan_for }
 import ./people { invited }
-import ./replacements { play_trial, Trial }
+import ./replacements { delivering, play_trial, refusal, Trial }
 import ./roles { Role }
 import ./seeds { SeedQueue, Seeds }
+import ./sets
 import ./workshop { label_all }
 
 with scenarios, test_tabs, Seeds = SeedQueue {}
@@ -33,6 +35,12 @@ pub fn supplied_for(person: TestClient) -> Text {
 
 fn expect_supplied(lab: Lab, numbers: Str) {
   expect supplied_for(lab.tom) == numbers and supplied_for(lab.manager) == numbers
+}
+
+// The springs' numbers as this person is sent them.
+fn counts_for(lab: Lab, person: TestClient) -> List<Int> {
+  sent = person.send(Server.supply.counts()) else panic("they're sent none")
+  lab.springs.map(it => sent.get(it.id) else 0)
 }
 
 // Has a researcher order the named springs and Tom tick every part, and returns the set's id.
@@ -92,6 +100,21 @@ test "a canceled set only counts if it had been delivered" {
     lab.tom.send(Server.workshop.deliver(second))
     lab.ann.send(Server.orders.cancel(second, Seen.of(Stage.delivered), "No time."))
     expect_supplied(lab, "0, 2, 2")
+  })
+}
+
+test "a set counts once if two deliveries race a cancellation, or not at all if both lose" {
+  play(() => {
+    (lab, (tia, _)) = (open_lab(), invited("tia", :technician))
+    id = ticked_set(lab, lab.ann, ["Soft", "Firm"], 3)
+    delivery = Server.workshop.deliver(id)
+    canceling = Server.orders.cancel(id, Seen.of(Stage.ordered), "No time.")
+    attempts = [(copy lab.tom, delivery), (tia, delivery), (copy lab.ann, canceling)]
+    simulate(only: [], () => {
+      went = tasks.map_index(3, i => refusal(attempts[i].0, attempts[i].1) == "")
+      expect went.count(it => it) == 1
+      expect counts_for(lab, lab.manager) == if went[2] { [0, 0, 0] } else { [3, 0, 3] }
+    })
   })
 }
 
@@ -176,5 +199,99 @@ test "a replacement only counts for those who may see its set's key, as the list
     wait(10s)
     others = if is_locked { "4, 0, 5" } else { "3, 0, 3" }
     expect tabs.map(tab => supplied_on(tab).join(", ")) == ["4, 0, 5", others, others]
+  })
+}
+
+// ## Against a plain model
+
+// A set has every spring but this one. 3 leaves none out.
+type LeftOut = Int where 0 <= it <= 3
+type FewRounds = Int where 1 <= it <= 4
+type Turn = Int where 0 <= it < 12
+type Ending = stays_open | locks | cancels
+
+// One set's life. Each of `replaced` is a turn that's replaced after the one before was delivered.
+data Story {
+  left_out: LeftOut,
+  rounds: FewRounds,
+  is_delivered: Bool,
+  replaced: List<Turn>,
+  waiting: Turn?,
+  ending: Ending,
+} where replaced.size <= 3
+
+type Stories = List<Story> where it.size <= 4
+
+// Has Ann ask for a part, and Tom tick it. Returns its code.
+fn ticked_replacement(trial: Trial, turn: Turn) -> Text {
+  codes = codes_in(trial.lab, trial.id)
+  code = trial.replace(codes[turn % codes.size])
+  trial.lab.tom.send(Server.workshop.tick(code, true))
+  code
+}
+
+// The model is the workshop's own tally: a name for each part, read off its label as it goes out.
+type Tally { lab: Lab, workshop: List<Text> = [], manager: List<Text> = [] }
+
+fn Tally.expect_same(self) {
+  for (person, names) in [(@lab.tom, @workshop), (@lab.manager, @manager)] {
+    expect counts_for(@lab, person)
+      == @lab.springs.map(spring => names.count(name => name == spring.description.name))
+  }
+}
+
+fn Tally.follow(edit self, story: Story) {
+  lab = copy @lab
+  var names = lab.springs.map(it => Text(it.description.name))
+  if story.left_out < 3 { _ = names.remove(story.left_out) }
+  id = ticked_set(lab, lab.ann, names, story.rounds)
+  trial = Trial { lab, id, first: codes_in(lab, id) }
+  @expect_same()
+  if not story.is_delivered {
+    if story.ending is :cancels {
+      lab.tom.send(Server.orders.cancel(id, Seen.of(Stage.ordered), "None left."))
+    }
+
+    return
+  }
+
+  lab.tom.send(Server.workshop.deliver(id))
+  parts = trial.first.map(code => trial.variant_of(code) else never)
+  @workshop.extend(parts)
+  @manager.extend(parts)
+
+  var spares = List<Text>()
+  for turn in story.replaced {
+    code = ticked_replacement(trial, turn)
+    @expect_same()
+    lab.tom.send(delivering(id, [code]))
+    name = trial.variant_of(code) else never
+    @workshop.push(name)
+    spares.push(name)
+  }
+
+  if story.ending is :locks {
+    @expect_same()
+    read_and_lock(trial)
+    @manager.extend(spares)
+    return
+  }
+
+  if story.waiting is some(turn) and story.replaced.size < 3 { _ = ticked_replacement(trial, turn) }
+  if story.ending is :cancels { trial.cancel() }
+}
+
+test "the numbers agree with a tally of the parts as they go out" (stories: Stories) {
+  set_time_limit(5m)
+  play(() => {
+    var tally = Tally { lab: open_lab() }
+    for story in stories {
+      tally.follow(story)
+      tally.expect_same()
+    }
+
+    kill()
+    start([])
+    tally.expect_same()
   })
 }
