@@ -99,6 +99,11 @@ def check_results(overview, key):
     assert [it["email"] for it in overview["key_access"]["accounts"]] == ["tom@example.com"]
 
 
+def check_supplied(person, count):
+    listed = person.call("catalog/list")
+    assert person.call("supply/counts") == {variant["id"]: count for variant in listed}
+
+
 def order_up_to_limit(ann):
     for _ in range(3):
         ann.call("orders/place", chosen=ann.call("catalog/list"), plan=PLAN)
@@ -124,6 +129,7 @@ def main():
         wait_for_log(r"ready \d+")
         check_results(ann.call("sets/overview", id=set_id), key)
         order_up_to_limit(ann)
+        check_supplied(tom, 20)
     finally:
         server.kill()
         server.wait()

@@ -6,7 +6,9 @@ The server is killed and started again just after the lock.
 """
 from largest_set import (
     LONGEST_NOTE,
+    Person,
     check_results,
+    check_supplied,
     invite_everyone,
     order_and_deliver,
     record_and_lock,
@@ -49,6 +51,9 @@ try:
     keys = [first_key]
     for _ in range(3):
         keys.append(replace_every_part(ann, tom, set_id, keys[-1]))
+    manager = Person().signed_in("max")
+    check_supplied(tom, 80)
+    check_supplied(manager, 20)
     record_and_lock(ann, set_id, keys[-1])
 
     server.kill()
@@ -58,6 +63,8 @@ try:
     overview = ann.call("sets/overview", id=set_id)
     check_results(overview, keys[-1])
     check_replaced_parts(overview, keys[:-1])
+    check_supplied(tom, 80)
+    check_supplied(manager, 80)
 finally:
     server.kill()
     server.wait()
