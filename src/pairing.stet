@@ -114,6 +114,35 @@ pub proof fn replacement_keeps_variant(
   }
 }
 
+// A replacement is counted as supplied under the variant that its turn is labeled as, and no other.
+pub proof fn supply_matches_labels(order: Order, key: Key, batches: [Batch], turn: Int) {
+  require key.fits(order), not draw.has_repeats(order.codes), 0 <= turn < order.codes.size
+  require workshop.follow_key(batches, order, key)
+  claim every batch in batches {
+    (batch.variant_id == key.variant_at(order, turn))
+      == (any label in batch.labels { label.code == order.codes[turn] })
+  }
+
+  are_distinct(order.codes)
+  round = turn / order.variants.size
+  prove every batch in batches {
+    if batch.variant_id == key.variant_at(order, turn) {
+      batch.labels[round].code == order.codes[turn]
+    }
+  } by {
+    if batch.variant_id == key.variant_at(order, turn) {
+      gives_one_code(
+        order,
+        key,
+        batch.variant_id,
+        round,
+        order.codes[turn],
+        batch.labels[round].code,
+      )
+    }
+  }
+}
+
 proof fn turn_is_labeled(order: Order, key: Key, batches: [Batch], round: Int, turn: Int) {
   require key.fits(order), workshop.follow_key(batches, order, key)
   require 0 <= round < order.plan.rounds, 0 <= turn < order.variants.size

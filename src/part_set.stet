@@ -186,3 +186,12 @@ pub fn Key.codes_of(self, order: Order, variant_id: Str) -> List<Text> {
 
   codes
 }
+
+// The variant at a position among the order's codes.
+pub fn Key.variant_at(self, order: Order, turn: Int) -> Text {
+  claim if @fits(order) and order.codes.get(turn) is some(code) {
+    @gives(order, result, turn / order.variants.size, code)
+  }
+
+  @rounds[turn / order.variants.size][turn % order.variants.size]
+}

@@ -3,7 +3,8 @@
 //
 // A proof can't compare two walks through a table that has changed, so these leave out the list of
 // sets. `sets.list` claims instead which sets it has, in what order, and that it says of each just
-// what opening it would.
+// what opening it would. The proof about readings also leaves out `supply.counts`, which claims
+// just what each of its numbers is.
 import server/backend { Tx, User }
 import server/store
 import ../share/set_details { Reading }
@@ -27,7 +28,7 @@ pub fn readings_change_no_answer(
   saved = db.sets.get(id) else return proof_only(true)
   is_private = saved.stage is not :locked and saved.order.researcher_id != user.id
   other = PartSet { ..saved, readings }
-  if not is_private or counted(other) != counted(saved) or query is :sets {
+  if not is_private or counted(other) != counted(saved) or query is :sets | :supplied {
     return proof_only(true)
   }
 
@@ -117,6 +118,12 @@ pub fn others_set_changes_no_answer(
   before = outcome(() => ask(db, user, query))
   forget(edit db, id, other_codes)
   after = outcome(() => ask(db, user, query))
+  prove if are_other_sets_codes(other_codes, old db, id) {
+    access.may_know_of(user, saved) or identical(before, after)
+  } by {
+    cases query
+  }
+
   proof_only(access.may_know_of(user, saved) or identical(before, after))
 }
 

@@ -12,7 +12,6 @@ import ./people { invited }
 import ./replacements { delivering, play_trial, refusal, Trial }
 import ./roles { Role }
 import ./seeds { SeedQueue, Seeds }
-import ./sets
 import ./workshop { label_all }
 
 with scenarios, test_tabs, Seeds = SeedQueue {}

@@ -8,7 +8,15 @@ import ../../src/supply
 import ./layout { Shell }
 import ./variant_dialogs { EditVariantDialog, NewVariantDialog }
 
-data Row { id: Text, name: Text, kind: Text, specification: Text, status: Text, supplied: Int, is_retired: Bool }
+data Row {
+  id: Text,
+  name: Text,
+  kind: Text,
+  specification: Text,
+  status: Text,
+  supplied: Int,
+  is_retired: Bool,
+}
 
 Row is fields.Fields
 
@@ -34,7 +42,9 @@ fn columns_for(may_keep: Bool, has_counts: Bool) -> List<Column> {
   ]
 
   // A search for "40" is after a specification, and not a variant that has had 40 parts.
-  if has_counts { columns.push(data_table.column("supplied", "Supplied", searchable: false)) }
+  if has_counts {
+    columns.push(data_table.column("supplied", "Supplied", searchable: false))
+  }
 
   if may_keep {
     columns.push(data_table.actions_column("Changes", width: 170))
