@@ -231,6 +231,16 @@ pub State is saved_state.Stored {
     kept_people = tx.keeps_rule("only the right person delivers, locks or cancels", right_people)
     proved require kept_people
 
+    // What's counted as supplied goes by this.
+    true_history = all_added_sets(before, after, (_, added) => not added.was_delivered())
+      and all_edited_sets(before, after, (was, now) => {
+        is_delivery = was.stage is :ordered and now.stage is :delivered
+        now.was_delivered() == (was.was_delivered() or is_delivery)
+      })
+
+    kept_history = tx.keeps_rule("a set's history says whether it was delivered", true_history)
+    proved require kept_history
+
     own_readings = all_edited_sets(before, after, (was, now) => {
       now.readings == was.readings or set_rules.may_enter_readings(was, tx.user_id)
     })

@@ -83,7 +83,7 @@ fn with_set(stage: Stage, readings: Int = 4) -> State {
 }
 
 fn move(edit db: State, stage: Stage) {
-  _ = db.sets.update("first", it => { it.stage = stage })
+  _ = db.sets.update("first", it => it.move_to(stage, "ann", Moment.epoch()))
 }
 
 fn tick(edit db: State, codes: List<Text>) { db.labeled.put("first", Private("first", codes)) }
@@ -224,6 +224,29 @@ test "only the right person delivers, locks or cancels" {
 
   expect broken_rule(with_set(from), user_id, role, db => move(edit db, to))
     == if is_allowed { "" } else { "only the right person delivers, locks or cancels" }
+}
+
+test "a set's history says whether it was delivered" {
+  rule = "a set's history says whether it was delivered"
+  delivery = Event { stage: :delivered, user_id: "tom", at: Moment.epoch() }
+  expect stops_ann(State {}, db => {
+    force_order(edit db, "first", first_codes)
+    _ = db.sets.update("first", it => it.history.push(delivery))
+  }) == rule
+
+  expect stops_ann(with_set(:ordered), db => {
+    _ = db.sets.update("first", it => it.history.push(delivery))
+    move(edit db, :canceled)
+  }) == rule
+
+  expect broken_rule(with_set(:ordered), "tom", :technician, db => {
+    _ = db.sets.update("first", it => { it.stage = :delivered })
+  }) == rule
+
+  expect stops_ann(with_set(:delivered), db => {
+    _ = db.sets.update("first", it => it.history.truncate(1))
+    move(edit db, :canceled)
+  }) == rule
 }
 
 test "only its researcher enters a set's readings, once it's delivered" {
