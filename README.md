@@ -11,6 +11,8 @@ If a part breaks or is lost, its researcher asks for a **replacement**. A new co
 
 A **manager** invites people and gives out the roles. NOTES.md has the rules in full, and who may see what.
 
+For technicians and managers, the workshop's list shows how many parts of each variant have been **supplied**. A replacement's variant is part of its set's key, so a manager's numbers only take it in once that set is locked, and can be lower than a technician's.
+
 Each set has a list, **Who could see the key**, and warns if its own researcher gave one of those accounts its access. This shows which accounts could see a key, and not who looked.
 
 Two variants of one kind can't be given names that differ only in capitals, white space or the invisible characters that NOTES.md lists. Letters that only look alike, such as Latin and Cyrillic "o", stay different.
@@ -25,7 +27,7 @@ Open http://127.0.0.1:8081 and sign in. You're the manager, so invite a technici
 
 **A set stays blind.**
 - Had an order drawn any other key, its reply and all else that it saves would be the same, including its codes and their order. The key depends only on the variants, the number of rounds and a random seed that's drawn for it alone.
-- Until the lock, only a technician who didn't order the set is told anything that depends on its key, or on which labels are ticked. That includes whether two replacements are of one variant. No change, even a technician's, copies a trace of either to where others would find it, apart from whether a delivery goes through.
+- Until the lock, only a technician who didn't order the set is told anything that depends on its key, or on which labels are ticked. That includes whether two replacements are of one variant, and the numbers of parts supplied. No change, even a technician's, copies a trace of either to where others would find it, apart from whether a delivery goes through.
 
 **A key isn't seen without a trace.**
 - While a set is open, nobody is given its key or its ticks unless they're on its list. That's checked on every call, and a technician who was missing would get an error. Putting the right accounts on the list is only tested.
@@ -37,6 +39,10 @@ Open http://127.0.0.1:8081 and sign in. You're the manager, so invite a technici
 - A reading is saved under its own code, and changes no other. A lock only goes through for the very readings that the researcher's page sent with it.
 - Once the set is locked, everyone who may see it is sent exactly one reading for each turn, which is its last part's, under the variant that its code was labeled as. The turn's earlier codes come apart from that, oldest first, each with any reading that was set aside.
 
+**The parts supplied add up.**
+- Technicians and managers are sent the numbers, and researchers aren't.
+- A variant's number is one part for each round of each delivered set that has it, even one that was canceled afterward. Each delivered replacement adds one more, under the variant that it's labeled as, if its set is locked or the reader is a technician who didn't order it. Nothing else counts, so editing the list changes no number.
+
 **Sets and readings are private.**
 - A researcher's list has all of their own sets and no others, and the search by code finds just those, even by a code that's been replaced. Tidying up a code as it was typed is only tested. Asking for someone else's set or one of its codes, or trying to change it, gets the same answer as if it didn't exist.
 - Until the lock, others can tell how many readings a set has, leaving out any that are set aside, and nothing else about them.
@@ -47,6 +53,7 @@ Open http://127.0.0.1:8081 and sign in. You're the manager, so invite a technici
 - No two variants in a new set have names that count as the same. Which names do is only tested.
 - No code is used twice, within a set or between sets, even for a replacement. No order or key is ever changed or deleted.
 - A set goes through its stages in order, and isn't delivered until every part is ticked. Only the right person orders it, ticks its labels, delivers it, enters its readings, locks it or cancels it.
+- A set's history says that it was delivered from its delivery on, and never before.
 - Only a delivered set's researcher has a part replaced, only once that part has been delivered, and at most 3 times for one turn. A replaced code's reading never changes, and a waiting code takes none.
 - Waiting replacements are delivered all together, once each is ticked, by a technician who didn't order the set. No tick changes once its part is delivered. A replacement is never removed, and all that it can gain is who delivered it and when.
 - No order or replacement takes a researcher past 1,000 parts in 24 hours. Just their own orders of that time count, each once and at any stage, and no order or replacement is backdated. Adding up those orders' parts and counting the replacements are only tested.
@@ -54,7 +61,8 @@ Open http://127.0.0.1:8081 and sign in. You're the manager, so invite a technici
 
 ### Where the proofs stop
 - The proofs about what people are told cover the calls about sets and the workshop's list, and not those for accounts or Stet's own live updates. They also leave out whether a new order depends on earlier sets, except that it never opens their keys or ticks. Of a request for a replacement, they show that it depends on no key or tick, and that someone else's code gets the answer for one that doesn't exist, but not that it depends on no reading and no other set. All of that is only tested, by playing a scene with one secret and then another, and by watching what open screens are sent.
-- Sets that an earlier release saved aren't proved to be right. When this one first starts, it checks that each has a key that fits and codes of its own, and won't start otherwise.
+- The proof that readings are private leaves out the parts supplied. Those numbers are proved to be just what's said above, which no reading affects.
+- Sets that an earlier release saved aren't proved to be right. When this one first starts, it checks that each has a key that fits and codes of its own, and won't start otherwise. It takes their histories' word for whether they were delivered.
 
 These are only tested:
 - That each change which someone should be able to make goes through, also with a stale screen, a lost reply, a crash, or someone else acting at the same time.
@@ -63,15 +71,16 @@ These are only tested:
 - Which reasons for a replacement are refused, the record of replacements as it's sent, which codes are shown as waiting, and what a search says of a replaced code. Asking, ticking, delivering, reading and locking are also compared with a plain model.
 - What an order may ask for, the workshop's list, and accounts, including invitations and withdrawing them. Who may change the list or set a name is also checked on every write, and so is that a variant's new name isn't empty or taken.
 - That a set's list has just the right accounts, says who gave each its access, and warns when it should. That's compared with a plain model, and tried on data that the first release saved.
+- That the parts supplied are the same after a restart, and take in the sets of earlier releases. They're also compared with a plain tally.
 - That a tick marks just the parts that were ticked, and that a set's history names the right people and times.
-- A set's title, dates and counts as they're sent, and all that the page shows, including the labels, the statistics, the plot and the CSV file.
+- A set's title, dates and counts as they're sent, and all that the page shows, including the labels, the "Supplied" column, the statistics, the plot and the CSV file.
 
 The app can't stop a technician from telling, or a manager from making a second account of their own a technician, though that account is then listed. It can't tell who is behind an address. Any manager can demote or disable any other. It can't tell whether a replaced part really broke, so a researcher can set aside a reading that they dislike, though the results then show it. A researcher may order 1,000 parts in any 24 hours, and at that rate would use up the 1.7 million codes in under five years.
 
 ## Reading the code
 - src/state.stet has the tables and the rules, with src/part_set.stet and src/set_rules.stet. src/access.stet says who may see and do what.
-- src/orders.stet, draw.stet, workshop.stet, bench.stet and results.stet follow a set from its order to its results, and src/replacements.stet replaces a part on the way. src/key_access.stet keeps its list of who could see the key, and allowance.stet limits what one researcher orders.
-- src/blind.stet and privacy.stet prove that secrets are kept, for the calls in any_call.stet and every_change.stet. src/pairing.stet proves that the rounds, the labels and the results agree, and valid_state.stet says what they rely on.
+- src/orders.stet, draw.stet, workshop.stet, bench.stet and results.stet follow a set from its order to its results, and src/replacements.stet replaces a part on the way. src/key_access.stet keeps its list of who could see the key, allowance.stet limits what one researcher orders, and supply.stet counts the parts that were handed over.
+- src/blind.stet and privacy.stet prove that secrets are kept, for the calls in any_call.stet and every_change.stet. src/pairing.stet proves that the rounds, the labels, the results and the parts supplied agree, and valid_state.stet says what they rely on.
 - site/src/ is the page, which starts in app.stet. share/ has the types that both sides use.
 - The .tests files are the tests. `stet test --scripts` also opens the built server's page in Chromium, and takes the largest set through it, once as it was ordered and once with every part replaced three times.
 
@@ -90,6 +99,8 @@ Stet's pages are experimental. The data folder holds every key unencrypted, so k
 The first release kept no lists of who could see a key. Starting this one on its data gives each open set a list, and the first release won't start on that data again, so back it up first. A new technician is added to every open set's list in one change, which can save up to 64 MB. With 6,500 sets open, that took half a second, and was refused once the lists had 45 entries, 14 of them with the longest names. Canceling sets that nobody needs makes room.
 
 The second release had no replacements. Its data opens as it is, and it won't start on that data again once a set has one.
+
+The third release didn't count the parts supplied. This one works them out from the sets, and saves nothing new.
 
 For a hosting service, run `stet release --verify --target x86_64-linux-gnu` and then `stet deploy docker`, which adds a Dockerfile and out/backup. Ship everything in out/, and give it these settings. `stet doc DEPLOY BACKUPS` has the rest.
 - HOST=0.0.0.0 serves other machines, and PORT is 8080 by default. HOSTS lists the names that people call it by, separated by commas, such as notes.example.com or a router's nas.lan or nas.fritz.box. The server refuses any other, apart from an address or a local name such as localhost.
