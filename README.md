@@ -23,45 +23,52 @@ Two variants of one kind can't be given names that differ only in capitals, whit
 Open http://127.0.0.1:8081 and sign in. You're the manager, so invite a technician and a researcher under People. Their links are printed in the terminal. This and `stet test` need Node 22.15 or later.
 
 ## What's proved and what's tested
-`stet prove` shows these of the server, taking Stet's libraries on trust. A proof covers the calls that return, and says nothing of a crash or of how long a reply takes.
+`stet prove` shows these of the server, taking Stet's libraries on trust. A proof covers the calls that return, and says nothing of a crash or of how long a reply takes. None of these proofs is about the page.
+
+A set is *open* until it's locked or canceled. A *turn* is one place in its testing order, and a *tick* is a technician's mark that a part has been labeled.
 
 **A set stays blind.**
-- Had an order drawn any other key, its reply and all else that it saves would be the same, including its codes and their order. The key depends only on the variants, the number of rounds and a random seed that's drawn for it alone.
-- Until the lock, only a technician who didn't order the set is told anything that depends on its key, or on which labels are ticked. That includes whether two replacements are of one variant, and the numbers of parts supplied. No change, even a technician's, copies a trace of either to where others would find it, apart from whether a delivery goes through.
+- A set's codes and their order say nothing about its key, and nor does anything else that the order saves or replies. The key depends only on the variants, the number of rounds and a random seed that's drawn for it alone.
+- Until the lock, only a technician who didn't order the set is told anything that depends on its key, or on its ticks. That includes whether two replacements are of one variant, and the numbers of parts supplied.
+- No change copies a trace of the key or the ticks to where others would find it. The proof leaves out any technician's call that the ticks can allow or refuse. Today, those are just the deliveries.
 
-**A key isn't seen without a trace.**
-- While a set is open, nobody is given its key or its ticks unless they're on its list. That's checked on every call, and a technician who was missing would get an error. Putting the right accounts on the list is only tested.
+**An open set's key isn't seen without a trace.**
+- Nobody is given an open set's key or ticks unless they're on its list of who could see the key. That's checked on every call, and a technician who was missing would get an error. Putting the right accounts on the list is only tested.
 
 **The rounds, the labels and the results agree.**
 - A set is saved with just the variants, the number of rounds and the other details that were ordered.
 - Each round that the researcher is sent has exactly one code of each variant, going by the labels that the technician is sent. No code is on two labels.
-- A request replaces just the part that it names. The new code is labeled as the old one was, in the same round, and every other label stays as it was.
-- A reading is saved under its own code, and changes no other. A lock only goes through for the very readings that the researcher's page sent with it.
-- Once the set is locked, everyone who may see it is sent exactly one reading for each turn, which is its last part's, under the variant that its code was labeled as. The turn's earlier codes come apart from that, oldest first, each with any reading that was set aside.
+- A request for a replacement replaces just the part that it names. The new code is labeled as the old one was, in the same round, and every other label stays as it was.
+- A reading is saved under the code that the page sends with it, and changes no other. A lock only goes through if the saved readings are the ones that the page sends with it.
+- Once the set is locked, everyone who may see it is sent exactly one reading for each turn. It's that of the turn's last part, under the variant that the part was labeled as. Replaced codes are listed separately, oldest first, each with any reading that it had.
 
 **The parts supplied add up.**
 - Technicians and managers are sent the numbers, and researchers aren't.
-- A variant's number is one part for each round of each delivered set that has it, even one that was canceled afterward. Each delivered replacement adds one more, under the variant that it's labeled as, if its set is locked or the reader is a technician who didn't order it. Nothing else counts, so editing the list changes no number.
+- Each delivered set adds one part of each of its variants for each round, even if it's canceled afterward.
+- Each delivered replacement adds one more, under the variant that it's labeled as. Unless its set is locked, it only counts for technicians who didn't order that set.
+- Nothing else counts, so editing the list changes no number.
 
 **Sets and readings are private.**
-- A researcher's list has all of their own sets and no others, and the search by code finds just those, even by a code that's been replaced. Tidying up a code as it was typed is only tested. Asking for someone else's set or one of its codes, or trying to change it, gets the same answer as if it didn't exist.
-- Until the lock, others can tell how many readings a set has, leaving out any that are set aside, and nothing else about them.
+- A researcher's list has all of their own sets and no others, and the search by code finds just those, even by a code that's been replaced. Allowing for a typed code's capitals, spaces and hyphen is only tested.
+- A researcher who asks for someone else's set or one of its codes, or tries to change it, gets the same answer as if it didn't exist.
+- Until the lock, others can tell how many of a set's current parts have a reading, and nothing else about its readings.
 
-**No mutation can break these rules,** which are also checked on every write.
+**No change can break these rules,** which are also checked on every write.
 - A set can't be locked while a code in use has no reading. Locking or canceling it changes no reading, and nothing about it changes afterward.
 - A set has at least two variants, and each round of its key has every one of them exactly once.
 - No two variants in a new set have names that count as the same. Which names do is only tested.
 - No code is used twice, within a set or between sets, even for a replacement. No order or key is ever changed or deleted.
 - A set goes through its stages in order, and isn't delivered until every part is ticked. Only the right person orders it, ticks its labels, delivers it, enters its readings, locks it or cancels it.
-- A set's history says that it was delivered from its delivery on, and never before.
+- A set's history records a delivery if, and only if, the set has been delivered.
 - Only a delivered set's researcher has a part replaced, only once that part has been delivered, and at most 3 times for one turn. A replaced code's reading never changes, and a waiting code takes none.
 - Waiting replacements are delivered all together, once each is ticked, by a technician who didn't order the set. No tick changes once its part is delivered. A replacement is never removed, and all that it can gain is who delivered it and when.
-- No order or replacement takes a researcher past 1,000 parts in 24 hours. Just their own orders of that time count, each once and at any stage, and no order or replacement is backdated. Adding up those orders' parts and counting the replacements are only tested.
-- No entry is removed from a set's list of who could see the key, and its name, its address and how its access began never change. Nor does a locked or canceled set's list.
+- No order or replacement takes a researcher past 1,000 parts in 24 hours. Each of their own orders in that time counts once, even if it's canceled, and no order or replacement is backdated. Adding up the parts and the replacements is only tested.
+- Nobody is removed from a set's list of who could see the key. An entry's name, its address and how its access began never change. A locked or canceled set's list doesn't change at all.
 
 ### Where the proofs stop
-- The proofs about what people are told cover the calls about sets and the workshop's list, and not those for accounts or Stet's own live updates. They also leave out whether a new order depends on earlier sets, except that it never opens their keys or ticks. Of a request for a replacement, they show that it depends on no key or tick, and that someone else's code gets the answer for one that doesn't exist, but not that it depends on no reading and no other set. All of that is only tested, by playing a scene with one secret and then another, and by watching what open screens are sent.
-- The proof that readings are private leaves out the parts supplied. Those numbers are proved to be just what's said above, which no reading affects.
+- The proofs about secrets cover the calls about sets and the workshop's list. They leave out the calls about accounts, and Stet's own live updates.
+- They also leave out whether placing an order or asking for a replacement gives away something about other sets or about readings. It's proved that neither opens a saved key or its ticks. What's left out here and above is only tested, by playing the same steps with different secrets and comparing what people are sent.
+- The rules and the code share two short checks, which are only tested: whether a set is still open, and whether a replacement is still waiting. A mistake in one would weaken the rules about closed sets, or about waiting replacements and their ticks, and no proof would notice.
 - Sets that an earlier release saved aren't proved to be right. When this one first starts, it checks that each has a key that fits and codes of its own, and won't start otherwise. It takes their histories' word for whether they were delivered.
 
 These are only tested:
@@ -74,8 +81,9 @@ These are only tested:
 - That the parts supplied are the same after a restart, and take in the sets of earlier releases. They're also compared with a plain tally.
 - That a tick marks just the parts that were ticked, and that a set's history names the right people and times.
 - A set's title, dates and counts as they're sent, and all that the page shows, including the labels, the "Supplied" column, the statistics, the plot and the CSV file.
+- That the page sends a reading with the code that it was typed for. On a slow connection it may not, as REVIEWS.md describes.
 
-The app can't stop a technician from telling, or a manager from making a second account of their own a technician, though that account is then listed. It can't tell who is behind an address. Any manager can demote or disable any other. It can't tell whether a replaced part really broke, so a researcher can set aside a reading that they dislike, though the results then show it. A researcher may order 1,000 parts in any 24 hours, and at that rate would use up the 1.7 million codes in under five years.
+The app can't stop a technician from telling, or a manager from making a second account of their own a technician, though that account is then listed on every open set. That account can also open the keys of sets that were canceled earlier, and isn't listed on those. Any manager can demote or disable any other. The app can't tell who is behind an address, or whether a replaced part really broke. So a researcher can set aside a reading that they dislike, though the results then show it. A researcher may order 1,000 parts in any 24 hours, and at that rate would use up the 1.7 million codes in under five years.
 
 ## Reading the code
 - src/state.stet has the tables and the rules, with src/part_set.stet and src/set_rules.stet. src/access.stet says who may see and do what.
