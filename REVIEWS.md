@@ -29,3 +29,40 @@ README.md or NOTES.md names each of these gaps. I tried each, and it could hurt 
 3. **A manager's "Supplied" can be too low for good.** A set had one replacement delivered, and was then canceled. Tom's list had 4, 5, 4 and the manager's had 4, 4, 4. The ticket counts that part, and the manager buys by these numbers, but showing it would give away its variant. This is the open question in NOTES.md.
 4. **A researcher can drop a reading that she dislikes,** by asking for its part to be replaced, up to 3 times for each turn. The workshop can't refuse. The results show the old reading, but the CSV file has only its code.
 5. **Two variants can still have names that look the same.** "Soft", and "Soft" followed by the invisible U+200E, which pasted text can carry, were both accepted and ordered in one set. The technician's key then has two variants that read "Soft". The list also took "Soft" with U+FE0F, and a name that's only the blank U+3164.
+
+## 2027-01-09, of aa9cdb8
+The program is the same as in the review above, so I looked where that didn't, mostly in Chromium against the built server.
+
+- **The bench:** correcting saved readings in four languages, two devices on one code, saves that queue up in an outage, a correction still unsent at the lock, and Back or a reload with something typed.
+- **Shared computers:** one person after another in a browser, signing out offline, a session that ends with the key on screen, and ten tabs, also over plain HTTP.
+- **Orders and results:** a reload or Back while ordering, Order again, odd names in the filters and the CSV file, and 72 variants' means and deviations against exact arithmetic.
+- **The server:** mail through a local relay that was up, down over a restart or refusing, odd addresses, another person's repeated request, 3,000 sets on the first screen, and README.md's settings for going online.
+
+Nobody was shown a key that they mustn't see, and I saw no wrong code, round or statistic. I couldn't try backups, since `stet deploy` lacks a tool here, nor a spreadsheet program. I didn't check what README.md calls proved.
+
+### Bugs
+**1. While a code's earlier save is still on its way, what's typed for it is discarded with no question and no notice.**
+- Input: the connection or the server is down. Ann types 61.5 for A and presses Enter. She chooses B, and then A again, which says "No reading" and has an empty field. She types 16.5, and chooses B or presses "Skip for now". The connection comes back.
+- Right answer: she's asked "Discard what you typed for A?", as she is when no save is waiting. NOTES.md says that a researcher who skips a code or chooses another "is asked before any unsaved typing is discarded".
+- What it did: it went to B without asking. A was saved as 61.5, and the 16.5 was nowhere on the page, nor was a note typed with it. A then counts as read, so the bench doesn't go back to it, and 61.5 can be locked.
+- It needs no outage. With 2 seconds of latency, she chooses a code whose reading is 7, presses Clear, types 16.5 and chooses another code. The 7 was cleared and the 16.5 was gone, with no question or notice.
+- In a scene: `tab.set_network(:offline)`, `enter(tab, "61.5")`, `choose(tab, codes[1])`, `choose(tab, codes[0])`, `tab.type(field, "16.5")`, `choose(tab, codes[1])`, `tab.set_network(:ok)`, `wait(1m)`.
+
+**2. The CSV file doesn't protect a name or a note that's a date or a time with letters in it.** This is minor.
+- Input: a locked set with a variant named "Mar 3", and the notes "3 Jan", "Jan-27" and "5 pm".
+- Right answer: each has a ' before it, as NOTES.md promises for "a name or a note that a spreadsheet would change". Excel is known to turn these into dates and times, though I saw only the file.
+- What it did: it wrote all four bare, though "1/2" and "10:30" got their '.
+
+**3. A lock is refused as a conflict after a replacement, though no reading has changed.** This is minor, and a second try works.
+- Input: every reading is in, so "Lock and reveal" is showing. Ann has one part replaced, and keeps the page open while Tom delivers it. She goes to the new code, saves its reading, presses "Lock and reveal" and confirms.
+- Right answer: the set is locked. She entered every reading in that tab, and the last one after the delivery. It does lock if she asked for the replacement before every reading was in.
+- What it did: it refused with "That wasn't saved, because this has changed since you opened it", and showed nothing that had.
+
+**4. README.md offers SMTP=log under "Putting it online", where it doesn't work.** This is minor.
+- Input: HOSTS=nas.lan, STET_BEHIND_PROXY=none or https, SITE_URL, MAIL_FROM and SMTP=log. The manager invites someone.
+- Right answer: the mail is printed, or README.md says that a server which other machines can reach needs a relay.
+- What it did: it refused with "This site can't send email yet", so a lab with no relay can't add anyone. The server's log does say why.
+
+### For the owner to decide
+1. **A manager isn't told that an invitation was refused.** The relay answered 550 to a mistyped address. The page said "They've been emailed a link", and People said "Invited". Only the server's log had the refusal.
+2. **With thousands of sets open, no technician can be added,** as README.md warns. With 6,500 open, it took 75 technicians with ordinary names, so a real lab is unlikely to meet it. But the refusal was "a change can write at most 67108864 bytes (max_change_bytes)…", which doesn't tell the manager that canceling sets makes room.
