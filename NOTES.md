@@ -1,13 +1,7 @@
 # Notes
 
 ## Open questions
-The brief and the tickets leave these open. Each has the answer that the app gives today.
-
-- **May a manager's "Supplied" leave out the replacements of sets that aren't locked?** The ticket
-  counts every delivered replacement, but the number that rose would tell a manager that part's
-  variant, against rules 1 and 21. So a replacement only counts for those who may see its set's key.
-  Technicians count it from its delivery. Managers, and a technician who ordered that set, count it
-  from the lock, and never if the set is canceled. Their numbers can be lower than the workshop's.
+None.
 
 ## Rules that must always hold
 A *set* is one order of parts. Its *key* says which variant has which code. A *turn* is one place in
@@ -54,6 +48,8 @@ its testing order. A turn's *code in use* is its latest replacement's, or else t
     for or delivered once its set is locked or canceled.
 23. "Supplied" counts no part twice, under another variant, or before it has been delivered.
 24. A variant's "Supplied" doesn't change because the list was edited or the server was restarted.
+25. "Supplied" leaves out a set's replacements for anyone who may not see its key, since the number
+    that rose would give away that part's variant.
 
 ### Who may see and do what
 | | Researcher | Technician | Manager |
@@ -112,7 +108,9 @@ Someone whose role changes stays the researcher of the sets that they ordered.
   and never stops an order.
 - From its delivery, a set adds one part of each of its variants for each round, even if it's
   canceled afterward or those parts are replaced. Each delivered replacement adds one more, for
-  those who may see its set's key. The list says that it leaves out the others.
+  those who may see its set's key. The list says that it leaves out the others. So technicians count
+  it from its delivery. Managers, and a technician who ordered that set, count it from the lock, and
+  never if the set is canceled.
 - The list sorts by "Supplied" as a number, and its search doesn't look there.
 - Only technicians see which parts are ticked as labeled, since they label one variant at a time,
   and the ticks would give that away.
