@@ -1,17 +1,16 @@
 // The researcher's screen at the bench: the part that's in the machine, beside the testing order.
-import calls { Edit }
-import editing { Draft }
+import calls
 import form_state
 import icons { Icon }
 import widgets/dialog
-import ../../share/set_details { max_replacements, Plan }
+import ../../share/set_details { max_replacements }
 import ../../src/bench { BenchPart }
 import ../../src/replacements { ShownReplacement }
 import ../../src/sets { Summary }
-import ./layout { Field }
+import ./reading_form { ReadingForm }
 import ./replace_part { ReplacePart }
 import ./run_sheet { RunSheet }
-import ./set_parts { measurement_text, Progress }
+import ./set_parts { Progress }
 
 // Returns the next code that can take its first reading, going round to any that were skipped.
 fn next_after(parts: [BenchPart], code: Str?) -> Text? {
@@ -112,70 +111,4 @@ pub view Testing(summary: Summary, parts: List<BenchPart>, replacements: [ShownR
       on.close={@replacing = none}
     />
   }
-}
-
-view ReadingForm(
-  part: BenchPart,
-  place: Str,
-  plan: Plan,
-  may_replace: Bool,
-  on.replace,
-  on.done,
-  on.skip,
-) {
-  // Left to itself, the field would show a saved 61.5 as 61.500000.
-  var draft = Draft.of(part.reading).preset((edit shown) => {
-    if part.reading is some(saved) {
-      editing.enter(edit shown.value, saved.value.text().without_trailing_zeros())
-    }
-  })
-
-  <form
-    id="reading"
-    edits={edit @draft}
-    key={part.code}
-    on.submit={
-      await Server.bench.record(part.code, form)
-
-      // This does nothing if the researcher has chosen another code meanwhile.
-      on.done()
-    }
-  >
-    <div class="in-machine">
-      <p>{place}</p>
-      <h2 class="code">{part.code}</h2>
-    </div>
-    <Field
-      label={measurement_text(plan)}
-      class="reading"
-      value={edit @draft.value}
-      autocomplete="off"
-      required
-      autofocus
-    />
-    <Field label="Note (optional)" value={edit @draft.note} autocomplete="off"/>
-    <div class="row">
-      <button class="primary">"Save reading"</button>
-      if part.reading is none {
-        <button type="button" class="ghost" on.click={on.skip()}>"Skip for now"</button>
-      } else {
-        <button type="button" class="ghost" on.click={on.done()}>"Leave as it is"</button>
-        <button
-          type="button"
-          class="ghost end"
-          on.click={_ = await Server.bench.record(part.code, Edit.of(part.reading, none))}
-        >
-          "Clear"
-        </button>
-      }
-    </div>
-    <p class="muted broken">
-      if may_replace {
-        "Broken or lost? "
-        <button type="button" class="link" on.click={on.replace()}>"Replace this part"</button>
-      } else {
-        "This turn has had {max_replacements} replacements, and can't have another."
-      }
-    </p>
-  </form>
 }
