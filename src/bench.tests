@@ -145,16 +145,17 @@ test "a reading is saved once, even if the server crashes or its disk fails" {
 
 // ## Through the page
 
-const field = "Peak flexion (deg)"
+pub const field = "Peak flexion (deg)"
+pub const note = "Note (optional)"
 
-fn enter(tab: BrowserTab, typed: Str) {
+pub fn enter(tab: BrowserTab, typed: Str) {
   tab.type(field, typed)
   tab.press_in(field, "enter")
 }
 
-fn in_machine(tab: BrowserTab) -> Text { tab.texts(css(".in-machine .code")).join(" ") }
+pub fn in_machine(tab: BrowserTab) -> Text { tab.texts(css(".in-machine .code")).join(" ") }
 
-fn choose(tab: BrowserTab, code: Str) { tab.click(css(".part .code", text: code)) }
+pub fn choose(tab: BrowserTab, code: Str) { tab.click(css(".part .code", text: code)) }
 
 test "a researcher works through the order, skips a part, corrects one and locks" with test_tabs {
   play(() => {
@@ -173,7 +174,7 @@ test "a researcher works through the order, skips a part, corrects one and locks
     expect in_machine(tab) == codes[1] and tab.is_visible("5 of 6 readings")
     expect not tab.is_visible("Lock and reveal")
 
-    tab.type("Note (optional)", "Clamp slipped")
+    tab.type(note, "Clamp slipped")
     enter(tab, "60")
     choose(tab, codes[0])
     expect tab.value(field) == "61.5"
@@ -359,7 +360,7 @@ fn leave_by(way: WayOut, lab: Lab, id: Str, tab: BrowserTab) {
 test "however the researcher leaves a code, their typing is kept or quoted, or they're asked first"
     with test_tabs {
   (way, is_correction) = (each(WayOut.all), each(false, true))
-  (label, typed) = each((field, "61.75"), ("Note (optional)", "Clamp slipped"))
+  (label, typed) = each((field, "61.75"), (note, "Clamp slipped"))
   play(() => {
     lab = open_lab()
     id = delivered_set(lab, rounds: 1)
@@ -378,7 +379,7 @@ test "however the researcher leaves a code, their typing is kept or quoted, or t
 
 // ## Replacing a part
 
-fn ask_to_replace(tab: BrowserTab, reason: Str) {
+pub fn ask_to_replace(tab: BrowserTab, reason: Str) {
   tab.click("Replace this part")
   tab.type("Reason", reason)
   tab.click("Replace it")
