@@ -50,6 +50,8 @@ its testing order. A turn's *code in use* is its latest replacement's, or else t
 24. A variant's "Supplied" doesn't change because the list was edited or the server was restarted.
 25. "Supplied" leaves out a set's replacements for anyone who may not see its key, since the number
     that rose would give away that part's variant.
+26. What's typed while a code is showing is never saved under another code, however slow the
+    connection is.
 
 ### Who may see and do what
 | | Researcher | Technician | Manager |
@@ -120,10 +122,14 @@ Someone whose role changes stays the researcher of the sets that they ordered.
   all the codes in use, or just those that are waiting.
 - A reading is a number with up to 6 decimal places, between -1,000,000,000 and 1,000,000,000. It
   may have a note. Readings can be entered in any order, and corrected or cleared until the lock.
+- The bench moves on once a reading is saved, unless the researcher has typed since sending it. Then
+  it stays on that code and keeps the typing. If saving that would change the number, they're first
+  asked, with the code and both numbers. Enter declines.
 - A researcher who skips a code, replaces it or chooses another is asked before any unsaved typing
   is discarded.
 - Asking for a replacement takes a reason of up to 500 characters, which can't be empty by the rule
-  for variants' names. The researcher confirms, since it can't be taken back.
+  for variants' names. The researcher confirms, since it can't be taken back. Keys that they press
+  while the request is on its way are ignored.
 - If a turn's third replacement breaks before it has a reading, the set can only be canceled.
 - The workshop can't turn a request down. A replacement waits until it's delivered, or until the
   researcher or a manager cancels the set.

@@ -7,6 +7,8 @@ A prosthetics lab's workshop fills orders for look-alike springs and dampers und
 3. The researcher enters a reading for each code, and locks them.
 4. The variants are revealed with their readings: a plot, means and deviations, and a CSV file.
 
+The bench shows one code at a time, and moves on when its reading is saved. If the researcher types while that save is on its way, the bench stays and keeps the typing. Typing that begins after it has moved on belongs to the new code, since the app can't tell which part it was meant for.
+
 If a part breaks or is lost, its researcher asks for a **replacement**. A new code takes that turn in the testing order, and the workshop supplies another part of the same variant. The set stays blind, and its results show what was replaced.
 
 A **manager** invites people and gives out the roles. NOTES.md has the rules in full, and who may see what.
@@ -81,7 +83,7 @@ These are only tested:
 - That the parts supplied are the same after a restart, and take in the sets of earlier releases. They're also compared with a plain tally.
 - That a tick marks just the parts that were ticked, and that a set's history names the right people and times.
 - A set's title, dates and counts as they're sent, and all that the page shows, including the labels, the "Supplied" column, the statistics, the plot and the CSV file.
-- That the page sends a reading with the code that it was typed for. On a slow connection it may not, as REVIEWS.md describes.
+- That the page sends a reading with the code that was showing when it was typed. That's tried in drawn sessions at the bench, on connections that are slow, lose replies or go down.
 
 The app can't stop a technician from telling, or a manager from making a second account of their own a technician, though that account is then listed on every open set. That account can also open the keys of sets that were canceled earlier, and isn't listed on those. Any manager can demote or disable any other. The app can't tell who is behind an address, or whether a replaced part really broke. So a researcher can set aside a reading that they dislike, though the results then show it. A researcher may order 1,000 parts in any 24 hours, and at that rate would use up the 1.7 million codes in under five years.
 

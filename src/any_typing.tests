@@ -1,5 +1,5 @@
 // Ann does anything at the bench, on a connection that keeps changing.
-import test_tabs { BrowserTab, css }
+import test_tabs { BrowserTab, css, role }
 import server/scenarios
 import server/scenarios { becomes_true, wait }
 import ../share/set_details { Measured, Reading }
@@ -56,6 +56,8 @@ fn Session.codes(self) -> List<Text> { @tab.texts(css(".part .code")) }
 
 fn Session.turn(self) -> Int? { @codes().find(in_machine(@tab)) }
 
+fn Session.offers(self, button: Str) -> Bool { @tab.is_visible(role(:button, button)) }
+
 fn Session.typed(self) -> Entry { Entry { number: @tab.value(field), note: @tab.value(note) } }
 
 fn Session.saved(self) -> List<Entry> { parts_for(@lab.ann, @id).map(it => entry_of(it.reading)) }
@@ -84,12 +86,12 @@ fn Session.make(edit self, move: Move, count: Int) {
       @save(move.says_yes)
     }
     :save => @save(move.says_yes)
-    :clear => if @tab.is_visible("Clear") { @tab.click("Clear") }
-    :skip => if @tab.is_visible("Skip for now") { @leave_by("Skip for now", move.says_yes) }
+    :clear => if @offers("Clear") { @tab.click("Clear") }
+    :skip => if @offers("Skip for now") { @leave_by("Skip for now", move.says_yes) }
     :choose(other) => if other != turn {
       @leave_by(css(".part .code", text: @codes()[other]), move.says_yes)
     }
-    :replace => if @tab.is_visible("Replace this part") { @replace(turn) }
+    :replace => if @offers("Replace this part") { @replace(turn) }
 
     // Only an outage is long enough for the page to give up on a save.
     :pause => wait(if move.connection is :offline { 1s } else { 3s })
@@ -109,7 +111,7 @@ fn Session.type_in(edit self, label: Str, text: Str) {
 
 // Returns whether she was asked.
 fn Session.answer(self, accept: Str, says_yes: Bool) -> Bool {
-  if not @tab.is_visible(accept) { return false }
+  if not @offers(accept) { return false }
   @tab.click(if says_yes { accept } else { "Go back to it" })
   true
 }
@@ -131,14 +133,14 @@ fn Session.leave_by(edit self, button: Str, says_yes: Bool) {
 // She presses a key while the request is on its way, and Tom then delivers the new part.
 fn Session.replace(edit self, turn: Int) {
   ask_to_replace(@tab, "It cracked.")
-  if @tab.is_visible("Replace it") { @tab.press(digit_of(turn)) }
+  if @offers("Replace it") { @tab.press(digit_of(turn)) }
   @connect(:quick)
-  expect becomes_true(1m, () => not @tab.is_visible("Replace it"))
+  expect becomes_true(1m, () => not @offers("Replace it"))
 
   code = codes_in(@lab, @id)[turn]
   @lab.tom.send(Server.workshop.tick(code, true))
   @lab.tom.send(delivering(@id, [code]))
-  expect becomes_true(1m, () => not @tab.is_visible("Waiting"))
+  expect becomes_true(1m, () => @tab.count(css(".part:disabled")) == 0)
   wait(1s)
   @has_unsent = false
 }

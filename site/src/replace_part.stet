@@ -3,6 +3,10 @@ import widgets/dialog
 import ../../src/replacements
 
 pub view ReplacePart(code: Str, has_typing: Bool, on.asked, on.close) {
+  // A form that waits holds the keys that it hears, and would enter them as the next code's reading.
+  // So nothing in this one can have the focus meanwhile.
+  live is_sending = Server.replacements.ask.pending_for(code) is not none
+
   <dialog.Dialog aria-label="Replace {code}?" on.close={on.close()}>
     <form
       key={code}
@@ -20,13 +24,15 @@ pub view ReplacePart(code: Str, has_typing: Bool, on.asked, on.close) {
           "What you typed for {code} isn't saved, and will be discarded."
         </p>
       }
-      <label>"Reason" <textarea name="reason" required autofocus></textarea></label>
+      <label>
+        "Reason" <textarea name="reason" required autofocus disabled={@is_sending}></textarea>
+      </label>
       <p class="muted">
         "Technicians and managers can read this, so leave your readings out of it."
       </p>
       <footer>
-        <button type="button" on.click={on.close()}>"Keep it"</button>
-        <button class="danger">"Replace it"</button>
+        <button type="button" disabled={@is_sending} on.click={on.close()}>"Keep it"</button>
+        <button class="danger" disabled={@is_sending}>"Replace it"</button>
       </footer>
     </form>
   </dialog.Dialog>
