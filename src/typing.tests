@@ -3,7 +3,9 @@ import test_tabs { BrowserTab, css }
 import server/scenarios
 import server/scenarios { wait }
 import ../share/set_details { Measured }
-import ./bench { ask_to_replace, codes_in, enter, field, in_machine, note, parts_for }
+import ./bench {
+  ask_to_replace, choose, codes_in, enter, field, in_machine, note, parts_for, record_sevens,
+}
 import ./main { play }
 import ./orders { Lab, open_lab }
 import ./workshop { delivered_set }
@@ -13,11 +15,12 @@ with scenarios, test_tabs
 // Ann's delivered set of three parts, open in her tab.
 data Bench { lab: Lab, id: Text, tab: BrowserTab, a: Text, b: Text, c: Text }
 
-fn play_bench(scene: fn(Bench)) {
+fn play_bench(has_sevens: Bool = false, scene: fn(Bench)) {
   play(() => {
     lab = open_lab()
     id = delivered_set(lab, rounds: 1)
     [a, b, c] = codes_in(lab, id) else never
+    if has_sevens { record_sevens(lab, [a, b, c]) }
     scene(Bench { tab: lab.ann.open_tab("/sets/{id}"), lab, id, a, b, c })
   })
 }
@@ -106,5 +109,67 @@ test "keys that she presses while a replacement is being asked for don't reach t
     for key in ["4", "2"] { bench.tab.press(key) }
     wait(5s)
     expect bench.shows(bench.b, "")
+  })
+}
+
+// ## Asking before it's discarded
+
+fn Bench.leave_for(self, code: Str, by_skipping: Bool) {
+  if by_skipping { @tab.click("Skip for now") } else { choose(@tab, code) }
+}
+
+test "she's asked before her typing is discarded, while an earlier save of that code is waiting" {
+  (by_skipping, discards) = (each(false, true), each(false, true))
+  play_bench(bench => {
+    tab = bench.tab
+    tab.set_network(:offline)
+    enter(tab, "61.5")
+    bench.leave_for(bench.b, by_skipping)
+    expect bench.shows(bench.b, "") and bench.question() == ""
+
+    choose(tab, bench.a)
+    tab.type(field, "16.5")
+    bench.leave_for(bench.b, by_skipping)
+    expect bench.question() == "Discard what you typed for {bench.a}?"
+    tab.click(if discards { "Discard it" } else { "Go back to it" })
+    tab.set_network(:ok)
+    wait(20s)
+    expect bench.readings() == [61.5, none, none]
+    if discards { return }
+
+    expect bench.shows(bench.a, "16.5")
+    tab.click("Save reading")
+    expect bench.question() == "Change {bench.a} from 61.5 to 16.5?"
+    tab.click("Change it")
+    expect bench.shows(bench.b, "") and bench.readings() == [16.5, none, none]
+  })
+}
+
+test "she's asked before what she typed after a slow Clear is discarded" {
+  (by_skipping, typed) = (each(false, true), each("16.5", "7", "about 60"))
+  play_bench(has_sevens: true, bench => {
+    choose(bench.tab, bench.a)
+    bench.tab.set_network(:late_request(3s))
+    bench.tab.click("Clear")
+    bench.tab.type(field, typed)
+    bench.leave_for(bench.c, by_skipping)
+    expect bench.question() == "Discard what you typed for {bench.a}?"
+    bench.tab.click("Go back to it")
+    wait(5s)
+    expect bench.shows(bench.a, typed) and bench.readings() == [none, 7, 7]
+  })
+}
+
+test "a replacement warns of typing that's unsent, and not of what's being saved" {
+  play_bench(bench => {
+    warning = "What you typed for {bench.a} isn't saved, and will be discarded."
+    bench.tab.set_network(:offline)
+    enter(bench.tab, "61.5")
+    for (typed, is_unsent) in [("16.5", true), ("61.5", false)] {
+      bench.tab.type(field, typed)
+      bench.tab.click("Replace this part")
+      expect bench.tab.is_visible(warning) == is_unsent
+      bench.tab.click("Keep it")
+    }
   })
 }
