@@ -49,7 +49,7 @@ data Session {
   lab: Lab,
   id: Text,
   tab: BrowserTab,
-  has_unsent: Bool = false,  // whether she has typed since she last saved or left a code
+  has_unsent: Bool = false,  // whether the fields have typing that's neither saved nor on its way
 }
 
 fn Session.codes(self) -> List<Text> { @tab.texts(css(".part .code")) }
@@ -100,6 +100,7 @@ fn Session.make(edit self, move: Move, count: Int) {
       wait(35s)
       @connect(:quick)
       wait(15s)
+      if @turn() is some(shown) and @typed() != @saved()[shown] { @has_unsent = true }
     }
   }
 }
@@ -125,9 +126,15 @@ fn Session.save(edit self, says_yes: Bool) {
 }
 
 fn Session.leave_by(edit self, button: Str, says_yes: Bool) {
+  (code, typed) = (in_machine(@tab), @typed())
   @tab.click(button)
   was_asked = @answer("Discard it", says_yes)
-  if says_yes or not was_asked { @has_unsent = false }
+  if @has_unsent { expect was_asked }
+  if was_asked and not says_yes {
+    expect in_machine(@tab) == code and @typed() == typed
+  } else {
+    @has_unsent = false
+  }
 }
 
 // She presses a key while the request is on its way, and Tom then delivers the new part.
@@ -155,7 +162,7 @@ fn open_session(is_read: Bool) -> Session {
   Session { tab: lab.ann.open_tab("/sets/{id}"), lab, id }
 }
 
-test "whatever she does on any connection, her typing stays with its code" (
+test "whatever she does on any connection, her typing stays with its code or she's asked" (
   moves: Moves,
   is_read: Bool,
 ) {
