@@ -52,6 +52,8 @@ its testing order. A turn's *code in use* is its latest replacement's, or else t
     that rose would give away that part's variant.
 26. What's typed while a code is showing is never saved under another code, however slow the
     connection is.
+27. Skipping a code or choosing another never drops unsent typing without asking, even while a save
+    is waiting.
 
 ### Who may see and do what
 | | Researcher | Technician | Manager |
@@ -125,8 +127,9 @@ Someone whose role changes stays the researcher of the sets that they ordered.
 - The bench moves on once a reading is saved, unless the researcher has typed since sending it. Then
   it stays on that code and keeps the typing. If saving that would change the number, they're first
   asked, with the code and both numbers. Enter declines.
-- A researcher who skips a code, replaces it or chooses another is asked before any unsaved typing
-  is discarded.
+- Replacing a part warns of unsent typing too, but "Leave as it is" discards it with no question.
+  What's been sent needs none, and is quoted if its save fails after its code has been left.
+- While a code's save is on its way, its fields show what was sent, also on coming back to it.
 - Asking for a replacement takes a reason of up to 500 characters, which can't be empty by the rule
   for variants' names. The researcher confirms, since it can't be taken back. Keys that they press
   while the request is on its way are ignored.

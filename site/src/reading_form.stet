@@ -27,6 +27,7 @@ pub view ReadingForm(
   place: Str,
   plan: Plan,
   may_replace: Bool,
+  on.unsent: Bool,
   on.replace,
   on.done,
   on.skip,
@@ -36,14 +37,20 @@ pub view ReadingForm(
   live latest = @ahead[@ahead.size - 1]
 
   // Left to itself, the field would show a saved 61.5 as 61.500000.
-  var draft = Draft.of(part.reading).preset((edit shown) => {
-    if part.reading is some(saved) {
-      editing.enter(edit shown.value, saved.value.text().without_trailing_zeros())
+  var draft = Draft.of(@latest).preset((edit shown) => {
+    if @latest is some(reading) {
+      editing.enter(edit shown.value, reading.value.text().without_trailing_zeros())
     }
   })
 
   // Text that isn't a reading has no value, but it leaves the draft on.
   live is_unsent = @draft.value() != @latest or (@draft.is_on() and @latest is none)
+
+  task report_unsent {
+    restart on @is_unsent
+
+    on.unsent(@is_unsent)
+  }
 
   var number_as_typed = copy @draft.value
   var has_typed_during_save = false
@@ -122,7 +129,7 @@ pub view ReadingForm(
         if @is_saving { <span class="spinner"></span> }
         "Save reading"
       </button>
-      if part.reading is none {
+      if part.reading is none or @latest is none {
         <button type="button" class="ghost" on.click={on.skip()}>"Skip for now"</button>
       } else {
         <button type="button" class="ghost" on.click={on.done()}>"Leave as it is"</button>

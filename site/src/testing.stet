@@ -1,6 +1,5 @@
 // The researcher's screen at the bench: the part that's in the machine, beside the testing order.
 import calls
-import form_state
 import icons { Icon }
 import widgets/dialog
 import ../../share/set_details { max_replacements }
@@ -29,16 +28,18 @@ pub view Testing(summary: Summary, parts: List<BenchPart>, replacements: [ShownR
   // The code that the researcher is asking to replace, and the one to offer afterward.
   var replacing: (Text, Text?)? = none
   live round_size = summary.part_count / summary.plan.rounds
+  live turn = parts.find_where(part => part.code == @current)
+
+  // What the last form said of its fields. It goes if its code is replaced from another device.
+  var was_unsent = false
+  live has_unsent_typing = @was_unsent and @turn is not none
   live decision = calls.deciding_on(parts)
 
   // Leaving a code drops what's typed for it. If that's being saved, a failure would quote it.
   action go_to(code: Text?) {
     skip if running
 
-    if @current is some(left)
-        and code != left
-        and form_state.is_dirty("reading")
-        and Server.bench.record.pending_for(left) is none {
+    if @current is some(left) and code != left and @has_unsent_typing {
       is_sure = await dialog.confirm(
         "Discard what you typed for {left}?",
         detail: "It hasn't been saved.",
@@ -68,13 +69,14 @@ pub view Testing(summary: Summary, parts: List<BenchPart>, replacements: [ShownR
 
   <div class="bench">
     <div class="card stack panel">
-      if parts.find_where(part => part.code == @current) is some(at) {
+      if @turn is some(at) {
         <ReadingForm
           key={parts[at].code}
           part={parts[at]}
           place="Round {at / @round_size + 1} of {summary.plan.rounds}, part {at % @round_size + 1} of {@round_size}"
           plan={summary.plan}
           may_replace={replacements.count(it => it.place == at + 1) < max_replacements}
+          on.unsent={@was_unsent = value}
           on.replace={@replacing = (parts[at].code, next_after(parts, @current))}
           on.done={@current = next_after(parts, @current)}
           on.skip={go_to(next_after(parts, @current))}
@@ -103,7 +105,7 @@ pub view Testing(summary: Summary, parts: List<BenchPart>, replacements: [ShownR
   if @replacing is some((code, next)) {
     <ReplacePart
       code={code}
-      has_typing={form_state.is_dirty("reading")}
+      has_typing={@has_unsent_typing}
       on.asked={
         @current = next
         @replacing = none
