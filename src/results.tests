@@ -244,12 +244,37 @@ test "the download keeps a name or a note that looks like a number as it was wri
   })
 }
 
+pub fn downloaded(tab: BrowserTab) -> List<List<Text>> {
+  tab.click("Download CSV")
+  csv.rows((tab.downloads().last() else panic("there's no file")).text(), ',')
+}
+
+test "the download ends with the set's warning in every row, or with an empty column"
+    with test_tabs {
+  (invites, warning) = each((true, "May not have been blind"), (false, ""))
+  play(() => {
+    lab = open_lab()
+    id = delivered_set(lab, rounds: 1)
+    lab.manager.send(Server.people.set_role(lab.ann_id, :manager))
+    if invites {
+      lab.ann.send(Server.people.invite("Tia", "tia@example.com", :technician))
+    }
+
+    record_sevens(lab, codes_in(lab, id))
+    lab.ann.send(locking(lab, id))
+    for person in [copy lab.ann, copy lab.tom] {
+      rows = downloaded(person.open_tab("/sets/{id}"))
+      expect rows.map(row => row[6..].join(","))
+        == ["Replaces,Warning", ",{warning}", ",{warning}", ",{warning}"]
+    }
+  })
+}
+
 // ## With replacements
 
 // The rows under the header, with commas between their cells.
 pub fn downloaded_rows(tab: BrowserTab) -> List<Text> {
-  tab.click("Download CSV")
-  csv.rows(tab.downloads()[0].text(), ',')[1..].map(row => row.join(","))
+  downloaded(tab)[1..].map(row => row.join(","))
 }
 
 test "a replacement's reading counts for its turn, and the old one is shown apart"
