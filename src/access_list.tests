@@ -1,15 +1,19 @@
 // Compares the real server's lists with a plain model of the rule, whatever the managers do.
 import calls { Seen }
+import test_tabs
 import server/scenarios
 import server/scenarios { TestClient, kill, start, wait }
 import ../share/set_details { Stage }
 import ./account { signed_in }
+import ./bench { parts_for, recording }
 import ./catalog { ListedVariant, stock }
 import ./key_access { accounts_on }
 import ./main { play }
 import ./orders { plan_for }
 import ./people { id_of, invited }
+import ./results { downloaded }
 import ./roles { Role }
+import ./workshop { label_all }
 
 with scenarios
 
@@ -128,7 +132,7 @@ fn Model.apply(edit self, step: Step) {
   }
 }
 
-fn play_against_model(steps: [Step]) {
+fn play_against_model(steps: [Step], afterward: fn(edit Model)) {
   play(() => {
     var accounts = Map<Text, Account>()
     for actor in Actor.all {
@@ -156,12 +160,14 @@ fn play_against_model(steps: [Step]) {
         expect shown.sorted_by(it => it.id[..]) == set.entries.sorted_by(it => it.id[..])
       }
     }
+
+    afterward(edit model)
   })
 }
 
 test "each set lists just those who were technicians while it was open" (steps: Steps) {
   set_time_limit(2m)
-  play_against_model(steps)
+  play_against_model(steps, _ => {})
 }
 
 test "the lists are right after the turns that chance seldom takes" {
@@ -185,5 +191,33 @@ test "the lists are right after the turns that chance seldom takes" {
     [tom, :order(:ann), :cancel_oldest, disable, :change_cy(:ann, :enable)],
   ]
 
-  play_against_model(stories[each(0..5)])
+  play_against_model(stories[each(0..5)], _ => {})
+}
+
+// Has the other actor deliver an open set, and its researcher read and lock it.
+fn Model.finish(edit self, set: ModelSet) {
+  (owner, other) = if set.researcher == "ann" { (Actor.ann, Actor.bo) } else { (:bo, :ann) }
+  technician = @acting(other, :technician)
+  label_all(technician, set.id)
+  technician.send(Server.workshop.deliver(set.id))
+
+  researcher = @acting(owner, :researcher)
+  for part in parts_for(researcher, set.id) { _ = researcher.send(recording(part.code, none, 7)) }
+  researcher.send(Server.bench.lock(set.id, Seen.of(parts_for(researcher, set.id))))
+}
+
+test "a set's file has the warning just when its page does, whoever gave access" (steps: Steps)
+    with test_tabs {
+  set_time_limit(2m)
+  play_against_model(steps, model => {
+    at = model.sets.find_last_where(it => it.is_open) else return
+    model.finish(copy model.sets[at])
+
+    tab = model.admin.open_tab("/sets/{model.sets[at].id}")
+    is_warned = tab.screen().contains("This set may not have been blind.")
+    expect is_warned == model.sets[at].entries.any(it => it.is_suspect)
+
+    warning = if is_warned { "May not have been blind" } else { "" }
+    for row in downloaded(tab)[1..] { expect row.last() == warning }
+  })
 }
