@@ -54,6 +54,7 @@ its testing order. A turn's *code in use* is its latest replacement's, or else t
     connection is.
 27. Skipping a code or choosing another never drops unsent typing without asking, even while a save
     is waiting.
+28. A set's CSV file has the warning if, and only if, its page does.
 
 ### Who may see and do what
 | | Researcher | Technician | Manager |
@@ -153,8 +154,9 @@ Someone whose role changes stays the researcher of the sets that they ordered.
 - The results mark the readings that came from replacements, and give each variant's number of
   replacements. Set-aside readings are shown apart, under their variants, and are in no plot or
   statistic. They're never rounded, and add no decimal places to the other figures.
-- The CSV file has one row for each turn, with the code in use. Its last column, "Replaces", has
-  that turn's earlier codes, oldest first, separated by spaces.
+- The CSV file has one row for each turn, with the code in use. "Replaces" has that turn's earlier
+  codes, oldest first, separated by spaces. The last column, "Warning", has "May not have been
+  blind" in every row if the set has the warning, and is otherwise empty.
 - In the CSV file, a name or a note that a spreadsheet would change or run, such as 3-4, 2.10 or
   =1+1, has a ' before it.
 - Open sets are listed by the date that they're needed, and then oldest first.

@@ -15,7 +15,7 @@ A **manager** invites people and gives out the roles. NOTES.md has the rules in 
 
 For technicians and managers, the workshop's list shows how many parts of each variant have been **supplied**. A replacement's variant is part of its set's key, so a manager's numbers only take it in once that set is locked, and can be lower than a technician's.
 
-Each set has a list, **Who could see the key**, and warns if its own researcher gave one of those accounts its access. This shows which accounts could see a key, and not who looked.
+Each set has a list, **Who could see the key**, and warns if its own researcher gave one of those accounts its access. Its CSV file then has that warning too. This shows which accounts could see a key, and not who looked.
 
 Two variants of one kind can't be given names that differ only in capitals, white space or the invisible characters that NOTES.md lists. Letters that only look alike, such as Latin and Cyrillic "o", stay different.
 
@@ -79,7 +79,7 @@ These are only tested:
 - That an order or a replacement within the limit goes through, and what one over it is told.
 - Which reasons for a replacement are refused, the record of replacements as it's sent, which codes are shown as waiting, and what a search says of a replaced code. Asking, ticking, delivering, reading and locking are also compared with a plain model.
 - What an order may ask for, the workshop's list, and accounts, including invitations and withdrawing them. Who may change the list or set a name is also checked on every write, and so is that a variant's new name isn't empty or taken.
-- That a set's list has just the right accounts, says who gave each its access, and warns when it should. That's compared with a plain model, and tried on data that the first release saved.
+- That a set's list has just the right accounts, says who gave each its access, and warns when it should, on its page and in its CSV file. That's compared with a plain model, and tried on data that the first release saved.
 - That the parts supplied are the same after a restart, and take in the sets of earlier releases. They're also compared with a plain tally.
 - That a tick marks just the parts that were ticked, and that a set's history names the right people and times.
 - A set's title, dates and counts as they're sent, and all that the page shows, including the labels, the "Supplied" column, the statistics, the plot and the CSV file.

@@ -221,8 +221,8 @@ test "the download has every reading in the testing order, and no note that coul
     at = (codes.find(firm) else never) + 1
     expect file.name == "Swing trial.csv" and rows[1..].map(row => row[2]) == codes
     expect rows[0]
-      == ["Order", "Round", "Code", "Variant", "Peak flexion (deg)", "Note", "Replaces"]
-    expect rows[at] == ["{at}", "1", firm, "Firm", "-4", "'=1+1, twice", ""]
+      == ["Order", "Round", "Code", "Variant", "Peak flexion (deg)", "Note", "Replaces", "Warning"]
+    expect rows[at] == ["{at}", "1", firm, "Firm", "-4", "'=1+1, twice", "", ""]
   })
 }
 
@@ -306,8 +306,8 @@ test "a replacement's reading counts for its turn, and the old one is shown apar
     tab.click("In testing order")
     expect tab.texts(css(".readings tbody td:last-child")) == ["", "", c, "", "", ""]
     expect downloaded_rows(tab) == [
-      "1,1,{a},Soft,10,,", "2,1,{b},Firm,20,,", "3,2,{g},Firm,22,,{c}",
-      "4,2,{d},Soft,12,,", "5,3,{e},Soft,14,,", "6,3,{f},Firm,24,,",
+      "1,1,{a},Soft,10,,,", "2,1,{b},Firm,20,,,", "3,2,{g},Firm,22,,{c},",
+      "4,2,{d},Soft,12,,,", "5,3,{e},Soft,14,,,", "6,3,{f},Firm,24,,,",
     ]
   })
 }
@@ -324,6 +324,6 @@ test "a turn's earlier codes are given oldest first, and each counts as a replac
     tab = trial.lab.ann.open_tab("/sets/{trial.id}")
     expect tab.texts(css(".comparison tbody td:last-child")) == ["0", "3"]
     expect tab.count(css(".set-aside")) == 0
-    expect downloaded_rows(tab)[2] == "3,2,{j},Firm,7,,{c} {g} {h}"
+    expect downloaded_rows(tab)[2] == "3,2,{j},Firm,7,,{c} {g} {h},"
   })
 }

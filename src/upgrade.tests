@@ -188,7 +188,7 @@ test "the second release's locked set has the results that it had" with test_tab
     expect tab.texts(css(".comparison tbody td"))
       == ["Soft", "", "12.0", "2.0", "10", "14", "0", "Firm", "", "22.0", "2.0", "20", "24", "0"]
     expect downloaded_rows(tab).map(row => row.split(',').list()[3..].join(","))
-      == ["Soft,10,,", "Firm,20,,", "Firm,22,,", "Soft,12,,", "Soft,14,,", "Firm,24,,"]
+      == ["Soft,10,,,", "Firm,20,,,", "Firm,22,,,", "Soft,12,,,", "Soft,14,,,", "Firm,24,,,"]
   })
 }
 

@@ -4,8 +4,13 @@ import locale
 import ../../src/access_list { Means }
 import ../../src/key_access { KeyAccess, ListedAccount, ShownGrant }
 
+// The page and the CSV file both go by this.
+pub fn has_warning(key_access: KeyAccess?) -> Bool {
+  key_access is some(list) and list.accounts.any(it => it.from_researcher is not none)
+}
+
 pub view BlindnessWarning(key_access: KeyAccess?, researcher: Str) {
-  if key_access is some(list) and list.accounts.any(it => it.from_researcher is not none) {
+  if has_warning(key_access) {
     <p class="alert danger note">
       <Icon name={icons.triangle_alert}/>
       <span>

@@ -3,8 +3,8 @@ import widgets/dialog
 import ../../src/replacements
 
 pub view ReplacePart(code: Str, has_typing: Bool, on.asked, on.close) {
-  // A form that waits holds the keys that it hears, and would enter them as the next code's reading.
-  // So nothing in this one can have the focus meanwhile.
+  // A form that waits holds the keys that it hears, and would enter them as the next code's
+  // reading. So nothing in this one can have the focus meanwhile.
   live is_sending = Server.replacements.ask.pending_for(code) is not none
 
   <dialog.Dialog aria-label="Replace {code}?" on.close={on.close()}>

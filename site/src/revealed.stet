@@ -13,13 +13,13 @@ import ./spreadsheet
 import ./statistics
 import ./statistics { Statistic }
 
-pub view Revealed(plan: Plan, groups: [Group]) {
+pub view Revealed(plan: Plan, groups: [Group], has_warning: Bool) {
   live places = figures.places_for(groups.flat_map(statistics.values_of))
 
   <section class="comparison">
     <header>
       <h2>{measurement_text(plan)}</h2>
-      <button class="screen-only" on.click={spreadsheet.download(plan, groups)}>
+      <button class="screen-only" on.click={spreadsheet.download(plan, groups, has_warning)}>
         <Icon name={icons.download}/>
         "Download CSV"
       </button>

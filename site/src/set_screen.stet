@@ -5,7 +5,7 @@ import ../../share/set_details { Stage }
 import ../../src/account
 import ../../src/sets { Overview, Step }
 import ./cancel_set { CancelSet }
-import ./key_access { BlindnessWarning, WhoCouldSee }
+import ./key_access { BlindnessWarning, has_warning, WhoCouldSee }
 import ./labeling { Labeling }
 import ./layout { Shell }
 import ./replacement_record { ReplacedNotice, ReplacementRecord }
@@ -59,7 +59,11 @@ view SetScreen(id: Text, replaced: Text? = none) at "/sets/{id}" in Shell {
       }
       <OrderDetails overview={@overview}/>
     }
-    :revealed(groups) => <Revealed plan={@summary.plan} groups={groups}/>
+    :revealed(groups) => <Revealed
+      plan={@summary.plan}
+      groups={groups}
+      has_warning={has_warning(@overview.key_access)}
+    />
     :labeling(batches) => {
       if @summary.waiting_count > 0 {
         <WaitingParts summary={@summary} waiting={waiting_in(@overview)} batches={batches}/>
