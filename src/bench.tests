@@ -39,7 +39,7 @@ pub fn locking(lab: Lab, id: Str) -> calls.ExportCall<()> {
   Server.bench.lock(id, Seen.of(parts_for(lab.ann, id)))
 }
 
-fn stage_of(lab: Lab, id: Str) -> set_details.Stage {
+pub fn stage_of(lab: Lab, id: Str) -> set_details.Stage {
   lab.ann.send(Server.sets.overview(id)).summary.stage
 }
 

@@ -1,13 +1,15 @@
 // What becomes of Ann's typing while a save is on its way. any_typing.tests draws more such cases.
 import test_tabs { BrowserTab, css }
 import server/scenarios
-import server/scenarios { wait }
+import server/scenarios { becomes_true, wait }
 import ../share/set_details { Measured }
 import ./bench {
   ask_to_replace, choose, codes_in, enter, field, in_machine, note, parts_for, record_sevens,
+  recording, stage_of,
 }
 import ./main { play }
 import ./orders { Lab, open_lab }
+import ./replacements { delivering }
 import ./workshop { delivered_set }
 
 with scenarios, test_tabs
@@ -171,5 +173,135 @@ test "a replacement warns of typing that's unsent, and not of what's being saved
       expect bench.tab.is_visible(warning) == is_unsent
       bench.tab.click("Keep it")
     }
+  })
+}
+
+// ## Her own changes and other devices'
+
+fn Bench.shows_conflict(self) -> Bool { @tab.screen().contains("has changed since") }
+
+fn Bench.is_locked(self) -> Bool { stage_of(@lab, @id) is :locked }
+
+fn Bench.change_elsewhere(self, code: Str, from: Measured?, to: Measured?) {
+  _ = @lab.ann.send(recording(code, from, to))
+}
+
+// She has B replaced, and comes to its new code once Tom has delivered that.
+fn Bench.resupply_b(self) {
+  choose(@tab, @b)
+  ask_to_replace(@tab, "It cracked.")
+  code = codes_in(@lab, @id)[1]
+  @lab.tom.send(Server.workshop.tick(code, true))
+  @lab.tom.send(delivering(@id, [code]))
+  expect becomes_true(15s, () => @tab.is_visible("Go to {code}"))
+  wait(1s)
+  @tab.click("Go to {code}")
+}
+
+test "what she typed before Clear is saved with no conflict" {
+  play_bench(has_sevens: true, bench => {
+    choose(bench.tab, bench.b)
+    bench.tab.type(field, "9")
+    bench.tab.set_network(each(:ok, :late_request(3s), :late_reply(3s)))
+    bench.tab.click("Clear")
+    bench.tab.click("Save reading")
+    wait(5s)
+    expect bench.readings() == [7, 9, 7] and not bench.shows_conflict()
+  })
+}
+
+test "a Clear that follows her own slow save is no conflict" {
+  play_bench(has_sevens: true, bench => {
+    choose(bench.tab, bench.b)
+    bench.tab.set_network(:late_request(3s))
+    enter(bench.tab, "8")
+    bench.tab.click("Clear")
+    wait(5s)
+    expect bench.readings() == [7, none, 7] and not bench.shows_conflict()
+    expect bench.shows(bench.b, "")
+  })
+}
+
+// She sends 8 for A or clears it, and types 9 while that's on its way.
+fn Bench.type_after_change(self, clears: Bool) {
+  choose(@tab, @a)
+  if clears {
+    @tab.click("Clear")
+  } else {
+    enter(@tab, "8")
+    choose(@tab, @b)
+    choose(@tab, @a)
+  }
+
+  @tab.type(field, "9")
+}
+
+test "a change of hers that fails in an outage doesn't stop her next save" {
+  play_bench(has_sevens: true, bench => {
+    bench.tab.set_network(:offline)
+    bench.type_after_change(clears: each(false, true))
+    wait(1m)
+    bench.tab.set_network(:ok)
+    wait(20s)
+    bench.tab.click("Save reading")
+    expect bench.question() == "Change {bench.a} from 7 to 9?"
+    bench.tab.click("Change it")
+    expect bench.readings() == [9, 7, 7] and not bench.shows_conflict()
+  })
+}
+
+test "another device's change still stops a save, when it overtakes a change of hers" {
+  play_bench(has_sevens: true, bench => {
+    bench.tab.set_network(:late_request(3s))
+    bench.type_after_change(clears: each(false, true))
+    bench.change_elsewhere(bench.a, 7, 6)
+    wait(5s)
+    bench.tab.click("Save reading")
+    bench.tab.click("Change it")
+    expect bench.readings() == [6, 7, 7] and bench.shows(bench.a, "9")
+    expect bench.tab.is_visible("Keep mine")
+  })
+}
+
+test "she locks at the first try, after a replacement that came while her page was open" {
+  play_bench(has_sevens: true, bench => {
+    bench.resupply_b()
+    enter(bench.tab, "8")
+    expect bench.readings() == [7, 8, 7]
+    bench.tab.click("Lock and reveal")
+    bench.tab.click("Lock them")
+    expect bench.is_locked() and not bench.shows_conflict()
+  })
+}
+
+test "another device's change still stops the lock that follows a replacement" {
+  is_while_asked = each(false, true)
+  play_bench(has_sevens: true, bench => {
+    bench.resupply_b()
+    if not is_while_asked {
+      bench.change_elsewhere(bench.a, 7, 6)
+      wait(15s)
+    }
+
+    enter(bench.tab, "8")
+    bench.tab.click("Lock and reveal")
+    if is_while_asked { bench.change_elsewhere(bench.a, 7, 6) }
+    wait(each(0s, 15s))
+    bench.tab.click("Lock them")
+    expect not bench.is_locked() and bench.tab.screen().contains("changed")
+  })
+}
+
+test "the lock waits for a correction that's on its way" {
+  play_bench(has_sevens: true, bench => {
+    choose(bench.tab, bench.a)
+    bench.tab.set_network(:late_request(3s))
+    enter(bench.tab, "8")
+    bench.tab.click("Leave as it is")
+    expect bench.tab.is_disabled("Lock and reveal")
+    wait(5s)
+    bench.tab.click("Lock and reveal")
+    bench.tab.click("Lock them")
+    expect bench.is_locked()
   })
 }
