@@ -3,7 +3,9 @@ import test_tabs { BrowserTab, css, role }
 import server/scenarios
 import server/scenarios { becomes_true, wait }
 import ../share/set_details { Measured, Reading }
-import ./bench { ask_to_replace, choose, codes_in, field, in_machine, note, parts_for, recording }
+import ./bench {
+  ask_to_replace, choose, codes_in, enter, field, in_machine, note, parts_for, recording, stage_of,
+}
 import ./main { play }
 import ./orders { Lab, open_lab }
 import ./replacements { delivering }
@@ -49,6 +51,7 @@ data Session {
   lab: Lab,
   id: Text,
   tab: BrowserTab,
+  sent: List<Entry>,         // what each turn should come to have
   has_unsent: Bool = false,  // whether the fields have typing that's neither saved nor on its way
 }
 
@@ -83,10 +86,13 @@ fn Session.make(edit self, move: Move, count: Int) {
     :type_note => @type_in(note, digit.repeat(1 + count))
     :enter_number => {
       @type_in(field, number)
-      @save(move.says_yes)
+      @save(turn, move.says_yes)
     }
-    :save => @save(move.says_yes)
-    :clear => if @offers("Clear") { @tab.click("Clear") }
+    :save => @save(turn, move.says_yes)
+    :clear => if @offers("Clear") {
+      @tab.click("Clear")
+      @sent[turn] = Entry {}
+    }
     :skip => if @offers("Skip for now") { @leave_by("Skip for now", move.says_yes) }
     :choose(other) => if other != turn {
       @leave_by(css(".part .code", text: @codes()[other]), move.says_yes)
@@ -100,7 +106,8 @@ fn Session.make(edit self, move: Move, count: Int) {
       wait(35s)
       @connect(:quick)
       wait(15s)
-      if @turn() is some(shown) and @typed() != @saved()[shown] { @has_unsent = true }
+      @sent = @saved()
+      if @turn() is some(shown) and @typed() != @sent[shown] { @has_unsent = true }
     }
   }
 }
@@ -117,11 +124,12 @@ fn Session.answer(self, accept: Str, says_yes: Bool) -> Bool {
   true
 }
 
-fn Session.save(edit self, says_yes: Bool) {
+fn Session.save(edit self, turn: Int, says_yes: Bool) {
   typed = @typed()
   @tab.press_in(field, "enter")
   is_declined = @answer("Change it", says_yes) and not says_yes
   if is_declined or typed.number.is_empty() { return }
+  @sent[turn] = typed
   @has_unsent = false
 }
 
@@ -129,7 +137,7 @@ fn Session.leave_by(edit self, button: Str, says_yes: Bool) {
   (code, typed) = (in_machine(@tab), @typed())
   @tab.click(button)
   was_asked = @answer("Discard it", says_yes)
-  if @has_unsent { expect was_asked }
+  expect was_asked == @has_unsent
   if was_asked and not says_yes {
     expect in_machine(@tab) == code and @typed() == typed
   } else {
@@ -149,8 +157,25 @@ fn Session.replace(edit self, turn: Int) {
   @lab.tom.send(delivering(@id, [code]))
   expect becomes_true(1m, () => @tab.count(css(".part:disabled")) == 0)
   wait(1s)
+  @sent[turn] = Entry {}
   @has_unsent = false
 }
+
+// She enters a reading for every code, and locks them.
+fn Session.finish(self) {
+  for turn, code in @codes() {
+    choose(@tab, code)
+    _ = @answer("Discard it", true)
+    enter(@tab, digit_of(turn))
+    _ = @answer("Change it", true)
+    wait(1s)
+  }
+
+  @tab.click("Lock and reveal")
+  @tab.click("Lock them")
+}
+
+fn Session.shows_conflict(self) -> Bool { @tab.screen().contains("has changed since") }
 
 fn open_session(is_read: Bool) -> Session {
   lab = open_lab()
@@ -159,10 +184,11 @@ fn open_session(is_read: Bool) -> Session {
     if is_read { _ = lab.ann.send(recording(code, none, Measured(turn + 1))) }
   }
 
-  Session { tab: lab.ann.open_tab("/sets/{id}"), lab, id }
+  sent = parts_for(lab.ann, id).map(it => entry_of(it.reading))
+  Session { tab: lab.ann.open_tab("/sets/{id}"), lab, id, sent }
 }
 
-test "whatever she does on any connection, her typing stays with its code or she's asked" (
+test "whatever she does on any connection, her typing is kept with its code and meets no conflict" (
   moves: Moves,
   is_read: Bool,
 ) {
@@ -174,10 +200,15 @@ test "whatever she does on any connection, her typing stays with its code or she
       session.make(move, count)
       if session.turn() is some(turn) { expect session.typed().is_for(turn) }
       if had_unsent and session.has_unsent { expect in_machine(session.tab) == code }
+      expect not session.shows_conflict()
     }
 
     session.connect(:quick)
     wait(20s)
     for turn, entry in session.saved() { expect entry.is_for(turn) }
+    expect session.saved() == session.sent and not session.shows_conflict()
+
+    session.finish()
+    expect stage_of(session.lab, session.id) is :locked
   })
 }
