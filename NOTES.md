@@ -128,6 +128,10 @@ Someone whose role changes stays the researcher of the sets that they ordered.
 - The bench moves on once a reading is saved, unless the researcher has typed since sending it. Then
   it stays on that code and keeps the typing. If saving that would change the number, they're first
   asked, with the code and both numbers. Enter declines.
+- Clear removes the saved reading, and leaves any unsent typing in the fields.
+- A change from another device that the researcher hasn't seen stops a save or a lock. Their own
+  changes in that tab don't, and nor does the workshop's delivery. "Lock and reveal" is disabled
+  while a reading is being saved.
 - Replacing a part warns of unsent typing too, but "Leave as it is" discards it with no question.
   What's been sent needs none, and is quoted if its save fails after its code has been left.
 - While a code's save is on its way, its fields show what was sent, also on coming back to it.

@@ -2,6 +2,7 @@
 //
 // It never awaits a save. A form that does holds the keys that it hears meanwhile, and enters them
 // afterward in whichever field has the focus, which would be the next code's.
+import browser
 import calls { Edit }
 import editing { Draft }
 import form_state
@@ -99,9 +100,34 @@ pub view ReadingForm(
     @will_move_on = false
   }
 
+  // The form takes a change that it didn't send for someone else's, and stops the next save. So
+  // after one of the researcher's own, it starts again from the latest reading.
+  fn start_again(keeps_typing: Bool) {
+    typed = copy @draft
+    await document.element("form#reading").reset()
+    await next_draw()
+    if keeps_typing { @draft = typed }
+  }
+
+  // If the form has started from a change that's on its way, what a failure could leave instead.
+  var fallbacks = @ahead.filter(reading => reading != @latest)
+
+  task fall_back {
+    run while not @is_saving and not @fallbacks.is_empty()
+
+    if @fallbacks.has(part.reading) and @is_unsent and form_state.is_dirty("reading") {
+      await start_again(keeps_typing: true)
+    }
+
+    @fallbacks = []
+  }
+
   fn clear() {
-    Server.bench.record(part.code, Edit.of(part.reading, none))
+    had_unsent = @is_unsent
+    @fallbacks = @ahead.filter(reading => reading is not none)
     @will_move_on = false
+    Server.bench.record(part.code, Edit.of(@latest, none))
+    await start_again(keeps_typing: had_unsent)
   }
 
   <form
@@ -133,7 +159,7 @@ pub view ReadingForm(
         <button type="button" class="ghost" on.click={on.skip()}>"Skip for now"</button>
       } else {
         <button type="button" class="ghost" on.click={on.done()}>"Leave as it is"</button>
-        <button type="button" class="ghost end" on.click={clear()}>"Clear"</button>
+        <button type="button" class="ghost end" on.click={await clear()}>"Clear"</button>
       }
     </div>
     <p class="muted broken">

@@ -33,7 +33,10 @@ pub view Testing(summary: Summary, parts: List<BenchPart>, replacements: [ShownR
   // What the last form said of its fields. It goes if its code is replaced from another device.
   var was_unsent = false
   live has_unsent_typing = @was_unsent and @turn is not none
-  live decision = calls.deciding_on(parts)
+
+  // Nothing is waiting by the time of a lock, so the workshop's delivery needn't stop one.
+  live decision = calls.deciding_on(parts.map(part => BenchPart { ..part, is_waiting: false }))
+  live is_saving = not Server.bench.record.pending.is_empty()
 
   // Leaving a code drops what's typed for it. If that's being saved, a failure would quote it.
   action go_to(code: Text?) {
@@ -94,7 +97,7 @@ pub view Testing(summary: Summary, parts: List<BenchPart>, replacements: [ShownR
         <p class="muted">
           "Check them against your notes. To correct one or replace its part, choose its code."
         </p>
-        <button class="primary" on.click={lock()}>
+        <button class="primary" disabled={@is_saving} on.click={lock()}>
           <Icon name={icons.lock}/>"Lock and reveal"
         </button>
       }
