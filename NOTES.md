@@ -132,6 +132,8 @@ Someone whose role changes stays the researcher of the sets that they ordered.
 - A change from another device that the researcher hasn't seen stops a save or a lock. Their own
   changes in that tab don't, and nor does the workshop's delivery. "Lock and reveal" is disabled
   while a reading is being saved.
+- The page gives up on a save after 30 seconds of an outage. A later save of that code that was
+  waiting behind it is then refused as a conflict. Its text is kept or quoted, for another try.
 - Replacing a part warns of unsent typing too, but "Leave as it is" discards it with no question.
   What's been sent needs none, and is quoted if its save fails after its code has been left.
 - While a code's save is on its way, its fields show what was sent, also on coming back to it.

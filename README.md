@@ -83,7 +83,7 @@ These are only tested:
 - That the parts supplied are the same after a restart, and take in the sets of earlier releases. They're also compared with a plain tally.
 - That a tick marks just the parts that were ticked, and that a set's history names the right people and times.
 - A set's title, dates and counts as they're sent, and all that the page shows, including the labels, the "Supplied" column, the statistics, the plot and the CSV file.
-- That the page sends a reading with the code that was showing when it was typed, and asks before a skip or a choice of another code discards unsent typing. That's tried in drawn sessions at the bench, on connections that are slow, lose replies or go down.
+- That the page sends a reading with the code that was showing when it was typed, and asks before a skip or a choice of another code discards unsent typing. Also that a researcher's own changes aren't taken for conflicts, apart from one case after an outage that NOTES.md gives. That's all tried in drawn sessions at the bench, on connections that are slow, lose replies or go down.
 
 The app can't stop a technician from telling, or a manager from making a second account of their own a technician, though that account is then listed on every open set. That account can also open the keys of sets that were canceled earlier, and isn't listed on those. Any manager can demote or disable any other. The app can't tell who is behind an address, or whether a replaced part really broke. So a researcher can set aside a reading that they dislike, though the results then show it. A researcher may order 1,000 parts in any 24 hours, and at that rate would use up the 1.7 million codes in under five years.
 

@@ -250,6 +250,24 @@ test "a change of hers that fails in an outage doesn't stop her next save" {
   })
 }
 
+// A save names the reading that it replaces, and this one's never arrived.
+test "a save that waited behind one that failed is refused, and goes through at the next try" {
+  play_bench(bench => {
+    bench.tab.set_network(:offline)
+    enter(bench.tab, "61.5")
+    wait(25s)
+    enter(bench.tab, "16.5")
+    bench.tab.click("Change it")
+    wait(10s)
+    bench.tab.set_network(:ok)
+    wait(20s)
+    expect bench.shows(bench.a, "16.5") and bench.readings() == [none, none, none]
+    expect bench.shows_conflict()
+    bench.tab.click("Save reading")
+    expect bench.shows(bench.b, "") and bench.readings() == [16.5, none, none]
+  })
+}
+
 test "another device's change still stops a save, when it overtakes a change of hers" {
   play_bench(has_sevens: true, bench => {
     bench.tab.set_network(:late_request(3s))
