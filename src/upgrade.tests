@@ -9,6 +9,7 @@ import calls { Edit, Seen }
 import test_tabs { css }
 import server/scenarios
 import server/scenarios { TestClient, kill, start, wait }
+import ../share/set_details { Stage }
 import ./account { signed_in }
 import ./allowance { only_left }
 import ./bench { parts_for, recording }
@@ -234,5 +235,42 @@ test "the third release's sets count as supplied, once they've been delivered" w
     label_all(tom, id)
     tom.send(Server.workshop.deliver(id))
     expect supplied_for(tom) == "5, 6, 7" and supplied_for(manager) == "5, 6, 7"
+  })
+}
+
+// ## The fourth release
+
+// It let in text that looks like nothing. Ann has two sets of three springs in 1 round. One is
+// delivered, and its title and measurement are each only U+200B. The other is titled "Canceled",
+// and that was its whole reason.
+const fourth_release = embed "fourth_release/"
+
+test "the fourth release's set with no visible title can be finished, or canceled" with test_tabs {
+  play_upgraded(fourth_release, () => {
+    ann = signed_in("ann")
+    (id, tab) = (id_of(ann, "\u{200b}"), ann.open_tab("/"))
+    tab.click(css(".set-card a"))
+    if each(true, false) {
+      for typed in ["10", "20", "30"] {
+        tab.type(css(".reading"), typed)
+        tab.press("enter")
+      }
+
+      tab.click("Lock and reveal")
+      tab.click("Lock them")
+      expect downloaded_rows(tab).map(row => Text(row.split(',').list()[4])) == ["10", "20", "30"]
+    } else {
+      ann.send(Server.orders.cancel(id, Seen.of(Stage.delivered), "It has no title."))
+      expect ann.send(Server.sets.overview(id)).summary.stage is :canceled
+    }
+  })
+}
+
+test "the fourth release's set that was canceled with no visible reason opens" with test_tabs {
+  play_upgraded(fourth_release, () => {
+    ann = signed_in("ann")
+    id = id_of(ann, "Canceled")
+    expect ann.send(Server.sets.overview(id)).history.last()?.note == "\u{200b}"
+    expect ann.open_tab("/sets/{id}").screen().contains("ann canceled this set:")
   })
 }
