@@ -1,6 +1,6 @@
 import test_tabs { BrowserTab, css }
 import server/scenarios
-import server/scenarios { TestClient, anonymous, becomes_true, kill, start, wait }
+import server/scenarios { TestClient, anonymous, becomes_true, kill, start, stored_rows, wait }
 import ./account { signed_in }
 import ./bench { codes_in, locking, parts_for, record_sevens, recording }
 import ./catalog { described, stock }
@@ -114,6 +114,21 @@ test "a date is refused once it has passed everywhere" {
   })
 }
 
+test "a title or a measurement that looks like nothing is refused as empty, and uses no codes" {
+  play(() => {
+    lab = open_lab()
+    expect lab.refusal(lab.springs, plan: plan_for(1, title: "\u{200b}"))
+      == "Enter a title of up to 100 characters."
+    expect lab.refusal(lab.springs, plan: Plan { ..plan_for(1), measurement: "\u{200b} \u{feff}" })
+      == "Say what you'll measure, in up to 60 characters."
+    expect stored_rows("codes").is_empty()
+
+    expect lab.refusal(lab.springs, plan: plan_for(1, title: "Swing\u{200b}")) == ""
+    expect lab.ann.send(Server.sets.list()).map(it => it.plan.title) == ["Swing\u{200b}"]
+    expect stored_rows("codes").size == 3
+  })
+}
+
 test "an order is placed once, even if it's sent again after the server is killed" {
   play(() => {
     lab = open_lab()
@@ -222,6 +237,21 @@ test "a mistake in an order is explained, and what was typed stays" with test_ta
   })
 }
 
+test "an order's field that looks like nothing is marked as a blank one is" with test_tabs {
+  (label, message) = each(
+    ("Title", "Enter a title of up to 100 characters."),
+    ("What you'll measure", "Say what you'll measure, in up to 60 characters."),
+  )
+
+  play(() => {
+    tab = open_lab().ann.open_tab("/order")
+    fill_in_order(tab, ["Soft", "Firm"])
+    tab.type(label, each(" ", "\u{200b}"))
+    tab.click("Place the order")
+    expect tab.texts(css(".field-error")) == [message] and tab.is_focused(label)
+  })
+}
+
 test "a variant that's retired while it's ticked isn't dropped from the order" with test_tabs {
   play(() => {
     lab = open_lab()
@@ -270,9 +300,13 @@ test "a researcher cancels a set, keeps its readings, and finds it among the fin
     record_sevens(lab, codes_in(lab, id)[..1])
     tab = lab.ann.open_tab("/sets/{id}")
     tab.click("Cancel set")
-    tab.type("Reason", " ")
-    tab.click("Cancel it")
-    expect tab.is_visible("Say why it's being canceled.")
+    for blank in [" ", "\u{200b}"] {
+      tab.type("Reason", blank)
+      tab.click("Cancel it")
+      expect lab.ann.send(Server.sets.overview(id)).summary.stage is :delivered
+      expect tab.texts(css("dialog .field-error")) == ["Say why it's being canceled."]
+    }
+
     tab.type("Reason", "A spring snapped.")
     tab.click("Cancel it")
     expect tab.is_visible("ann canceled this set: A spring snapped.")

@@ -181,3 +181,15 @@ test "inviting a member's address is refused, and changes nothing" with scenario
     expect me.name == "ann" and me.role is :researcher
   })
 }
+
+test "nobody is invited under a name that looks like nothing" with scenarios {
+  play(() => {
+    admin = signed_in("admin")
+    for name in ["\u{ad}", "\u{200b} \u{ad}"] {
+      expect admin.send(Server.people.invite(name, "tia@example.com", :technician)) fails e
+        and (e.message, e.field) == ("Enter a name of up to 100 characters.", some("name"))
+    }
+
+    expect admin.send(Server.people.list()).size == 1
+  })
+}
