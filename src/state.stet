@@ -34,6 +34,9 @@ pub fn look_of(name: Str) -> Text {
   unicode.name_key(unicode.words(visible).join(" "))
 }
 
+// A text's type can't ask for this, or one that an earlier release saved wouldn't open.
+pub fn is_visible(text: Str) -> Bool { not look_of(text).is_empty() }
+
 pub fn Variant.name_key(self) -> (Text, Text) { (@kind.name, look_of(@description.name)) }
 
 // The name isn't a unique key, since the first release let in some that look the same.
@@ -104,6 +107,10 @@ pub State is saved_state.Stored {
     only_own_name = names.all_changes(before.names, (member_id, _, _) => member_id == tx.user_id)
     tx.guard_rule("only a manager can set someone else's name", only_own_name or role is :manager)
 
+    visible_names =
+      names.all_changes(before.names, (_, _, now) => now.map(it => is_visible(it)) else true)
+    tx.guard_rule("a person's new name looks like something", visible_names)
+
     kept_by_workshop = variants.all_changes(before.variants, (_, _, new_variant) => {
       role is not :researcher and new_variant is not none
     })
@@ -113,8 +120,7 @@ pub State is saved_state.Stored {
     distinct_names = variants.all_changes(before.variants, (_, was, now) => {
       saved = now else return true
       if was?.kind == saved.kind and was?.description.name == saved.description.name { return true }
-      not look_of(saved.description.name).is_empty()
-        and variants.count_by(it => it.name, saved.name_key()) <= 1
+      is_visible(saved.description.name) and variants.count_by(it => it.name, saved.name_key()) <= 1
     })
 
     tx.guard_rule("a new name looks like something, and like no other", distinct_names)
@@ -307,6 +313,23 @@ pub State is saved_state.Stored {
     kept_together =
       tx.keeps_rule("the workshop delivers replacements together, once ticked", together)
     proved require kept_together
+
+    // ## What has to be said
+
+    visible_plans = all_added_sets(before, after, (_, added) => {
+      is_visible(added.order.plan.title) and is_visible(added.order.plan.measurement)
+    })
+
+    kept_plans = tx.keeps_rule("a new title and measurement look like something", visible_plans)
+    proved require kept_plans
+
+    visible_reasons = all_new_replacements(before, after, (_, _, added) => is_visible(added.reason))
+      and all_edited_sets(before, after, (_, now) => {
+        now.stage is not :canceled or (now.history.last() is some(last) and is_visible(last.note))
+      })
+
+    kept_reasons = tx.keeps_rule("a new reason looks like something", visible_reasons)
+    proved require kept_reasons
 
     // ## Who could see a key
 

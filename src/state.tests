@@ -1,6 +1,6 @@
 // These tests break each rule in `State.rules` on purpose. The mutations never do, so nothing else
 // would notice if a rule were weakened or removed.
-import ../share/set_details { Plan, Reading, Stage }
+import ../share/set_details { Note, Plan, Reading, Stage }
 import ./access_list { Grant, Viewer }
 import ./catalog { described }
 import ./part_set { Delivery, Event, Order, OrderedVariant }
@@ -18,6 +18,11 @@ test "only a manager can set someone else's name" {
   expect broken_rule(State {}, "ann", :researcher, db => db.names.put("ann", "Ann")) == ""
   expect broken_rule(State {}, "tom", :technician, db => db.names.put("ann", "Ann")) == rule
   expect broken_rule(State {}, "max", :manager, db => db.names.put("ann", "Ann")) == ""
+}
+
+test "a person's new name looks like something" {
+  expect broken_rule(State {}, "max", :manager, db => db.names.put("ann", "\u{ad}"))
+    == "a person's new name looks like something"
 }
 
 test "researchers can't change the list, and nobody deletes from it" {
@@ -82,8 +87,8 @@ fn with_set(stage: Stage, readings: Int = 4) -> State {
   db
 }
 
-fn move(edit db: State, stage: Stage) {
-  _ = db.sets.update("first", it => it.move_to(stage, "ann", Moment.epoch()))
+fn move(edit db: State, stage: Stage, note: Note = "No time.") {
+  _ = db.sets.update("first", it => it.move_to(stage, "ann", Moment.epoch(), note: note))
 }
 
 fn tick(edit db: State, codes: List<Text>) { db.labeled.put("first", Private("first", codes)) }
@@ -139,6 +144,16 @@ test "no two names in a set look the same" {
   expect stops_ann(State {}, db => {
     force_order(edit db, "first", first_codes, key: key, springs: ["a b", "a  b"])
   }) == "no two names in a set look the same"
+}
+
+test "a new title and measurement look like something" {
+  expect stops_ann(State {}, db => {
+    force_order(edit db, "first", first_codes)
+    is_title = each(true, false)
+    _ = db.sets.update("first", it => {
+      if is_title { it.order.plan.title = "\u{200b}" } else { it.order.plan.measurement = "\u{ad}" }
+    })
+  }) == "a new title and measurement look like something"
 }
 
 test "no code is ever used twice" {
@@ -389,6 +404,15 @@ test "only a delivered set's researcher asks for a part" {
       1 => rewrite(edit db, 0, it => { it.asked_at = it.asked_at - 24h })
       else => rewrite(edit db, 0, it => { it.delivery = by_tom })
     }
+  }) == rule
+}
+
+test "a new reason looks like something" {
+  rule = "a new reason looks like something"
+  expect stops_ann(with_set(:delivered), db => move(edit db, :canceled, note: "\u{200b}")) == rule
+  expect stops_ann(with_set(:delivered), db => {
+    force_replacement(edit db, 0, "A1", "R1")
+    rewrite(edit db, 0, it => { it.reason = "\u{200b}" })
   }) == rule
 }
 
