@@ -104,8 +104,10 @@ Someone whose role changes stays the researcher of the sets that they ordered.
 - A variant can't be given the name of another of its kind, even a retired one. Names are compared
   without U+00AD, U+200B to U+200D, U+2060 and U+FEFF, with each run of white space as one space and
   none at the ends, and whatever their capitals. A name with nothing left is refused as empty.
-- A saved name that would be refused now can be kept, as long as it isn't changed at all. Two that
-  clash can't be ordered in one set, until the workshop renames one.
+- By that same rule, a new set's title and measurement, a reason for canceling and a new person's
+  name can't be empty. One that was saved earlier stays, and its set can be finished or canceled.
+- A saved variant's name that would be refused now can be kept, as long as it isn't changed at all.
+  Two that clash can't be ordered in one set, until the workshop renames one.
 - A variant is retired and never deleted. A retired one can't be ordered.
 - A set keeps its variants as they were described when it was ordered.
 - "Supplied", in the workshop's list, is how many of a variant's parts the workshop has handed over,

@@ -59,6 +59,7 @@ A set is *open* until it's locked or canceled. A *turn* is one place in its test
 - A set can't be locked while a code in use has no reading. Locking or canceling it changes no reading, and nothing about it changes afterward.
 - A set has at least two variants, and each round of its key has every one of them exactly once.
 - No two variants in a new set have names that count as the same. Which names do is only tested.
+- No new title, measurement, or reason for canceling or replacing counts as empty. Which texts do is only tested.
 - No code is used twice, within a set or between sets, even for a replacement. No order or key is ever changed or deleted.
 - A set goes through its stages in order, and isn't delivered until every part is ticked. Only the right person orders it, ticks its labels, delivers it, enters its readings, locks it or cancels it.
 - A set's history records a delivery if, and only if, the set has been delivered.
@@ -78,7 +79,7 @@ These are only tested:
 - That the shuffle is even, and differs between sets and between servers. That nobody can predict it rests on the system's random numbers and on HMAC-SHA-256.
 - That an order or a replacement within the limit goes through, and what one over it is told.
 - Which reasons for a replacement are refused, the record of replacements as it's sent, which codes are shown as waiting, and what a search says of a replaced code. Asking, ticking, delivering, reading and locking are also compared with a plain model.
-- What an order may ask for, the workshop's list, and accounts, including invitations and withdrawing them. Who may change the list or set a name is also checked on every write, and so is that a variant's new name isn't empty or taken.
+- What an order may ask for, the workshop's list, and accounts, including invitations and withdrawing them. Who may change the list or set a name is also checked on every write, and so is that a new name isn't empty, and that a variant's isn't taken.
 - That a set's list has just the right accounts, says who gave each its access, and warns when it should, on its page and in its CSV file. That's compared with a plain model, and tried on data that the first release saved.
 - That the parts supplied are the same after a restart, and take in the sets of earlier releases. They're also compared with a plain tally.
 - That a tick marks just the parts that were ticked, and that a set's history names the right people and times.
@@ -111,6 +112,8 @@ The first release kept no lists of who could see a key. Starting this one on its
 The second release had no replacements. Its data opens as it is, and it won't start on that data again once a set has one.
 
 The third release didn't count the parts supplied. This one works them out from the sets, and saves nothing new.
+
+The fourth release accepted a title, a measurement or a reason that looks like nothing. Those sets open as they were saved.
 
 For a hosting service, run `stet release --verify --target x86_64-linux-gnu` and then `stet deploy docker`, which adds a Dockerfile and out/backup. Ship everything in out/, and give it these settings. `stet doc DEPLOY BACKUPS` has the rest.
 - HOST=0.0.0.0 serves other machines, and PORT is 8080 by default. HOSTS lists the names that people call it by, separated by commas, such as notes.example.com or a router's nas.lan or nas.fritz.box. The server refuses any other, apart from an address or a local name such as localhost.

@@ -13,6 +13,7 @@ pub const max_variants = 12
 
 pub type Rounds = Int where 1 <= it <= 20, "Choose from 1 to 20 rounds."
 
+// The server also refuses a title, a measurement or either reason that looks like nothing.
 pub type Title = Text
   where not unicode.trim(it).is_empty() and it.char_count() <= 100,
     "Enter a title of up to 100 characters."
@@ -25,8 +26,6 @@ pub type Unit = Text where it.char_count() <= 16, "Keep the unit to 16 character
 pub type Note = Text where it.char_count() <= 500, "Keep the note to 500 characters."
 
 pub type Reason = Note where not unicode.trim(it).is_empty(), "Say why it's being canceled."
-
-// The server also refuses one that looks like nothing, as it does a variant's name.
 pub type ReplacementReason = Text where it.char_count() <= 500, "Keep the reason to 500 characters."
 
 pub const max_replacements = 3  // for one turn

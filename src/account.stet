@@ -11,6 +11,10 @@ pub type UserName = state.UserName
 
 pub fn name_of(db: State, user_id: Str) -> Text { db.names.get(user_id) else "" }
 
+pub fn check_name(name: UserName) {
+  state.check_visible(name, "Enter a name of up to 100 characters.", "name")
+}
+
 pub data Me { name: Text, role: Role, duties: List<access.Duty> }
 
 export query me(user: User, db: State) -> Me {
@@ -31,6 +35,7 @@ export mutation join(
   safe to repeat
 
   if not anyone_may_join { fail calls.forbidden("You need an invitation to join.") }
+  check_name(name)
   account_mail.check_can_send()
   backend.sign_up_with_code(edit session, email, password, code, database, (draft, user) => {
     draft.state.names.insert(user.id, name)

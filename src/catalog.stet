@@ -55,11 +55,7 @@ pub fn find(db: State, id: Str) -> Variant {
 }
 
 fn check_name(db: State, id: Str, variant: Variant) {
-  // VariantName can't refuse this, or such a name that's already saved wouldn't open.
-  if state.look_of(variant.description.name).is_empty() {
-    fail calls.invalid("Enter a name of up to 60 characters.", field: "name")
-  }
-
+  state.check_visible(variant.description.name, "Enter a name of up to 60 characters.", "name")
   if db.variants.all_with_key(it => it.name, variant.name_key()).keys().any(other => other != id) {
     fail calls.invalid("The list already has a {variant.kind.name} with that name.", field: "name")
   }

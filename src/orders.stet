@@ -58,6 +58,7 @@ pub NewOrder is backend.Change {
     claim never uses private_rows.read_as  // It opens no other set's key.
 
     access.permit(user, :order_sets)
+    check_words(@plan)
     check_choice(db, @chosen)
     check_date(@plan.needed_by, tx.now)
     var dice = Dice(@code_seed)
@@ -75,6 +76,15 @@ spec fn is_as_asked(order: Order, chosen: [ListedVariant], plan: Plan) -> Bool {
       and variant.description == chosen[i].description
       and order.kind == chosen[i].kind
   }
+}
+
+fn check_words(plan: Plan) {
+  state.check_visible(plan.title, "Enter a title of up to 100 characters.", "title")
+  state.check_visible(
+    plan.measurement,
+    "Say what you'll measure, in up to 60 characters.",
+    "measurement",
+  )
 }
 
 fn check_choice(db: State, chosen: Seen<List<ListedVariant>>) {
@@ -151,10 +161,12 @@ export mutation cancel(
   reason: Reason,
 ) {
   var saved = access.set_for(db, user, id, :cancel)
+  state.check_visible(reason, "Say why it's being canceled.", "reason")
   seen.check_unchanged(
     saved.stage,
     message: "This set has just been delivered. Check before you cancel it.",
   )
   saved.move_to(:canceled, tx.user_id, tx.now, note: reason)
+  prove saved.history.last() is some(last) and state.is_visible(last.note)  // for State.rules
   db.sets.put(id, saved)
 }

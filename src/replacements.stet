@@ -54,9 +54,7 @@ pub Request is backend.Change {
     id = access.set_id_of(db, user, @code)
     var saved = access.set_for(db, user, id, :replace)
     turn = turn_to_replace(saved, @code)
-    if state.look_of(@reason).is_empty() {
-      fail calls.invalid("Say what happened to the part.", field: "reason")
-    }
+    state.check_visible(@reason, "Say what happened to the part.", "reason")
 
     var dice = Dice(@seed)
     fresh = draw.fresh_codes(edit dice, 1, code => db.codes.has(code))

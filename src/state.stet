@@ -2,6 +2,7 @@
 // synced to a log on disk before the reply is sent.
 part valid_state
 
+import calls
 import unicode
 import server/members
 import server/private_rows { Private }
@@ -36,6 +37,10 @@ pub fn look_of(name: Str) -> Text {
 
 // A text's type can't ask for this, or one that an earlier release saved wouldn't open.
 pub fn is_visible(text: Str) -> Bool { not look_of(text).is_empty() }
+
+pub fn check_visible(text: Str, refusal: Str, field: Str) {
+  if not is_visible(text) { fail calls.invalid(refusal, field: field) }
+}
 
 pub fn Variant.name_key(self) -> (Text, Text) { (@kind.name, look_of(@description.name)) }
 
@@ -323,12 +328,15 @@ pub State is saved_state.Stored {
     kept_plans = tx.keeps_rule("a new title and measurement look like something", visible_plans)
     proved require kept_plans
 
-    visible_reasons = all_new_replacements(before, after, (_, _, added) => is_visible(added.reason))
-      and all_edited_sets(before, after, (_, now) => {
-        now.stage is not :canceled or (now.history.last() is some(last) and is_visible(last.note))
-      })
+    visible_causes = all_new_replacements(before, after, (_, _, added) => is_visible(added.reason))
+    kept_causes = tx.keeps_rule("a reason for a replacement looks like something", visible_causes)
+    proved require kept_causes
 
-    kept_reasons = tx.keeps_rule("a new reason looks like something", visible_reasons)
+    visible_reasons = all_edited_sets(before, after, (_, now) => {
+      now.stage is not :canceled or (now.history.last() is some(last) and is_visible(last.note))
+    })
+
+    kept_reasons = tx.keeps_rule("a reason for canceling looks like something", visible_reasons)
     proved require kept_reasons
 
     // ## Who could see a key

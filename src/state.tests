@@ -408,12 +408,12 @@ test "only a delivered set's researcher asks for a part" {
 }
 
 test "a new reason looks like something" {
-  rule = "a new reason looks like something"
-  expect stops_ann(with_set(:delivered), db => move(edit db, :canceled, note: "\u{200b}")) == rule
+  expect stops_ann(with_set(:delivered), db => move(edit db, :canceled, note: "\u{200b}"))
+    == "a reason for canceling looks like something"
   expect stops_ann(with_set(:delivered), db => {
     force_replacement(edit db, 0, "A1", "R1")
     rewrite(edit db, 0, it => { it.reason = "\u{200b}" })
-  }) == rule
+  }) == "a reason for a replacement looks like something"
 }
 
 test "a replacement takes a delivered part's turn, up to 3 times" {
