@@ -132,8 +132,9 @@ Someone whose role changes stays the researcher of the sets that they ordered.
   asked, with the code and both numbers. Enter declines.
 - Clear removes the saved reading, and leaves any unsent typing in the fields.
 - A change from another device that the researcher hasn't seen stops a save or a lock. Their own
-  changes in that tab don't, and nor does the workshop's delivery. "Lock and reveal" is disabled
-  while a reading is being saved.
+  changes in that tab don't, and nor does the workshop's delivery. One that's drawn in the run sheet
+  along with a save of their own counts as seen, and Clear goes by what the run sheet shows.
+- "Lock and reveal" is disabled while a reading is being saved.
 - The page gives up on a save after 30 seconds of an outage. A later save of that code that was
   waiting behind it is then refused as a conflict. Its text is kept or quoted, for another try.
 - Replacing a part warns of unsent typing too, but "Leave as it is" discards it with no question.

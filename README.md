@@ -59,7 +59,7 @@ A set is *open* until it's locked or canceled. A *turn* is one place in its test
 - A set can't be locked while a code in use has no reading. Locking or canceling it changes no reading, and nothing about it changes afterward.
 - A set has at least two variants, and each round of its key has every one of them exactly once.
 - No two variants in a new set have names that count as the same. Which names do is only tested.
-- No new title, measurement, or reason for canceling or replacing counts as empty. Which texts do is only tested.
+- A new set's title and measurement never count as empty, and nor does a new reason for canceling or replacing. Which texts do is only tested.
 - No code is used twice, within a set or between sets, even for a replacement. No order or key is ever changed or deleted.
 - A set goes through its stages in order, and isn't delivered until every part is ticked. Only the right person orders it, ticks its labels, delivers it, enters its readings, locks it or cancels it.
 - A set's history records a delivery if, and only if, the set has been delivered.
@@ -92,7 +92,7 @@ The app can't stop a technician from telling, or a manager from making a second 
 - src/state.stet has the tables and the rules, with src/part_set.stet and src/set_rules.stet. src/access.stet says who may see and do what.
 - src/orders.stet, draw.stet, workshop.stet, bench.stet and results.stet follow a set from its order to its results, and src/replacements.stet replaces a part on the way. src/key_access.stet keeps its list of who could see the key, allowance.stet limits what one researcher orders, and supply.stet counts the parts that were handed over.
 - src/blind.stet and privacy.stet prove that secrets are kept, for the calls in any_call.stet and every_change.stet. src/pairing.stet proves that the rounds, the labels, the results and the parts supplied agree, and valid_state.stet says what they rely on.
-- site/src/ is the page, which starts in app.stet. share/ has the types that both sides use.
+- site/src/ is the page, which starts in app.stet. The bench is testing.stet and reading_form.stet. share/ has the types that both sides use.
 - The .tests files are the tests. `stet test --scripts` also opens the built server's page in Chromium, and takes the largest set through it, once as it was ordered and once with every part replaced three times.
 
 The page uses Stet's look, data tables, dialogs, menus, tabs, toasts and tooltips. It leaves out these parts:

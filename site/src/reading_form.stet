@@ -109,7 +109,8 @@ pub view ReadingForm(
     if keeps_typing { @draft = typed }
   }
 
-  // If the form has started from a change that's on its way, what a failure could leave instead.
+  // The form may have started from a change that's on its way, after Clear or on coming back to a
+  // code. If that fails, one of these readings is left, and that's no change of anyone else's.
   var fallbacks = @ahead.filter(reading => reading != @latest)
 
   task fall_back {

@@ -30,7 +30,7 @@ pub view Testing(summary: Summary, parts: List<BenchPart>, replacements: [ShownR
   live round_size = summary.part_count / summary.plan.rounds
   live turn = parts.find_where(part => part.code == @current)
 
-  // What the last form said of its fields. It goes if its code is replaced from another device.
+  // What the form last reported. The form itself goes if another device has its code replaced.
   var was_unsent = false
   live has_unsent_typing = @was_unsent and @turn is not none
 
@@ -38,7 +38,7 @@ pub view Testing(summary: Summary, parts: List<BenchPart>, replacements: [ShownR
   live decision = calls.deciding_on(parts.map(part => BenchPart { ..part, is_waiting: false }))
   live is_saving = not Server.bench.record.pending.is_empty()
 
-  // Leaving a code drops what's typed for it. If that's being saved, a failure would quote it.
+  // Leaving a code drops what's typed for it. What's been sent is safe, since a failure quotes it.
   action go_to(code: Text?) {
     skip if running
 
