@@ -4,3 +4,6 @@
 .in-machine .code { font-size: 2.75rem; line-height: 1.2 }
 form :global(.reading) { height: 3rem; padding-inline: 0.75rem; font-size: 1.5rem; font-variant-numeric: tabular-nums }
 .broken { margin: 0; font-size: 0.875rem }
+
+/* While the form waits for an answer to its question, the look gives its button a spinner already. */
+form[aria-busy] .spinner { display: none }
