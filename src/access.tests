@@ -5,15 +5,15 @@ import server/request_search
 import server/scenarios { TestClient, anonymous }
 import server/two_worlds
 import ../share/set_details { Plan }
-import ./account { joined, signed_in }
-import ./bench { parts_for, recording }
-import ./catalog { stock }
+import ./account { joined }
+import ./bench
 import ./main { play }
-import ./orders { plan_for }
-import ./people { invitation_for, invited }
-import ./replacements { asking, delivering }
+import ./orders
+import ./people
 import ./sets
-import ./workshop { label_all }
+import ./workshop
+import ./helpers/accounts { invitation_for, invited, signed_in }
+import ./helpers/lab { asking, delivering, label_all, parts_for, plan_for, recording, stock }
 
 // This fails if a user can see or change what's another's, or use what isn't for their role. It
 // finds each export by itself. What the app is meant to share is listed here.

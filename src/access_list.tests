@@ -4,16 +4,16 @@ import test_tabs
 import server/scenarios
 import server/scenarios { TestClient, kill, start, wait }
 import ../share/set_details { Stage }
-import ./account { signed_in }
-import ./bench { parts_for, recording }
-import ./catalog { ListedVariant, stock }
-import ./key_access { accounts_on }
+import ./bench
+import ./catalog { ListedVariant }
 import ./main { play }
-import ./orders { plan_for }
-import ./people { id_of, invited }
-import ./results { downloaded }
+import ./orders
+import ./people
 import ./roles { Role }
-import ./workshop { label_all }
+import ./workshop
+import ./helpers/accounts { id_of, invited, signed_in }
+import ./helpers/lab { accounts_on, label_all, parts_for, plan_for, recording, stock }
+import ./helpers/screens { downloaded }
 
 with scenarios
 

@@ -4,14 +4,16 @@ import test_tabs
 import server/scenarios
 import server/scenarios { kill, start, wait }
 import ../share/set_details { Rounds, Stage }
-import ./bench { codes_in, parts_for, record_sevens }
-import ./catalog { ListedVariant, stock }
+import ./catalog { ListedVariant }
 import ./main { play }
-import ./orders { Lab, fill_in_order, open_lab, plan_for }
-import ./people { invited }
-import ./replacements { asking, refusal }
+import ./orders
 import ./sets
-import ./workshop { delivered_set }
+import ./helpers/accounts { invited }
+import ./helpers/lab {
+  Lab, asking, codes_in, delivered_set, only_left, open_lab, parts_for, plan_for, record_sevens,
+  refusal, stock,
+}
+import ./helpers/screens { fill_in_order }
 
 with scenarios
 
@@ -24,10 +26,6 @@ fn open_large_lab() -> Lab {
 fn ordering(lab: Lab, variants: Int, rounds: Int) -> calls.ExportCall<Text> {
   chosen: List<ListedVariant> = lab.springs[..variants]
   Server.orders.place(Seen.of(chosen), plan_for(rounds))
-}
-
-pub fn only_left(parts: Str) -> Text {
-  "The limit is 1,000 parts in any 24 hours, and you may order {parts} now."
 }
 
 test "a researcher orders at most 1,000 parts in 24 hours, even if she cancels some" {

@@ -1,47 +1,19 @@
 import tasks
 import test_tabs { BrowserTab, css }
 import server/scenarios
-import server/scenarios { TestClient, becomes_true, kill, start, wait }
-import ../share/set_details { Measured }
+import server/scenarios { becomes_true, kill, start, wait }
 import ./main { play }
 import ./orders
-import ./orders { Lab, open_lab }
-import ./people { invited }
-import ./replacements { asking, play_trial }
-import ./seeds { SeedQueue, Seeds }
-import ./sets
-import ./workshop { delivered_set }
+import ./helpers/accounts { invited }
+import ./helpers/lab {
+  Lab, asking, codes_in, delivered_set, locking, open_lab, parts_for, record_sevens, recording,
+  stage_of,
+}
+import ./helpers/screens { ask_to_replace, choose, enter, field, in_machine, note }
+import ./helpers/seeds { SeedQueue, Seeds }
+import ./helpers/trial { play_trial }
 
 with scenarios
-
-// The readings as this person is shown them at the bench, or nothing if they aren't.
-pub fn parts_for(person: TestClient, id: Str) -> List<BenchPart> {
-  if person.send(Server.sets.overview(id)).work is :testing(shown) { shown } else { [] }
-}
-
-pub fn codes_in(lab: Lab, id: Str) -> List<Text> {
-  lab.ann.send(Server.sets.overview(id)).rounds.flat_map(round => round)
-}
-
-// The call that changes a code's reading from one value to another.
-pub fn recording(code: Str, from: Measured?, to: Measured?) -> calls.ExportCall<Reading?> {
-  (was, now) = (from.map(value => Reading { value }), to.map(value => Reading { value }))
-  Server.bench.record(code, Edit.of(was, now))
-}
-
-// Has Ann enter 7 for each of these codes.
-pub fn record_sevens(lab: Lab, codes: [Text]) {
-  for code in codes { _ = lab.ann.send(recording(code, none, 7)) }
-}
-
-// The call that locks the readings as Ann sees them now.
-pub fn locking(lab: Lab, id: Str) -> calls.ExportCall<()> {
-  Server.bench.lock(id, Seen.of(parts_for(lab.ann, id)))
-}
-
-pub fn stage_of(lab: Lab, id: Str) -> set_details.Stage {
-  lab.ann.send(Server.sets.overview(id)).summary.stage
-}
 
 test "readings wait for the delivery" {
   play(() => {
@@ -144,18 +116,6 @@ test "a reading is saved once, even if the server crashes or its disk fails" {
 }
 
 // ## Through the page
-
-pub const field = "Peak flexion (deg)"
-pub const note = "Note (optional)"
-
-pub fn enter(tab: BrowserTab, typed: Str) {
-  tab.type(field, typed)
-  tab.press_in(field, "enter")
-}
-
-pub fn in_machine(tab: BrowserTab) -> Text { tab.texts(css(".in-machine .code")).join(" ") }
-
-pub fn choose(tab: BrowserTab, code: Str) { tab.click(css(".part .code", text: code)) }
 
 test "a researcher works through the order, skips a part, corrects one and locks" with test_tabs {
   play(() => {
@@ -378,12 +338,6 @@ test "however the researcher leaves a code, their typing is kept or quoted, or t
 }
 
 // ## Replacing a part
-
-pub fn ask_to_replace(tab: BrowserTab, reason: Str) {
-  tab.click("Replace this part")
-  tab.type("Reason", reason)
-  tab.click("Replace it")
-}
 
 test "a researcher has a part replaced, carries on without it, and reads it when it comes"
     with test_tabs, Seeds = SeedQueue {} {

@@ -8,14 +8,17 @@ import server/scenarios
 import server/scenarios { Reply, anonymous, becomes_true, wait }
 import server/two_worlds
 import ../share/set_details { Stage }
-import ./bench { codes_in, locking, record_sevens, recording }
 import ./main { play, play_with_seeds }
-import ./orders { Lab, open_lab, plan_for }
-import ./people { invited }
-import ./replacements { asking, delivering, play_trial }
-import ./seeds { SeedQueue, Seeds }
-import ./workshop { batches_for, delivered_set, label_all }
+import ./people
 import ./sets
+import ./workshop
+import ./helpers/accounts { invited }
+import ./helpers/lab {
+  Lab, asking, batches_for, codes_in, delivered_set, delivering, label_all, locking, open_lab,
+  plan_for, record_sevens, recording,
+}
+import ./helpers/seeds { SeedQueue, Seeds }
+import ./helpers/trial { play_trial }
 
 with scenarios
 

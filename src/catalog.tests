@@ -1,22 +1,12 @@
 import random
 import tasks
 import test_tabs { css }
-import server/scenarios { TestClient }
+import server/scenarios
 import ./main { play }
-import ./people { invited }
+import ./helpers/accounts { invited }
+import ./helpers/lab { described, empty, name_refusal, renaming, stock, taken }
 
 with scenarios
-
-pub fn described(name: Str, specification: Str = "") -> Description {
-  Description { name, specification }
-}
-
-// Adds variants to the list, and returns them as it shows them.
-pub fn stock(keeper: TestClient, kind: Kind, names: [Text]) -> List<ListedVariant> {
-  for name in names { keeper.send(Server.catalog.add(kind, described(name))) }
-  keeper.send(Server.catalog.list())
-    .filter(it => it.kind == kind and names.has(it.description.name))
-}
 
 test "a technician adds a variant, and a researcher can only read it" with test_tabs {
   play(() => {
@@ -78,23 +68,6 @@ test "a researcher can't edit or retire a variant, and a late edit doesn't undo 
 }
 
 // ## Names that look the same
-
-pub const taken = "The list already has a spring with that name."
-pub const empty = "Enter a name of up to 60 characters."
-
-// Returns "" if the call goes through. Any refusal has to be shown at the name's field.
-pub fn name_refusal<T: Owned>(keeper: TestClient, call: calls.ExportCall<T>) -> Text {
-  _ = keeper.send(call) catch e {
-    expect e.field is some(field) and field.ends_with("name")
-    return e.message
-  }
-
-  ""
-}
-
-pub fn renaming(variant: ListedVariant, name: Str) -> calls.ExportCall<Description> {
-  Server.catalog.describe(variant.id, Edit.of(variant.description, described(name)))
-}
 
 test "a name that looks like another, or like nothing, is refused" {
   play(() => {

@@ -2,15 +2,19 @@ import calls { Seen }
 import tasks
 import test_tabs { css }
 import server/scenarios
-import server/scenarios { TestClient, checkpoint, kill, start, wait }
+import server/scenarios { checkpoint, kill, start, wait }
 import ../share/set_details { Stage }
-import ./bench { codes_in, locking, record_sevens }
 import ./main { play }
-import ./orders { Lab, open_lab, plan_for }
-import ./people { id_of, invitation_for, invited }
+import ./orders
+import ./people
 import ./roles { Role }
 import ./sets
-import ./workshop { batches_for, label_all }
+import ./workshop
+import ./helpers/accounts { id_of, invitation_for, invited }
+import ./helpers/lab {
+  Lab, accounts_on, batches_for, codes_in, emails_on, label_all, locking, open_lab, plan_for,
+  record_sevens,
+}
 
 with scenarios
 
@@ -19,14 +23,6 @@ fn deliver_and_lock(lab: Lab, id: Str) {
   lab.tom.send(Server.workshop.deliver(id))
   record_sevens(lab, codes_in(lab, id))
   lab.ann.send(locking(lab, id))
-}
-
-pub fn accounts_on(person: TestClient, id: Str) -> List<ListedAccount> {
-  (person.send(Server.sets.overview(id)).key_access else panic("it wasn't recorded")).accounts
-}
-
-pub fn emails_on(person: TestClient, id: Str) -> List<Text> {
-  accounts_on(person, id).map(it => it.email)
 }
 
 test "a technician is listed once, from the moment that she's enabled" {

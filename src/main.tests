@@ -1,12 +1,12 @@
 // Scenes run the real main on a simulated network, disk and clock.
 import server/scenarios
 import ./account { joined }  // so that stet eval has it
-import ./seeds { LoadedRandom }
+import ./helpers/seeds { LoadedRandom }
 
 // Starts the server and runs a scene. Put any settings that the server needs here, as in "LIMIT=5".
 pub fn play(scene: fn()) { play_with(main, scene) }
 
-// The same, for a test that chooses an order's seeds, as in seeds.tests.
+// The same, for a test that chooses an order's seeds, as in helpers/seeds.tests.
 pub fn play_with_seeds(scene: fn()) {
   play_with(() => {
     with Random = LoadedRandom() { main() }

@@ -1,39 +1,16 @@
-import test_tabs { BrowserTab, css }
+import test_tabs { css }
 import server/scenarios
-import server/scenarios { TestClient, anonymous, becomes_true, kill, start, stored_rows, wait }
-import ./account { signed_in }
-import ./bench { codes_in, locking, parts_for, record_sevens, recording }
-import ./catalog { described, stock }
+import server/scenarios { anonymous, becomes_true, kill, start, stored_rows, wait }
 import ./main { play }
-import ./people { invited }
 import ./sets
-import ./workshop { batches_for, delivered_set }
+import ./helpers/accounts { invited }
+import ./helpers/lab {
+  Lab, batches_for, codes_in, delivered_set, described, locking, open_lab, plan_for, record_sevens,
+  recording, stock,
+}
+import ./helpers/screens { fill_in_order }
 
 with scenarios
-
-// Ann is a researcher, Tom is a technician, and the list has three springs.
-pub data Lab {
-  ann: TestClient,
-  ann_id: Text,
-  tom: TestClient,
-  manager: TestClient,
-  springs: List<ListedVariant>,
-}
-
-pub fn open_lab() -> Lab {
-  ((ann, ann_id), (tom, _)) = (invited("ann"), invited("tom", :technician))
-  springs = stock(tom, :spring, ["Soft", "Medium", "Firm"])
-  Lab { ann, ann_id, tom, manager: signed_in("admin"), springs }
-}
-
-pub fn plan_for(rounds: Int, title: Str = "Swing trial") -> Plan {
-  Plan { title, measurement: "Peak flexion", unit: "deg", rounds }
-}
-
-// Has Ann order all three springs, and returns the set's id.
-pub fn Lab.order(self, rounds: Int = 2) -> Text {
-  @ann.send(Server.orders.place(Seen.of(@springs), plan_for(rounds)))
-}
 
 // Returns what Ann is told if her order is refused.
 fn Lab.refusal(self, chosen: List<ListedVariant>, plan: Plan = plan_for(2)) -> Text {
@@ -194,14 +171,6 @@ test "a locked set can't be canceled" {
 }
 
 // ## Through the page
-
-pub fn fill_in_order(tab: BrowserTab, variants: [Str]) {
-  for name in variants { tab.click(name) }
-  tab.type("Title", "Stair descent")
-  tab.type("What you'll measure", "Peak moment")
-  tab.type("Unit", "N·m")
-  tab.type("Rounds", "5")
-}
 
 test "a researcher orders a set, and only the kind that's in sight" with test_tabs {
   play(() => {

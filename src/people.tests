@@ -1,37 +1,11 @@
 import calls
 import tasks
 import test_tabs { css }
-import server/scenarios { TestClient, anonymous, checkpoint, stored_rows }
-import ./account { mailed_code, signed_in }
+import server/scenarios { anonymous, checkpoint, stored_rows }
 import ./main { play }
 import ./people
 import ./reset
-import ./roles { Role }
-
-// Returns someone whom the first manager has invited, and their account's id.
-pub fn invited(name: Str, role: Role = :researcher) -> (TestClient, Text) {
-  invitation = invitation_for(name, role)
-  anonymous().send(invitation.accepting())
-  (signed_in(name), invitation.id)
-}
-
-pub data OpenInvitation { id: Text, mailed_code: Text }
-
-// Has the first manager invite someone, who hasn't accepted yet.
-pub fn invitation_for(name: Str, role: Role) -> OpenInvitation {
-  (admin, since) = (signed_in("admin"), checkpoint())
-  admin.send(Server.people.invite(name, "{name}@example.com", role))
-  OpenInvitation { id: id_of(admin, name), mailed_code: mailed_code(name, since) }
-}
-
-fn OpenInvitation.accepting(self) -> calls.ExportCall<()> {
-  Server.reset.set_password(@mailed_code, "a-password")
-}
-
-pub fn id_of(staff: TestClient, name: Str) -> Text {
-  everyone = staff.send(Server.people.list())
-  copy (everyone.first_where(it => it.email == "{name}@example.com") else panic("not listed")).id
-}
+import ./helpers/accounts { id_of, invitation_for, invited, mailed_code, signed_in }
 
 test "a manager invites another, demotes them, and disables them" with scenarios, test_tabs {
   play(() => {

@@ -4,13 +4,12 @@ import calls { Seen }
 import server/scenarios
 import server/scenarios { anonymous }
 import server/two_worlds
-import ./bench { codes_in, recording }
 import ./main { play }
-import ./orders { Lab, open_lab, plan_for }
-import ./people { invited }
-import ./replacements { asking }
+import ./orders
+import ./people
 import ./sets
-import ./workshop { delivered_set }
+import ./helpers/accounts { invited }
+import ./helpers/lab { Lab, asking, codes_in, delivered_set, open_lab, plan_for, recording }
 
 with scenarios
 

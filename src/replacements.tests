@@ -1,87 +1,21 @@
-import calls { Edit, Seen }
+import calls { Seen }
 import tasks
 import test_tabs { BrowserTab, css }
 import server/scenarios
 import server/scenarios { TestClient, kill, start, wait }
-import ../share/set_details { Measured, Reading, Stage }
-import ./bench { codes_in, locking, parts_for, record_sevens, recording }
-import ./main { play_with_seeds }
-import ./orders { Lab, open_lab, plan_for }
-import ./people { invited }
-import ./seeds { SeedQueue, Seeds }
+import ../share/set_details { Measured, Stage }
+import ./orders
+import ./people
 import ./sets
-import ./workshop { batches_for, label_all }
+import ./workshop
+import ./helpers/accounts { invited }
+import ./helpers/lab {
+  asking, batches_for, codes_in, delivering, locking, parts_for, record_sevens, recording, refusal,
+}
+import ./helpers/seeds { SeedQueue, Seeds }
+import ./helpers/trial { Trial, code_seed, delivered_trial, play_trial }
 
 with scenarios, Seeds = SeedQueue {}
-
-// Ann's delivered set of Soft and Firm in 3 rounds. `first` has the codes that it began with, whose
-// variants are Soft, Firm, Firm, Soft, Soft and Firm.
-pub data Trial { lab: Lab, id: Text, first: List<Text> }
-
-const code_seed: u8 = 0
-const key_seed: u8 = 6
-
-pub fn delivered_trial(lab: Lab) -> Trial {
-  Seeds.add(code_seed)
-  Seeds.add(key_seed)
-  id = lab.ann.send(Server.orders.place(Seen.of([lab.springs[0], lab.springs[2]]), plan_for(3)))
-  label_all(lab.tom, id)
-  lab.tom.send(Server.workshop.deliver(id))
-  Trial { lab, id, first: codes_in(lab, id) }
-}
-
-pub fn play_trial(scene: fn(Trial)) { play_with_seeds(() => scene(delivered_trial(open_lab()))) }
-
-pub fn asking(code: Str) -> calls.ExportCall<()> { Server.replacements.ask(code, "It cracked.") }
-
-pub fn Trial.seen_by(self, person: TestClient) -> sets.Overview {
-  person.send(Server.sets.overview(@id))
-}
-
-pub fn Trial.record(self) -> List<ShownReplacement> { @seen_by(@lab.ann).replacements }
-
-// Has Ann ask for a part to be replaced, and returns the new code.
-pub fn Trial.replace(self, code: Str) -> Text {
-  @lab.ann.send(asking(code))
-  copy (@record().last() else panic("it has no replacement")).code
-}
-
-pub fn Trial.enter(self, code: Str, value: Measured, note: Str = "") {
-  _ = @lab.ann.send(Server.bench.record(code, Edit.of(none, some(Reading { value, note }))))
-}
-
-pub fn delivering(id: Str, codes: List<Text>) -> calls.ExportCall<()> {
-  Server.workshop.deliver_replacements(id, Seen.of(codes))
-}
-
-// Has Tom tick and deliver these, which have to be all that are waiting, oldest first.
-pub fn Trial.deliver(self, codes: List<Text>) {
-  for code in codes { @lab.tom.send(Server.workshop.tick(code, true)) }
-  @lab.tom.send(delivering(@id, codes))
-}
-
-// Has a part replaced and its replacement delivered, and returns the new code.
-pub fn Trial.resupply(self, code: Str) -> Text {
-  fresh = @replace(code)
-  @deliver([fresh])
-  fresh
-}
-
-// The variant that Tom is told a code is.
-pub fn Trial.variant_of(self, code: Str) -> Text? {
-  batches = batches_for(@lab.tom, @id)
-  batches.first_where(batch => batch.labels.any(it => it.code == code))?.description.name
-}
-
-pub fn Trial.cancel(self) {
-  @lab.manager.send(Server.orders.cancel(@id, Seen.of(Stage.delivered), "No time."))
-}
-
-// Returns "" if the call goes through.
-pub fn refusal<T: Owned>(person: TestClient, call: calls.ExportCall<T>) -> Text {
-  _ = person.send(call) catch e { return e.message }
-  ""
-}
 
 test "a new code takes a part's turn and variant, and neither code takes a reading" {
   play_trial(trial => {

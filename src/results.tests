@@ -3,17 +3,19 @@ import csv
 import random
 import test_tabs { BrowserTab, css }
 import server/scenarios
-import server/scenarios { TestClient, becomes_true }
+import server/scenarios { TestClient }
 import ../share/set_details { Figure, Measured }
-import ./bench { codes_in, locking, record_sevens, recording }
-import ./catalog { stock }
+import ./bench
 import ./main { play }
-import ./orders { Lab, open_lab }
-import ./people { invited }
-import ./replacements { play_trial }
-import ./seeds { SeedQueue, Seeds }
+import ./people
 import ./sets
-import ./workshop { batches_for, delivered_set }
+import ./helpers/accounts { invited }
+import ./helpers/lab {
+  Lab, batches_for, codes_in, delivered_set, locking, open_lab, record_sevens, recording, stock,
+}
+import ./helpers/screens { downloaded, downloaded_rows }
+import ./helpers/seeds { SeedQueue, Seeds }
+import ./helpers/trial { play_trial }
 
 with scenarios
 
@@ -244,11 +246,6 @@ test "the download keeps a name or a note that looks like a number as it was wri
   })
 }
 
-pub fn downloaded(tab: BrowserTab) -> List<List<Text>> {
-  tab.click("Download CSV")
-  csv.rows((tab.downloads().last() else panic("there's no file")).text(), ',')
-}
-
 test "the download ends with the set's warning in every row, or with an empty column"
     with test_tabs {
   (invites, warning) = each((true, "May not have been blind"), (false, ""))
@@ -271,11 +268,6 @@ test "the download ends with the set's warning in every row, or with an empty co
 }
 
 // ## With replacements
-
-// The rows under the header, with commas between their cells.
-pub fn downloaded_rows(tab: BrowserTab) -> List<Text> {
-  downloaded(tab)[1..].map(row => row.join(","))
-}
 
 test "a replacement's reading counts for its turn, and the old one is shown apart"
     with test_tabs, Seeds = SeedQueue {} {

@@ -3,12 +3,12 @@ import test_tabs { BrowserTab, css }
 import time
 import server/scenarios
 import server/scenarios { TestClient, wait }
-import ./bench { codes_in, locking, record_sevens }
 import ./main { play }
-import ./orders { open_lab, plan_for }
 import ./orders
-import ./people { invited }
-import ./workshop { delivered_set, label_all }
+import ./helpers/accounts { invited }
+import ./helpers/lab {
+  codes_in, delivered_set, label_all, locking, open_lab, plan_for, record_sevens,
+}
 
 with scenarios
 

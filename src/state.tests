@@ -2,8 +2,8 @@
 // would notice if a rule were weakened or removed.
 import ../share/set_details { Note, Plan, Reading, Stage }
 import ./access_list { Grant, Viewer }
-import ./catalog { described }
 import ./part_set { Delivery, Event, Order, OrderedVariant }
+import ./helpers/lab { described, only_left }
 
 // Returns the name of the rule that stops `user_id` from making this edit, or "" if none does.
 fn broken_rule(before: State, user_id: Str, role: Role, make_edit: fn(edit State)) -> Text {
@@ -201,7 +201,7 @@ test "someone whom an earlier release let go over the limit is told that no part
   force_order(edit db, "first", List.filled_by(1_200, i => "C{i}"))
   force_order(edit db, "next", next_codes)
   expect allowance.check(db, "ann", Moment.epoch(), new_parts: 4) fails e
-    and e.message == allowance.only_left("0 more parts")
+    and e.message == only_left("0 more parts")
 }
 
 test "a set keeps the time that it was ordered" {

@@ -1,36 +1,25 @@
 import calls { Seen }
 import tasks
-import test_tabs { BrowserTab, css }
+import test_tabs { css }
 import server/scenarios
 import server/scenarios { TestClient, becomes_true, kill, start, wait }
 import ../share/set_details { Stage }
-import ./bench { codes_in, locking, record_sevens }
-import ./catalog { renaming, stock }
+import ./catalog
 import ./main { play }
-import ./orders { Lab, open_lab, plan_for }
-import ./people { invited }
-import ./replacements { delivering, play_trial, refusal, Trial }
+import ./orders
+import ./people
 import ./roles { Role }
-import ./seeds { SeedQueue, Seeds }
-import ./workshop { label_all }
+import ./workshop
+import ./helpers/accounts { invited }
+import ./helpers/lab {
+  Lab, codes_in, delivering, label_all, locking, open_lab, plan_for, record_sevens, refusal,
+  renaming, stock,
+}
+import ./helpers/screens { column_on, supplied_for, supplied_on }
+import ./helpers/seeds { SeedQueue, Seeds }
+import ./helpers/trial { Trial, play_trial }
 
 with scenarios, test_tabs, Seeds = SeedQueue {}
-
-// The column as it's shown, from top to bottom.
-pub fn supplied_on(tab: BrowserTab) -> List<Text> { column_on(tab, "Supplied") }
-
-fn column_on(tab: BrowserTab, title: Str) -> List<Text> {
-  at = tab.texts(css("thead th")).find(title) else panic("there's no such column")
-  tab.texts(css("tbody td:nth-child({at + 1})"))
-}
-
-// What this person's list shows, as in "3, 0, 3".
-pub fn supplied_for(person: TestClient) -> Text {
-  tab = person.open_tab("/workshop-list")
-  shown = supplied_on(tab).join(", ")
-  tab.close()
-  shown
-}
 
 fn expect_supplied(lab: Lab, numbers: Str) {
   expect supplied_for(lab.tom) == numbers and supplied_for(lab.manager) == numbers

@@ -3,14 +3,12 @@ import test_tabs { BrowserTab, css }
 import server/scenarios
 import server/scenarios { becomes_true, wait }
 import ../share/set_details { Measured }
-import ./bench {
-  ask_to_replace, choose, codes_in, enter, field, in_machine, note, parts_for, record_sevens,
-  recording, stage_of,
-}
 import ./main { play }
-import ./orders { Lab, open_lab }
-import ./replacements { delivering }
-import ./workshop { delivered_set }
+import ./workshop
+import ./helpers/lab {
+  Lab, codes_in, delivered_set, delivering, open_lab, parts_for, record_sevens, recording, stage_of,
+}
+import ./helpers/screens { ask_to_replace, choose, enter, field, in_machine, note }
 
 with scenarios, test_tabs
 

@@ -10,20 +10,18 @@ import test_tabs { css }
 import server/scenarios
 import server/scenarios { TestClient, kill, start, wait }
 import ../share/set_details { Stage }
-import ./account { signed_in }
-import ./allowance { only_left }
-import ./bench { parts_for, recording }
-import ./catalog { described, empty, name_refusal, renaming, taken }
-import ./key_access { accounts_on, emails_on }
-import ./main { play_on }
-import ./orders { plan_for }
-import ./people { invitation_for }
-import ./replacements { asking }
-import ./results { downloaded_rows }
-import ./sets
 import ./catalog
-import ./supply { supplied_for }
-import ./workshop { label_all }
+import ./main { play_on }
+import ./orders
+import ./people
+import ./sets
+import ./workshop
+import ./helpers/accounts { invitation_for, signed_in }
+import ./helpers/lab {
+  accounts_on, asking, described, emails_on, empty, label_all, name_refusal, only_left, parts_for,
+  plan_for, recording, renaming, taken,
+}
+import ./helpers/screens { downloaded_rows, supplied_for }
 
 with scenarios
 

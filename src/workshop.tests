@@ -1,34 +1,16 @@
 import tasks
 import test_tabs { css }
 import server/scenarios
-import server/scenarios { TestClient, becomes_true, wait }
+import server/scenarios { becomes_true, wait }
 import ./main { play }
-import ./orders { Lab, open_lab }
-import ./people { invited }
-import ./replacements { play_trial }
-import ./seeds { SeedQueue, Seeds }
+import ./people
 import ./sets
+import ./helpers/accounts { invited }
+import ./helpers/lab { batches_for, delivered_set, label_all, open_lab }
+import ./helpers/seeds { SeedQueue, Seeds }
+import ./helpers/trial { play_trial }
 
 with scenarios
-
-// The key as this person is shown it, or nothing if they aren't.
-pub fn batches_for(person: TestClient, id: Str) -> List<Batch> {
-  if person.send(Server.sets.overview(id)).work is :labeling(shown) { shown } else { [] }
-}
-
-pub fn label_all(technician: TestClient, id: Str) {
-  for batch in batches_for(technician, id) {
-    technician.send(Server.workshop.tick_batch(id, batch.variant_id))
-  }
-}
-
-// Has Ann order a set and Tom deliver it, and returns its id.
-pub fn delivered_set(lab: Lab, rounds: Int = 2) -> Text {
-  id = lab.order(rounds: rounds)
-  label_all(lab.tom, id)
-  lab.tom.send(Server.workshop.deliver(id))
-  id
-}
 
 fn ticks(batches: [Batch]) -> List<List<Bool>> {
   batches.map(batch => batch.labels.map(label => label.is_on_part))
