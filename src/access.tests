@@ -8,12 +8,13 @@ import ../share/set_details { Plan }
 import ./account { joined }
 import ./bench
 import ./main { play }
-import ./orders
 import ./people
 import ./sets
 import ./workshop
 import ./helpers/accounts { invitation_for, invited, signed_in }
-import ./helpers/lab { asking, delivering, label_all, parts_for, plan_for, recording, stock }
+import ./helpers/lab {
+  asking, delivering, label_all, ordering, parts_for, plan_for, recording, stock,
+}
 
 // This fails if a user can see or change what's another's, or use what isn't for their role. It
 // finds each export by itself. What the app is meant to share is listed here.
@@ -45,7 +46,7 @@ test "only managers can tell what a researcher's email address is" with scenario
       () => admin.post_call(Server.people.invite("Ann", "ann@example.com", :researcher)),
       () => admin.post_call(Server.people.invite("Ann", "amy@example.com", :researcher)),
     )
-    _ = bo.send(Server.orders.place(Seen.of(springs), plan_for(1)))
+    _ = bo.send(ordering(springs, plan_for(1)))
   })
 }
 
@@ -82,7 +83,7 @@ fn set_up_users(name: Str) -> Customer {
 fn add_sets(name: Str, researcher: TestClient, technician: TestClient) {
   springs = stock(technician, :spring, ["Soft {name.size}", "Firm {name.size}"])
   plan = Plan { ..plan_for(1, title: "{name}'s trial"), needed_by: time.Date.parse("2027-06-01") }
-  ids = List.filled_by(4, _ => researcher.send(Server.orders.place(Seen.of(springs), plan)))
+  ids = List.filled_by(4, _ => researcher.send(ordering(springs, plan)))
   for id in ids { label_all(technician, id) }
   for id in ids[1..] { technician.send(Server.workshop.deliver(id)) }
 

@@ -3,16 +3,16 @@ import calls { Seen }
 import test_tabs
 import server/scenarios
 import server/scenarios { TestClient, kill, start, wait }
-import ../share/set_details { Stage }
 import ./bench
 import ./catalog { ListedVariant }
 import ./main { play }
-import ./orders
 import ./people
 import ./roles { Role }
 import ./workshop
 import ./helpers/accounts { id_of, invited, signed_in }
-import ./helpers/lab { accounts_on, label_all, parts_for, plan_for, recording, stock }
+import ./helpers/lab {
+  accounts_on, canceling, label_all, ordering, parts_for, plan_for, recording, stock,
+}
 import ./helpers/screens { downloaded }
 
 with scenarios
@@ -110,12 +110,12 @@ fn Model.invite_cy(edit self, by: Actor, name: Text, role: Role) {
 fn Model.apply(edit self, step: Step) {
   match step {
     :order(actor) => {
-      id = @acting(actor, :researcher).send(Server.orders.place(Seen.of(@springs), plan_for(1)))
+      id = @acting(actor, :researcher).send(ordering(@springs, plan_for(1)))
       @sets.push(ModelSet { id, researcher: actor.name })
       @list_everyone(none)
     }
     :cancel_oldest => if @sets.find_where(it => it.is_open) is some(i) {
-      @admin.send(Server.orders.cancel(@sets[i].id, Seen.of(Stage.ordered), "It's not needed."))
+      @admin.send(canceling(@sets[i].id, :ordered))
       @sets[i].is_open = false
     }
     :change_colleague(by, change) =>

@@ -1,17 +1,14 @@
-import calls { Seen }
 import tasks
 import test_tabs
 import server/scenarios
 import server/scenarios { kill, start, wait }
-import ../share/set_details { Rounds, Stage }
-import ./catalog { ListedVariant }
+import ../share/set_details { Rounds }
 import ./main { play }
-import ./orders
 import ./sets
 import ./helpers/accounts { invited }
 import ./helpers/lab {
-  Lab, asking, codes_in, delivered_set, only_left, open_lab, parts_for, plan_for, record_sevens,
-  refusal, stock,
+  Lab, asking, canceling, codes_in, delivered_set, only_left, open_lab, ordering, parts_for,
+  plan_for, record_sevens, refusal, stock,
 }
 import ./helpers/screens { fill_in_order }
 
@@ -23,23 +20,22 @@ fn open_large_lab() -> Lab {
   Lab { ..lab, springs: lab.springs + stock(lab.tom, :spring, List.filled_by(9, i => "Coil {i}")) }
 }
 
-fn ordering(lab: Lab, variants: Int, rounds: Int) -> calls.ExportCall<Text> {
-  chosen: List<ListedVariant> = lab.springs[..variants]
-  Server.orders.place(Seen.of(chosen), plan_for(rounds))
+fn order_of_size(lab: Lab, variants: Int, rounds: Int) -> calls.ExportCall<Text> {
+  ordering(lab.springs[..variants], plan_for(rounds))
 }
 
 test "a researcher orders at most 1,000 parts in 24 hours, even if she cancels some" {
   play(() => {
     (lab, (bo, _)) = (open_large_lab(), invited("bo"))
-    largest = ordering(lab, 12, 20)
+    largest = order_of_size(lab, 12, 20)
     ids = List.filled_by(4, _ => lab.ann.send(largest))
-    lab.ann.send(Server.orders.cancel(ids[1], Seen.of(Stage.ordered), "It's not needed."))
+    lab.ann.send(canceling(ids[1], :ordered))
     expect refusal(lab.ann, largest) == only_left("40 more parts")
     expect scenarios.stored_rows("codes").size == 960
 
     wait(1h)
-    expect refusal(lab.ann, ordering(lab, 2, 20)) == ""
-    expect refusal(lab.ann, ordering(lab, 2, 1)) == only_left("0 more parts")
+    expect refusal(lab.ann, order_of_size(lab, 2, 20)) == ""
+    expect refusal(lab.ann, order_of_size(lab, 2, 1)) == only_left("0 more parts")
     expect refusal(bo, largest) == ""
 
     wait(22h + 59m)
@@ -52,7 +48,7 @@ test "a researcher orders at most 1,000 parts in 24 hours, even if she cancels s
 // Ann has ordered 960 parts here.
 fn open_busy_lab() -> Lab {
   lab = open_large_lab()
-  for _ in 0..4 { _ = lab.ann.send(ordering(lab, 12, 20)) }
+  for _ in 0..4 { _ = lab.ann.send(order_of_size(lab, 12, 20)) }
   lab
 }
 
@@ -60,7 +56,7 @@ test "of two orders at once that each just fit, exactly one goes through" {
   play(() => {
     lab = open_busy_lab()
     simulate(only: [], () => {
-      both = [ordering(lab, 2, 20), ordering(lab, 4, 10)]
+      both = [order_of_size(lab, 2, 20), order_of_size(lab, 4, 10)]
       refusals = tasks.map_index(2, i => refusal(lab.ann, both[i]))
       expect refusals.sorted() == ["", only_left("0 more parts")]
       expect lab.ann.send(Server.sets.list()).sum(it => it.part_count) == 1_000
@@ -72,18 +68,18 @@ test "an order that's sent again counts once, and isn't refused because of itsel
   play(() => {
     lab = open_busy_lab()
     (same_call, order) =
-      (lab.ann.with_header("idempotency-key", "last-order"), ordering(lab, 3, 13))
+      (lab.ann.with_header("idempotency-key", "last-order"), order_of_size(lab, 3, 13))
     id = same_call.send(order)
     kill()
     start([])
     expect same_call.send(order) == id
-    expect refusal(lab.ann, ordering(lab, 2, 1)) == only_left("1 more part")
+    expect refusal(lab.ann, order_of_size(lab, 2, 1)) == only_left("1 more part")
   })
 }
 
 // Returns the id of Ann's delivered set of 6 parts. She has ordered 998 in all.
 fn order_all_but_two(lab: Lab) -> Text {
-  _ = lab.ann.send(ordering(lab, 2, 16))
+  _ = lab.ann.send(order_of_size(lab, 2, 16))
   delivered_set(Lab { ..lab, springs: lab.springs[..2] }, rounds: 3)
 }
 
@@ -103,9 +99,9 @@ test "a replacement counts as one part, for 24 hours from its request" {
 
     (later, left) = each((18h, 38), (23h + 59m, 38), (24h, 40))
     wait(later)
-    for _ in 0..4 { _ = lab.ann.send(ordering(lab, 12, 20)) }
-    expect refusal(lab.ann, ordering(lab, 12, 20)) == only_left("{left} more parts")
-    expect refusal(lab.ann, ordering(lab, 2, left / 2)) == ""
+    for _ in 0..4 { _ = lab.ann.send(order_of_size(lab, 12, 20)) }
+    expect refusal(lab.ann, order_of_size(lab, 12, 20)) == only_left("{left} more parts")
+    expect refusal(lab.ann, order_of_size(lab, 2, left / 2)) == ""
   })
 }
 
@@ -115,7 +111,11 @@ test "of an order and a replacement at once that each just fit, exactly one goes
     code = codes_in(lab, order_all_but_two(lab))[0]
     simulate(only: [], () => {
       refusals = tasks.map_index(2, i => {
-        if i == 0 { refusal(lab.ann, ordering(lab, 2, 1)) } else { refusal(lab.ann, asking(code)) }
+        if i == 0 {
+          refusal(lab.ann, order_of_size(lab, 2, 1))
+        } else {
+          refusal(lab.ann, asking(code))
+        }
       })
 
       expect refusals == ["", only_left("0 more parts")]
@@ -144,7 +144,7 @@ test "an order goes through just when a plain tally has room for it" (attempts: 
       })
 
       person = if attempt.is_bo { copy bo } else { copy lab.ann }
-      answer = refusal(person, ordering(lab, attempt.variants, attempt.rounds))
+      answer = refusal(person, order_of_size(lab, attempt.variants, attempt.rounds))
       if used + attempt.variants * attempt.rounds <= 1_000 {
         expect answer == ""
         tally.push((attempt.is_bo, hour, attempt.variants * attempt.rounds))

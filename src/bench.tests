@@ -3,11 +3,10 @@ import test_tabs { BrowserTab, css }
 import server/scenarios
 import server/scenarios { becomes_true, kill, start, wait }
 import ./main { play }
-import ./orders
 import ./helpers/accounts { invited }
 import ./helpers/lab {
-  Lab, asking, codes_in, delivered_set, locking, open_lab, parts_for, record_sevens, recording,
-  stage_of,
+  Lab, asking, canceling, codes_in, delivered_set, locking, open_lab, parts_for, record_sevens,
+  recording, stage_of,
 }
 import ./helpers/screens { ask_to_replace, choose, enter, field, in_machine, note }
 import ./helpers/seeds { SeedQueue, Seeds }
@@ -307,7 +306,7 @@ fn leave_by(way: WayOut, lab: Lab, id: Str, tab: BrowserTab) {
       wait(1m)
     }
     :canceled => {
-      lab.manager.send(Server.orders.cancel(id, Seen.of(set_details.Stage.delivered), "No time."))
+      lab.manager.send(canceling(id, :delivered))
       wait(15s)
     }
     :replaced_elsewhere => {

@@ -1,7 +1,6 @@
 // These try every route of the real server, including those that blind.stet's proofs leave out.
 // Each plays a scene twice, changing only a secret, and fails if an outsider is sent anything
 // different.
-import calls { Seen }
 import tasks
 import test_tabs { BrowserTab, css }
 import server/scenarios
@@ -14,8 +13,8 @@ import ./sets
 import ./workshop
 import ./helpers/accounts { invited }
 import ./helpers/lab {
-  Lab, asking, batches_for, codes_in, delivered_set, delivering, label_all, locking, open_lab,
-  plan_for, record_sevens, recording,
+  Lab, asking, batches_for, canceling, codes_in, delivered_set, delivering, label_all, locking,
+  open_lab, ordering, plan_for, record_sevens, recording,
 }
 import ./helpers/seeds { SeedQueue, Seeds }
 import ./helpers/trial { play_trial }
@@ -26,7 +25,7 @@ with scenarios
 fn order_with_key(lab: Lab, key_seed: u8) -> Reply {
   Seeds.add(0)
   Seeds.add(key_seed)
-  lab.ann.post_call(Server.orders.place(Seen.of(lab.springs), plan_for(2)))
+  lab.ann.post_call(ordering(lab.springs))
 }
 
 test "nobody outside the workshop can tell which key a set has, at any stage but locked"
@@ -57,7 +56,7 @@ test "nobody outside the workshop can tell which key a set has, at any stage but
     record_sevens(lab, codes_in(lab, id)[2..])
     try_every_change(lab, id)
     if stage is :canceled {
-      lab.ann.send(Server.orders.cancel(id, Seen.of(Stage.delivered), "A spring snapped."))
+      lab.ann.send(canceling(id, :delivered))
       try_every_change(lab, id)
     }
   })
@@ -169,7 +168,7 @@ test "a researcher can't tell which variant's parts have been labeled" {
     )
 
     for person in [copy lab.ann, copy lab.manager] {
-      _ = person.post_call(Server.orders.place(Seen.of(lab.springs), plan_for(1)))
+      _ = person.post_call(ordering(lab.springs, plan_for(1)))
       _ = person.post_call(locking(lab, id))
       _ = person.post_call(Server.workshop.deliver(id))
       _ = person.post_call(delivering(id, []))
@@ -199,7 +198,7 @@ test "a technician can't tell what a reading is before it's locked, even if it's
     for person in [copy lab.tom, copy lab.manager] {
       _ = person.post_call(asking(codes[0]))
       _ = person.post_call(delivering(id, waiting_codes(lab, id)))
-      _ = person.post_call(Server.orders.place(Seen.of(lab.springs), plan_for(1)))
+      _ = person.post_call(ordering(lab.springs, plan_for(1)))
       _ = person.post_call(recording(codes[0], 7, 9))
     }
   })
@@ -265,8 +264,8 @@ test "two orders at once share no code, even if they draw the same ones" with Se
     simulate(only: [], () => {
       lab = open_lab()
       for _ in 0..4 { Seeds.add(1) }
-      ordering = Server.orders.place(Seen.of(lab.springs), plan_for(2))
-      _ = tasks.map_index(2, _ => lab.ann.post_call(ordering))
+      order = ordering(lab.springs)
+      _ = tasks.map_index(2, _ => lab.ann.post_call(order))
       codes = lab.ann.send(Server.sets.list()).flat_map(summary => codes_in(lab, summary.id))
       expect codes.size == 12 and Set.of(codes).size == 12
     })

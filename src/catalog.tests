@@ -4,7 +4,7 @@ import test_tabs { css }
 import server/scenarios
 import ./main { play }
 import ./helpers/accounts { invited }
-import ./helpers/lab { described, empty, name_refusal, renaming, stock, taken }
+import ./helpers/lab { described, empty, refusal, renaming, stock, taken }
 
 with scenarios
 
@@ -73,15 +73,15 @@ test "a name that looks like another, or like nothing, is refused" {
   play(() => {
     (tom, _) = invited("tom", :technician)
     firm = stock(tom, :spring, ["Soft 1", "Firm"])[1]
-    for (name, refusal) in [
+    for (name, message) in [
       ("soft  1", taken),
       ("Soft\t1", taken),
       ("Soft\u{a0}1", taken),
       ("S\u{200b}oft 1", taken),
       ("\u{200b}", empty),
     ] {
-      expect name_refusal(tom, Server.catalog.add(:spring, described(name))) == refusal
-      expect name_refusal(tom, renaming(firm, name)) == refusal
+      expect refusal(tom, Server.catalog.add(:spring, described(name)), at: "name") == message
+      expect refusal(tom, renaming(firm, name), at: "name") == message
     }
 
     tom.send(Server.catalog.add(:spring, described("Soft1")))
@@ -95,7 +95,7 @@ test "of two names that look the same and are added at once, one is refused" {
     (tom, _) = invited("tom", :technician)
     simulate(only: [], () => {
       both = ["Soft 1", "Soft  1"].map(name => Server.catalog.add(:spring, described(name)))
-      expect tasks.map_index(2, i => name_refusal(tom, both[i])).sorted() == ["", taken]
+      expect tasks.map_index(2, i => refusal(tom, both[i], at: "name")).sorted() == ["", taken]
     })
   })
 }
@@ -151,8 +151,8 @@ test "a name is refused just when it looks like nothing, or like another of its 
 
       place = if naming.renames_first { listed.find_where(it => it.0 == kind) } else { none }
       answer = match place {
-        some(i) => name_refusal(tom, renaming(tom.send(Server.catalog.list())[i], name))
-        none => name_refusal(tom, Server.catalog.add(kind, described(name)))
+        some(i) => refusal(tom, renaming(tom.send(Server.catalog.list())[i], name), at: "name")
+        none => refusal(tom, Server.catalog.add(kind, described(name)), at: "name")
       }
 
       if naming.look is :nothing {

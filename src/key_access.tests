@@ -1,19 +1,16 @@
-import calls { Seen }
 import tasks
 import test_tabs { css }
 import server/scenarios
 import server/scenarios { checkpoint, kill, start, wait }
-import ../share/set_details { Stage }
 import ./main { play }
-import ./orders
 import ./people
 import ./roles { Role }
 import ./sets
 import ./workshop
 import ./helpers/accounts { id_of, invitation_for, invited }
 import ./helpers/lab {
-  Lab, accounts_on, batches_for, codes_in, emails_on, label_all, locking, open_lab, plan_for,
-  record_sevens,
+  Lab, accounts_on, batches_for, canceling, codes_in, emails_on, label_all, locking, open_lab,
+  ordering, plan_for, record_sevens,
 }
 
 with scenarios
@@ -59,7 +56,7 @@ test "a locked or canceled set's list stays as it was, also after a restart" {
     if each(true, false) {
       deliver_and_lock(lab, id)
     } else {
-      lab.ann.send(Server.orders.cancel(id, Seen.of(Stage.ordered), "A spring snapped."))
+      lab.ann.send(canceling(id, :ordered))
     }
 
     closed = lab.ann.send(Server.sets.overview(id))
@@ -79,7 +76,7 @@ test "a locked or canceled set's list stays as it was, also after a restart" {
 test "a researcher who is made a technician is listed on another's set, and not on her own" {
   play(() => {
     (lab, (bo, _)) = (open_lab(), invited("bo"))
-    (anns, bos) = (lab.order(), bo.send(Server.orders.place(Seen.of(lab.springs), plan_for(1))))
+    (anns, bos) = (lab.order(), bo.send(ordering(lab.springs, plan_for(1))))
     lab.manager.send(Server.people.set_role(lab.ann_id, :technician))
     expect emails_on(lab.ann, anns) == ["tom@example.com"]
     expect emails_on(bo, bos) == ["tom@example.com", "ann@example.com"]
@@ -112,7 +109,7 @@ test "a technician who is made as a set is canceled is listed only if that came 
     simulate(only: [], () => {
       lists = tasks.map_index(2, i => {
         if i == 0 {
-          lab.ann.send(Server.orders.cancel(id, Seen.of(Stage.ordered), "A spring snapped."))
+          lab.ann.send(canceling(id, :ordered))
         } else {
           lab.manager.send(Server.people.set_role(bo_id, :technician))
         }
@@ -210,7 +207,7 @@ test "a set warns of access that its researcher gave before she ordered it" with
       == ["ann, who ordered this set, gave this account its access."]
     expect tab.texts(css(".key-access .access small")) == ["Invited by ann, Mar 1, 2027, 9:00 AM"]
 
-    bos = bo.send(Server.orders.place(Seen.of(lab.springs), plan_for(1)))
+    bos = bo.send(ordering(lab.springs, plan_for(1)))
     expect not bo.open_tab("/sets/{bos}").screen().contains("may not have been blind")
   })
 }

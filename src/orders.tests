@@ -5,18 +5,12 @@ import ./main { play }
 import ./sets
 import ./helpers/accounts { invited }
 import ./helpers/lab {
-  Lab, batches_for, codes_in, delivered_set, described, locking, open_lab, plan_for, record_sevens,
-  recording, stock,
+  batches_for, canceling, codes_in, delivered_set, described, locking, open_lab, ordering, plan_for,
+  record_sevens, recording, refusal, stock,
 }
 import ./helpers/screens { fill_in_order }
 
 with scenarios
-
-// Returns what Ann is told if her order is refused.
-fn Lab.refusal(self, chosen: List<ListedVariant>, plan: Plan = plan_for(2)) -> Text {
-  _ = @ann.send(Server.orders.place(Seen.of(chosen), plan)) catch e { return e.message }
-  ""
-}
 
 test "a set has a part for each variant in each round" {
   play(() => {
@@ -45,7 +39,7 @@ test "only a researcher can order" {
   play(() => {
     lab = open_lab()
     for person in [copy lab.tom, copy lab.manager] {
-      expect person.send(Server.orders.place(Seen.of(lab.springs), plan_for(2))) fails e
+      expect person.send(ordering(lab.springs)) fails e
         and e.message == "Only researchers can order a set."
     }
   })
@@ -56,15 +50,16 @@ test "a set needs from 2 to 12 different variants of one kind" {
     lab = open_lab()
     soft = lab.springs[0]
     dampers = stock(lab.tom, :damper, List.filled_by(13, i => "Oil {i}"))
-    expect lab.refusal([]) == "Choose from 2 to 12 variants to compare."
-    expect lab.refusal([soft]) == "Choose from 2 to 12 variants to compare."
-    expect lab.refusal(dampers) == "Choose from 2 to 12 variants to compare."
-    expect lab.refusal([soft, soft]) == "Choose each variant only once."
-    expect lab.refusal([soft, dampers[0]]).starts_with("A set has to be all springs or all dampers")
-    expect lab.refusal([soft, ListedVariant { ..soft, id: "x" }])
+    expect refusal(lab.ann, ordering([])) == "Choose from 2 to 12 variants to compare."
+    expect refusal(lab.ann, ordering([soft])) == "Choose from 2 to 12 variants to compare."
+    expect refusal(lab.ann, ordering(dampers)) == "Choose from 2 to 12 variants to compare."
+    expect refusal(lab.ann, ordering([soft, soft])) == "Choose each variant only once."
+    expect refusal(lab.ann, ordering([soft, dampers[0]]))
+      .starts_with("A set has to be all springs or all dampers")
+    expect refusal(lab.ann, ordering([soft, ListedVariant { ..soft, id: "x" }]))
       .contains("isn't on the workshop's")
     expect lab.ann.send(Server.sets.list()).is_empty()
-    expect lab.refusal(dampers[..12], plan: plan_for(20)) == ""
+    expect refusal(lab.ann, ordering(dampers[..12], plan_for(20))) == ""
   })
 }
 
@@ -74,9 +69,10 @@ test "a variant that has since been retired or rewritten isn't ordered, and olde
     (id, soft) = (lab.order(), lab.springs[0])
     renaming = calls.Edit.of(soft.description, described("Stiff"))
     _ = lab.tom.send(Server.catalog.describe(soft.id, renaming))
-    expect lab.refusal(lab.springs).contains("changed since you saw it")
+    expect refusal(lab.ann, ordering(lab.springs)).contains("changed since you saw it")
     lab.tom.send(Server.catalog.set_retired(lab.springs[2].id, true))
-    expect lab.refusal(lab.springs[1..]) == "The workshop has retired Firm. Choose another."
+    expect refusal(lab.ann, ordering(lab.springs[1..]))
+      == "The workshop has retired Firm. Choose another."
     expect lab.ann.send(Server.sets.overview(id)).variants[0].description.name == "Soft"
   })
 }
@@ -85,22 +81,24 @@ test "a date is refused once it has passed everywhere" {
   play(() => {
     // It's 09:00 UTC on March 1, so it's still February 28 in the middle of the Pacific.
     lab = open_lab()
-    (day, refusal) = each(("2027-02-27", "That date has passed."), ("2027-02-28", ""))
-    expect lab.refusal(lab.springs, plan: Plan { ..plan_for(2), needed_by: time.Date.parse(day) })
-      == refusal
+    (day, message) = each(("2027-02-27", "That date has passed."), ("2027-02-28", ""))
+    plan = Plan { ..plan_for(2), needed_by: time.Date.parse(day) }
+    expect refusal(lab.ann, ordering(lab.springs, plan)) == message
   })
 }
 
 test "a title or a measurement that looks like nothing is refused as empty, and uses no codes" {
   play(() => {
     lab = open_lab()
-    expect lab.refusal(lab.springs, plan: plan_for(1, title: "\u{200b}"))
+    expect refusal(lab.ann, ordering(lab.springs, plan_for(1, title: "\u{200b}")))
       == "Enter a title of up to 100 characters."
-    expect lab.refusal(lab.springs, plan: Plan { ..plan_for(1), measurement: "\u{200b} \u{feff}" })
+    unmeasured = Plan { ..plan_for(1), measurement: "\u{200b} \u{feff}" }
+    expect refusal(lab.ann, ordering(lab.springs, unmeasured))
       == "Say what you'll measure, in up to 60 characters."
+
     expect stored_rows("codes").is_empty()
 
-    expect lab.refusal(lab.springs, plan: plan_for(1, title: "Swing\u{200b}")) == ""
+    expect refusal(lab.ann, ordering(lab.springs, plan_for(1, title: "Swing\u{200b}"))) == ""
     expect lab.ann.send(Server.sets.list()).map(it => it.plan.title) == ["Swing\u{200b}"]
     expect stored_rows("codes").size == 3
   })
@@ -110,19 +108,15 @@ test "an order is placed once, even if it's sent again after the server is kille
   play(() => {
     lab = open_lab()
     same_call = lab.ann.with_header("idempotency-key", "first-order")
-    ordering = Server.orders.place(Seen.of(lab.springs), plan_for(2))
-    id = same_call.send(ordering)
+    order = ordering(lab.springs)
+    id = same_call.send(order)
     kill()
     start([])
-    expect same_call.send(ordering) == id and lab.ann.send(Server.sets.list()).size == 1
+    expect same_call.send(order) == id and lab.ann.send(Server.sets.list()).size == 1
   })
 }
 
 // ## Canceling
-
-fn canceling(id: Str, seen: Stage) -> calls.ExportCall<()> {
-  Server.orders.cancel(id, Seen.of(seen), "A spring snapped.")
-}
 
 test "the page offers Cancel to just the people whom the server lets" {
   play(() => {

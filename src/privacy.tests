@@ -1,15 +1,15 @@
 // privacy.stet leaves out the list of sets, placing an order, asking for a replacement, and the
 // calls about accounts. The first two tests try them all, and any that are added later.
-import calls { Seen }
 import server/scenarios
 import server/scenarios { anonymous }
 import server/two_worlds
 import ./main { play }
-import ./orders
 import ./people
 import ./sets
 import ./helpers/accounts { invited }
-import ./helpers/lab { Lab, asking, codes_in, delivered_set, open_lab, plan_for, recording }
+import ./helpers/lab {
+  Lab, asking, codes_in, delivered_set, open_lab, ordering, plan_for, recording,
+}
 
 with scenarios
 
@@ -17,15 +17,15 @@ test "a researcher can't tell that another has ordered a set" {
   set_time_limit(5m)
   two_worlds.run(play, worlds => {
     (lab, (bo, _)) = (open_lab(), invited("bo"))
-    ordering = Server.orders.place(Seen.of(lab.springs), plan_for(1))
-    _ = bo.send(ordering)
+    order = ordering(lab.springs, plan_for(1))
+    _ = bo.send(order)
     _ = worlds.secretly(
       owner: lab.ann,
       outsiders: [copy bo, anonymous()],
-      () => lab.ann.post_call(ordering),
+      () => lab.ann.post_call(order),
     )
 
-    _ = bo.send(ordering)
+    _ = bo.send(order)
   })
 }
 
@@ -53,7 +53,7 @@ test "each researcher's list has just their own sets, newest first, whatever the
   play(() => {
     (lab, (bo, _)) = (open_lab(), invited("bo"))
     first = lab.order()
-    bos = bo.send(Server.orders.place(Seen.of(lab.springs), plan_for(1)))
+    bos = bo.send(ordering(lab.springs, plan_for(1)))
     last = lab.order()
     expect bo.send(Server.sets.list()).map(it => it.id) == [bos]
 

@@ -1,16 +1,15 @@
-import calls { Seen }
 import tasks
 import test_tabs { BrowserTab, css }
 import server/scenarios
 import server/scenarios { TestClient, kill, start, wait }
 import ../share/set_details { Measured, Stage }
-import ./orders
 import ./people
 import ./sets
 import ./workshop
 import ./helpers/accounts { invited }
 import ./helpers/lab {
-  asking, batches_for, codes_in, delivering, locking, parts_for, record_sevens, recording, refusal,
+  asking, batches_for, canceling, codes_in, delivering, locking, parts_for, record_sevens,
+  recording, refusal,
 }
 import ./helpers/seeds { SeedQueue, Seeds }
 import ./helpers/trial { Trial, code_seed, delivered_trial, play_trial }
@@ -206,8 +205,8 @@ test "all the waiting replacements are delivered together, and their ticks are t
     expect refusal(tom, late) == "Other replacements are waiting now. Check them first."
     expect trial.record().all(it => it.delivery is none)
 
-    canceling = Server.orders.cancel(trial.id, Seen.of(Stage.delivered), "None left.")
-    expect tom.send(canceling) fails e and e.kind is :forbidden
+    cancellation = canceling(trial.id, :delivered)
+    expect tom.send(cancellation) fails e and e.kind is :forbidden
     for code in trial.first {
       expect refusal(tom, Server.workshop.tick(code, false))
         == "This set has already been delivered."
@@ -216,7 +215,7 @@ test "all the waiting replacements are delivered together, and their ticks are t
     tom.send(delivering(trial.id, waiting))
     expect trial.record()
       .all(it => it.delivery is not none and it.delivery == trial.record()[0].delivery)
-    expect tom.send(canceling) fails e and e.kind is :forbidden
+    expect tom.send(cancellation) fails e and e.kind is :forbidden
     for code in trial.first + waiting {
       expect refusal(tom, Server.workshop.tick(code, false))
         == "This set has already been delivered."

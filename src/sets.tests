@@ -1,13 +1,12 @@
-import calls { Seen }
 import test_tabs { BrowserTab, css }
 import time
 import server/scenarios
 import server/scenarios { TestClient, wait }
 import ./main { play }
-import ./orders
 import ./helpers/accounts { invited }
 import ./helpers/lab {
-  codes_in, delivered_set, label_all, locking, open_lab, plan_for, record_sevens,
+  canceling, codes_in, delivered_set, label_all, locking, open_lab, ordering, plan_for,
+  record_sevens,
 }
 
 with scenarios
@@ -19,7 +18,7 @@ test "the workshop's queue has the soonest date first, and says what's overdue" 
       ("Old", ""), ("April", "2027-04-02"), ("New", ""), ("Soon", "2027-03-02"),
     ] {
       plan = Plan { ..plan_for(4, title: title), needed_by: time.Date.parse(day) }
-      _ = lab.ann.send(Server.orders.place(Seen.of(lab.springs[..2]), plan))
+      _ = lab.ann.send(ordering(lab.springs[..2], plan))
       wait(1m)
     }
 
@@ -40,7 +39,7 @@ test "a queue that's left open says when a set has become overdue" with test_tab
   play(() => {
     lab = open_lab()
     plan = Plan { ..plan_for(1), needed_by: time.Date.parse("2027-03-01") }
-    _ = lab.ann.send(Server.orders.place(Seen.of(lab.springs), plan))
+    _ = lab.ann.send(ordering(lab.springs, plan))
     wait(14h + 50m)
     tab = lab.tom.open_tab("/")
     expect tab.texts(css(".needed-by")) == ["Needed by Mar 1, 2027"]
@@ -64,7 +63,7 @@ test "a screen that's left open shows what a fresh one would, all through a set'
   play(() => {
     lab = open_lab()
     plan = Plan { ..plan_for(1), needed_by: time.Date.parse("2027-03-01") }
-    id = lab.ann.send(Server.orders.place(Seen.of(lab.springs), plan))
+    id = lab.ann.send(ordering(lab.springs, plan))
     wait(14h + 55m)
     person = [copy lab.ann, copy lab.tom, copy lab.manager][who]
     tab = person.open_tab(if is_list { "/" } else { "/sets/{id}" })
@@ -81,7 +80,7 @@ test "a screen that's left open shows what a fresh one would, all through a set'
       record_sevens(lab, codes_in(lab, id))
       lab.ann.send(locking(lab, id))
     } else {
-      lab.ann.send(Server.orders.cancel(id, Seen.of(furthest), "A spring snapped."))
+      lab.ann.send(canceling(id, furthest))
     }
 
     expect_up_to_date(person, tab)

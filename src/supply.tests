@@ -1,19 +1,16 @@
-import calls { Seen }
 import tasks
 import test_tabs { css }
 import server/scenarios
 import server/scenarios { TestClient, becomes_true, kill, start, wait }
-import ../share/set_details { Stage }
 import ./catalog
 import ./main { play }
-import ./orders
 import ./people
 import ./roles { Role }
 import ./workshop
 import ./helpers/accounts { invited }
 import ./helpers/lab {
-  Lab, codes_in, delivering, label_all, locking, open_lab, plan_for, record_sevens, refusal,
-  renaming, stock,
+  Lab, canceling, codes_in, delivering, label_all, locking, open_lab, ordering, plan_for,
+  record_sevens, refusal, renaming, stock,
 }
 import ./helpers/screens { column_on, supplied_for, supplied_on }
 import ./helpers/seeds { SeedQueue, Seeds }
@@ -34,7 +31,7 @@ fn counts_for(lab: Lab, person: TestClient) -> List<Int> {
 // Has a researcher order the named springs and Tom tick every part, and returns the set's id.
 fn ticked_set(lab: Lab, researcher: TestClient, names: [Text], rounds: Int) -> Text {
   chosen = lab.springs.filter(it => names.has(it.description.name))
-  id = researcher.send(Server.orders.place(Seen.of(chosen), plan_for(rounds)))
+  id = researcher.send(ordering(chosen, plan_for(rounds)))
   label_all(lab.tom, id)
   id
 }
@@ -81,12 +78,12 @@ test "a canceled set only counts if it had been delivered" {
   play(() => {
     lab = open_lab()
     first = ticked_set(lab, lab.ann, ["Soft", "Firm"], 3)
-    lab.ann.send(Server.orders.cancel(first, Seen.of(Stage.ordered), "No time."))
+    lab.ann.send(canceling(first, :ordered))
     expect_supplied(lab, "0, 0, 0")
 
     second = ticked_set(lab, lab.ann, ["Medium", "Firm"], 2)
     lab.tom.send(Server.workshop.deliver(second))
-    lab.ann.send(Server.orders.cancel(second, Seen.of(Stage.delivered), "No time."))
+    lab.ann.send(canceling(second, :delivered))
     expect_supplied(lab, "0, 2, 2")
   })
 }
@@ -96,8 +93,8 @@ test "a set counts once if two deliveries race a cancellation, or not at all if 
     (lab, (tia, _)) = (open_lab(), invited("tia", :technician))
     id = ticked_set(lab, lab.ann, ["Soft", "Firm"], 3)
     delivery = Server.workshop.deliver(id)
-    canceling = Server.orders.cancel(id, Seen.of(Stage.ordered), "No time.")
-    attempts = [(copy lab.tom, delivery), (tia, delivery), (copy lab.ann, canceling)]
+    cancellation = canceling(id, :ordered)
+    attempts = [(copy lab.tom, delivery), (tia, delivery), (copy lab.ann, cancellation)]
     simulate(only: [], () => {
       went = tasks.map_index(3, i => refusal(attempts[i].0, attempts[i].1) == "")
       expect went.count(it => it) == 1
@@ -236,9 +233,7 @@ fn Tally.follow(edit self, story: Story) {
   trial = Trial { lab, id, first: codes_in(lab, id) }
   @expect_same()
   if not story.is_delivered {
-    if story.ending is :cancels {
-      lab.tom.send(Server.orders.cancel(id, Seen.of(Stage.ordered), "None left."))
-    }
+    if story.ending is :cancels { lab.tom.send(canceling(id, :ordered)) }
 
     return
   }

@@ -5,21 +5,19 @@
 // Ann is a researcher, Tom is a technician, and Tia is a disabled one. The springs are "Soft 1",
 // the same with two spaces, "Firm", and one whose name is a zero-width space. Ann has three sets of
 // the first two in 2 rounds, whose titles are "Locked", "Delivered" and "Canceled".
-import calls { Edit, Seen }
+import calls { Edit }
 import test_tabs { css }
 import server/scenarios
 import server/scenarios { TestClient, kill, start, wait }
-import ../share/set_details { Stage }
 import ./catalog
 import ./main { play_on }
-import ./orders
 import ./people
 import ./sets
 import ./workshop
 import ./helpers/accounts { invitation_for, signed_in }
 import ./helpers/lab {
-  accounts_on, asking, described, emails_on, empty, label_all, name_refusal, only_left, parts_for,
-  plan_for, recording, renaming, taken,
+  accounts_on, asking, canceling, described, emails_on, empty, label_all, only_left, ordering,
+  parts_for, plan_for, recording, refusal, renaming, taken,
 }
 import ./helpers/screens { downloaded_rows, supplied_for }
 
@@ -106,12 +104,12 @@ test "the parts that were ordered before the upgrade count toward the limit" {
     }
 
     dampers = ann.send(Server.catalog.list()).filter(it => it.kind is :damper)
-    ordering = Server.orders.place(Seen.of(dampers), plan_for(20))
+    order = ordering(dampers, plan_for(20))
     for i in 0..4 {
-      _ = ann.with_header("idempotency-key", "order-{i}").send(ordering)
+      _ = ann.with_header("idempotency-key", "order-{i}").send(order)
     }
 
-    expect ann.with_header("idempotency-key", "order-4").send(ordering) fails e
+    expect ann.with_header("idempotency-key", "order-4").send(order) fails e
       and e.message == only_left("28 more parts")
   })
 }
@@ -120,12 +118,12 @@ test "two earlier names that look the same can't be in one set, until one is ren
   play_upgraded(first_release, () => {
     (ann, tom) = (signed_in("ann"), signed_in("tom"))
     springs = ann.send(Server.catalog.list())
-    expect ann.send(Server.orders.place(Seen.of(springs), plan_for(1))) fails e
+    expect ann.send(ordering(springs, plan_for(1))) fails e
       and e.message.ends_with("look the same. The workshop has to rename one.")
-    _ = ann.send(Server.orders.place(Seen.of(springs.filter(it => it != springs[0])), plan_for(1)))
+    _ = ann.send(ordering(springs.filter(it => it != springs[0]), plan_for(1)))
 
     _ = tom.send(renaming(springs[1], "Soft 2"))
-    _ = ann.send(Server.orders.place(Seen.of(ann.send(Server.catalog.list())), plan_for(1)))
+    _ = ann.send(ordering(ann.send(Server.catalog.list()), plan_for(1)))
     expect ann.send(Server.sets.overview(id_of(ann, "Delivered"))).variants
         .map(it => it.description.name)
       == ["Soft 1", "Soft  1"]
@@ -137,10 +135,10 @@ test "an earlier name can be kept through a new specification or a retirement, b
     tom = signed_in("tom")
     springs = tom.send(Server.catalog.list())
     for spring in springs[..2] {
-      expect name_refusal(tom, renaming(spring, "SOFT 1")) == taken
+      expect refusal(tom, renaming(spring, "SOFT 1"), at: "name") == taken
     }
 
-    expect name_refusal(tom, renaming(springs[3], "\u{2060}")) == empty
+    expect refusal(tom, renaming(springs[3], "\u{2060}"), at: "name") == empty
 
     for spring in springs {
       change =
@@ -151,8 +149,8 @@ test "an earlier name can be kept through a new specification or a retirement, b
       }
     }
 
-    expect name_refusal(tom, Server.catalog.add(:spring, described("Soft 1"))) == taken
-    expect name_refusal(tom, renaming(tom.send(Server.catalog.list())[3], "Hard")) == ""
+    expect refusal(tom, Server.catalog.add(:spring, described("Soft 1")), at: "name") == taken
+    expect refusal(tom, renaming(tom.send(Server.catalog.list())[3], "Hard"), at: "name") == ""
   })
 }
 
@@ -258,7 +256,7 @@ test "the fourth release's set with no visible title can be finished, or cancele
       tab.click("Lock them")
       expect downloaded_rows(tab).map(row => Text(row.split(',').list()[4])) == ["10", "20", "30"]
     } else {
-      ann.send(Server.orders.cancel(id, Seen.of(Stage.delivered), "It has no title."))
+      ann.send(canceling(id, :delivered))
       expect ann.send(Server.sets.overview(id)).summary.stage is :canceled
     }
   })

@@ -27,9 +27,16 @@ pub fn open_lab() -> Lab {
   Lab { ann, ann_id, tom, manager: signed_in("admin"), springs }
 }
 
-// Returns "" if the call goes through.
-pub fn refusal<T: Owned>(person: TestClient, call: calls.ExportCall<T>) -> Text {
-  _ = person.send(call) catch e { return e.message }
+// Returns "" if the call goes through. With `at`, any refusal has to be shown at that field.
+pub fn refusal<T: Owned>(person: TestClient, call: calls.ExportCall<T>, at: Str? = none) -> Text {
+  _ = person.send(call) catch e {
+    if at is some(wanted) {
+      expect e.field is some(shown_at) and shown_at.ends_with(wanted)
+    }
+
+    return e.message
+  }
+
   ""
 }
 
@@ -53,29 +60,26 @@ pub fn renaming(variant: ListedVariant, name: Str) -> calls.ExportCall<Descripti
 pub const taken = "The list already has a spring with that name."
 pub const empty = "Enter a name of up to 60 characters."
 
-// Returns "" if the call goes through. Any refusal has to be shown at the name's field.
-pub fn name_refusal<T: Owned>(keeper: TestClient, call: calls.ExportCall<T>) -> Text {
-  _ = keeper.send(call) catch e {
-    expect e.field is some(field) and field.ends_with("name")
-    return e.message
-  }
-
-  ""
-}
-
-// ## Ordering
+// ## Ordering and canceling
 
 pub fn plan_for(rounds: Int, title: Str = "Swing trial") -> Plan {
   Plan { title, measurement: "Peak flexion", unit: "deg", rounds }
 }
 
-// Has Ann order all three springs, and returns the set's id.
-pub fn Lab.order(self, rounds: Int = 2) -> Text {
-  @ann.send(Server.orders.place(Seen.of(@springs), plan_for(rounds)))
+pub fn ordering(chosen: List<ListedVariant>, plan: Plan = plan_for(2)) -> calls.ExportCall<Text> {
+  Server.orders.place(Seen.of(chosen), plan)
 }
+
+// Has Ann order all three springs, and returns the set's id.
+pub fn Lab.order(self, rounds: Int = 2) -> Text { @ann.send(ordering(@springs, plan_for(rounds))) }
 
 pub fn only_left(parts: Str) -> Text {
   "The limit is 1,000 parts in any 24 hours, and you may order {parts} now."
+}
+
+// `seen` is the stage that the person was shown.
+pub fn canceling(id: Str, seen: Stage) -> calls.ExportCall<()> {
+  Server.orders.cancel(id, Seen.of(seen), "No time.")
 }
 
 // ## In the workshop

@@ -1,14 +1,16 @@
 // A delivered set whose key is known, for the scenes that replace its parts.
-import calls { Edit, Seen }
+import calls { Edit }
 import server/scenarios { TestClient }
-import ../../share/set_details { Measured, Reading, Stage }
+import ../../share/set_details { Measured, Reading }
 import ../bench
 import ../main { play_with_seeds }
-import ../orders
 import ../replacements { ShownReplacement }
 import ../sets
 import ../workshop
-import ./lab { Lab, asking, batches_for, codes_in, delivering, label_all, open_lab, plan_for }
+import ./lab {
+  Lab, asking, batches_for, canceling, codes_in, delivering, label_all, open_lab, ordering,
+  plan_for,
+}
 import ./seeds { Seeds }
 
 // Ann's delivered set of Soft and Firm in 3 rounds. `first` has the codes that it began with, whose
@@ -21,7 +23,7 @@ const key_seed: u8 = 6
 pub fn delivered_trial(lab: Lab) -> Trial {
   Seeds.add(code_seed)
   Seeds.add(key_seed)
-  id = lab.ann.send(Server.orders.place(Seen.of([lab.springs[0], lab.springs[2]]), plan_for(3)))
+  id = lab.ann.send(ordering([lab.springs[0], lab.springs[2]], plan_for(3)))
   label_all(lab.tom, id)
   lab.tom.send(Server.workshop.deliver(id))
   Trial { lab, id, first: codes_in(lab, id) }
@@ -64,6 +66,4 @@ pub fn Trial.variant_of(self, code: Str) -> Text? {
   batches.first_where(batch => batch.labels.any(it => it.code == code))?.description.name
 }
 
-pub fn Trial.cancel(self) {
-  @lab.manager.send(Server.orders.cancel(@id, Seen.of(Stage.delivered), "No time."))
-}
+pub fn Trial.cancel(self) { @lab.manager.send(canceling(@id, :delivered)) }
