@@ -1,4 +1,3 @@
-import calls { Seen }
 import time
 import server/access_test { Customer }
 import server/request_search
@@ -6,14 +5,14 @@ import server/scenarios { TestClient, anonymous }
 import server/two_worlds
 import ../share/set_details { Plan }
 import ./account { joined }
-import ./bench
 import ./main { play }
 import ./people
 import ./sets
 import ./workshop
 import ./helpers/accounts { invitation_for, invited, signed_in }
 import ./helpers/lab {
-  asking, delivering, label_all, ordering, parts_for, plan_for, recording, stock,
+  asking, delivering, label_all, ordering, parts_for, plan_for, read_and_lock, record_sevens,
+  recording, stock,
 }
 
 // This fails if a user can see or change what's another's, or use what isn't for their role. It
@@ -96,12 +95,9 @@ fn add_sets(name: Str, researcher: TestClient, technician: TestClient) {
     if is_delivered { technician.send(delivering(ids[3], [waiting])) }
   }
 
-  for id in ids[1..3] {
-    for part in parts_for(researcher, id) { _ = researcher.send(recording(part.code, none, 7)) }
-  }
-
+  record_sevens(researcher, parts_for(researcher, ids[1]).map(part => part.code))
   _ = researcher.send(Server.sets.with_code(parts_for(researcher, ids[1])[0].code))
-  researcher.send(Server.bench.lock(ids[2], Seen.of(parts_for(researcher, ids[2]))))
+  read_and_lock(researcher, ids[2])
 }
 
 // The search starts from calls that worked. The last invitation is left open, for it to withdraw.

@@ -1,17 +1,14 @@
 // Compares the real server's lists with a plain model of the rule, whatever the managers do.
-import calls { Seen }
 import test_tabs
 import server/scenarios
 import server/scenarios { TestClient, kill, start, wait }
-import ./bench
 import ./catalog { ListedVariant }
 import ./main { play }
 import ./people
 import ./roles { Role }
-import ./workshop
-import ./helpers/accounts { id_of, invited, signed_in }
+import ./helpers/accounts { account_id_of, invited, signed_in }
 import ./helpers/lab {
-  accounts_on, canceling, label_all, ordering, parts_for, plan_for, recording, stock,
+  accounts_on, canceling, deliver_set, ordering, plan_for, read_and_lock, stock,
 }
 import ./helpers/screens { downloaded }
 
@@ -101,7 +98,7 @@ fn Model.acting(edit self, actor: Actor, role: Role) -> TestClient {
 fn Model.invite_cy(edit self, by: Actor, name: Text, role: Role) {
   if @accounts.get("cy")?.is_disabled == true { return }
   @acting(by, :manager).send(Server.people.invite(name, "cy@example.com", role))
-  id = id_of(@admin, "cy")
+  id = account_id_of(@admin, "cy")
   @accounts["cy"] = Account { id, name, role }
   if role is :technician { @let_in.push((by.name, id)) }
   @list_everyone((by.name, :invitation))
@@ -197,13 +194,8 @@ test "the lists are right after the turns that chance seldom takes" {
 // Has the other actor deliver an open set, and its researcher read and lock it.
 fn Model.finish(edit self, set: ModelSet) {
   (owner, other) = if set.researcher == "ann" { (Actor.ann, Actor.bo) } else { (:bo, :ann) }
-  technician = @acting(other, :technician)
-  label_all(technician, set.id)
-  technician.send(Server.workshop.deliver(set.id))
-
-  researcher = @acting(owner, :researcher)
-  for part in parts_for(researcher, set.id) { _ = researcher.send(recording(part.code, none, 7)) }
-  researcher.send(Server.bench.lock(set.id, Seen.of(parts_for(researcher, set.id))))
+  deliver_set(@acting(other, :technician), set.id)
+  read_and_lock(@acting(owner, :researcher), set.id)
 }
 
 test "a set's file has the warning just when its page does, whoever gave access" (steps: Steps)

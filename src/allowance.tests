@@ -88,7 +88,7 @@ test "a replacement counts as one part, for 24 hours from its request" {
     lab = open_busy_lab()
     id = order_all_but_two(lab)
     [a, b, c, ..] = codes_in(lab, id) else never
-    record_sevens(lab, [c])
+    record_sevens(lab.ann, [c])
     wait(6h)
     same_call = lab.ann.with_header("idempotency-key", "first-request")
     for _ in 0..2 { same_call.send(asking(a)) }

@@ -4,11 +4,10 @@ import server/scenarios
 import server/scenarios { becomes_true, wait }
 import ../share/set_details { Measured, Reading }
 import ./main { play }
-import ./workshop
 import ./helpers/lab {
-  Lab, codes_in, delivered_set, delivering, open_lab, parts_for, recording, stage_of,
+  Lab, codes_in, deliver_replacements, delivered_set, open_lab, parts_for, recording, stage_of,
 }
-import ./helpers/screens { ask_to_replace, choose, enter, field, in_machine, note }
+import ./helpers/screens { ask_to_replace, choose, enter, field, in_machine, note, shows_conflict }
 
 with scenarios, test_tabs
 
@@ -152,8 +151,7 @@ fn Session.replace(edit self, turn: Int) {
   expect becomes_true(1m, () => not @offers("Replace it"))
 
   code = codes_in(@lab, @id)[turn]
-  @lab.tom.send(Server.workshop.tick(code, true))
-  @lab.tom.send(delivering(@id, [code]))
+  deliver_replacements(@lab.tom, @id, [code])
   expect becomes_true(1m, () => @tab.count(css(".part:disabled")) == 0)
   wait(1s)
   @sent[turn] = Entry {}
@@ -173,8 +171,6 @@ fn Session.finish(self) {
   @tab.click("Lock and reveal")
   @tab.click("Lock them")
 }
-
-fn Session.shows_conflict(self) -> Bool { @tab.screen().contains("has changed since") }
 
 fn open_session(is_read: Bool) -> Session {
   lab = open_lab()
@@ -199,13 +195,13 @@ test "whatever she does on any connection, her typing is kept with its code and 
       session.make(move, count)
       if session.turn() is some(turn) { expect session.typed().is_for(turn) }
       if had_unsent and session.has_unsent { expect in_machine(session.tab) == code }
-      expect not session.shows_conflict()
+      expect not shows_conflict(session.tab)
     }
 
     session.connect(:quick)
     wait(20s)
     for turn, entry in session.saved() { expect entry.is_for(turn) }
-    expect session.saved() == session.sent and not session.shows_conflict()
+    expect session.saved() == session.sent and not shows_conflict(session.tab)
 
     session.finish()
     expect stage_of(session.lab, session.id) is :locked

@@ -5,8 +5,8 @@ import server/scenarios { becomes_true, kill, start, wait }
 import ./main { play }
 import ./helpers/accounts { invited }
 import ./helpers/lab {
-  Lab, asking, canceling, codes_in, delivered_set, locking, open_lab, parts_for, record_sevens,
-  recording, stage_of,
+  Lab, asking, canceling, codes_in, deliver_replacements, delivered_set, locking, open_lab,
+  parts_for, record_sevens, recording, stage_of,
 }
 import ./helpers/screens { ask_to_replace, choose, enter, field, in_machine, note }
 import ./helpers/seeds { SeedQueue, Seeds }
@@ -20,7 +20,7 @@ test "readings wait for the delivery" {
     id = lab.order()
     refusal = "The workshop hasn't delivered this set yet."
     expect lab.ann.send(recording(codes_in(lab, id)[0], none, 7)) fails e and e.message == refusal
-    expect lab.ann.send(locking(lab, id)) fails e and e.message == refusal
+    expect lab.ann.send(locking(lab.ann, id)) fails e and e.message == refusal
   })
 }
 
@@ -29,15 +29,15 @@ test "only its researcher sees, enters or locks a set's readings" {
     (lab, (bo, _)) = (open_lab(), invited("bo"))
     id = delivered_set(lab)
     codes = codes_in(lab, id)
-    record_sevens(lab, codes)
+    record_sevens(lab.ann, codes)
     for person in [copy lab.tom, copy lab.manager] {
       expect parts_for(person, id).is_empty()
       expect person.send(recording(codes[0], 7, 8)) fails e and e.kind is :forbidden
-      expect person.send(locking(lab, id)) fails e and e.kind is :forbidden
+      expect person.send(locking(lab.ann, id)) fails e and e.kind is :forbidden
     }
 
     expect bo.send(recording(codes[0], 7, 8)) fails e and e.kind is :not_found
-    expect bo.send(locking(lab, id)) fails e and e.kind is :not_found
+    expect bo.send(locking(lab.ann, id)) fails e and e.kind is :not_found
     expect lab.ann.send(recording("AAA-AAA", none, 8)) fails e and e.kind is :not_found
   })
 }
@@ -47,11 +47,13 @@ test "a set isn't locked while a reading is missing, or has been cleared" {
     lab = open_lab()
     id = delivered_set(lab)
     codes = codes_in(lab, id)
-    record_sevens(lab, codes[..4])
-    expect lab.ann.send(locking(lab, id)) fails e and e.message == "2 codes still need a reading."
-    record_sevens(lab, codes[4..])
+    record_sevens(lab.ann, codes[..4])
+    expect lab.ann.send(locking(lab.ann, id)) fails e
+      and e.message == "2 codes still need a reading."
+    record_sevens(lab.ann, codes[4..])
     _ = lab.ann.send(recording(codes[1], 7, none))
-    expect lab.ann.send(locking(lab, id)) fails e and e.message == "1 code still needs a reading."
+    expect lab.ann.send(locking(lab.ann, id)) fails e
+      and e.message == "1 code still needs a reading."
   })
 }
 
@@ -60,8 +62,8 @@ test "a screen that's behind can't overwrite a reading, or lock one that it hasn
     lab = open_lab()
     id = delivered_set(lab)
     codes = codes_in(lab, id)
-    record_sevens(lab, codes)
-    late_lock = locking(lab, id)
+    record_sevens(lab.ann, codes)
+    late_lock = locking(lab.ann, id)
     _ = lab.ann.send(recording(codes[0], 7, 8))
     expect lab.ann.send(recording(codes[0], 7, 9)) fails e and e.code == "changed_elsewhere"
     expect lab.ann.send(late_lock) fails e and e.message.starts_with("A reading has changed.")
@@ -73,8 +75,8 @@ test "locked readings can't be changed or cleared, even after a restart" {
     lab = open_lab()
     id = delivered_set(lab)
     codes = codes_in(lab, id)
-    record_sevens(lab, codes)
-    lab.ann.send(locking(lab, id))
+    record_sevens(lab.ann, codes)
+    lab.ann.send(locking(lab.ann, id))
     kill()
     start([])
     for call in [recording(codes[0], 7, 8), recording(codes[0], 7, none)] {
@@ -90,8 +92,8 @@ test "of a correction and a lock that are sent at once, only one gets through" {
       lab = open_lab()
       id = delivered_set(lab, rounds: 1)
       codes = codes_in(lab, id)
-      record_sevens(lab, codes)
-      (correction, lock) = (recording(codes[0], 7, 8), locking(lab, id))
+      record_sevens(lab.ann, codes)
+      (correction, lock) = (recording(codes[0], 7, 8), locking(lab.ann, id))
       replies = tasks.map_index(2, i => {
         if i == 0 { lab.ann.post_call(correction) } else { lab.ann.post_call(lock) }
       })
@@ -171,7 +173,7 @@ test "a cleared reading has to be entered again" with test_tabs {
     lab = open_lab()
     id = delivered_set(lab, rounds: 1)
     codes = codes_in(lab, id)
-    record_sevens(lab, codes)
+    record_sevens(lab.ann, codes)
     tab = lab.ann.open_tab("/sets/{id}")
     choose(tab, codes[1])
     tab.click("Clear")
@@ -190,7 +192,7 @@ test "a reading from another device doesn't move what's being typed to the next 
     id = delivered_set(lab, rounds: 1)
     (tab, codes) = (lab.ann.open_tab("/sets/{id}"), codes_in(lab, id))
     tab.type(field, "61")
-    record_sevens(lab, codes[..1])
+    record_sevens(lab.ann, codes[..1])
     expect becomes_true(15s, () => tab.is_visible("1 of 3 readings"))
     tab.click("Save reading")
     expect in_machine(tab) == codes[0] and tab.has_text(css("form"), "while you were editing")
@@ -203,7 +205,7 @@ test "a reading that changes while the researcher is being asked isn't locked" w
     lab = open_lab()
     id = delivered_set(lab, rounds: 1)
     codes = codes_in(lab, id)
-    record_sevens(lab, codes)
+    record_sevens(lab.ann, codes)
     tab = lab.ann.open_tab("/sets/{id}")
     tab.click("Lock and reveal")
     _ = lab.ann.send(recording(codes[0], 7, 8))
@@ -264,7 +266,7 @@ test "looking through saved readings asks nothing, and nor does leaving one as i
     lab = open_lab()
     id = delivered_set(lab, rounds: 1)
     codes = codes_in(lab, id)
-    record_sevens(lab, codes)
+    record_sevens(lab.ann, codes)
     tab = lab.ann.open_tab("/sets/{id}")
     for code in codes { choose(tab, code) }
     expect in_machine(tab) == codes[2]
@@ -324,7 +326,7 @@ test "however the researcher leaves a code, their typing is kept or quoted, or t
     lab = open_lab()
     id = delivered_set(lab, rounds: 1)
     codes = codes_in(lab, id)
-    record_sevens(lab, codes[..1])
+    record_sevens(lab.ann, codes[..1])
     tab = lab.ann.open_tab("/sets/{id}")
     if is_correction { choose(tab, codes[0]) }
     code = in_machine(tab)
@@ -361,7 +363,7 @@ test "a researcher has a part replaced, carries on without it, and reads it when
 
     for typed in ["12", "14", "24"] { enter(tab, typed) }
     expect tab.is_visible("Waiting for the workshop") and not tab.is_visible("Lock and reveal")
-    trial.deliver([g])
+    deliver_replacements(trial.lab.tom, trial.id, [g])
     expect becomes_true(15s, () => tab.is_visible("Go to {g}"))
     tab.click("Go to {g}")
     enter(tab, "22")

@@ -13,8 +13,8 @@ import ./sets
 import ./workshop
 import ./helpers/accounts { invited }
 import ./helpers/lab {
-  Lab, asking, batches_for, canceling, codes_in, delivered_set, delivering, label_all, locking,
-  open_lab, ordering, plan_for, record_sevens, recording,
+  Lab, asking, batches_for, canceling, codes_in, deliver_set, delivered_set, delivering, label_all,
+  locking, open_lab, ordering, plan_for, read_and_lock, record_sevens, recording,
 }
 import ./helpers/seeds { SeedQueue, Seeds }
 import ./helpers/trial { play_trial }
@@ -51,9 +51,8 @@ test "nobody outside the workshop can tell which key a set has, at any stage but
     try_every_change(lab, id)
     if stage is :ordered { return }
 
-    label_all(lab.tom, id)
-    lab.tom.send(Server.workshop.deliver(id))
-    record_sevens(lab, codes_in(lab, id)[2..])
+    deliver_set(lab.tom, id)
+    record_sevens(lab.ann, codes_in(lab, id)[2..])
     try_every_change(lab, id)
     if stage is :canceled {
       lab.ann.send(canceling(id, :delivered))
@@ -75,15 +74,8 @@ fn try_every_change(lab: Lab, id: Str) {
     _ = person.post_call(Server.workshop.tick_batch(id, lab.springs[0].id))
     _ = person.post_call(Server.workshop.deliver(id))
     _ = person.post_call(delivering(id, waiting_codes(lab, id)))
-    _ = person.post_call(locking(lab, id))
+    _ = person.post_call(locking(lab.ann, id))
   }
-}
-
-// This gives `two_worlds` a reading and a lock that went through, to make up others from.
-fn lock_another_set(lab: Lab) {
-  id = delivered_set(lab, rounds: 1)
-  record_sevens(lab, codes_in(lab, id))
-  lab.ann.send(locking(lab, id))
 }
 
 fn waiting_codes(lab: Lab, id: Str) -> List<Text> {
@@ -106,9 +98,8 @@ test "replacements tell nobody outside the workshop whether two are of one varia
     )
 
     id = lab.ann.send(Server.sets.list())[0].id
-    label_all(lab.tom, id)
-    lab.tom.send(Server.workshop.deliver(id))
-    record_sevens(lab, codes_in(lab, id)[2..])
+    deliver_set(lab.tom, id)
+    record_sevens(lab.ann, codes_in(lab, id)[2..])
     for is_delivered in [true, false] {
       for turn in [3, 0] { lab.ann.send(asking(codes_in(lab, id)[turn])) }
       for code in waiting_codes(lab, id) { lab.tom.send(Server.workshop.tick(code, true)) }
@@ -116,7 +107,8 @@ test "replacements tell nobody outside the workshop whether two are of one varia
       if is_delivered { lab.tom.send(delivering(id, waiting_codes(lab, id))) }
     }
 
-    lock_another_set(lab)
+    // This gives `two_worlds` a reading and a lock that went through, to make up others from.
+    read_and_lock(lab.ann, delivered_set(lab, rounds: 1))
   })
 }
 
@@ -151,7 +143,9 @@ test "a researcher can't tell which replacement has been labeled" {
     )
 
     try_every_change(lab, id)
-    lock_another_set(lab)
+
+    // This gives `two_worlds` a reading and a lock that went through, to make up others from.
+    read_and_lock(lab.ann, delivered_set(lab, rounds: 1))
   })
 }
 
@@ -169,7 +163,7 @@ test "a researcher can't tell which variant's parts have been labeled" {
 
     for person in [copy lab.ann, copy lab.manager] {
       _ = person.post_call(ordering(lab.springs, plan_for(1)))
-      _ = person.post_call(locking(lab, id))
+      _ = person.post_call(locking(lab.ann, id))
       _ = person.post_call(Server.workshop.deliver(id))
       _ = person.post_call(delivering(id, []))
       for code in codes_in(lab, id) { _ = person.post_call(Server.workshop.tick(code, false)) }
@@ -185,7 +179,7 @@ test "a technician can't tell what a reading is before it's locked, even if it's
     lab = open_lab()
     id = delivered_set(lab, rounds: 1)
     codes = codes_in(lab, id)
-    record_sevens(lab, codes[1..])
+    record_sevens(lab.ann, codes[1..])
     _ = worlds.secretly_either(
       owner: lab.ann,
       outsiders: [copy lab.tom, copy lab.manager],
@@ -226,10 +220,10 @@ test "an open screen hears nothing of ticks, corrections or sets that it mustn't
     expect hear_of(tabs, () => label_all(lab.tom, id)) == [false, true, false, false]
     expect hear_of(tabs, () => lab.tom.send(Server.workshop.deliver(id)))
       == [true, true, true, false]
-    expect hear_of(tabs, () => record_sevens(lab, codes)) == [true, true, true, false]
+    expect hear_of(tabs, () => record_sevens(lab.ann, codes)) == [true, true, true, false]
     expect hear_of(tabs, () => { _ = lab.ann.send(recording(codes[0], 7, 8)) })
       == [true, false, false, false]
-    expect hear_of(tabs, () => lab.ann.send(locking(lab, id))) == [true, true, true, false]
+    expect hear_of(tabs, () => lab.ann.send(locking(lab.ann, id))) == [true, true, true, false]
   })
 }
 

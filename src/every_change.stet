@@ -35,7 +35,7 @@ pub type Change =
   | cancel(id: Text, seen: Seen<Stage>, reason: Reason)
 
 // Who calls, what's saved, and what one set's secrets might have been instead.
-pub data Trial {
+pub data WhatIf {
   db: State,
   tx: Tx,
   user: User,
@@ -47,36 +47,37 @@ pub data Trial {
 }
 
 // Any State has such codes, so this leaves none out.
-pub spec fn Trial.is_fair(self) -> Bool { privacy.are_other_sets_codes(@other_codes, @db, @id) }
+pub spec fn WhatIf.is_fair(self) -> Bool { privacy.are_other_sets_codes(@other_codes, @db, @id) }
 
-pub fn every_change_keeps_secrets(trial: Trial, call: Change) -> ProofOnly<Bool> fails nothing {
-  claim if trial.is_fair() { result }
+pub fn every_change_keeps_secrets(what_if: WhatIf, call: Change) -> ProofOnly<Bool> fails nothing {
+  claim if what_if.is_fair() { result }
 
   match call {
     :add_variant(kind, description) =>
-      trial.passes((user, db, tx) => catalog.add(user, edit db, edit tx, kind, description))
+      what_if.passes((user, db, tx) => catalog.add(user, edit db, edit tx, kind, description))
     :describe(id, change) =>
-      trial.passes((user, db, _) => catalog.describe(user, edit db, id, change))
+      what_if.passes((user, db, _) => catalog.describe(user, edit db, id, change))
     :set_retired(id, is_retired) =>
-      trial.passes((user, db, _) => catalog.set_retired(user, edit db, id, is_retired))
+      what_if.passes((user, db, _) => catalog.set_retired(user, edit db, id, is_retired))
     :tick(code, is_on_part) =>
-      trial.passes((user, db, _) => workshop.tick(user, edit db, code, is_on_part))
+      what_if.passes((user, db, _) => workshop.tick(user, edit db, code, is_on_part))
     :tick_batch(id, variant_id) =>
-      trial.passes((user, db, _) => workshop.tick_batch(user, edit db, id, variant_id))
-    :deliver(id) => trial.passes((user, db, tx) => workshop.deliver(user, edit db, edit tx, id))
-    :deliver_replacements(id, seen) => trial.passes(
+      what_if.passes((user, db, _) => workshop.tick_batch(user, edit db, id, variant_id))
+    :deliver(id) => what_if.passes((user, db, tx) => workshop.deliver(user, edit db, edit tx, id))
+    :deliver_replacements(id, seen) => what_if.passes(
       (user, db, tx) => workshop.deliver_replacements(user, edit db, edit tx, id, seen)
     )
     :record(code, change) =>
-      trial.passes((user, db, _) => bench.record(user, edit db, code, change))
-    :lock(id, seen) => trial.passes((user, db, tx) => bench.lock(user, edit db, edit tx, id, seen))
-    :replace(request) => trial.hides_key((user, db, tx) => request.save(user, edit db, edit tx))
+      what_if.passes((user, db, _) => bench.record(user, edit db, code, change))
+    :lock(id, seen) =>
+      what_if.passes((user, db, tx) => bench.lock(user, edit db, edit tx, id, seen))
+    :replace(request) => what_if.hides_key((user, db, tx) => request.save(user, edit db, edit tx))
     :cancel(id, seen, reason) =>
-      trial.passes((user, db, tx) => orders.cancel(user, edit db, edit tx, id, seen, reason))
+      what_if.passes((user, db, tx) => orders.cancel(user, edit db, edit tx, id, seen, reason))
   }
 }
 
-fn Trial.passes<T, E>(self, mutate: fn(User, edit State, edit Tx) -> T fails E) -> ProofOnly<Bool>
+fn WhatIf.passes<T, E>(self, mutate: fn(User, edit State, edit Tx) -> T fails E) -> ProofOnly<Bool>
     fails nothing {
   claim if @is_fair() { result }
 
@@ -86,7 +87,7 @@ fn Trial.passes<T, E>(self, mutate: fn(User, edit State, edit Tx) -> T fails E) 
   proof_only(hides_key and hides_readings and hides_set)
 }
 
-fn Trial.hides_key<T, E>(
+fn WhatIf.hides_key<T, E>(
   self,
   mutate: fn(User, edit State, edit Tx) -> T fails E,
 ) -> ProofOnly<Bool> fails nothing {

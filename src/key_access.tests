@@ -6,21 +6,13 @@ import ./main { play }
 import ./people
 import ./roles { Role }
 import ./sets
-import ./workshop
-import ./helpers/accounts { id_of, invitation_for, invited }
+import ./helpers/accounts { account_id_of, invitation_for, invited }
 import ./helpers/lab {
-  Lab, accounts_on, batches_for, canceling, codes_in, emails_on, label_all, locking, open_lab,
-  ordering, plan_for, record_sevens,
+  accounts_on, batches_for, canceling, deliver_set, emails_on, open_lab, ordering, plan_for,
+  read_and_lock,
 }
 
 with scenarios
-
-fn deliver_and_lock(lab: Lab, id: Str) {
-  label_all(lab.tom, id)
-  lab.tom.send(Server.workshop.deliver(id))
-  record_sevens(lab, codes_in(lab, id))
-  lab.ann.send(locking(lab, id))
-}
 
 test "a technician is listed once, from the moment that she's enabled" {
   play(() => {
@@ -54,7 +46,8 @@ test "a locked or canceled set's list stays as it was, also after a restart" {
     lab.manager.send(Server.people.set_role(lab.ann_id, :manager))
     lab.ann.send(Server.people.invite("tom", "ann2@example.com", :technician))
     if each(true, false) {
-      deliver_and_lock(lab, id)
+      deliver_set(lab.tom, id)
+      read_and_lock(lab.ann, id)
     } else {
       lab.ann.send(canceling(id, :ordered))
     }
@@ -62,9 +55,9 @@ test "a locked or canceled set's list stays as it was, also after a restart" {
     closed = lab.ann.send(Server.sets.overview(id))
     expect emails_on(lab.ann, id) == ["tom@example.com", "ann2@example.com"]
     _ = invitation_for("tia", :technician)
-    lab.manager.send(Server.people.withdraw(id_of(lab.manager, "ann2")))
+    lab.manager.send(Server.people.withdraw(account_id_of(lab.manager, "ann2")))
     for is_disabled in [true, false, true] {
-      lab.ann.send(Server.people.set_disabled(id_of(lab.ann, "tom"), is_disabled))
+      lab.ann.send(Server.people.set_disabled(account_id_of(lab.ann, "tom"), is_disabled))
     }
 
     kill()
@@ -126,7 +119,7 @@ test "a technician who is made as a set is canceled is listed only if that came 
 test "a request that's begun as a technician isn't answered once he has stopped being one" {
   play(() => {
     lab = open_lab()
-    (id, tom_id) = (lab.order(), id_of(lab.manager, "tom"))
+    (id, tom_id) = (lab.order(), account_id_of(lab.manager, "tom"))
     replies = tasks.map_index(2, i => {
       if i == 0 {
         return lab.tom.with_slow_body(4s).post_call(Server.sets.overview(id))
@@ -150,8 +143,9 @@ test "a researcher who invited a second address of her own is shown up above the
     lab.manager.send(Server.people.set_role(lab.ann_id, :manager))
     wait(1h)
     lab.ann.send(Server.people.invite("tom", "ann2@example.com", :technician))
-    lab.ann.send(Server.people.set_role(id_of(lab.ann, "ann2"), :researcher))
-    deliver_and_lock(lab, id)
+    lab.ann.send(Server.people.set_role(account_id_of(lab.ann, "ann2"), :researcher))
+    deliver_set(lab.tom, id)
+    read_and_lock(lab.ann, id)
 
     for person in [copy lab.ann, copy lab.tom, copy lab.manager] {
       tab = person.open_tab("/sets/{id}")
@@ -215,7 +209,7 @@ test "a set warns of access that its researcher gave before she ordered it" with
 test "a set says so if there's no technician" with test_tabs {
   play(() => {
     lab = open_lab()
-    lab.manager.send(Server.people.set_disabled(id_of(lab.manager, "tom"), true))
+    lab.manager.send(Server.people.set_disabled(account_id_of(lab.manager, "tom"), true))
     expect lab.ann.open_tab("/sets/{lab.order()}").is_visible("No account is listed.")
   })
 }

@@ -6,7 +6,7 @@ import ./sets
 import ./helpers/accounts { invited }
 import ./helpers/lab {
   batches_for, canceling, codes_in, delivered_set, described, locking, open_lab, ordering, plan_for,
-  record_sevens, recording, refusal, stock,
+  read_and_lock, record_sevens, recording, refusal, stock,
 }
 import ./helpers/screens { fill_in_order }
 
@@ -142,11 +142,11 @@ test "a canceled set is never revealed or locked, even with every reading in" {
   play(() => {
     lab = open_lab()
     id = delivered_set(lab)
-    record_sevens(lab, codes_in(lab, id))
+    record_sevens(lab.ann, codes_in(lab, id))
     expect lab.ann.send(canceling(id, :ordered)) fails e and e.message.contains("been delivered")
     lab.ann.send(canceling(id, :delivered))
     expect lab.ann.send(Server.sets.overview(id)).work is :testing(_)
-    expect lab.ann.send(locking(lab, id)) fails e and e.message == "This set has been canceled."
+    expect lab.ann.send(locking(lab.ann, id)) fails e and e.message == "This set has been canceled."
     expect lab.ann.send(recording(codes_in(lab, id)[0], 7, 8)) fails e and e.kind is :forbidden
     expect batches_for(lab.tom, id).size == 3  // so that the parts can go back in their bins
   })
@@ -156,8 +156,7 @@ test "a locked set can't be canceled" {
   play(() => {
     lab = open_lab()
     id = delivered_set(lab)
-    record_sevens(lab, codes_in(lab, id))
-    lab.ann.send(locking(lab, id))
+    read_and_lock(lab.ann, id)
     for person in [copy lab.ann, copy lab.manager] {
       expect person.send(canceling(id, :locked)) fails e and e.message.contains("is locked")
     }
@@ -260,7 +259,7 @@ test "a researcher cancels a set, keeps its readings, and finds it among the fin
   play(() => {
     lab = open_lab()
     id = delivered_set(lab, rounds: 1)
-    record_sevens(lab, codes_in(lab, id)[..1])
+    record_sevens(lab.ann, codes_in(lab, id)[..1])
     tab = lab.ann.open_tab("/sets/{id}")
     tab.click("Cancel set")
     for blank in [" ", "\u{200b}"] {

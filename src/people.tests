@@ -5,7 +5,7 @@ import server/scenarios { anonymous, checkpoint, stored_rows }
 import ./main { play }
 import ./people
 import ./reset
-import ./helpers/accounts { id_of, invitation_for, invited, mailed_code, signed_in }
+import ./helpers/accounts { account_id_of, invitation_for, invited, mailed_code, signed_in }
 
 test "a manager invites another, demotes them, and disables them" with scenarios, test_tabs {
   play(() => {
@@ -49,7 +49,7 @@ test "a manager can disable another, even the first, but can't change their own 
     with scenarios {
   play(() => {
     ((ann, ann_id), first) = (invited("ann", :manager), signed_in("admin"))
-    ann.send(Server.people.set_disabled(id_of(ann, "admin"), true))
+    ann.send(Server.people.set_disabled(account_id_of(ann, "admin"), true))
     expect first.send(Server.people.list()) fails e and e.kind is :signed_out
     expect ann.send(Server.people.set_disabled(ann_id, true)) fails e and e.kind is :forbidden
     expect ann.send(Server.people.set_role(ann_id, :technician)) fails e and e.kind is :forbidden
@@ -61,7 +61,7 @@ test "two managers who remove each other at once leave one in charge" with scena
   play(() => {
     simulate(only: [], () => {
       ((ann, ann_id), first) = (invited("ann", :manager), signed_in("admin"))
-      (targets, managers) = ([id_of(ann, "admin"), ann_id], [ann, first])
+      (targets, managers) = ([account_id_of(ann, "admin"), ann_id], [ann, first])
       _ = tasks.map_index(
         2,
         i => managers[i].post_call(

@@ -8,8 +8,8 @@ import ./sets
 import ./workshop
 import ./helpers/accounts { invited }
 import ./helpers/lab {
-  asking, batches_for, canceling, codes_in, delivering, locking, parts_for, record_sevens,
-  recording, refusal,
+  asking, batches_for, canceling, codes_in, deliver_replacements, delivering, locking, parts_for,
+  read_and_lock, record_sevens, recording, refusal,
 }
 import ./helpers/seeds { SeedQueue, Seeds }
 import ./helpers/trial { Trial, code_seed, delivered_trial, play_trial }
@@ -47,8 +47,8 @@ test "a new code takes a part's turn and variant, and neither code takes a readi
       expect not reply.contains("clicked") and not reply.contains("99.0")
     }
 
-    record_sevens(lab, [d, e, f])
-    expect refusal(lab.ann, locking(lab, trial.id)) == "1 code still needs a reading."
+    record_sevens(lab.ann, [d, e, f])
+    expect refusal(lab.ann, locking(lab.ann, trial.id)) == "1 code still needs a reading."
   })
 }
 
@@ -100,8 +100,7 @@ test "no part is replaced before the delivery, or after the lock or a cancellati
     (lab, other) = (trial.lab, delivered_trial(trial.lab))
     expect refusal(lab.ann, asking(codes_in(lab, lab.order())[0]))
       == "The workshop hasn't delivered this set yet."
-    record_sevens(lab, trial.first)
-    lab.ann.send(locking(lab, trial.id))
+    read_and_lock(lab.ann, trial.id)
     expect refusal(lab.ann, asking(trial.first[0]))
       == "This set is locked, so nothing about it can change."
     other.cancel()
@@ -112,8 +111,8 @@ test "no part is replaced before the delivery, or after the lock or a cancellati
 test "of a lock and a request that are sent at once, exactly one goes through" {
   play_trial(trial => {
     lab = trial.lab
-    record_sevens(lab, trial.first)
-    both = [locking(lab, trial.id), asking(trial.first[0])]
+    record_sevens(lab.ann, trial.first)
+    both = [locking(lab.ann, trial.id), asking(trial.first[0])]
     simulate(only: [], () => {
       went = tasks.map_index(2, i => refusal(lab.ann, both[i]) == "")
       expect went[0] != went[1]
@@ -152,21 +151,21 @@ test "a request is saved once, even if the server crashes or its disk fails" {
 test "a replacement is delivered once it's ticked, and then needs its own reading" {
   play_trial(trial => {
     lab = trial.lab
-    record_sevens(lab, trial.first)
+    record_sevens(lab.ann, trial.first)
     g = trial.replace(trial.first[2])
     expect lab.tom.send(Server.sets.list()).map(it => (it.stage, it.waiting_count))
       == [(:delivered, 1)]
     expect refusal(lab.tom, delivering(trial.id, [g])) == "1 part isn't ticked as labeled yet."
 
     wait(1h)
-    trial.deliver([g])
+    deliver_replacements(trial.lab.tom, trial.id, [g])
     made = trial.record()[0].delivery else panic("it has no delivery")
     expect made.person == "tom" and 1h <= made.at - trial.record()[0].asked_at < 1h + 1s
     expect trial.seen_by(lab.tom).summary.waiting_count == 0
     expect refusal(lab.tom, delivering(trial.id, [g])) == "No replacement is waiting."
-    expect refusal(lab.ann, locking(lab, trial.id)) == "1 code still needs a reading."
+    expect refusal(lab.ann, locking(lab.ann, trial.id)) == "1 code still needs a reading."
     trial.enter(g, 22)
-    expect refusal(lab.ann, locking(lab, trial.id)) == ""
+    expect refusal(lab.ann, locking(lab.ann, trial.id)) == ""
   })
 }
 
@@ -175,7 +174,7 @@ test "a turn is replaced up to 3 times, each after the one before was delivered"
     (ann, c) = (trial.lab.ann, trial.first[2])
     g = trial.replace(c)
     expect refusal(ann, asking(g)) == "{g} hasn't been delivered yet."
-    trial.deliver([g])
+    deliver_replacements(trial.lab.tom, trial.id, [g])
     h = trial.resupply(g)
     j = trial.resupply(h)
     expect refusal(ann, asking(c)) == "{c} has already been replaced."
@@ -298,13 +297,12 @@ test "everyone sees the record at every stage, and only the researcher a reading
     trial.enter(c, 99.25, note: "clicked")
     g = trial.replace(c)
     wait(1h)
-    trial.deliver([g])
+    deliver_replacements(trial.lab.tom, trial.id, [g])
     h = trial.replace(a)
     if stage is :canceled { trial.cancel() }
     if stage is :locked {
-      trial.deliver([h])
-      record_sevens(lab, codes_in(lab, trial.id))
-      lab.ann.send(locking(lab, trial.id))
+      deliver_replacements(trial.lab.tom, trial.id, [h])
+      read_and_lock(lab.ann, trial.id)
     }
 
     (nine, ten) = ("Mar 1, 2027, 9:00 AM", "Mar 1, 2027, 10:00 AM")
@@ -433,7 +431,7 @@ fn Model.take_step(edit self, step: Step, value: Measured) {
     }
     :lock => if @goes_through(
       ann,
-      locking(@trial.lab, @trial.id),
+      locking(@trial.lab.ann, @trial.id),
       @turns.all(it => it[0].value is not none),
     ) {
       @is_locked = true

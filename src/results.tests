@@ -11,7 +11,7 @@ import ./people
 import ./sets
 import ./helpers/accounts { invited }
 import ./helpers/lab {
-  Lab, batches_for, codes_in, delivered_set, locking, open_lab, record_sevens, recording, stock,
+  Lab, batches_for, codes_in, delivered_set, locking, open_lab, read_and_lock, recording, stock,
 }
 import ./helpers/screens { downloaded, downloaded_rows }
 import ./helpers/seeds { SeedQueue, Seeds }
@@ -40,7 +40,7 @@ fn tested_set(lab: Lab, rounds: Int = 3, values: [List<Measured>] = true_values)
 
 fn locked_set(lab: Lab, rounds: Int = 3, values: [List<Measured>] = true_values) -> Text {
   id = tested_set(lab, rounds: rounds, values: values)
-  lab.ann.send(locking(lab, id))
+  lab.ann.send(locking(lab.ann, id))
   id
 }
 
@@ -51,7 +51,7 @@ test "locking reveals each variant with the readings of the parts that were labe
     everyone = [copy lab.ann, copy lab.tom, copy lab.manager]
     for person in everyone { expect groups_for(person, id).is_empty() }
 
-    lab.ann.send(locking(lab, id))
+    lab.ann.send(locking(lab.ann, id))
     for person in everyone {
       shown = groups_for(person, id)
       expect shown.map(group => group.description.name) == ["Soft", "Medium", "Firm"]
@@ -214,7 +214,7 @@ test "the download has every reading in the testing order, and no note that coul
     noted =
       calls.Edit.of(some(Reading { value: -4 }), some(Reading { value: -4, note: "=1+1, twice" }))
     _ = lab.ann.send(Server.bench.record(firm, noted))
-    lab.ann.send(locking(lab, id))
+    lab.ann.send(locking(lab.ann, id))
     tab = lab.ann.open_tab("/sets/{id}")
     tab.click("Download CSV")
 
@@ -238,7 +238,7 @@ test "the download keeps a name or a note that looks like a number as it was wri
     code = batches_for(lab.tom, id)[2].labels[0].code
     noted = calls.Edit.of(some(Reading { value: -4 }), some(Reading { value: -4, note: "1/2" }))
     _ = lab.ann.send(Server.bench.record(code, noted))
-    lab.ann.send(locking(lab, id))
+    lab.ann.send(locking(lab.ann, id))
     tab = lab.ann.open_tab("/sets/{id}")
     tab.click("Download CSV")
     expect csv.rows(tab.downloads()[0].text(), ',')[1..].map(row => row[3..6].join(" ")).sorted()
@@ -257,8 +257,7 @@ test "the download ends with the set's warning in every row, or with an empty co
       lab.ann.send(Server.people.invite("Tia", "tia@example.com", :technician))
     }
 
-    record_sevens(lab, codes_in(lab, id))
-    lab.ann.send(locking(lab, id))
+    read_and_lock(lab.ann, id)
     for person in [copy lab.ann, copy lab.tom] {
       rows = downloaded(person.open_tab("/sets/{id}"))
       expect rows.map(row => row[6..].join(","))
@@ -281,7 +280,7 @@ test "a replacement's reading counts for its turn, and the old one is shown apar
       trial.enter(code, Measured(value))
     }
 
-    trial.lab.ann.send(locking(trial.lab, trial.id))
+    trial.lab.ann.send(locking(trial.lab.ann, trial.id))
     tab = trial.lab.manager.open_tab("/sets/{trial.id}")
     expect tab.texts(css(".comparison tbody td")) == [
       "Soft", "", "12.0", "2.0", "10", "14", "0",
@@ -311,8 +310,7 @@ test "a turn's earlier codes are given oldest first, and each counts as a replac
     g = trial.resupply(c)
     h = trial.resupply(g)
     j = trial.resupply(h)
-    record_sevens(trial.lab, codes_in(trial.lab, trial.id))
-    trial.lab.ann.send(locking(trial.lab, trial.id))
+    read_and_lock(trial.lab.ann, trial.id)
     tab = trial.lab.ann.open_tab("/sets/{trial.id}")
     expect tab.texts(css(".comparison tbody td:last-child")) == ["0", "3"]
     expect tab.count(css(".set-aside")) == 0

@@ -5,7 +5,7 @@ import server/scenarios { TestClient, wait }
 import ./main { play }
 import ./helpers/accounts { invited }
 import ./helpers/lab {
-  canceling, codes_in, delivered_set, label_all, locking, open_lab, ordering, plan_for,
+  canceling, codes_in, delivered_set, label_all, open_lab, ordering, plan_for, read_and_lock,
   record_sevens,
 }
 
@@ -77,8 +77,7 @@ test "a screen that's left open shows what a fresh one would, all through a set'
     }
 
     if furthest is :locked {
-      record_sevens(lab, codes_in(lab, id))
-      lab.ann.send(locking(lab, id))
+      read_and_lock(lab.ann, id)
     } else {
       lab.ann.send(canceling(id, furthest))
     }
@@ -109,7 +108,7 @@ test "a stray part's code leads to its set, but not for another researcher" with
     (lab, (bo, _)) = (open_lab(), invited("bo"))
     (id, _) = (delivered_set(lab), lab.order())
     codes = codes_in(lab, id)
-    record_sevens(lab, codes[..2])
+    record_sevens(lab.ann, codes[..2])
     tab = lab.tom.open_tab("/")
     expect tab.texts(css(".sets-delivered .progress")) == ["2 of 6 readings"]
     tab.type("A part's code", "AAA-AAA")

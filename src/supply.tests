@@ -9,8 +9,8 @@ import ./roles { Role }
 import ./workshop
 import ./helpers/accounts { invited }
 import ./helpers/lab {
-  Lab, canceling, codes_in, delivering, label_all, locking, open_lab, ordering, plan_for,
-  record_sevens, refusal, renaming, stock,
+  Lab, canceling, codes_in, delivering, label_all, open_lab, ordering, plan_for, read_and_lock,
+  refusal, renaming, stock,
 }
 import ./helpers/screens { column_on, supplied_for, supplied_on }
 import ./helpers/seeds { SeedQueue, Seeds }
@@ -68,8 +68,7 @@ test "every researcher's sets count once, and the column sorts by number" {
     tab.click(css("th button", text: "Supplied"))
     expect column_on(tab, "Variant") == ["Firm", "Medium", "Soft"]
 
-    record_sevens(lab, trial.first)
-    lab.ann.send(locking(lab, trial.id))
+    read_and_lock(lab.ann, trial.id)
     expect_supplied(lab, "12, 9, 3")
   })
 }
@@ -131,16 +130,11 @@ fn replace_three(trial: Trial) {
   _ = trial.resupply(trial.resupply(trial.first[2]))
 }
 
-fn read_and_lock(trial: Trial) {
-  record_sevens(trial.lab, codes_in(trial.lab, trial.id))
-  trial.lab.ann.send(locking(trial.lab, trial.id))
-}
-
 test "a locked set's replacements count, and the numbers outlast edits and a restart" {
   play_trial(trial => {
     (lab, firm) = (trial.lab, trial.lab.springs[2])
     replace_three(trial)
-    read_and_lock(trial)
+    read_and_lock(lab.ann, trial.id)
     expect_supplied(lab, "4, 0, 5")
 
     _ = lab.tom.send(renaming(firm, "Hard"))
@@ -180,7 +174,7 @@ test "a replacement only counts for those who may see its set's key, as the list
     wait(10s)
     expect tabs.map(tab => supplied_on(tab).join(", ")) == ["4, 0, 5", "3, 0, 3", "3, 0, 3"]
 
-    if is_locked { read_and_lock(trial) } else { trial.cancel() }
+    if is_locked { read_and_lock(lab.ann, trial.id) } else { trial.cancel() }
     wait(10s)
     others = if is_locked { "4, 0, 5" } else { "3, 0, 3" }
     expect tabs.map(tab => supplied_on(tab).join(", ")) == ["4, 0, 5", others, others]
@@ -255,7 +249,7 @@ fn Tally.follow(edit self, story: Story) {
 
   if story.ending is :locks {
     @expect_same()
-    read_and_lock(trial)
+    read_and_lock(lab.ann, trial.id)
     @manager.extend(spares)
     return
   }

@@ -4,11 +4,11 @@ import server/scenarios
 import server/scenarios { becomes_true, wait }
 import ../share/set_details { Measured }
 import ./main { play }
-import ./workshop
 import ./helpers/lab {
-  Lab, codes_in, delivered_set, delivering, open_lab, parts_for, record_sevens, recording, stage_of,
+  Lab, codes_in, deliver_replacements, delivered_set, open_lab, parts_for, record_sevens, recording,
+  stage_of,
 }
-import ./helpers/screens { ask_to_replace, choose, enter, field, in_machine, note }
+import ./helpers/screens { ask_to_replace, choose, enter, field, in_machine, note, shows_conflict }
 
 with scenarios, test_tabs
 
@@ -20,7 +20,7 @@ fn play_bench(has_sevens: Bool = false, scene: fn(Bench)) {
     lab = open_lab()
     id = delivered_set(lab, rounds: 1)
     [a, b, c] = codes_in(lab, id) else never
-    if has_sevens { record_sevens(lab, [a, b, c]) }
+    if has_sevens { record_sevens(lab.ann, [a, b, c]) }
     scene(Bench { tab: lab.ann.open_tab("/sets/{id}"), lab, id, a, b, c })
   })
 }
@@ -176,8 +176,6 @@ test "a replacement warns of typing that's unsent, and not of what's being saved
 
 // ## Her own changes and other devices'
 
-fn Bench.shows_conflict(self) -> Bool { @tab.screen().contains("has changed since") }
-
 fn Bench.is_locked(self) -> Bool { stage_of(@lab, @id) is :locked }
 
 fn Bench.change_elsewhere(self, code: Str, from: Measured?, to: Measured?) {
@@ -189,8 +187,7 @@ fn Bench.resupply_b(self) {
   choose(@tab, @b)
   ask_to_replace(@tab, "It cracked.")
   code = codes_in(@lab, @id)[1]
-  @lab.tom.send(Server.workshop.tick(code, true))
-  @lab.tom.send(delivering(@id, [code]))
+  deliver_replacements(@lab.tom, @id, [code])
   expect becomes_true(15s, () => @tab.is_visible("Go to {code}"))
   wait(1s)
   @tab.click("Go to {code}")
@@ -204,7 +201,7 @@ test "what she typed before Clear is saved with no conflict" {
     bench.tab.click("Clear")
     bench.tab.click("Save reading")
     wait(5s)
-    expect bench.readings() == [7, 9, 7] and not bench.shows_conflict()
+    expect bench.readings() == [7, 9, 7] and not shows_conflict(bench.tab)
   })
 }
 
@@ -215,7 +212,7 @@ test "a Clear that follows her own slow save is no conflict" {
     enter(bench.tab, "8")
     bench.tab.click("Clear")
     wait(5s)
-    expect bench.readings() == [7, none, 7] and not bench.shows_conflict()
+    expect bench.readings() == [7, none, 7] and not shows_conflict(bench.tab)
     expect bench.shows(bench.b, "")
   })
 }
@@ -244,7 +241,7 @@ test "a change of hers that fails in an outage doesn't stop her next save" {
     bench.tab.click("Save reading")
     expect bench.question() == "Change {bench.a} from 7 to 9?"
     bench.tab.click("Change it")
-    expect bench.readings() == [9, 7, 7] and not bench.shows_conflict()
+    expect bench.readings() == [9, 7, 7] and not shows_conflict(bench.tab)
   })
 }
 
@@ -260,7 +257,7 @@ test "a save that waited behind one that failed is refused, and goes through at 
     bench.tab.set_network(:ok)
     wait(20s)
     expect bench.shows(bench.a, "16.5") and bench.readings() == [none, none, none]
-    expect bench.shows_conflict()
+    expect shows_conflict(bench.tab)
     bench.tab.click("Save reading")
     expect bench.shows(bench.b, "") and bench.readings() == [16.5, none, none]
   })
@@ -286,7 +283,7 @@ test "she locks at the first try, after a replacement that came while her page w
     expect bench.readings() == [7, 8, 7]
     bench.tab.click("Lock and reveal")
     bench.tab.click("Lock them")
-    expect bench.is_locked() and not bench.shows_conflict()
+    expect bench.is_locked() and not shows_conflict(bench.tab)
   })
 }
 

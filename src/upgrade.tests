@@ -13,10 +13,9 @@ import ./catalog
 import ./main { play_on }
 import ./people
 import ./sets
-import ./workshop
 import ./helpers/accounts { invitation_for, signed_in }
 import ./helpers/lab {
-  accounts_on, asking, canceling, described, emails_on, empty, label_all, only_left, ordering,
+  accounts_on, asking, canceling, deliver_set, described, emails_on, empty, only_left, ordering,
   parts_for, plan_for, recording, refusal, renaming, taken,
 }
 import ./helpers/screens { downloaded_rows, supplied_for }
@@ -33,7 +32,7 @@ fn play_upgraded(saved: [(Str, [u8])], scene: fn()) {
   })
 }
 
-fn id_of(person: TestClient, title: Str) -> Text {
+fn set_titled(person: TestClient, title: Str) -> Text {
   listed = person.send(Server.sets.list())
   copy (listed.first_where(it => it.plan.title == title) else panic("there's no such set")).id
 }
@@ -45,7 +44,7 @@ test "the first release's list and sets open as they were saved" {
       == ["Soft 1", "Soft  1", "Firm", "\u{200b}"]
     expect ann.send(Server.sets.list()).map(it => it.stage) == [:canceled, :delivered, :locked]
     :revealed(groups) =
-      ann.send(Server.sets.overview(id_of(ann, "Locked"))).work else panic("it isn't revealed")
+      ann.send(Server.sets.overview(set_titled(ann, "Locked"))).work else panic("it isn't revealed")
     expect groups.map(it => (it.description.name, it.parts.size)) == [("Soft 1", 2), ("Soft  1", 2)]
   })
 }
@@ -54,7 +53,7 @@ test "the first release's sets count as supplied, even under names that look the
     with test_tabs {
   play_upgraded(first_release, () => {
     tom = signed_in("tom")
-    expect tom.send(Server.sets.overview(id_of(tom, "Canceled"))).history.map(it => it.stage)
+    expect tom.send(Server.sets.overview(set_titled(tom, "Canceled"))).history.map(it => it.stage)
       == [:ordered, :delivered, :canceled]
     expect supplied_for(tom) == "6, 6, 0, 0"
   })
@@ -63,7 +62,7 @@ test "the first release's sets count as supplied, even under names that look the
 test "an earlier set that's still open is listed from the first start, and a closed one never is" {
   play_upgraded(first_release, () => {
     ann = signed_in("ann")
-    id = id_of(ann, "Delivered")
+    id = set_titled(ann, "Delivered")
     expect accounts_on(ann, id).map(it => (it.name, it.began)) == [("tom", none)]
 
     _ = invitation_for("ted", :technician)
@@ -73,7 +72,7 @@ test "an earlier set that's still open is listed from the first start, and a clo
     expect emails_on(ann, id) == ["tom@example.com", "ted@example.com"]
     expect ann.send(Server.sets.overview(id)).key_access?.is_since_order == false
     for title in ["Locked", "Canceled"] {
-      expect ann.send(Server.sets.overview(id_of(ann, title))).key_access is none
+      expect ann.send(Server.sets.overview(set_titled(ann, title))).key_access is none
     }
   })
 }
@@ -88,7 +87,7 @@ test "an earlier set's screen says what wasn't recorded" with test_tabs {
       ("Canceled", closed, 0),
       ("Delivered", open, 1),
     ] {
-      tab = ann.open_tab("/sets/{id_of(ann, title)}")
+      tab = ann.open_tab("/sets/{set_titled(ann, title)}")
       expect tab.texts(css(".key-access .alert")) == [notice]
       expect tab.count(css(".key-access .email")) == count
     }
@@ -124,7 +123,7 @@ test "two earlier names that look the same can't be in one set, until one is ren
 
     _ = tom.send(renaming(springs[1], "Soft 2"))
     _ = ann.send(ordering(ann.send(Server.catalog.list()), plan_for(1)))
-    expect ann.send(Server.sets.overview(id_of(ann, "Delivered"))).variants
+    expect ann.send(Server.sets.overview(set_titled(ann, "Delivered"))).variants
         .map(it => it.description.name)
       == ["Soft 1", "Soft  1"]
   })
@@ -181,7 +180,7 @@ const second_release = embed "second_release/"
 test "the second release's locked set has the results that it had" with test_tabs {
   play_upgraded(second_release, () => {
     ann = signed_in("ann")
-    tab = ann.open_tab("/sets/{id_of(ann, "Locked")}")
+    tab = ann.open_tab("/sets/{set_titled(ann, "Locked")}")
     expect tab.texts(css(".comparison tbody td"))
       == ["Soft", "", "12.0", "2.0", "10", "14", "0", "Firm", "", "22.0", "2.0", "20", "24", "0"]
     expect downloaded_rows(tab).map(row => row.split(',').list()[3..].join(","))
@@ -193,7 +192,7 @@ test "the second release's delivered set gets a replacement, described as it was
     with test_tabs {
   play_upgraded(second_release, () => {
     (ann, tom) = (signed_in("ann"), signed_in("tom"))
-    (id, firm) = (id_of(ann, "Delivered"), tom.send(Server.catalog.list())[1])
+    (id, firm) = (set_titled(ann, "Delivered"), tom.send(Server.catalog.list())[1])
     _ = tom.send(renaming(firm, "Hard"))
     tom.send(Server.catalog.set_retired(firm.id, true))
     ann.send(asking(parts_for(ann, id)[1].code))
@@ -227,9 +226,8 @@ test "the third release's sets count as supplied, once they've been delivered" w
   play_upgraded(third_release, () => {
     (tom, manager) = (signed_in("tom"), signed_in("admin"))
     expect supplied_for(tom) == "5, 2, 3" and supplied_for(manager) == "5, 2, 3"
-    id = id_of(tom, "Ordered")
-    label_all(tom, id)
-    tom.send(Server.workshop.deliver(id))
+    id = set_titled(tom, "Ordered")
+    deliver_set(tom, id)
     expect supplied_for(tom) == "5, 6, 7" and supplied_for(manager) == "5, 6, 7"
   })
 }
@@ -244,7 +242,7 @@ const fourth_release = embed "fourth_release/"
 test "the fourth release's set with no visible title can be finished, or canceled" with test_tabs {
   play_upgraded(fourth_release, () => {
     ann = signed_in("ann")
-    (id, tab) = (id_of(ann, "\u{200b}"), ann.open_tab("/"))
+    (id, tab) = (set_titled(ann, "\u{200b}"), ann.open_tab("/"))
     tab.click(css(".set-card a"))
     if each(true, false) {
       for typed in ["10", "20", "30"] {
@@ -265,7 +263,7 @@ test "the fourth release's set with no visible title can be finished, or cancele
 test "the fourth release's set that was canceled with no visible reason opens" with test_tabs {
   play_upgraded(fourth_release, () => {
     ann = signed_in("ann")
-    id = id_of(ann, "Canceled")
+    id = set_titled(ann, "Canceled")
     expect ann.send(Server.sets.overview(id)).history.last()?.note == "\u{200b}"
     expect ann.open_tab("/sets/{id}").screen().contains("ann canceled this set:")
   })

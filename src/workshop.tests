@@ -6,7 +6,7 @@ import ./main { play }
 import ./people
 import ./sets
 import ./helpers/accounts { invited }
-import ./helpers/lab { batches_for, delivered_set, label_all, open_lab }
+import ./helpers/lab { batches_for, deliver_set, delivered_set, label_all, open_lab }
 import ./helpers/seeds { SeedQueue, Seeds }
 import ./helpers/trial { play_trial }
 
@@ -59,8 +59,7 @@ test "only a technician labels and delivers, and only once" {
       expect lab.manager.send(call) fails e and e.kind is :forbidden
     }
 
-    label_all(lab.tom, id)
-    lab.tom.send(Server.workshop.deliver(id))
+    deliver_set(lab.tom, id)
     for call in attempts {
       expect lab.tom.send(call) fails e and e.message == "This set has already been delivered."
     }

@@ -37,14 +37,14 @@ pub data OpenInvitation { id: Text, mailed_code: Text }
 pub fn invitation_for(name: Str, role: Role) -> OpenInvitation {
   (admin, since) = (signed_in("admin"), checkpoint())
   admin.send(Server.people.invite(name, "{name}@example.com", role))
-  OpenInvitation { id: id_of(admin, name), mailed_code: mailed_code(name, since) }
+  OpenInvitation { id: account_id_of(admin, name), mailed_code: mailed_code(name, since) }
 }
 
 pub fn OpenInvitation.accepting(self) -> calls.ExportCall<()> {
   Server.reset.set_password(@mailed_code, "a-password")
 }
 
-pub fn id_of(staff: TestClient, name: Str) -> Text {
+pub fn account_id_of(staff: TestClient, name: Str) -> Text {
   everyone = staff.send(Server.people.list())
   copy (everyone.first_where(it => it.email == "{name}@example.com") else panic("not listed")).id
 }

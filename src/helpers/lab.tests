@@ -95,16 +95,26 @@ pub fn label_all(technician: TestClient, id: Str) {
   }
 }
 
+pub fn deliver_set(technician: TestClient, id: Str) {
+  label_all(technician, id)
+  technician.send(Server.workshop.deliver(id))
+}
+
 // Has Ann order a set and Tom deliver it, and returns its id.
 pub fn delivered_set(lab: Lab, rounds: Int = 2) -> Text {
   id = lab.order(rounds: rounds)
-  label_all(lab.tom, id)
-  lab.tom.send(Server.workshop.deliver(id))
+  deliver_set(lab.tom, id)
   id
 }
 
 pub fn delivering(id: Str, codes: List<Text>) -> calls.ExportCall<()> {
   Server.workshop.deliver_replacements(id, Seen.of(codes))
+}
+
+// Ticks and delivers these, which have to be all that are waiting, oldest first.
+pub fn deliver_replacements(technician: TestClient, id: Str, codes: List<Text>) {
+  for code in codes { technician.send(Server.workshop.tick(code, true)) }
+  technician.send(delivering(id, codes))
 }
 
 // ## At the bench
@@ -124,14 +134,19 @@ pub fn recording(code: Str, from: Measured?, to: Measured?) -> calls.ExportCall<
   Server.bench.record(code, Edit.of(was, now))
 }
 
-// Has Ann enter 7 for each of these codes.
-pub fn record_sevens(lab: Lab, codes: [Text]) {
-  for code in codes { _ = lab.ann.send(recording(code, none, 7)) }
+pub fn record_sevens(researcher: TestClient, codes: [Text]) {
+  for code in codes { _ = researcher.send(recording(code, none, 7)) }
 }
 
-// The call that locks the readings as Ann sees them now.
-pub fn locking(lab: Lab, id: Str) -> calls.ExportCall<()> {
-  Server.bench.lock(id, Seen.of(parts_for(lab.ann, id)))
+// The call that locks the readings as their researcher sees them now.
+pub fn locking(researcher: TestClient, id: Str) -> calls.ExportCall<()> {
+  Server.bench.lock(id, Seen.of(parts_for(researcher, id)))
+}
+
+// Enters 7 for every code in use, and locks the set.
+pub fn read_and_lock(researcher: TestClient, id: Str) {
+  record_sevens(researcher, parts_for(researcher, id).map(part => part.code))
+  researcher.send(locking(researcher, id))
 }
 
 pub fn stage_of(lab: Lab, id: Str) -> Stage { lab.ann.send(Server.sets.overview(id)).summary.stage }

@@ -33,6 +33,8 @@ pub fn ask_to_replace(tab: BrowserTab, reason: Str) {
   tab.click("Replace it")
 }
 
+pub fn shows_conflict(tab: BrowserTab) -> Bool { tab.screen().contains("has changed since") }
+
 // ## The results
 
 pub fn downloaded(tab: BrowserTab) -> List<List<Text>> {

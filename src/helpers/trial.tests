@@ -6,10 +6,9 @@ import ../bench
 import ../main { play_with_seeds }
 import ../replacements { ShownReplacement }
 import ../sets
-import ../workshop
 import ./lab {
-  Lab, asking, batches_for, canceling, codes_in, delivering, label_all, open_lab, ordering,
-  plan_for,
+  Lab, asking, batches_for, canceling, codes_in, deliver_replacements, deliver_set, open_lab,
+  ordering, plan_for,
 }
 import ./seeds { Seeds }
 
@@ -24,8 +23,7 @@ pub fn delivered_trial(lab: Lab) -> Trial {
   Seeds.add(code_seed)
   Seeds.add(key_seed)
   id = lab.ann.send(ordering([lab.springs[0], lab.springs[2]], plan_for(3)))
-  label_all(lab.tom, id)
-  lab.tom.send(Server.workshop.deliver(id))
+  deliver_set(lab.tom, id)
   Trial { lab, id, first: codes_in(lab, id) }
 }
 
@@ -47,16 +45,10 @@ pub fn Trial.enter(self, code: Str, value: Measured, note: Str = "") {
   _ = @lab.ann.send(Server.bench.record(code, Edit.of(none, some(Reading { value, note }))))
 }
 
-// Has Tom tick and deliver these, which have to be all that are waiting, oldest first.
-pub fn Trial.deliver(self, codes: List<Text>) {
-  for code in codes { @lab.tom.send(Server.workshop.tick(code, true)) }
-  @lab.tom.send(delivering(@id, codes))
-}
-
 // Has a part replaced and its replacement delivered, and returns the new code.
 pub fn Trial.resupply(self, code: Str) -> Text {
   fresh = @replace(code)
-  @deliver([fresh])
+  deliver_replacements(@lab.tom, @id, [fresh])
   fresh
 }
 
