@@ -1,12 +1,13 @@
+// Entering and locking readings. typing.tests has what becomes of typing that isn't saved yet.
 import tasks
-import test_tabs { BrowserTab, css }
+import test_tabs { css }
 import server/scenarios
 import server/scenarios { becomes_true, kill, start, wait }
 import ./main { play }
 import ./helpers/accounts { invited }
 import ./helpers/lab {
-  Lab, asking, canceling, codes_in, deliver_replacements, delivered_set, locking, open_lab,
-  parts_for, record_sevens, recording, stage_of,
+  codes_in, deliver_replacements, delivered_set, locking, open_lab, parts_for, record_sevens,
+  recording, stage_of,
 }
 import ./helpers/screens { ask_to_replace, choose, enter, field, in_machine, note }
 import ./helpers/seeds { SeedQueue, Seeds }
@@ -185,21 +186,6 @@ test "a cleared reading has to be entered again" with test_tabs {
   })
 }
 
-test "a reading from another device doesn't move what's being typed to the next code"
-    with test_tabs {
-  play(() => {
-    lab = open_lab()
-    id = delivered_set(lab, rounds: 1)
-    (tab, codes) = (lab.ann.open_tab("/sets/{id}"), codes_in(lab, id))
-    tab.type(field, "61")
-    record_sevens(lab.ann, codes[..1])
-    expect becomes_true(15s, () => tab.is_visible("1 of 3 readings"))
-    tab.click("Save reading")
-    expect in_machine(tab) == codes[0] and tab.has_text(css("form"), "while you were editing")
-    expect parts_for(lab.ann, id).map(part => part.reading?.value) == [7, none, none]
-  })
-}
-
 test "a reading that changes while the researcher is being asked isn't locked" with test_tabs {
   play(() => {
     lab = open_lab()
@@ -215,20 +201,6 @@ test "a reading that changes while the researcher is being asked isn't locked" w
   })
 }
 
-test "a slow save doesn't take the researcher away from a code that they've since chosen"
-    with test_tabs {
-  play(() => {
-    lab = open_lab()
-    id = delivered_set(lab)
-    (tab, codes) = (lab.ann.open_tab("/sets/{id}"), codes_in(lab, id))
-    tab.set_network(:late_request(3s))
-    enter(tab, "61")
-    choose(tab, codes[4])
-    wait(20s)
-    expect in_machine(tab) == codes[4] and tab.texts(css(".part .value"))[0] == "61 deg"
-  })
-}
-
 test "a reading whose reply is lost is saved once, and the bench moves on" with test_tabs {
   play(() => {
     lab = open_lab()
@@ -239,102 +211,6 @@ test "a reading whose reply is lost is saved once, and the bench moves on" with 
     wait(45s)
     expect tab.texts(css(".part .value")) == ["61 deg", "No reading", "No reading"]
     expect in_machine(tab) == codes_in(lab, id)[1]
-  })
-}
-
-test "a reading that's typed and not saved isn't dropped by choosing another code" with test_tabs {
-  play(() => {
-    lab = open_lab()
-    id = delivered_set(lab, rounds: 1)
-    (tab, codes) = (lab.ann.open_tab("/sets/{id}"), codes_in(lab, id))
-    tab.type(field, "61.75")
-    choose(tab, codes[2])
-    expect in_machine(tab) == codes[0]
-    tab.click("Go back to it")
-    expect tab.value(field) == "61.75"
-
-    choose(tab, codes[2])
-    tab.click("Discard it")
-    expect in_machine(tab) == codes[2] and tab.value(field) == ""
-    expect tab.is_visible("0 of 3 readings")
-  })
-}
-
-test "looking through saved readings asks nothing, and nor does leaving one as it is"
-    with test_tabs {
-  play(() => {
-    lab = open_lab()
-    id = delivered_set(lab, rounds: 1)
-    codes = codes_in(lab, id)
-    record_sevens(lab.ann, codes)
-    tab = lab.ann.open_tab("/sets/{id}")
-    for code in codes { choose(tab, code) }
-    expect in_machine(tab) == codes[2]
-    tab.type(field, "8")
-    tab.click("Leave as it is")
-    expect tab.is_visible("Every reading is in")
-    expect tab.texts(css(".part .value")) == ["7 deg", "7 deg", "7 deg"]
-  })
-}
-
-type WayOut =
-  | other_code
-  | skip
-  | link_and_back
-  | link_and_link
-  | reload
-  | failed_save
-  | canceled
-  | replaced_elsewhere
-
-fn leave_by(way: WayOut, lab: Lab, id: Str, tab: BrowserTab) {
-  last_code = codes_in(lab, id)[2]
-  match way {
-    :other_code => choose(tab, last_code)
-    :skip => if tab.is_visible("Skip for now") { tab.click("Skip for now") }
-    :link_and_back => {
-      tab.click("Sets")
-      tab.back()
-    }
-    :link_and_link => {
-      tab.click("Sets")
-      tab.click("Swing trial")
-    }
-    :reload => tab.reload()
-    :failed_save => {
-      tab.set_network(:offline)
-      tab.click("Save reading")
-      if in_machine(tab) != last_code { choose(tab, last_code) }
-      wait(1m)
-    }
-    :canceled => {
-      lab.manager.send(canceling(id, :delivered))
-      wait(15s)
-    }
-    :replaced_elsewhere => {
-      lab.ann.send(asking(in_machine(tab)))
-      wait(15s)
-    }
-  }
-}
-
-test "however the researcher leaves a code, their typing is kept or quoted, or they're asked first"
-    with test_tabs {
-  (way, is_correction) = (each(WayOut.all), each(false, true))
-  (label, typed) = each((field, "61.75"), (note, "Clamp slipped"))
-  play(() => {
-    lab = open_lab()
-    id = delivered_set(lab, rounds: 1)
-    codes = codes_in(lab, id)
-    record_sevens(lab.ann, codes[..1])
-    tab = lab.ann.open_tab("/sets/{id}")
-    if is_correction { choose(tab, codes[0]) }
-    code = in_machine(tab)
-    tab.type(label, typed)
-    leave_by(way, lab, id, tab)
-    if tab.is_visible("Go back to it") { tab.click("Go back to it") }
-    is_kept = in_machine(tab) == code and tab.value(label) == typed
-    expect is_kept or tab.screen().contains(typed)
   })
 }
 
@@ -388,26 +264,6 @@ test "the bench passes over a waiting code, and moves on from a replaced part's 
     wait(45s)
     expect in_machine(tab) == trial.first[4] and trial.record().size == 3
     expect tab.count(css("dialog")) == 0
-  })
-}
-
-test "a researcher is told before a replacement discards what she typed"
-    with test_tabs, Seeds = SeedQueue {} {
-  play_trial(trial => {
-    tab = trial.lab.ann.open_tab("/sets/{trial.id}")
-    warning = "What you typed for {trial.first[0]} isn't saved, and will be discarded."
-    for typed in ["", "61.75"] {
-      tab.type(field, typed)
-      tab.click("Replace this part")
-      expect tab.is_visible(warning) == (typed != "")
-      tab.click("Keep it")
-    }
-
-    expect tab.value(field) == "61.75"
-    ask_to_replace(tab, "It cracked.")
-    expect in_machine(tab) == trial.first[1] and tab.value(field) == ""
-    tab.click("Replace this part")
-    expect tab.value("Reason") == ""
   })
 }
 

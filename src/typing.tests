@@ -1,14 +1,17 @@
-// What becomes of Ann's typing while a save is on its way. any_typing.tests draws more such cases.
+// What becomes of Ann's typing at the bench, before it's sent and while its save is on its way.
+// any_typing.tests draws more such cases.
 import test_tabs { BrowserTab, css }
 import server/scenarios
 import server/scenarios { becomes_true, wait }
 import ../share/set_details { Measured }
 import ./main { play }
 import ./helpers/lab {
-  Lab, codes_in, deliver_replacements, delivered_set, open_lab, parts_for, record_sevens, recording,
-  stage_of,
+  Lab, asking, canceling, codes_in, deliver_replacements, delivered_set, open_lab, parts_for,
+  record_sevens, recording, stage_of,
 }
 import ./helpers/screens { ask_to_replace, choose, enter, field, in_machine, note, shows_conflict }
+import ./helpers/seeds { SeedQueue, Seeds }
+import ./helpers/trial { play_trial }
 
 with scenarios, test_tabs
 
@@ -35,6 +38,33 @@ fn Bench.shows(self, code: Str, number: Str, words: Str = "") -> Bool {
 fn Bench.question(self) -> Text { @tab.texts(css("dialog h2")).join(" ") }
 
 // ## Staying with its code
+
+test "a reading from another device doesn't move what's being typed to the next code" {
+  play(() => {
+    lab = open_lab()
+    id = delivered_set(lab, rounds: 1)
+    (tab, codes) = (lab.ann.open_tab("/sets/{id}"), codes_in(lab, id))
+    tab.type(field, "61")
+    record_sevens(lab.ann, codes[..1])
+    expect becomes_true(15s, () => tab.is_visible("1 of 3 readings"))
+    tab.click("Save reading")
+    expect in_machine(tab) == codes[0] and tab.has_text(css("form"), "while you were editing")
+    expect parts_for(lab.ann, id).map(part => part.reading?.value) == [7, none, none]
+  })
+}
+
+test "a slow save doesn't take the researcher away from a code that they've since chosen" {
+  play(() => {
+    lab = open_lab()
+    id = delivered_set(lab)
+    (tab, codes) = (lab.ann.open_tab("/sets/{id}"), codes_in(lab, id))
+    tab.set_network(:late_request(3s))
+    enter(tab, "61")
+    choose(tab, codes[4])
+    wait(20s)
+    expect in_machine(tab) == codes[4] and tab.texts(css(".part .value"))[0] == "61 deg"
+  })
+}
 
 test "a number that's retyped during a slow save stays with its code, and needs her agreement" {
   (early, late) = each(("16.5", ""), ("16", ".5"))
@@ -114,6 +144,100 @@ test "keys that she presses while a replacement is being asked for don't reach t
 
 // ## Asking before it's discarded
 
+test "a reading that's typed and not saved isn't dropped by choosing another code" {
+  play(() => {
+    lab = open_lab()
+    id = delivered_set(lab, rounds: 1)
+    (tab, codes) = (lab.ann.open_tab("/sets/{id}"), codes_in(lab, id))
+    tab.type(field, "61.75")
+    choose(tab, codes[2])
+    expect in_machine(tab) == codes[0]
+    tab.click("Go back to it")
+    expect tab.value(field) == "61.75"
+
+    choose(tab, codes[2])
+    tab.click("Discard it")
+    expect in_machine(tab) == codes[2] and tab.value(field) == ""
+    expect tab.is_visible("0 of 3 readings")
+  })
+}
+
+test "looking through saved readings asks nothing, and nor does leaving one as it is" {
+  play(() => {
+    lab = open_lab()
+    id = delivered_set(lab, rounds: 1)
+    codes = codes_in(lab, id)
+    record_sevens(lab.ann, codes)
+    tab = lab.ann.open_tab("/sets/{id}")
+    for code in codes { choose(tab, code) }
+    expect in_machine(tab) == codes[2]
+    tab.type(field, "8")
+    tab.click("Leave as it is")
+    expect tab.is_visible("Every reading is in")
+    expect tab.texts(css(".part .value")) == ["7 deg", "7 deg", "7 deg"]
+  })
+}
+
+type WayOut =
+  | other_code
+  | skip
+  | link_and_back
+  | link_and_link
+  | reload
+  | failed_save
+  | canceled
+  | replaced_elsewhere
+
+fn leave_by(way: WayOut, lab: Lab, id: Str, tab: BrowserTab) {
+  last_code = codes_in(lab, id)[2]
+  match way {
+    :other_code => choose(tab, last_code)
+    :skip => if tab.is_visible("Skip for now") { tab.click("Skip for now") }
+    :link_and_back => {
+      tab.click("Sets")
+      tab.back()
+    }
+    :link_and_link => {
+      tab.click("Sets")
+      tab.click("Swing trial")
+    }
+    :reload => tab.reload()
+    :failed_save => {
+      tab.set_network(:offline)
+      tab.click("Save reading")
+      if in_machine(tab) != last_code { choose(tab, last_code) }
+      wait(1m)
+    }
+    :canceled => {
+      lab.manager.send(canceling(id, :delivered))
+      wait(15s)
+    }
+    :replaced_elsewhere => {
+      lab.ann.send(asking(in_machine(tab)))
+      wait(15s)
+    }
+  }
+}
+
+test "however the researcher leaves a code, their typing is kept or quoted, or they're asked first" {
+  (way, is_correction) = (each(WayOut.all), each(false, true))
+  (label, typed) = each((field, "61.75"), (note, "Clamp slipped"))
+  play(() => {
+    lab = open_lab()
+    id = delivered_set(lab, rounds: 1)
+    codes = codes_in(lab, id)
+    record_sevens(lab.ann, codes[..1])
+    tab = lab.ann.open_tab("/sets/{id}")
+    if is_correction { choose(tab, codes[0]) }
+    code = in_machine(tab)
+    tab.type(label, typed)
+    leave_by(way, lab, id, tab)
+    if tab.is_visible("Go back to it") { tab.click("Go back to it") }
+    is_kept = in_machine(tab) == code and tab.value(label) == typed
+    expect is_kept or tab.screen().contains(typed)
+  })
+}
+
 fn Bench.leave_for(self, code: Str, by_skipping: Bool) {
   if by_skipping { @tab.click("Skip for now") } else { choose(@tab, code) }
 }
@@ -157,6 +281,25 @@ test "she's asked before what she typed after a slow Clear is discarded" {
     bench.tab.click("Go back to it")
     wait(5s)
     expect bench.shows(bench.a, typed) and bench.readings() == [none, 7, 7]
+  })
+}
+
+test "a researcher is told before a replacement discards what she typed" with Seeds = SeedQueue {} {
+  play_trial(trial => {
+    tab = trial.lab.ann.open_tab("/sets/{trial.id}")
+    warning = "What you typed for {trial.first[0]} isn't saved, and will be discarded."
+    for typed in ["", "61.75"] {
+      tab.type(field, typed)
+      tab.click("Replace this part")
+      expect tab.is_visible(warning) == (typed != "")
+      tab.click("Keep it")
+    }
+
+    expect tab.value(field) == "61.75"
+    ask_to_replace(tab, "It cracked.")
+    expect in_machine(tab) == trial.first[1] and tab.value(field) == ""
+    tab.click("Replace this part")
+    expect tab.value("Reason") == ""
   })
 }
 
