@@ -1,4 +1,4 @@
-import test_tabs { BrowserTab, open_tab }
+import test_tabs { BrowserTab, css, open_tab }
 import server/scenarios { Reply, TestClient, anonymous, as_user, checkpoint }
 import ./main { play }
 import ./helpers/accounts { invited, mailed_code, sign_in_by_form }
@@ -51,6 +51,20 @@ test "nobody joins without the code that was mailed to their address" with scena
     code = if anyone_may_join { mailed_code("ann", since) } else { "" }
     refusal = if anyone_may_join { "That code is wrong" } else { "You need an invitation" }
     expect post_join("bo", code).contains(refusal)
+    expect anonymous().send(Server.account.sign_in("bo@example.com", "a-password")) fails _
+  })
+}
+
+test "a visitor is offered no way to join, and a call to join is refused"
+    with scenarios, test_tabs {
+  play(() => {
+    tab = open_tab("/")
+    expect tab.texts(css("button, a")) == ["Sign in", "Forgot your password?"]
+    expect tab.is_visible("New here? Ask the lab's manager to invite you.")
+
+    joining = Server.account.join("Bo", "bo@example.com", "a-password", each(none, "", "k7qm-2x9d"))
+    expect anonymous().send(joining) fails e
+      and (e.kind, e.message) == (:forbidden, "You need an invitation to join.")
     expect anonymous().send(Server.account.sign_in("bo@example.com", "a-password")) fails _
   })
 }

@@ -254,6 +254,24 @@ test "ordering again starts from the earlier order" with test_tabs {
   })
 }
 
+test "ordering again keeps the note and a variant that's been retired, but not the date"
+    with test_tabs {
+  play(() => {
+    (lab, day) = (open_lab(), time.Date.parse("2027-04-02"))
+    plan = Plan { ..plan_for(1, title: "Stairs"), needed_by: day, instructions: "No rush." }
+    id = lab.ann.send(ordering([lab.springs[0], lab.springs[2]], plan))
+    expect lab.tom.open_tab("/sets/{id}").is_visible("Note for the workshop: No rush.")
+
+    lab.tom.send(Server.catalog.set_retired(lab.springs[2].id, true))
+    tab = lab.ann.open_tab("/sets/{id}")
+    tab.click("Order again")
+    expect tab.value("Title") == "Stairs" and tab.value("Needed by (optional)") == ""
+    expect tab.value("Note for the workshop (optional)") == "No rush."
+    expect ["Soft", "Medium", "Firm"].map(name => tab.is_checked(name)) == [true, false, true]
+    expect tab.texts(css(".choice strong, .choice .badge")) == ["Soft", "Medium", "Firm", "Retired"]
+  })
+}
+
 test "a researcher cancels a set, keeps its readings, and finds it among the finished"
     with test_tabs {
   play(() => {

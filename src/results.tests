@@ -4,16 +4,17 @@ import random
 import test_tabs { BrowserTab, css }
 import server/scenarios
 import server/scenarios { TestClient }
-import ../share/set_details { Figure, Measured }
+import ../share/set_details { Figure, Measured, Plan }
 import ./bench
 import ./main { play }
 import ./people
 import ./sets
 import ./helpers/accounts { invited }
 import ./helpers/lab {
-  Lab, batches_for, codes_in, delivered_set, locking, open_lab, read_and_lock, recording, stock,
+  Lab, batches_for, codes_in, deliver_set, delivered_set, locking, open_lab, ordering, plan_for,
+  read_and_lock, recording, stock,
 }
-import ./helpers/screens { downloaded, downloaded_rows }
+import ./helpers/screens { column_on, downloaded, downloaded_rows, enter, note }
 import ./helpers/seeds { SeedQueue, Seeds }
 import ./helpers/trial { play_trial }
 
@@ -104,6 +105,28 @@ test "the results have each variant's figures, and its readings together" with t
     at = codes_in(lab, id).find(labeled[2].labels[1].code) else never
     expect tab.texts(css(".readings tbody tr:nth-child({at + 1}) td"))[1..5]
       == ["Firm", "{at + 1}", "2", "41.5"]
+  })
+}
+
+test "a measurement with no unit is shown with none, from the bench to the download"
+    with test_tabs {
+  play(() => {
+    lab = open_lab()
+    plan = Plan { ..plan_for(1), measurement: "Clicks heard", unit: "" }
+    id = lab.ann.send(ordering([lab.springs[0], lab.springs[2]], plan))
+    deliver_set(lab.tom, id)
+    tab = lab.ann.open_tab("/sets/{id}")
+    for typed in ["7", "8.5"] {
+      tab.type("Clicks heard", typed)
+      tab.press("enter")
+    }
+
+    expect tab.texts(css(".part .value")) == ["7.0", "8.5"]
+    tab.click("Lock and reveal")
+    tab.click("Lock them")
+    tab.click("In testing order")
+    expect column_on(tab, "Reading", within: ".readings") == ["7.0", "8.5"]
+    expect downloaded(tab).map(row => row[4]) == ["Clicks heard", "7", "8.5"]
   })
 }
 
@@ -243,6 +266,22 @@ test "the download keeps a name or a note that looks like a number as it was wri
     tab.click("Download CSV")
     expect csv.rows(tab.downloads()[0].text(), ',')[1..].map(row => row[3..6].join(" ")).sorted()
       == ["'2.1 50 ", "'2.10 -4 '1/2", "'3-4 61.5 "]
+  })
+}
+
+test "the download leaves a date or a time that has words in it as it was typed" with test_tabs {
+  play(() => {
+    lab = open_lab()
+    id = delivered_set(lab, rounds: 1)
+    tab = lab.ann.open_tab("/sets/{id}")
+    for typed in ["Mar 3", "5 pm", "10:30"] {
+      tab.type(note, typed)
+      enter(tab, "7")
+    }
+
+    tab.click("Lock and reveal")
+    tab.click("Lock them")
+    expect downloaded(tab)[1..].map(row => row[5]) == ["Mar 3", "5 pm", "'10:30"]
   })
 }
 

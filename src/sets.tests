@@ -8,8 +8,29 @@ import ./helpers/lab {
   canceling, codes_in, delivered_set, label_all, open_lab, ordering, plan_for, read_and_lock,
   record_sevens,
 }
+import ./helpers/screens { column_on }
 
 with scenarios
+
+test "each person's first screen starts with their own work" with test_tabs {
+  play(() => {
+    lab = open_lab()
+    (_, _) = (lab.order(), delivered_set(lab))
+    lab.ann.send(canceling(lab.order(), :ordered))
+
+    own = lab.ann.open_tab("/")
+    expect own.texts(css("h1, .columns h2")) == ["Your sets", "On the bench1", "With the workshop1"]
+    expect own.texts(css("thead th")) == ["Set", "Parts", "Ordered", "Outcome"]
+    for person in [copy lab.tom, copy lab.manager] {
+      tab = person.open_tab("/")
+      expect tab.texts(css("h1, .columns h2"))
+        == ["The lab's sets", "With the workshop1", "On the bench1"]
+      expect column_on(tab, "Researcher") == ["ann"]
+    }
+
+    expect lab.tom.open_tab("/order").is_visible("Only researchers can order a set.")
+  })
+}
 
 test "the workshop's queue has the soonest date first, and says what's overdue" with test_tabs {
   play(() => {

@@ -5,6 +5,8 @@ import server/scenarios
 import server/scenarios { becomes_true, wait }
 import ../share/set_details { Measured }
 import ./main { play }
+import ./people
+import ./helpers/accounts { sign_in_by_form, signed_in }
 import ./helpers/lab {
   Lab, asking, canceling, codes_in, deliver_replacements, delivered_set, open_lab, parts_for,
   record_sevens, recording, stage_of,
@@ -101,6 +103,35 @@ test "a second number that's entered before the first is saved needs her agreeme
   })
 }
 
+test "a second Enter during a slow save asks nothing, and saves nothing for the next code" {
+  play_bench(bench => {
+    bench.tab.set_network(:late_request(3s))
+    enter(bench.tab, "61.5")
+    bench.tab.press("enter")
+    expect bench.question() == ""
+    wait(10s)
+    expect bench.shows(bench.b, "") and bench.readings() == [61.5, none, none]
+    expect bench.question() == "" and not shows_conflict(bench.tab)
+  })
+}
+
+test "the same number, retyped during a slow save, keeps the bench there and needs no agreement" {
+  play_bench(bench => {
+    bench.tab.set_network(:late_request(3s))
+    enter(bench.tab, "61.5")
+    bench.tab.type(field, "61.5")
+    wait(5s)
+    expect bench.shows(bench.a, "61.5")
+
+    bench.tab.set_network(:late_request(3s))
+    bench.tab.press("enter")
+    expect bench.question() == ""
+    wait(10s)
+    expect bench.shows(bench.b, "") and bench.readings() == [61.5, none, none]
+    expect bench.question() == "" and not shows_conflict(bench.tab)
+  })
+}
+
 test "a note that's typed during a slow save stays with its code, and needs no agreement" {
   play_bench(bench => {
     tab = bench.tab
@@ -139,6 +170,23 @@ test "keys that she presses while a replacement is being asked for don't reach t
     for key in ["4", "2"] { bench.tab.press(key) }
     wait(5s)
     expect bench.shows(bench.b, "")
+  })
+}
+
+test "her typing is still there when she signs in again, after her session has ended" {
+  play_bench(bench => {
+    (lab, tab) = (bench.lab, bench.tab)
+    tab.type(field, "61.5")
+    for is_disabled in [true, false] {
+      lab.manager.send(Server.people.set_disabled(lab.ann_id, is_disabled))
+    }
+
+    wait(1m)
+    expect tab.is_visible("Your session has ended.")
+    sign_in_by_form(tab, "ann", "a-password")
+    expect bench.shows(bench.a, "61.5")
+    tab.click("Save reading")
+    expect parts_for(signed_in("ann"), bench.id).map(it => it.reading?.value) == [61.5, none, none]
   })
 }
 

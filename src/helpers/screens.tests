@@ -3,6 +3,12 @@ import csv
 import test_tabs { BrowserTab, css }
 import server/scenarios { TestClient }
 
+// A table's column as it's shown, from top to bottom.
+pub fn column_on(tab: BrowserTab, title: Str, within: Str = "main") -> List<Text> {
+  at = tab.texts(css("{within} thead th")).find(title) else panic("there's no such column")
+  tab.texts(css("{within} tbody td:nth-child({at + 1})"))
+}
+
 // ## The order form
 
 pub fn fill_in_order(tab: BrowserTab, variants: [Str]) {
@@ -49,12 +55,6 @@ pub fn downloaded_rows(tab: BrowserTab) -> List<Text> {
 
 // ## The workshop's list
 
-pub fn column_on(tab: BrowserTab, title: Str) -> List<Text> {
-  at = tab.texts(css("thead th")).find(title) else panic("there's no such column")
-  tab.texts(css("tbody td:nth-child({at + 1})"))
-}
-
-// The column as it's shown, from top to bottom.
 pub fn supplied_on(tab: BrowserTab) -> List<Text> { column_on(tab, "Supplied") }
 
 // What this person's list shows, as in "3, 0, 3".
