@@ -332,6 +332,16 @@ test "she's asked before what she typed after a slow Clear is discarded" {
   })
 }
 
+test "typing that has gone with its form isn't asked about, once another device replaces its code" {
+  play_bench(bench => {
+    bench.tab.type(field, "61.5")
+    bench.lab.ann.send(asking(bench.a))
+    expect becomes_true(15s, () => in_machine(bench.tab) == "")
+    choose(bench.tab, bench.c)
+    expect bench.shows(bench.c, "") and bench.question() == ""
+  })
+}
+
 test "a researcher is told before a replacement discards what she typed" with Seeds = SeedQueue {} {
   play_trial(trial => {
     tab = trial.lab.ann.open_tab("/sets/{trial.id}")

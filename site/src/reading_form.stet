@@ -1,8 +1,8 @@
-// The form for one code's reading.
+// The form for one code's reading. reading_state.stet has the states that it can be in, and
+// reading_draft.stet what it does to work around Stet's drafts.
 //
 // It never awaits a save. A form that does holds the keys that it hears meanwhile, and enters them
 // afterward in whichever field has the focus, which would be the next code's.
-import browser
 import calls { Edit }
 import editing { Draft }
 import form_state
@@ -11,12 +11,13 @@ import ../../share/set_details { max_replacements, Plan, Reading }
 import ../../src/bench { BenchPart }
 import ./figures
 import ./layout { Field }
+import ./reading_draft { excuse_own_changes, keep_spelling, make_known, spell_plainly }
+import ./reading_state { is_unsent, Phase, Saves }
 import ./set_parts { measurement_text }
 
-// A code's saved reading, and then what each of this tab's unfinished saves will make it.
-fn readings_ahead(part: BenchPart) -> List<Reading?> {
-  saves = Server.bench.record.pending.filter(call => call.args.code == part.code)
-  [part.reading] + saves.map(call => form_state.typed(call.args.change))
+fn saves_of(part: BenchPart) -> Saves {
+  pending = Server.bench.record.pending.filter(call => call.args.code == part.code)
+  Saves { readings: [part.reading] + pending.map(call => form_state.typed(call.args.change)) }
 }
 
 fn number_text(reading: Reading) -> Text {
@@ -28,55 +29,27 @@ pub view ReadingForm(
   place: Str,
   plan: Plan,
   may_replace: Bool,
-  on.unsent: Bool,
+  on.saved,    // All that was typed has been saved.
+  on.skip,     // The code has no reading yet, and the researcher wants the next.
+  on.abandon,  // They want the next, and to keep this one's reading in place of any typing.
   on.replace,
-  on.done,
-  on.skip,
 ) {
-  live ahead = readings_ahead(part)
-  live is_saving = @ahead.size > 1
-  live latest = @ahead[@ahead.size - 1]
+  live saves = saves_of(part)
+  var draft = Draft.of(@saves.latest()).preset((edit it) => spell_plainly(edit it, @saves.latest()))
+  var phase = Phase.entering
 
-  // Left to itself, the field would show a saved 61.5 as 61.500000.
-  var draft = Draft.of(@latest).preset((edit shown) => {
-    if @latest is some(reading) {
-      editing.enter(edit shown.value, reading.value.text().without_trailing_zeros())
-    }
-  })
-
-  // Text that isn't a reading has no value, but it leaves the draft on.
-  live is_unsent = @draft.value() != @latest or (@draft.is_on() and @latest is none)
-
-  task report_unsent {
-    restart on @is_unsent
-
-    on.unsent(@is_unsent)
-  }
-
-  var number_as_typed = copy @draft.value
-  var has_typed_during_save = false
-  var will_move_on = false
+  live _known = make_known(is_unsent(@draft, @saves))
+  live spelling = keep_spelling(@draft.value, on.restore: @draft.value = value)
+  live own_changes = excuse_own_changes(@draft, @saves, on.restore: @draft = value)
 
   fn hear_typing() {
-    @number_as_typed = @draft.value
-    @will_move_on = false
-    if @is_saving { @has_typed_during_save = true }
+    @spelling.remember(@draft.value)
+    @phase = @phase.after(if @saves.are_pending() { :typed_during_save } else { :typed })
   }
 
-  // As a save of 16 ends, the form respells a 16 that's in the field as 16.000000. The researcher
-  // may be halfway through 16.5.
-  task keep_spelling {
-    restart on @draft.value
-
-    if @draft.value.value() is some(number) and @number_as_typed.value() == number {
-      @draft.value = @number_as_typed
-    }
-  }
-
-  // A number that was typed during a save may have been meant for the next part.
   fn may_save() -> Bool {
-    (some(was), some(now)) = (@latest, @draft.value()) else return true
-    if not @has_typed_during_save or was.value == now.value { return true }
+    (some(was), some(now)) = (@saves.latest(), @draft.value()) else return true
+    if @phase is not :in_doubt or was.value == now.value { return true }
     await dialog.confirm(
       "Change {part.code} from {number_text(was)} to {number_text(now)}?",
       detail: "You typed while {part.code} was being saved. Check that this isn't the next part's reading.",
@@ -88,47 +61,22 @@ pub view ReadingForm(
 
   fn save(change: Edit<Reading?>) {
     Server.bench.record(part.code, change)
-    @has_typed_during_save = false
-    @will_move_on = true
+    @phase = @phase.after(:submitted)
   }
 
   task move_on {
-    run while @will_move_on and not @is_saving
+    run while @phase is :sent and not @saves.are_pending()
 
     // A save that failed leaves what was typed unsent.
-    if not @is_unsent { on.done() }
-    @will_move_on = false
-  }
-
-  // The form takes a change that it didn't send for someone else's, and stops the next save. So
-  // after one of the researcher's own, it starts again from the latest reading.
-  fn start_again(keeps_typing: Bool) {
-    typed = copy @draft
-    await document.element("form#reading").reset()
-    await next_draw()
-    if keeps_typing { @draft = typed }
-  }
-
-  // The form may have started from a change that's on its way, after Clear or on coming back to a
-  // code. If that fails, one of these readings is left, and that's no change of anyone else's.
-  var fallbacks = @ahead.filter(reading => reading != @latest)
-
-  task fall_back {
-    run while not @is_saving and not @fallbacks.is_empty()
-
-    if @fallbacks.has(part.reading) and @is_unsent and form_state.is_dirty("reading") {
-      await start_again(keeps_typing: true)
-    }
-
-    @fallbacks = []
+    if not is_unsent(@draft, @saves) { on.saved() }
+    @phase = @phase.after(:saves_ended)
   }
 
   fn clear() {
-    had_unsent = @is_unsent
-    @fallbacks = @ahead.filter(reading => reading is not none)
-    @will_move_on = false
-    Server.bench.record(part.code, Edit.of(@latest, none))
-    await start_again(keeps_typing: had_unsent)
+    earlier = @saves
+    Server.bench.record(part.code, Edit.of(earlier.latest(), none))
+    @phase = @phase.after(:cleared)
+    await @own_changes.follow_clear(earlier)
   }
 
   <form
@@ -153,13 +101,13 @@ pub view ReadingForm(
     <Field label="Note (optional)" value={edit @draft.note} autocomplete="off"/>
     <div class="row">
       <button class="primary">
-        if @is_saving { <span class="spinner"></span> }
+        if @saves.are_pending() { <span class="spinner"></span> }
         "Save reading"
       </button>
-      if part.reading is none or @latest is none {
+      if part.reading is none or @saves.latest() is none {
         <button type="button" class="ghost" on.click={on.skip()}>"Skip for now"</button>
       } else {
-        <button type="button" class="ghost" on.click={on.done()}>"Leave as it is"</button>
+        <button type="button" class="ghost" on.click={on.abandon()}>"Leave as it is"</button>
         <button type="button" class="ghost end" on.click={await clear()}>"Clear"</button>
       }
     </div>

@@ -6,6 +6,7 @@ import ../../share/set_details { max_replacements }
 import ../../src/bench { BenchPart }
 import ../../src/replacements { ShownReplacement }
 import ../../src/sets { Summary }
+import ./reading_draft
 import ./reading_form { ReadingForm }
 import ./replace_part { ReplacePart }
 import ./run_sheet { RunSheet }
@@ -20,29 +21,29 @@ fn next_after(parts: [BenchPart], code: Str?) -> Text? {
   )?.code
 }
 
+// The part that the researcher is asking to replace, and the code to offer afterward.
+data Replacing { code: Text, next_code: Text? }
+
 pub view Testing(summary: Summary, parts: List<BenchPart>, replacements: [ShownReplacement]) {
   // This moves only when the researcher does something here. If it followed a reading from another
   // device, what they're typing could land on the wrong code.
   var current = next_after(parts, none)
 
-  // The code that the researcher is asking to replace, and the one to offer afterward.
-  var replacing: (Text, Text?)? = none
+  var replacing: Replacing? = none
   live round_size = summary.part_count / summary.plan.rounds
   live turn = parts.find_where(part => part.code == @current)
 
-  // What the form last reported. The form itself goes if another device has its code replaced.
-  var was_unsent = false
-  live has_unsent_typing = @was_unsent and @turn is not none
-
   // Nothing is waiting by the time of a lock, so the workshop's delivery needn't stop one.
   live decision = calls.deciding_on(parts.map(part => BenchPart { ..part, is_waiting: false }))
-  live is_saving = not Server.bench.record.pending.is_empty()
+  live is_any_code_saving = not Server.bench.record.pending.is_empty()
+
+  fn next_code() -> Text? { next_after(parts, @current) }
 
   // Leaving a code drops what's typed for it. What's been sent is safe, since a failure quotes it.
   action go_to(code: Text?) {
     skip if running
 
-    if @current is some(left) and code != left and @has_unsent_typing {
+    if @current is some(left) and code != left and reading_draft.has_unsent_typing {
       is_sure = await dialog.confirm(
         "Discard what you typed for {left}?",
         detail: "It hasn't been saved.",
@@ -79,10 +80,10 @@ pub view Testing(summary: Summary, parts: List<BenchPart>, replacements: [ShownR
           place="Round {at / @round_size + 1} of {summary.plan.rounds}, part {at % @round_size + 1} of {@round_size}"
           plan={summary.plan}
           may_replace={replacements.count(it => it.place == at + 1) < max_replacements}
-          on.unsent={@was_unsent = value}
-          on.replace={@replacing = (parts[at].code, next_after(parts, @current))}
-          on.done={@current = next_after(parts, @current)}
-          on.skip={go_to(next_after(parts, @current))}
+          on.saved={@current = next_code()}
+          on.skip={go_to(next_code())}
+          on.abandon={@current = next_code()}
+          on.replace={@replacing = Replacing { code: parts[at].code, next_code: next_code() }}
         />
       } else if next_after(parts, none) is some(code) {
         <h2>"A reading is still missing"</h2>
@@ -97,7 +98,7 @@ pub view Testing(summary: Summary, parts: List<BenchPart>, replacements: [ShownR
         <p class="muted">
           "Check them against your notes. To correct one or replace its part, choose its code."
         </p>
-        <button class="primary" disabled={@is_saving} on.click={lock()}>
+        <button class="primary" disabled={@is_any_code_saving} on.click={lock()}>
           <Icon name={icons.lock}/>"Lock and reveal"
         </button>
       }
@@ -105,12 +106,12 @@ pub view Testing(summary: Summary, parts: List<BenchPart>, replacements: [ShownR
     </div>
     <RunSheet summary={summary} parts={parts} current={@current} on.choose={go_to(value)}/>
   </div>
-  if @replacing is some((code, next)) {
+  if @replacing is some(replacing) {
     <ReplacePart
-      code={code}
-      has_typing={@has_unsent_typing}
+      code={replacing.code}
+      has_typing={reading_draft.has_unsent_typing}
       on.asked={
-        @current = next
+        @current = replacing.next_code
         @replacing = none
       }
       on.close={@replacing = none}
