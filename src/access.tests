@@ -4,7 +4,6 @@ import server/request_search
 import server/scenarios { TestClient, anonymous }
 import server/two_worlds
 import ../share/set_details { Plan }
-import ./account { joined }
 import ./main { play }
 import ./people
 import ./sets
@@ -52,7 +51,7 @@ test "only managers can tell what a researcher's email address is" with scenario
 // This is called for each of two users, on one server. If the test can't make an export work, it
 // prints a line to add here, and a release waits for that.
 fn set_up_users(name: Str) -> Customer {
-  (user, signed_out, admin) = (joined(name), joined("old-{name}"), signed_in("admin"))
+  (user, signed_out, admin) = (invited(name).0, invited("old-{name}").0, signed_in("admin"))
   expect signed_out.post("/_calls/sign_out", "").status() == 204
 
   // Every set lists every technician, so they're the whole lab's, and aren't named after a user.

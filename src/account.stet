@@ -1,9 +1,7 @@
-// Joining, signing in, and a user's own account.
+// Signing in, and a user's own account. people.stet is where accounts are added.
 import calls
 import server/backend { Password, Session, User }
-import ../share/joining { anyone_may_join }
 import ./access
-import ./account_mail
 import ./roles { Role }
 import ./state { database, State }
 
@@ -21,12 +19,10 @@ export query me(user: User, db: State) -> Me {
   Me { name: name_of(db, user.id), role: roles.with_rank(user.role), duties: access.duties(user) }
 }
 
-// The page calls this twice: the first call mails a code, and the second brings it. Without that, a
-// stranger could take someone's address, and be given their records by a manager who goes by it.
-// The function that's passed last runs in the transaction that adds the user. It can refuse them or
-// save rows.
+// Nobody joins without an invitation, and the page doesn't call this. It's here to say so to anyone
+// who does.
 export mutation join(
-  edit session: Session,
+  edit _session: Session,
   name: UserName,
   email: Text,
   password: Password,
@@ -34,12 +30,8 @@ export mutation join(
 ) by anyone {
   safe to repeat
 
-  if not anyone_may_join { fail calls.forbidden("You need an invitation to join.") }
-  check_name(name)
-  account_mail.check_can_send()
-  backend.sign_up_with_code(edit session, email, password, code, database, (draft, user) => {
-    draft.state.names.insert(user.id, name)
-  })
+  _ = (name, email, password, code)  // A caller sends these by name, so they keep their names.
+  fail calls.forbidden("You need an invitation to join.")
 }
 
 export mutation sign_in(edit session: Session, email: Text, password: Password) by anyone {
