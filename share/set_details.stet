@@ -13,7 +13,8 @@ pub const max_variants = 12
 
 pub type Rounds = Int where 1 <= it <= 20, "Choose from 1 to 20 rounds."
 
-// The server also refuses a title, a measurement or either reason that looks like nothing.
+// The server also refuses a title, a measurement or either reason that only looks empty, in the
+// same words as an empty one (src/looks.stet).
 pub type Title = Text
   where not unicode.trim(it).is_empty() and it.char_count() <= 100,
     "Enter a title of up to 100 characters."
@@ -25,7 +26,11 @@ pub type Measurement = Text
 pub type Unit = Text where it.char_count() <= 16, "Keep the unit to 16 characters."
 pub type Note = Text where it.char_count() <= 500, "Keep the note to 500 characters."
 
+// Why a set is canceled. It's saved as the Note of that event in the set's history.
 pub type Reason = Note where not unicode.trim(it).is_empty(), "Say why it's being canceled."
+
+// Why a part is replaced. Unlike Reason, this type is itself saved, so its `where` can't be made
+// stricter. `replacements.ask` refuses an empty one instead, after any refusal about the part.
 pub type ReplacementReason = Text where it.char_count() <= 500, "Keep the reason to 500 characters."
 
 pub const max_replacements = 3  // for one turn

@@ -9,10 +9,6 @@ pub type UserName = state.UserName
 
 pub fn name_of(db: State, user_id: Str) -> Text { db.names.get(user_id) else "" }
 
-pub fn check_name(name: UserName) {
-  state.check_visible(name, "Enter a name of up to 100 characters.", "name")
-}
-
 pub data Me { name: Text, role: Role, duties: List<access.Duty> }
 
 export query me(user: User, db: State) -> Me {

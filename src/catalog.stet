@@ -1,8 +1,9 @@
 // The workshop's list of the springs and dampers that can be ordered.
 import calls { Edit }
 import server/backend { Tx, User }
-import ../share/variants { Description, Kind }
+import ../share/variants { Description, Kind, VariantName }
 import ./access
+import ./looks { check_visible, refusal_of_empty }
 import ./state { State, Variant }
 
 pub data ListedVariant { key id: Text, kind: Kind, description: Description, is_retired: Bool }
@@ -54,8 +55,10 @@ pub fn find(db: State, id: Str) -> Variant {
   db.variants.get(id) else fail calls.not_found("That variant isn't on the workshop's list.")
 }
 
+const no_name = refusal_of_empty<VariantName>()
+
 fn check_name(db: State, id: Str, variant: Variant) {
-  state.check_visible(variant.description.name, "Enter a name of up to 60 characters.", "name")
+  check_visible(variant.description.name, no_name, "name")
   if db.variants.all_with_key(it => it.name, variant.name_key()).keys().any(other => other != id) {
     fail calls.invalid("The list already has a {variant.kind.name} with that name.", field: "name")
   }

@@ -4,7 +4,9 @@ import time
 import server/backend { After, Tx, User }
 import server/private_rows
 import server/private_rows { Private }
-import ../share/set_details { max_variants, min_variants, Plan, Reason, Rounds, Stage }
+import ../share/set_details {
+  max_variants, Measurement, min_variants, Plan, Reason, Rounds, Stage, Title,
+}
 import ./access
 import ./allowance
 import ./catalog
@@ -12,6 +14,7 @@ import ./catalog { ListedVariant }
 import ./draw
 import ./draw { Dice }
 import ./key_access
+import ./looks { check_visible, is_visible, look_of, refusal_of_empty }
 import ./part_set { Event, Key, Order, OrderedVariant, PartSet }
 import ./state { State }
 
@@ -78,13 +81,12 @@ spec fn is_as_asked(order: Order, chosen: [ListedVariant], plan: Plan) -> Bool {
   }
 }
 
+const no_title = refusal_of_empty<Title>()
+const no_measurement = refusal_of_empty<Measurement>()
+
 fn check_words(plan: Plan) {
-  state.check_visible(plan.title, "Enter a title of up to 100 characters.", "title")
-  state.check_visible(
-    plan.measurement,
-    "Say what you'll measure, in up to 60 characters.",
-    "measurement",
-  )
+  check_visible(plan.title, no_title, "title")
+  check_visible(plan.measurement, no_measurement, "measurement")
 }
 
 fn check_choice(db: State, chosen: Seen<List<ListedVariant>>) {
@@ -127,7 +129,7 @@ fn add_set(
   variants = chosen.map(it => OrderedVariant { id: it.id, description: it.description })
   ids = variants.map(variant => variant.id)
   if draw.has_repeats(ids) { fail calls.invalid("Choose each variant only once.") }
-  if draw.has_repeats(variants.map(it => state.look_of(it.description.name))) {
+  if draw.has_repeats(variants.map(it => look_of(it.description.name))) {
     fail calls.invalid(
       "Two of these variants have names that look the same. The workshop has to rename one."
     )
@@ -151,6 +153,8 @@ fn add_set(
   id
 }
 
+const no_reason = refusal_of_empty<Reason>()
+
 // This reveals nothing. If it did, a researcher could cancel a set to see how it was going.
 export mutation cancel(
   user: User,
@@ -161,12 +165,12 @@ export mutation cancel(
   reason: Reason,
 ) {
   var saved = access.set_for(db, user, id, :cancel)
-  state.check_visible(reason, "Say why it's being canceled.", "reason")
+  check_visible(reason, no_reason, "reason")
   seen.check_unchanged(
     saved.stage,
     message: "This set has just been delivered. Check before you cancel it.",
   )
   saved.move_to(:canceled, tx.user_id, tx.now, note: reason)
-  prove saved.history.last() is some(last) and state.is_visible(last.note)  // for State.rules
+  prove saved.history.last() is some(last) and is_visible(last.note)  // for State.rules
   db.sets.put(id, saved)
 }

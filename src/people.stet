@@ -10,6 +10,7 @@ import ./account
 import ./account { UserName }
 import ./account_mail
 import ./key_access
+import ./looks { check_visible, refusal_of_empty }
 import ./roles
 import ./roles { Role }
 import ./state { database, State }
@@ -48,11 +49,13 @@ export query list(staff: Staff) -> List<Person> {
   })
 }
 
+const no_name = refusal_of_empty<UserName>()
+
 // Adds a member, and mails them a link. Until they've used it, inviting them again sends a new one.
 // Checking the mail settings needs a port, which a transaction can't use. So this returns `After`,
 // and Invitation's `save` is the transaction.
 export mutation invite(_: Staff, name: UserName, email: Text, role: Role) -> After<Invitation, ()> {
-  account.check_name(name)
+  check_visible(name, no_name, "name")
   account_mail.check_can_send()
   After(Invitation { name, email, role })
 }

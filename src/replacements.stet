@@ -9,6 +9,7 @@ import ./account
 import ./allowance
 import ./draw
 import ./draw { Dice }
+import ./looks { check_visible }
 import ./part_set { PartSet, Replacement }
 import ./state { State }
 
@@ -54,7 +55,7 @@ pub Request is backend.Change {
     id = access.set_id_of(db, user, @code)
     var saved = access.set_for(db, user, id, :replace)
     turn = turn_to_replace(saved, @code)
-    state.check_visible(@reason, "Say what happened to the part.", "reason")
+    check_visible(@reason, "Say what happened to the part.", "reason")
 
     var dice = Dice(@seed)
     fresh = draw.fresh_codes(edit dice, 1, code => db.codes.has(code))

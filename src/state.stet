@@ -2,8 +2,6 @@
 // synced to a log on disk before the reply is sent.
 part valid_state
 
-import calls
-import unicode
 import server/members
 import server/private_rows { Private }
 import server/saved_state
@@ -12,6 +10,7 @@ import ../share/variants { Description, Kind }
 import ./access_list { AccessList, Grant }
 import ./allowance
 import ./draw
+import ./looks { is_visible, look_of }
 import ./part_set { Delivery, Key, PartSet, Replacement }
 import ./roles { Role }
 import ./set_rules
@@ -21,26 +20,6 @@ pub type UserName = Text
 
 // An entry in the workshop's list.
 pub data Variant { kind: Kind, description: Description, is_retired: Bool = false }
-
-// Keys and results go by a variant's name, so two whose names look the same mustn't be mixed up.
-// This is equal for such names, and empty for one that looks like nothing.
-pub fn look_of(name: Str) -> Text {
-  var visible = ""
-  for char in name.chars {
-    if char is not '\u{ad}' | '\u{200b}'..='\u{200d}' | '\u{2060}' | '\u{feff}' {
-      visible.push_char(char)
-    }
-  }
-
-  unicode.name_key(unicode.words(visible).join(" "))
-}
-
-// A text's type can't ask for this, or one that an earlier release saved wouldn't open.
-pub fn is_visible(text: Str) -> Bool { not look_of(text).is_empty() }
-
-pub fn check_visible(text: Str, refusal: Str, field: Str) {
-  if not is_visible(text) { fail calls.invalid(refusal, field: field) }
-}
 
 pub fn Variant.name_key(self) -> (Text, Text) { (@kind.name, look_of(@description.name)) }
 
