@@ -5,8 +5,8 @@ None.
 
 ## Rules that must always hold
 A *set* is one order of parts, and it's *open* until it's locked or canceled. Its *key* says which
-variant has which code. A *turn* is one place in its whole testing order. A turn's *code in use* is
-its latest replacement's, or else the one it began with. A replacement is *waiting* until it's
+variant has which code. A *turn* is one position in its whole testing order. A turn's *code in use*
+is its latest replacement's, or else the one it began with. A replacement is *waiting* until it's
 delivered or its set is canceled.
 
 1. Until a set is locked, only a technician who didn't order it is told anything that depends on its

@@ -84,7 +84,7 @@ fn waiting_codes(lab: Lab, id: Str) -> List<Text> {
     .map(it => it.code)
 }
 
-// The first turns of the two rounds are of one variant under one key, and not under the other.
+// The first slots of the two rounds are of one variant under one key, and not under the other.
 test "replacements tell nobody outside the workshop whether two are of one variant"
     with Seeds = SeedQueue {} {
   set_time_limit(10m)
@@ -267,16 +267,16 @@ test "two orders at once share no code, even if they draw the same ones" with Se
 }
 
 // Hiding a key is no use if it can be guessed.
-test "a variant's turn differs from round to round, and from one set to the next" {
+test "a variant's slot differs from round to round, and from one set to the next" {
   play(() => {
     lab = open_lab()
-    turns = List.filled_by(2, _ => {
+    slots = List.filled_by(2, _ => {
       id = lab.order(rounds: 20)
       codes = codes_in(lab, id)
       batches_for(lab.tom, id)[0].labels.map(label => (codes.find(label.code) else never) % 3)
     })
 
-    expect Set.of(turns[0] + turns[1]).size == 3 and turns[0] != turns[1]
+    expect Set.of(slots[0] + slots[1]).size == 3 and slots[0] != slots[1]
   })
 }
 

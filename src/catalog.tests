@@ -149,19 +149,19 @@ test "a name is refused just when it looks like nothing, or like another of its 
         continue
       }
 
-      place = if naming.renames_first { listed.find_where(it => it.0 == kind) } else { none }
-      answer = match place {
+      renamed = if naming.renames_first { listed.find_where(it => it.0 == kind) } else { none }
+      answer = match renamed {
         some(i) => refusal(tom, renaming(tom.send(Server.catalog.list())[i], name), at: "name")
         none => refusal(tom, Server.catalog.add(kind, described(name)), at: "name")
       }
 
       if naming.look is :nothing {
         expect answer == empty
-      } else if listed.find((kind, naming.look)) is some(holder) and holder != place {
+      } else if listed.find((kind, naming.look)) is some(holder) and holder != renamed {
         expect answer == "The list already has a {kind.name} with that name."
       } else {
         expect answer == ""
-        if place is some(i) {
+        if renamed is some(i) {
           listed[i] = (kind, naming.look)
         } else {
           listed.push((kind, naming.look))

@@ -23,11 +23,11 @@ pub proof fn rounds_match_labels(order: Order, key: Key, rounds: [List<Text>], b
   }
 
   prove every round, codes in rounds {
-    every turn, code in codes {
+    every slot, code in codes {
       any batch in batches { batch.labels[round].code == code }
     }
   } by {
-    turn_is_labeled(order, key, batches, round, turn)
+    slot_is_labeled(order, key, batches, round, slot)
   }
 }
 
@@ -143,17 +143,17 @@ pub proof fn supply_matches_labels(order: Order, key: Key, batches: [Batch], tur
   }
 }
 
-proof fn turn_is_labeled(order: Order, key: Key, batches: [Batch], round: Int, turn: Int) {
+proof fn slot_is_labeled(order: Order, key: Key, batches: [Batch], round: Int, slot: Int) {
   require key.fits(order), workshop.follow_key(batches, order, key)
-  require 0 <= round < order.plan.rounds, 0 <= turn < order.variants.size
-  claim any batch in batches { order.code_at(round, turn) == batch.labels[round].code }
+  require 0 <= round < order.plan.rounds, 0 <= slot < order.variants.size
+  claim any batch in batches { order.code_at(round, slot) == batch.labels[round].code }
 
   ids = order.variant_ids()
-  turns = key.rounds[round]
+  slots = key.rounds[round]
   are_distinct(ids)
-  pigeonhole(ids, id => id, turns)
-  prove ids.has(turns[turn])
-  if ids.find(turns[turn]) is some(i) and order.code_at(round, turn) is some(code) {
+  pigeonhole(ids, id => id, slots)
+  prove ids.has(slots[slot])
+  if ids.find(slots[slot]) is some(i) and order.code_at(round, slot) is some(code) {
     gives_one_code(order, key, ids[i], round, code, batches[i].labels[round].code)
   }
 }
@@ -163,9 +163,9 @@ proof fn gives_one_code(order: Order, key: Key, id: Str, round: Int, code: Str, 
   require key.gives(order, id, round, code), key.gives(order, id, round, other)
   claim code == other
 
-  turns = key.rounds[round]
-  prove every j in 0..turns.size {
-    every i in 0..j { turns[i] != id or turns[j] != id }
+  slots = key.rounds[round]
+  prove every j in 0..slots.size {
+    every i in 0..j { slots[i] != id or slots[j] != id }
   }
 }
 

@@ -1,4 +1,9 @@
 // A set of parts as it's saved, and its key.
+//
+// Three words say where a part is in the testing order, here and on the page:
+// - Its `turn` counts from 0 through the whole order.
+// - Its `place` is the same, but counts from 1, as it's sent to the page and shown.
+// - Its `slot` counts from 0 within its round.
 import ../share/set_details { Note, Plan, Reading, ReplacementReason, Stage }
 import ../share/variants { Description, Kind }
 import ./draw
@@ -17,15 +22,15 @@ pub data Order {
 
 pub fn Order.variant_ids(self) -> List<Text> { @variants.map(variant => variant.id) }
 
-// The code that's tested at this turn of this round. Both count from 0.
-pub spec fn Order.code_at(self, round: Int, turn: Int) -> Text? {
-  @codes.get(round * @variants.size + turn)
+// The code that's tested in this slot of this round. Both count from 0.
+pub spec fn Order.code_at(self, round: Int, slot: Int) -> Text? {
+  @codes.get(round * @variants.size + slot)
 }
 
-// Whether `rounds` is the testing order, with a turn for each variant in each round.
+// Whether `rounds` is the testing order, with a slot for each variant in each round.
 pub spec fn Order.is_split_into(self, rounds: [List<Text>]) -> Bool {
   rounds.size == @plan.rounds and every round, codes in rounds {
-    codes.size == @variants.size and every turn, code in codes { @code_at(round, turn) == code }
+    codes.size == @variants.size and every slot, code in codes { @code_at(round, slot) == code }
   }
 }
 
@@ -59,7 +64,7 @@ pub data Event { stage: Stage, user_id: Text, at: Moment, note: Note = "" }
 
 // A part that has taken over a turn from a broken or lost one.
 pub data Replacement {
-  turn: Int,  // its position among the order's codes
+  turn: Int,
   old_code: Text,
   code: Text,
   reason: ReplacementReason,
@@ -164,8 +169,8 @@ pub fn Key.fits(self, order: Order) -> Bool {
 
 // What a key means: whether `code` is on this variant's part in this round.
 pub spec fn Key.gives(self, order: Order, variant_id: Str, round: Int, code: Str) -> Bool {
-  @rounds.get(round) is some(turns)
-    and any turn, id in turns { id == variant_id and order.code_at(round, turn) == code }
+  @rounds.get(round) is some(slots)
+    and any slot, id in slots { id == variant_id and order.code_at(round, slot) == code }
 }
 
 // Returns a variant's code in each round. The workshop labels by this, and the results go by it.
@@ -181,13 +186,12 @@ pub fn Key.codes_of(self, order: Order, variant_id: Str) -> List<Text> {
       codes.size == i and every done, code in codes { @gives(order, variant_id, done, code) }
     }
 
-    if round.find(variant_id) is some(place) { codes.push(order.codes[i * round.size + place]) }
+    if round.find(variant_id) is some(slot) { codes.push(order.codes[i * round.size + slot]) }
   }
 
   codes
 }
 
-// The variant at a position among the order's codes.
 pub fn Key.variant_at(self, order: Order, turn: Int) -> Text {
   claim if @fits(order) and order.codes.get(turn) is some(code) {
     @gives(order, result, turn / order.variants.size, code)

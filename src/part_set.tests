@@ -1,4 +1,4 @@
-test "a key pairs each code with the variant that has the same turn in the same round" {
+test "a key pairs each code with the variant that has the same slot in the same round" {
   plan = Plan { title: "Springs", measurement: "Force", unit: "N", rounds: 2 }
   variants = ["a", "b", "c"].map(id => {
     OrderedVariant { id, description: Description { name: "A spring", specification: "" } }

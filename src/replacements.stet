@@ -88,8 +88,7 @@ fn turn_to_replace(saved: PartSet, code: Str) -> Int {
 
 // ## The record
 
-// `place` is the turn in the whole testing order, and `part` is that within `round`. All three
-// count from 1.
+// `place` goes through the whole testing order, and `part` through `round`. All three count from 1.
 pub data ShownReplacement {
   key code: Text,
   old_code: Text,

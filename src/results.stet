@@ -4,7 +4,7 @@ import ../share/variants { Description }
 import ./draw
 import ./part_set { Key, Order, PartSet }
 
-// `place` is the part's turn in the whole testing order. It and `round` count from 1.
+// `round` and `place` count from 1, and `place` goes through the whole testing order.
 pub data TestedPart {
   key code: Text,
   round: Int,
@@ -58,9 +58,9 @@ pub fn groups(saved: PartSet, key: Key) -> List<Group> {
 }
 
 fn tested_part(saved: PartSet, order: Order, code: Str) -> TestedPart {
-  at = order.codes.find(code) else panic("a key only gives its set's codes")
+  turn = order.codes.find(code) else panic("a key only gives its set's codes")
   reading = saved.readings.get(code) else panic("a locked set has every reading")
   replaces =
-    saved.earlier_codes(at).map(it => ReplacedPart { code: it, reading: saved.readings.get(it) })
-  TestedPart { code, round: at / order.variants.size + 1, place: at + 1, reading, replaces }
+    saved.earlier_codes(turn).map(it => ReplacedPart { code: it, reading: saved.readings.get(it) })
+  TestedPart { code, round: turn / order.variants.size + 1, place: turn + 1, reading, replaces }
 }

@@ -38,8 +38,8 @@ pub fn batches(order: Order, key: Key, labeled: [Text]) -> List<Batch> {
 export mutation tick(user: User, edit db: State, code: Text, is_on_part: Bool) {
   access.permit(user, :label_parts)
   id = access.set_id_of(db, user, code)
-  is_waiting = access.visible_set(db, user, id).is_undelivered(code)
-  _ = access.set_for(db, user, id, if is_waiting { :label_replacement } else { :label })
+  is_undelivered = access.visible_set(db, user, id).is_undelivered(code)
+  _ = access.set_for(db, user, id, if is_undelivered { :label_replacement } else { :label })
   set_ticks(edit db, user, id, [code], is_on_part)
 }
 

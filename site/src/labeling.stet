@@ -8,7 +8,7 @@ import ../../src/workshop { Batch, Label }
 import ./set_parts { Progress }
 
 pub view Labeling(summary: Summary, batches: [Batch], replacements: [ShownReplacement]) {
-  live is_open = summary.stage is :ordered
+  live takes_ticks = summary.stage is :ordered
 
   // Once the parts have left the workshop, the key is only needed now and then.
   var is_covered = summary.stage is not :ordered
@@ -17,7 +17,7 @@ pub view Labeling(summary: Summary, batches: [Batch], replacements: [ShownReplac
     <header>
       <hgroup>
         <h2>
-          if @is_open { "Label the parts" } else { "The key" }
+          if @takes_ticks { "Label the parts" } else { "The key" }
         </h2>
         <p>"Keep this screen away from {summary.researcher}."</p>
       </hgroup>
@@ -25,7 +25,7 @@ pub view Labeling(summary: Summary, batches: [Batch], replacements: [ShownReplac
         <Icon name={if @is_covered { icons.eye } else { icons.eye_off }}/>
         if @is_covered { "Show the key" } else { "Cover the key" }
       </button>
-      if @is_open {
+      if @takes_ticks {
         <a class="button" href="/sets/{summary.id}/labels">
           <Icon name={icons.printer}/>"Labels to print"
         </a>
@@ -50,16 +50,16 @@ pub view Labeling(summary: Summary, batches: [Batch], replacements: [ShownReplac
             set_id={summary.id}
             batch={batch}
             replacements={replacements}
-            is_open={@is_open}
+            takes_ticks={@takes_ticks}
           />
         }
       </ul>
     }
-    if @is_open { <Delivery summary={summary} batches={batches}/> }
+    if @takes_ticks { <Delivery summary={summary} batches={batches}/> }
   </section>
 }
 
-view BatchCard(set_id: Str, batch: Batch, replacements: [ShownReplacement], is_open: Bool) {
+view BatchCard(set_id: Str, batch: Batch, replacements: [ShownReplacement], takes_ticks: Bool) {
   <li class="card batch">
     <hgroup>
       <h3>{batch.description.name}</h3>
@@ -68,7 +68,11 @@ view BatchCard(set_id: Str, batch: Batch, replacements: [ShownReplacement], is_o
     <ul>
       for round, label in batch.labels {
         <li>
-          if is_open { <LabelTick label={label}/> } else { <span class="code">{label.code}</span> }
+          if takes_ticks {
+            <LabelTick label={label}/>
+          } else {
+            <span class="code">{label.code}</span>
+          }
           <small class="muted">"Round {round + 1}"</small>
           // A replaced part may turn up, and need putting back in its bin.
           if replacements.first_where(it => it.code == label.code) is some(latest) {
@@ -78,7 +82,7 @@ view BatchCard(set_id: Str, batch: Batch, replacements: [ShownReplacement], is_o
         </li>
       }
     </ul>
-    if is_open {
+    if takes_ticks {
       <button
         class="small"
         aria-label="Tick all of {batch.description.name}"

@@ -35,11 +35,11 @@ view Sheet(heading: Str, overview: Overview, codes: [Text]) {
   </header>
   <ol class="labels">
     for i, round in overview.rounds key i {
-      for place, code in round key code {
+      for slot, code in round key code {
         if not codes.has(code) { continue }
         <li>
           <span class="code">{code}</span>
-          <small>"Round {i + 1}, part {place + 1}"</small>
+          <small>"Round {i + 1}, part {slot + 1}"</small>
         </li>
       }
     }

@@ -26,7 +26,7 @@ fn number_text(reading: Reading) -> Text {
 
 pub view ReadingForm(
   part: BenchPart,
-  place: Str,
+  caption: Str,
   plan: Plan,
   may_replace: Bool,
   on.saved,    // All that was typed has been saved.
@@ -87,7 +87,7 @@ pub view ReadingForm(
     on.submit={if await may_save() { save(form) }}
   >
     <div class="in-machine">
-      <p>{place}</p>
+      <p>{caption}</p>
       <h2 class="code">{part.code}</h2>
     </div>
     <Field

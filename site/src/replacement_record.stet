@@ -20,7 +20,7 @@ pub view ReplacedNotice(code: Str, replacements: [ShownReplacement]) {
 }
 
 data Row {
-  turn: Text,
+  caption: Text,
   old_code: Text,
   code: Text,
   reason: Text,
@@ -33,7 +33,7 @@ Row is fields.Fields
 
 fn row_for(replacement: ShownReplacement, summary: Summary) -> Row {
   Row {
-    turn: turn_text(replacement),
+    caption: turn_text(replacement),
     old_code: replacement.old_code,
     code: replacement.code,
     reason: replacement.reason,
@@ -55,7 +55,7 @@ fn reading_text(reading: Reading, unit: Str) -> Text {
 // No column sorts, so that the record always reads oldest first.
 pub view ReplacementRecord(summary: Summary, replacements: [ShownReplacement]) {
   live columns = [
-    data_table.column("turn", "Turn", sortable: false),
+    data_table.column("caption", "Turn", sortable: false),
     data_table.column("old_code", "Old code", sortable: false),
     data_table.column("code", "New code", sortable: false),
     data_table.column("reason", "Reason", sortable: false, cell_class: "wrap"),

@@ -7,10 +7,10 @@
 strong { font-weight: 600 }
 small { display: block; color: var(--muted-foreground) }
 
-.waiting { display: grid; justify-items: center; gap: 0.5rem; padding-block: 2.5rem; text-align: center }
-.waiting > * { margin: 0 }
-.waiting > :global(svg) { width: 2rem; height: 2rem; color: var(--primary-text) }
-.waiting p { color: var(--muted-foreground) }
+.nothing-to-do { display: grid; justify-items: center; gap: 0.5rem; padding-block: 2.5rem; text-align: center }
+.nothing-to-do > * { margin: 0 }
+.nothing-to-do > :global(svg) { width: 2rem; height: 2rem; color: var(--primary-text) }
+.nothing-to-do p { color: var(--muted-foreground) }
 
 .order-details ul { display: grid; gap: 0.375rem; padding: 0; list-style: none }
 .order-details li { display: flex; flex-wrap: wrap; align-items: baseline; gap: 0 0.75rem; margin: 0; overflow-wrap: anywhere }

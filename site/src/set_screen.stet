@@ -50,7 +50,7 @@ view SetScreen(id: Text, replaced: Text? = none) at "/sets/{id}" in Shell {
   }
   <BlindnessWarning key_access={@overview.key_access} researcher={@summary.researcher}/>
   match @overview.work {
-    :nothing => <Waiting overview={@overview}/>
+    :nothing => <NothingToDo overview={@overview}/>
     :testing(parts) => {
       if @summary.stage is :delivered {
         <Testing key={id} summary={@summary} parts={parts} replacements={@overview.replacements}/>
@@ -111,11 +111,11 @@ view Timeline(history: [Step], stage: Stage) {
 }
 
 // For someone who has nothing to do on this set, and mustn't see its key.
-view Waiting(overview: Overview) {
+view NothingToDo(overview: Overview) {
   live summary = overview.summary
 
   if @summary.stage.is_open() {
-    <div class="card waiting">
+    <div class="card nothing-to-do">
       <Icon name={icons.eye_off}/>
       if @summary.stage is :ordered {
         <h2>"The workshop has the order"</h2>

@@ -14,9 +14,9 @@ import ./set_parts { Progress }
 
 // Returns the next code that can take its first reading, going round to any that were skipped.
 fn next_after(parts: [BenchPart], code: Str?) -> Text? {
-  at = parts.find_where(part => part.code == code) else 0
-  in_turn = parts[at..] + parts[..at]
-  in_turn.first_where(
+  start = parts.find_where(part => part.code == code) else 0
+  onward = parts[start..] + parts[..start]
+  onward.first_where(
     part => part.reading is none and not part.is_waiting and part.code != code
   )?.code
 }
@@ -73,17 +73,17 @@ pub view Testing(summary: Summary, parts: List<BenchPart>, replacements: [ShownR
 
   <div class="bench">
     <div class="card stack panel">
-      if @turn is some(at) {
+      if @turn is some(turn) {
         <ReadingForm
-          key={parts[at].code}
-          part={parts[at]}
-          place="Round {at / @round_size + 1} of {summary.plan.rounds}, part {at % @round_size + 1} of {@round_size}"
+          key={parts[turn].code}
+          part={parts[turn]}
+          caption="Round {turn / @round_size + 1} of {summary.plan.rounds}, part {turn % @round_size + 1} of {@round_size}"
           plan={summary.plan}
-          may_replace={replacements.count(it => it.place == at + 1) < max_replacements}
+          may_replace={replacements.count(it => it.place == turn + 1) < max_replacements}
           on.saved={@current = next_code()}
           on.skip={go_to(next_code())}
           on.abandon={@current = next_code()}
-          on.replace={@replacing = Replacing { code: parts[at].code, next_code: next_code() }}
+          on.replace={@replacing = Replacing { code: parts[turn].code, next_code: next_code() }}
         />
       } else if next_after(parts, none) is some(code) {
         <h2>"A reading is still missing"</h2>

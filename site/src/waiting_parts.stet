@@ -11,14 +11,14 @@ import ./labeling { LabelTick }
 import ./replacement_record { turn_text }
 import ./set_parts { Progress }
 
-data WaitingPart { key code: Text, turn: Text, description: Description, label: Label }
+data WaitingPart { key code: Text, caption: Text, description: Description, label: Label }
 
 fn in_testing_order(waiting: [ShownReplacement], batches: [Batch]) -> List<WaitingPart> {
   waiting.sorted_by(it => it.place).map(it => {
     batch = batches.first_where(other => other.labels[it.round - 1].code == it.code)
       else panic("a waiting code is in use")
     label = batch.labels[it.round - 1]
-    WaitingPart { code: it.code, turn: turn_text(it), description: batch.description, label }
+    WaitingPart { code: it.code, caption: turn_text(it), description: batch.description, label }
   })
 }
 
@@ -71,7 +71,7 @@ pub view WaitingParts(summary: Summary, waiting: [ShownReplacement], batches: [B
               <strong>{part.description.name}</strong>
               <small>{part.description.specification}</small>
             </div>
-            <small class="turn">{part.turn}</small>
+            <small class="turn">{part.caption}</small>
           </li>
         }
       </ul>
