@@ -1,11 +1,9 @@
 // The key, as a technician works through it.
 import icons { Icon }
-import widgets/dialog
-import widgets/toasts
 import ../../src/replacements { ShownReplacement }
 import ../../src/sets { Summary }
 import ../../src/workshop { Batch, Label }
-import ./set_parts { Progress }
+import ./handover { confirm_delivery, DeliveryBar, KeyHeader }
 
 pub view Labeling(summary: Summary, batches: [Batch], replacements: [ShownReplacement]) {
   live takes_ticks = summary.stage is :ordered
@@ -13,18 +11,23 @@ pub view Labeling(summary: Summary, batches: [Batch], replacements: [ShownReplac
   // Once the parts have left the workshop, the key is only needed now and then.
   var is_covered = summary.stage is not :ordered
 
+  fn deliver() {
+    await confirm_delivery(
+      summary.researcher,
+      parts: "parts",
+      advice: "Pack them in the testing order. Parts that are packed by variant give the key away.",
+      next_step: "start testing",
+      () => await Server.workshop.deliver(summary.id),
+    )
+  }
+
   <section>
-    <header>
-      <hgroup>
-        <h2>
-          if @takes_ticks { "Label the parts" } else { "The key" }
-        </h2>
-        <p>"Keep this screen away from {summary.researcher}."</p>
-      </hgroup>
-      <button on.click={@is_covered = not @is_covered}>
-        <Icon name={if @is_covered { icons.eye } else { icons.eye_off }}/>
-        if @is_covered { "Show the key" } else { "Cover the key" }
-      </button>
+    <KeyHeader
+      title={if @takes_ticks { "Label the parts" } else { "The key" }}
+      researcher={summary.researcher}
+      secret="the key"
+      is_covered={edit @is_covered}
+    >
       if @takes_ticks {
         <a class="button" href="/sets/{summary.id}/labels">
           <Icon name={icons.printer}/>"Labels to print"
@@ -34,7 +37,7 @@ pub view Labeling(summary: Summary, batches: [Batch], replacements: [ShownReplac
           <Icon name={icons.printer}/>"Reprint all the labels"
         </a>
       }
-    </header>
+    </KeyHeader>
     if @is_covered {
       <p class="empty">
         if summary.waiting_count > 0 {
@@ -55,7 +58,14 @@ pub view Labeling(summary: Summary, batches: [Batch], replacements: [ShownReplac
         }
       </ul>
     }
-    if @takes_ticks { <Delivery summary={summary} batches={batches}/> }
+    if @takes_ticks {
+      <DeliveryBar
+        labeled={batches.sum(batch => batch.labels.count(label => label.is_on_part))}
+        total={summary.part_count}
+        noun="parts"
+        on.click={await deliver()}
+      />
+    }
   </section>
 }
 
@@ -107,30 +117,4 @@ pub view LabelTick(label: Label) {
     />
     <span class="code">{label.code}</span>
   </label>
-}
-
-view Delivery(summary: Summary, batches: [Batch]) {
-  live labeled = batches.sum(batch => batch.labels.count(label => label.is_on_part))
-
-  <div class="delivery">
-    <Progress done={@labeled} total={summary.part_count} noun="parts labeled"/>
-    <button
-      class="primary"
-      disabled={@labeled < summary.part_count}
-      on.click={
-        if await dialog.confirm(
-          "Has {summary.researcher} got the parts?",
-          detail: "Pack them in the testing order. Parts that are packed by variant give the key away.",
-          accept: "Yes, delivered",
-          decline: "Not yet",
-        ) {
-          await Server.workshop.deliver(summary.id)
-          toasts.show("Delivered. {summary.researcher} can start testing.", kind: :success)
-        }
-      }
-    >
-      <Icon name={icons.package_check}/>
-      "Mark delivered"
-    </button>
-  </div>
 }
