@@ -4,6 +4,7 @@ import calls
 import server/backend { After, Tx, User }
 import server/private_rows
 import ../share/set_details { max_replacements, Reading, ReplacementReason }
+import ../share/turns
 import ./access
 import ./account
 import ./allowance
@@ -107,18 +108,21 @@ pub data ShownDelivery { person: Text, at: Moment }
 pub fn shown(db: State, user: User, saved: PartSet) -> List<ShownReplacement> {
   round_size = saved.order.variants.size
   is_at_bench = access.is_at_bench(user, saved)
-  saved.replacements.map(it => ShownReplacement {
-    code: it.code,
-    old_code: it.old_code,
-    place: it.turn + 1,
-    round: it.turn / round_size + 1,
-    part: it.turn % round_size + 1,
-    reason: it.reason,
-    asked_at: it.asked_at,
-    delivery: it.delivery.map(made => ShownDelivery {
-      person: account.name_of(db, made.user_id),
-      at: made.at,
-    }),
-    set_aside: if is_at_bench { saved.readings.get(it.old_code) } else { none },
+  saved.replacements.map(it => {
+    name = turns.name_of(it.turn, round_size)
+    ShownReplacement {
+      code: it.code,
+      old_code: it.old_code,
+      place: it.turn + 1,
+      round: name.round,
+      part: name.part,
+      reason: it.reason,
+      asked_at: it.asked_at,
+      delivery: it.delivery.map(made => ShownDelivery {
+        person: account.name_of(db, made.user_id),
+        at: made.at,
+      }),
+      set_aside: if is_at_bench { saved.readings.get(it.old_code) } else { none },
+    }
   })
 }

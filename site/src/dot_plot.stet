@@ -44,7 +44,7 @@ view Track(group: Group, scale: Axis, unit: Str, places: Int) {
   <div class="track" style.background-size="{100.0 / F64(scale.steps)}% 100%">
     <span class="mean" style.left="{scale.percent(@mean)}%"></span>
     for part in group.parts {
-      reading = figures.with_unit(figures.written(part.reading.value, places), unit)
+      reading = figures.with_unit(part.reading.value, places, unit)
       <span
         class="dot"
         class.replacement={not part.replaces.is_empty()}

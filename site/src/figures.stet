@@ -17,6 +17,8 @@ expect places_for([12, 0.25, -1.5]) == 2 and places_for([0.000001]) == 6
 
 pub fn written(value: Figure, places: Int) -> Text { locale.number(value, decimals: places) }
 
-pub fn with_unit(number: Str, unit: Str) -> Text {
+// As in "61.50 deg".
+pub fn with_unit(value: Figure, places: Int, unit: Str) -> Text {
+  number = written(value, places)
   if unit.is_blank() { number } else { "{number} {unit}" }
 }

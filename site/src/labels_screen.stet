@@ -1,6 +1,7 @@
 // A sheet of labels to cut out. It's in the testing order and names no variant, so it gives nothing
 // away if it's left in the printer.
 import icons { Icon }
+import ../../share/turns
 import ../../src/sets { Overview }
 import ./layout { Shell }
 import ./set_parts { waiting_in }
@@ -34,14 +35,12 @@ view Sheet(heading: Str, overview: Overview, codes: [Text]) {
     </button>
   </header>
   <ol class="labels">
-    for i, round in overview.rounds key i {
-      for slot, code in round key code {
-        if not codes.has(code) { continue }
-        <li>
-          <span class="code">{code}</span>
-          <small>"Round {i + 1}, part {slot + 1}"</small>
-        </li>
-      }
+    for turn, code in overview.rounds.flat_map(round => round) key code {
+      if not codes.has(code) { continue }
+      <li>
+        <span class="code">{code}</span>
+        <small>{turns.name_of(turn, overview.variants.size).caption()}</small>
+      </li>
     }
   </ol>
 }

@@ -3,12 +3,13 @@ import fields
 import locale
 import extra/data_table
 import ../../share/set_details { Reading }
+import ../../share/turns { TurnName }
 import ../../src/replacements { ShownReplacement }
 import ../../src/sets { Summary }
 import ./figures
 
-pub fn turn_text(replacement: ShownReplacement) -> Text {
-  "Round {replacement.round}, part {replacement.part}"
+pub fn caption_of(replacement: ShownReplacement) -> Text {
+  TurnName { round: replacement.round, part: replacement.part }.caption()
 }
 
 // For someone who has searched for a code that's no longer in use.
@@ -33,7 +34,7 @@ Row is fields.Fields
 
 fn row_for(replacement: ShownReplacement, summary: Summary) -> Row {
   Row {
-    caption: turn_text(replacement),
+    caption: caption_of(replacement),
     old_code: replacement.old_code,
     code: replacement.code,
     reason: replacement.reason,
@@ -47,8 +48,7 @@ fn row_for(replacement: ShownReplacement, summary: Summary) -> Row {
 }
 
 fn reading_text(reading: Reading, unit: Str) -> Text {
-  value =
-    figures.with_unit(figures.written(reading.value, figures.places_for([reading.value])), unit)
+  value = figures.with_unit(reading.value, figures.places_for([reading.value]), unit)
   if reading.note.is_blank() { value } else { "{value} ({reading.note})" }
 }
 

@@ -63,7 +63,7 @@ view ReadingLine(round: Int, code: Str, reading: Reading, unit: Str, places: Int
 
   <span class="muted">"Round {round}"</span>
   <span class="code">{code}</span>
-  <span class="value">{figures.with_unit(figures.written(reading.value, @needed), unit)}</span>
+  <span class="value">{figures.with_unit(reading.value, @needed, unit)}</span>
   if not reading.note.is_blank() { <small>{reading.note}</small> }
 }
 

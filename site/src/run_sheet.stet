@@ -24,7 +24,7 @@ pub view RunSheet(summary: Summary, parts: [BenchPart], current: Str?, on.choose
                 <span class="code">{part.code}</span>
                 if part.reading is some(reading) {
                   <span class="value">
-                    {figures.with_unit(figures.written(reading.value, @places), summary.plan.unit)}
+                    {figures.with_unit(reading.value, @places, summary.plan.unit)}
                   </span>
                   if not reading.note.is_blank() { <small>{reading.note}</small> }
                 } else if part.is_waiting {

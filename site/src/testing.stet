@@ -3,6 +3,7 @@ import calls
 import icons { Icon }
 import widgets/dialog
 import ../../share/set_details { max_replacements }
+import ../../share/turns
 import ../../src/bench { BenchPart }
 import ../../src/replacements { ShownReplacement }
 import ../../src/sets { Summary }
@@ -21,6 +22,11 @@ fn next_after(parts: [BenchPart], code: Str?) -> Text? {
   )?.code
 }
 
+fn caption_of(turn: Int, summary: Summary) -> Text {
+  round_size = summary.part_count / summary.plan.rounds
+  turns.name_of(turn, round_size).caption_with_totals(summary.plan.rounds, round_size)
+}
+
 // The part that the researcher is asking to replace, and the code to offer afterward.
 data Replacing { code: Text, next_code: Text? }
 
@@ -28,9 +34,7 @@ pub view Testing(summary: Summary, parts: List<BenchPart>, replacements: [ShownR
   // This moves only when the researcher does something here. If it followed a reading from another
   // device, what they're typing could land on the wrong code.
   var current = next_after(parts, none)
-
   var replacing: Replacing? = none
-  live round_size = summary.part_count / summary.plan.rounds
   live turn = parts.find_where(part => part.code == @current)
 
   // Nothing is waiting by the time of a lock, so the workshop's delivery needn't stop one.
@@ -77,7 +81,7 @@ pub view Testing(summary: Summary, parts: List<BenchPart>, replacements: [ShownR
         <ReadingForm
           key={parts[turn].code}
           part={parts[turn]}
-          caption="Round {turn / @round_size + 1} of {summary.plan.rounds}, part {turn % @round_size + 1} of {@round_size}"
+          caption={caption_of(turn, summary)}
           plan={summary.plan}
           may_replace={replacements.count(it => it.place == turn + 1) < max_replacements}
           on.saved={@current = next_code()}

@@ -7,7 +7,7 @@ import ../../src/sets { Summary }
 import ../../src/workshop { Batch, Label }
 import ./handover { confirm_delivery, DeliveryBar, KeyHeader }
 import ./labeling { LabelTick }
-import ./replacement_record { turn_text }
+import ./replacement_record { caption_of }
 
 data WaitingPart { key code: Text, caption: Text, description: Description, label: Label }
 
@@ -16,7 +16,7 @@ fn in_testing_order(waiting: [ShownReplacement], batches: [Batch]) -> List<Waiti
     batch = batches.first_where(other => other.labels[it.round - 1].code == it.code)
       else panic("a waiting code is in use")
     label = batch.labels[it.round - 1]
-    WaitingPart { code: it.code, caption: turn_text(it), description: batch.description, label }
+    WaitingPart { code: it.code, caption: caption_of(it), description: batch.description, label }
   })
 }
 
