@@ -81,9 +81,6 @@ Someone whose role changes stays the researcher of the sets that they ordered.
   says so, and the set has a warning at every stage, even if another manager gave it access more
   recently. An account that the researcher only invited in another role, or gave access through a
   second manager's account, is listed with no warning.
-- A set that closed before these lists were kept says that this wasn't recorded. One that was open
-  lists the technicians from then on, and says that earlier access wasn't recorded. Access that was
-  given before then never causes a warning.
 
 ### The workshop's list
 - A variant can't be given the name of another of its kind, even a retired one. Names are compared
@@ -91,8 +88,6 @@ Someone whose role changes stays the researcher of the sets that they ordered.
   none at the ends, and whatever their capitals.
 - Text that has nothing left by that rule is refused as empty. That goes for a variant's or a
   person's name, a set's title and measurement, and a reason for canceling or replacing.
-- A name, a title or a reason that was saved earlier stays, even if it would be refused now. Two
-  such variants whose names clash can't be ordered in one set, until the workshop renames one.
 - A variant is retired and never deleted. A retired one can't be ordered.
 - "Supplied" counts the parts that were handed over, in all researchers' sets. From its delivery, a
   set adds one part of each variant for each round, even if it's canceled afterward or those parts
