@@ -104,7 +104,8 @@ Someone whose role changes stays the researcher of the sets that they ordered.
   are listed by that date, and then oldest first.
 - A code looks like K7M-4X2, and leaves out characters that are easy to misread on a small label.
 - A technician's screen covers the key once the set is delivered or canceled, until they ask for it.
-  It shows each waiting replacement's variant, and covers the whole key again when they're delivered.
+  It shows each waiting replacement's variant, and covers the whole key again when they're
+  delivered.
 - Labels print in the testing order and without variants. A sheet has either all the codes in use,
   or just those that are waiting.
 - Canceling takes a reason, which everyone who can see the set can read. Its researcher keeps the
